@@ -1,0 +1,19 @@
+# Notes
+
+## Open questions about the spec
+- **What are the seven rooms?** The spec doesn't describe them. A new book starts with seven made-up rooms, and the host can change each one's name, floor and beds.
+- **How short is a short chain?** There is no cut-off. The program offers the chain with the fewest moves, and the host decides whether it's too long.
+- **What does "prints" mean for the housekeeping list?** The list is shown on the screen, written to a text file, or sent to standard output. The program doesn't talk to a printer.
+- **Can a promise be taken back?** Yes, by the host, as a step of its own. Until then nothing moves that guest.
+
+## Rules that must always hold
+1. Two stays never share a room on the same night. One may arrive on the day another leaves.
+2. A guest who has checked in, or was promised a room, is never moved.
+3. Every guest has one room for the whole visit, with the beds they need and no more stairs than they can manage.
+4. A chain applies completely or not at all, even if the power fails.
+5. A chain never changes anyone's dates, and never loses a stay.
+6. Nothing changes until the host approves it, and then exactly what was shown happens.
+7. I never turn a guest away when some chain would have made room, and never move more guests than I have to.
+
+## Other rules
+- A spare double bed can serve as a single. Two singles never count as a double.
