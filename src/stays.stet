@@ -1,0 +1,36 @@
+// One party's stay. It has a single room, so there's no way to record a change of rooms midway.
+import ./days { Day }
+import ./rooms { Name, Needs, RoomId }
+
+// What a guest asks for. They sleep here from the night of `arrival` to the morning of `departure`.
+pub data Visit { guest: Name, arrival: Day, departure: Day, needs: Needs }
+  where arrival < departure, "a stay lasts at least one night"
+
+pub type Status = booked | checked_in | checked_out
+
+pub data Stay { visit: Visit, room: RoomId, is_promised: Bool = false, status: Status = :booked }
+
+pub fn Visit.nights(self) -> Int { @departure - @arrival }
+pub fn Visit.covers(self, night: Int) -> Bool { @arrival <= night < @departure }
+
+pub fn Visit.overlaps(self, other: Visit) -> Bool {
+  // Two visits overlap just when there's a night that both spend here.
+  claim result == any night: Int { @covers(night) and other.covers(night) }
+
+  spec first = max(@arrival, other.arrival)
+  prove if @arrival < other.departure and other.arrival < @departure {
+    @covers(first) and other.covers(first)
+  }
+
+  @arrival < other.departure and other.arrival < @departure
+}
+
+pub fn Stay.clashes_with(self, other: Stay) -> Bool {
+  @room == other.room and @visit.overlaps(other.visit)
+}
+
+// Whether the stay has to keep its room.
+pub fn Stay.is_pinned(self) -> Bool { @is_promised or @status is not :booked }
+
+// Such as "1 Mar – 4 Mar".
+pub fn Visit.dates(self) -> Text { "{days.short(@arrival)} – {days.short(@departure)}" }
