@@ -1,4 +1,5 @@
 // Short ways to write rooms, visits and stays in tests.
+import ./book { Book }
 import ./days { Day }
 import ./rooms { Beds, Needs, RoomId }
 import ./stays { Stay, Visit }
@@ -23,4 +24,11 @@ pub fn visit(guest: Str, arrival: Int, departure: Int, needs: Needs = couple) ->
 
 pub fn stay(guest: Str, room: RoomId, arrival: Int, departure: Int, needs: Needs = couple) -> Stay {
   Stay { visit: visit(guest, arrival, departure, needs), room }
+}
+
+pub fn promised(take stay: Stay) -> Stay { Stay { ..stay, is_promised: true } }
+pub fn checked_in(take stay: Stay) -> Stay { Stay { ..stay, status: :checked_in } }
+
+pub fn book_of(take stays: List<Stay>) -> Book {
+  Book(rooms.starting_rooms(), stays) catch _ { panic("the test's stays break a rule") }
 }

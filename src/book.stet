@@ -1,0 +1,154 @@
+// The book of stays. Every change goes through this module, which keeps the house's rules.
+import ./rooms { RoomId, Rooms }
+import ./stays { Stay, Visit }
+
+// A stay is known by its position in `stays`.
+pub type Book { pub readonly rooms: Rooms, pub readonly stays: List<Stay> }
+  // Two stays never share a room on the same night.
+  claim has_no_clash(@stays)
+  // Everyone who hasn't left yet has a room that suits them.
+  claim suits_everyone(@rooms, @stays)
+  // Guests who have checked in or were promised a room are never moved.
+  claim every method { keeps_pinned(old @stays, @stays) }
+
+spec fn are_apart(a: Stay, b: Stay) -> Bool {
+  a.room != b.room or a.visit.departure <= b.visit.arrival or b.visit.departure <= a.visit.arrival
+}
+
+spec fn has_no_clash(stays: [Stay]) -> Bool {
+  every i in 0..stays.size {
+    every j in 0..stays.size { i == j or are_apart(stays[i], stays[j]) }
+  }
+}
+
+spec fn is_suited(rooms: Rooms, stay: Stay) -> Bool {
+  stay.status is :checked_out or rooms[stay.room].suits(stay.visit.needs)
+}
+
+spec fn suits_everyone(rooms: Rooms, stays: [Stay]) -> Bool {
+  every i in 0..stays.size { is_suited(rooms, stays[i]) }
+}
+
+spec fn keeps_pinned(before: [Stay], after: [Stay]) -> Bool {
+  before.size <= after.size and every i in 0..before.size {
+    if before[i].is_promised or before[i].status is not :booked { after[i].room == before[i].room }
+  }
+}
+
+pub data Move { stay: Size, to: RoomId }
+
+// What a chain's moves are for.
+pub type Goal =
+  | add(Stay)           // to take a new stay
+  | amend(Size, Visit)  // to change one stay's visit, as its guest has asked
+  | rearrange           // for their own sake
+
+// The moves happen at once, so two stays can swap rooms.
+pub data Chain { goal: Goal, moves: List<Move> }
+
+// Why a change would break a rule.
+pub type Refusal = pinned(Stay) | unsuitable(Stay) | clash(Stay, Stay)
+
+// Fails unless the stay at `index` keeps the rules among these stays.
+fn check_stay(rooms: Rooms, stays: [Stay], index: Size) {
+  require index < stays.size
+
+  claim succeeds
+    == (is_suited(rooms, stays[index])
+      and every j in 0..stays.size { j == index or are_apart(stays[index], stays[j]) })
+
+  stay = stays[index]
+  if stay.status is not :checked_out and not rooms[stay.room].suits(stay.visit.needs) {
+    fail Refusal.unsuitable(stay)
+  }
+
+  for at, other in stays {
+    if at != index and stay.clashes_with(other) { fail Refusal.clash(stay, other) }
+  }
+}
+
+pub fn Book.new(take rooms: Rooms, take stays: List<Stay>) -> Book {
+  claim succeeds == (has_no_clash(stays) and suits_everyone(rooms, stays))
+  claim if succeeds { result.rooms == rooms and result.stays == stays }
+
+  for index in 0..stays.size { check_stay(rooms, stays, index) }
+  Book { rooms, stays }
+}
+
+// The room that the moves give a stay, which is `room` if none of them names it.
+spec fn room_after(moves: [Move], stay: Int, room: Int) -> Int {
+  last = moves.last() else return room
+  if last.stay == stay { last.to } else { room_after(moves[..moves.size - 1], stay, room) }
+}
+
+// Returns the stays as the chain would leave them, whether or not that keeps the rules.
+fn Chain.outcome(self, before: [Stay]) -> List<Stay> {
+  // No stay is lost, and the only new one is the one that was asked for.
+  claim result.size == before.size + if @goal is :add(_) { 1 } else { 0 }
+  claim if @goal is :add(stay) { result[before.size] == stay }
+
+  // Every stay ends up where the moves say, and nobody else is moved.
+  claim every i in 0..before.size { result[i].room == room_after(@moves, i, before[i].room) }
+
+  // Nobody's dates or needs change, apart from the visit that's being amended.
+  claim every i in 0..before.size {
+    result[i].visit
+      == if @goal is :amend(index, visit) and index == i { visit } else { before[i].visit }
+  }
+
+  claim every i in 0..before.size {
+    result[i].is_promised == before[i].is_promised and result[i].status == before[i].status
+  }
+
+  var after = copy before
+  for done, move in @moves {
+    invariant after.size == before.size
+    invariant every i in 0..before.size {
+      after[i] == Stay { ..before[i], room: room_after(@moves[..done], i, before[i].room) }
+    }
+
+    after[move.stay].room = move.to
+  }
+
+  match @goal {
+    :add(stay) => after.push(stay)
+    :amend(index, visit) => after[index].visit = visit
+    :rearrange => {}
+  }
+
+  after
+}
+
+pub fn Book.apply(edit self, chain: Chain) {
+  // A chain applies completely or not at all, and it's refused only if it would break a rule.
+  spec wanted = chain.outcome(old @stays)
+  claim @stays == if succeeds { wanted } else { old @stays }
+  claim @rooms == old @rooms
+  claim succeeds
+    == (has_no_clash(wanted)
+      and suits_everyone(@rooms, wanted)
+      and keeps_pinned(old @stays, wanted))
+
+  after = chain.outcome(@stays)
+  for index, stay in after {
+    invariant every i in 0..index { is_suited(@rooms, after[i]) }
+    invariant every i in 0..index {
+      (i < @stays.size and after[i] == @stays[i])
+        or every j in 0..after.size { j == i or are_apart(after[i], after[j]) }
+    }
+
+    invariant every i in 0..min(index, @stays.size) {
+      if @stays[i].is_pinned() { after[i].room == @stays[i].room }
+    }
+
+    if @stays.get(index) is some(before) {
+      // A stay that hasn't changed can only clash with one that has, which is checked in its turn.
+      if stay == before { continue }
+      if before.is_pinned() and stay.room != before.room { fail Refusal.pinned(before) }
+    }
+
+    check_stay(@rooms, after, index)
+  }
+
+  @stays = after
+}
