@@ -49,6 +49,14 @@ pub data Chain { goal: Goal, moves: List<Move> }
 // Why a change would break a rule.
 pub type Refusal = pinned(Stay) | unsuitable(Stay) | clash(Stay, Stay)
 
+pub fn Refusal.explain(self) -> Text {
+  match self {
+    :pinned(stay) => "{stay.visit.title()} can't be moved."
+    :unsuitable(stay) => "{stay.visit.title()} needs {stay.visit.needs.describe()}."
+    :clash(stay, other) => "{stay.visit.title()} and {other.visit.title()} would share a room."
+  }
+}
+
 // Fails unless the stay at `index` keeps the rules among these stays.
 fn check_stay(rooms: Rooms, stays: [Stay], index: Size) {
   require index < stays.size

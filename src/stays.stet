@@ -34,3 +34,6 @@ pub fn Stay.is_pinned(self) -> Bool { @is_promised or @status is not :booked }
 
 // Such as "1 Mar – 4 Mar".
 pub fn Visit.dates(self) -> Text { "{days.short(@arrival)} – {days.short(@departure)}" }
+
+// Such as "Amal (1 Mar – 4 Mar)".
+pub fn Visit.title(self) -> Text { "{@guest} ({@dates()})" }

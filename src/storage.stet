@@ -1,0 +1,73 @@
+// Keeps the book in a folder, as one JSON file that's replaced whole.
+import io
+import json { Json }
+import time
+import ./book { Book }
+import ./days
+import ./rooms { Name, Needs, RoomId, Rooms }
+import ./stays { Status, Stay, Visit }
+
+// The file has dates where a Stay has day numbers, so that a person can read it.
+data SavedStay {
+  guest: Name,
+  arrival: time.Date,
+  departure: time.Date,
+  needs: Needs,
+  room: RoomId,
+  is_promised: Bool,
+  status: Status,
+} where arrival.day_number() < departure.day_number(), "a stay lasts at least one night"
+
+data SavedBook { rooms: Rooms, stays: List<SavedStay> }
+SavedBook is Json { is_saved = true }
+
+pub data Unreadable { reason: Text }
+
+fn to_saved(stay: Stay) -> SavedStay {
+  SavedStay {
+    guest: stay.visit.guest,
+    arrival: days.date(stay.visit.arrival),
+    departure: days.date(stay.visit.departure),
+    needs: stay.visit.needs,
+    room: stay.room,
+    is_promised: stay.is_promised,
+    status: stay.status,
+  }
+}
+
+fn from_saved(saved: SavedStay) -> Stay {
+  visit = Visit {
+    guest: saved.guest,
+    arrival: saved.arrival.day_number(),
+    departure: saved.departure.day_number(),
+    needs: saved.needs,
+  }
+
+  Stay { visit, room: saved.room, is_promised: saved.is_promised, status: saved.status }
+}
+
+fn encode(book: Book) -> Text {
+  json.pretty(json.encode(SavedBook { rooms: book.rooms, stays: book.stays.map(to_saved) })) + "\n"
+}
+
+// The file may have been edited by hand, so it's held to the same rules as any change.
+fn decode(contents: [u8]) -> Book {
+  saved = json.decode_saved<SavedBook>(contents) catch e { fail Unreadable { reason: "{e}" } }
+  Book(saved.rooms, saved.stays.map(from_saved)) catch refusal {
+    fail Unreadable { reason: refusal.explain() }
+  }
+}
+
+// Returns none if the folder has no book yet.
+pub fn load(folder: Path) -> Book? {
+  contents = io.read("{folder}/book.json") catch e {
+    if e.reason is :missing { return none }
+    fail Unreadable { reason: "{e}" }
+  }
+
+  decode(contents)
+}
+
+// After a crash or a power cut, the file has the old book or the new one, and never part of a
+// chain.
+pub fn save(folder: Path, book: Book) { io.save("{folder}/book.json", encode(book)) }

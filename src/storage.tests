@@ -1,0 +1,42 @@
+import system { FakeDisk }
+import ./book { Chain }
+import ./fixtures { book_of, checked_in, jasmine, olive, promised, stay }
+
+with Fs, Disk, FileInfo, FileControl = FakeDisk.new()
+
+fn two_stays() -> Book {
+  book_of([checked_in(stay("Amal", jasmine, 1, 4)), promised(stay("Bo", olive, 3, 6))])
+}
+
+test "a book is saved and loaded" {
+  io.make_folders("house")
+  expect load("house") is none
+  save("house", two_stays())
+  expect load("house") == two_stays()
+  expect io.read_text("house/book.json").contains(`"arrival": "2027-03-03"`)
+}
+
+test "any book reads back the same" (stays: List<Stay>) {
+  var book = book_of([])
+  for each_stay in stays {
+    book.apply(Chain { goal: :add(each_stay), moves: [] }) catch _ { continue }
+  }
+
+  expect decode(encode(book)) == book
+}
+
+// Why the file is refused once this text in it has been replaced.
+fn reason_after_edit(from: Str, to: Str) -> Text {
+  _ = decode(encode(two_stays()).replace(from, to)) catch e { return e.reason }
+  "accepted"
+}
+
+test "a file that was edited to break a rule is refused" {
+  expect reason_after_edit(`"room": 1`, `"room": 0`)
+    == "Amal (1 Mar – 4 Mar) and Bo (3 Mar – 6 Mar) would share a room."
+  expect reason_after_edit(`"room": 1`, `"room": 3`) == "Bo (3 Mar – 6 Mar) needs 1 double."
+  expect reason_after_edit(`"room": 1`, `"room": 7`).contains("stays[1].room")
+  expect reason_after_edit("2027-03-06", "2027-03-03").contains("at least one night")
+  expect reason_after_edit(`"Bo"`, `" "`).contains("can't be blank")
+  expect reason_after_edit(`"room": 1`, `"room": 1, "phone": 5`).contains("isn't known")
+}
