@@ -75,6 +75,8 @@ fn check_stay(rooms: Rooms, stays: [Stay], index: Size) {
   }
 }
 
+pub fn Book.empty(take rooms: Rooms) -> Book { Book { rooms, stays: [] } }
+
 pub fn Book.new(take rooms: Rooms, take stays: List<Stay>) -> Book {
   claim succeeds == (has_no_clash(stays) and suits_everyone(rooms, stays))
   claim if succeeds { result.rooms == rooms and result.stays == stays }
