@@ -1,9 +1,20 @@
 // The state of the interface, and what the host can do to it.
 import ./book { Book }
 import ./days { Day }
+import ./forms { StayForm }
+import ./proposal { Proposal }
 import ./rooms { RoomId, room_count }
+import ./storage
+
+pub type Mode =
+  | browsing
+  | typing_stay(StayForm)
+  | approving(Proposal, StayForm?)  // with the form that it came from, to go back to
+
+pub data Notice { text: Text, is_problem: Bool = false }
 
 pub data App {
+  folder: Path,
   // It's frozen because the whole App is copied for every key.
   book: Frozen<Book>,
   today: Day,
@@ -12,10 +23,13 @@ pub data App {
   room: RoomId = 0,
   // The night at the left edge of the lanes.
   first_night: Int,
+  mode: Mode = :browsing,
+  // What came of the last key.
+  notice: Notice? = none,
 }
 
-pub fn App.new(take book: Book, today: Day) -> App {
-  App { book: Frozen.of(book), today, night: today, first_night: today - 1 }
+pub fn App.new(folder: Path, take book: Book, today: Day) -> App {
+  App { folder, book: Frozen.of(book), today, night: today, first_night: today - 1 }
 }
 
 // The cursor stops at the edges of the house and of the calendar.
@@ -39,4 +53,55 @@ pub fn App.scroll_to_cursor(edit self, nights: Int) {
 // The position of the stay under the cursor.
 pub fn App.selected(self) -> Size? {
   @book.stays.find_where(stay => stay.room == @room and stay.visit.covers(@night))
+}
+
+fn App.complain(edit self, text: Str) { @notice = Notice { text, is_problem: true } }
+
+// Every change comes through here. The screen shows a change only once the file has it.
+fn App.commit(edit self, take changed: Book, message: Str) {
+  @notice = Notice { text: message }
+  storage.save(@folder, changed) catch e {
+    // A save can fail after the new file is in place.
+    in_file = storage.load(@folder) catch _ { none }
+    if in_file != changed { return @complain("Not saved, so nothing has changed: {e}") }
+    @complain("Done, but a power cut could still undo it: {e}")
+  }
+
+  @book = Frozen.of(changed)
+  @mode = :browsing
+}
+
+pub fn App.start_inquiry(edit self) { @mode = :typing_stay(StayForm.for_inquiry(@night)) }
+
+pub fn App.submit_stay(edit self, form: StayForm) {
+  visit = form.visit() catch mistake { return @complain(mistake.message) }
+  @go_to(visit.arrival)
+  @propose(Proposal(@book, :inquiry(visit, form.promised), none, @today), form)
+}
+
+// Puts the cursor in the lane that the proposal is about.
+fn App.propose(edit self, take offer: Proposal, take form: StayForm?) {
+  @room = if offer.outcome is :found(plan) {
+    plan.after.stays[plan.subject].room
+  } else {
+    offer.room else @room
+  }
+
+  @mode = :approving(offer, form)
+}
+
+// Looks for a chain that opens the lane above or below instead.
+pub fn App.try_lane(edit self, lanes: Int) {
+  :approving(offer, form) = copy @mode else return
+  @move_cursor(lanes, 0)
+  @propose(Proposal(@book, offer.request, @room, @today), form)
+}
+
+pub fn App.approve(edit self) {
+  :approving(Proposal { outcome: :found(plan), .. }, _) = @mode else return
+  @commit(plan.after, "Done: {proposal.summary(plan)}")
+}
+
+pub fn App.go_back(edit self) {
+  @mode = if @mode is :approving(_, some(form)) { :typing_stay(form) } else { :browsing }
 }

@@ -18,6 +18,8 @@ pub table Look | mark: Str | color: Color | label: Str {
   checked_in   | "●"       | :green       | "in"
   checked_out  | "✓"       | :blue        | "out"
   overdue      | "!"       | :red         | "overdue"
+  subject      | "+"       | :yellow      | "this stay"
+  moved        | "→"       | :yellow      | "moved"
 }
 
 pub data Chart {
@@ -27,11 +29,14 @@ pub data Chart {
   lane_rows: Int,
   night: Day,
   room: RoomId,
+  // The stays that a proposed chain is about, by their positions in the book.
+  marked: Map<Size, Look>,
 }
 
 pub fn nights_in(columns: Size) -> Int { max((columns - label_width) / night_width, 1) }
 pub fn height(lane_rows: Size) -> Size { header_rows + room_count * lane_rows + 1 }
 
+// How a stay looks in itself, with no chain on offer.
 pub fn look_of(stay: Stay, today: Day) -> Look {
   match stay.status {
     :checked_out => :checked_out
@@ -51,15 +56,24 @@ pub fn Chart.draw(self, edit frame: Frame, book: Book) {
   for id, room in book.rooms { @draw_label(edit frame, id, room) }
   frame.put(2, @row_of(room_count), "Free rooms", dim)
 
-  shown =
-    book.stays.filter(stay => @first_night < stay.visit.departure and stay.visit.arrival < end)
+  var shown = List<(Stay, Look)>()
+  for index, stay in book.stays {
+    if @first_night < stay.visit.departure and stay.visit.arrival < end {
+      shown.push((stay, @marked.get(index) else look_of(stay, @today)))
+    }
+  }
+
   for number in @first_night..end {
     night = Day.of(number) else continue
-    @draw_night(edit frame, night, room_count - shown.count(stay => stay.visit.covers(night)))
+    @draw_night(
+      edit frame,
+      night,
+      room_count - shown.count(((stay, _)) => stay.visit.covers(night)),
+    )
   }
 
   frame.put(@column_of(@night), @row_of(@room), "[ ]", Style { bold: true })
-  for stay in shown { @draw_bar(edit frame, stay, look_of(stay, @today), end) }
+  for (stay, look) in shown { @draw_bar(edit frame, stay, look, end) }
 }
 
 fn Chart.draw_label(self, edit frame: Frame, id: RoomId, room: Room) {

@@ -64,7 +64,7 @@ fn open_book(folder: Path, wants_sample: Bool, day: Day) -> Book {
 fn run_on_screen(folder: Path, wants_sample: Bool) -> ui.Ending {
   home = zone.local(system.time_zone()) catch e { fail Failure { message: "{e}" } }
   _lock = lock(folder)
-  var app = App(open_book(folder, wants_sample, today(home)), today(home))
+  var app = App(folder, open_book(folder, wants_sample, today(home)), today(home))
 
   // With no Alt keys, a quick Esc and a letter are read as two keys.
   options = ui.Options { uses_mouse: false, uses_alt: false }

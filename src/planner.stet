@@ -17,7 +17,7 @@ pub data Step { index: Size, stay: Stay, to: RoomId, makes_way_for: Size }
 
 // `after` is the book as approval would leave it, and `subject` is a position in it. The steps move
 // other guests, and each comes after the one that it makes way for.
-pub data Plan { after: Book, subject: Size, steps: List<Step> }
+pub data Plan { after: Frozen<Book>, subject: Size, steps: List<Step> }
 
 // Why there's no chain.
 pub type Obstacle =
@@ -60,18 +60,29 @@ fn bystander_slot(book: Book, stay: Stay, today: Day) -> Slot {
   Slot { arrival: stay.visit.arrival, departure: stay.visit.departure, costs }
 }
 
-// Returns the subject's position, its visit, and the room that it has to have, if there is one.
-fn Request.subject(self, book: Book, today: Day) -> (Size, Visit, RoomId?) {
+fn Request.subject(self, book: Book) -> Size {
   match self {
-    :inquiry(visit, promised) => (book.stays.size, visit, promised)
+    :inquiry(_, _) => book.stays.size
+    :amend(index, _) | :move(index) => index
+  }
+}
+
+pub fn Request.visit(self, book: Book) -> Visit {
+  match self {
+    :inquiry(visit, _) | :amend(_, visit) => visit
+    :move(index) => book.stays[index].visit
+  }
+}
+
+// The room that the subject has to have, if the host has none to choose.
+pub fn Request.fixed_room(self, book: Book, today: Day) -> RoomId? {
+  match self {
+    :inquiry(_, promised) => promised
     :amend(index, visit) => {
       stay = Stay { ..book.stays[index], visit }
-      (index, visit, if may_be_shuffled(stay, today) { none } else { stay.room })
+      if may_be_shuffled(stay, today) { none } else { stay.room }
     }
-    :move(index) => {
-      stay = book.stays[index]
-      (index, stay.visit, if stay.is_pinned() { stay.room } else { none })
-    }
+    :move(index) => if book.stays[index].is_pinned() { book.stays[index].room } else { none }
   }
 }
 
@@ -81,11 +92,6 @@ fn Request.goal(self, room: RoomId) -> Goal {
     :amend(index, visit) => :amend(index, visit)
     :move(_) => :rearrange
   }
-}
-
-// Whether the subject may have only one room, so that the host has none to choose.
-pub fn Request.has_fixed_room(self, book: Book, today: Day) -> Bool {
-  @subject(book, today).2 is not none
 }
 
 // Plans the request with as few moves as there can be. The subject gets `choice` if there is one,
@@ -110,9 +116,9 @@ pub fn plan(book: Book, request: Request, choice: RoomId?, today: Day) -> Plan {
       and result.after.stays[book.stays.size].visit == asked
   }
 
-  (subject, visit, fixed_room) = request.subject(book, today)
+  (subject, visit) = (request.subject(book), request.visit(book))
   home = book.stays.get(subject)?.room
-  only_room = fixed_room else choice
+  only_room = request.fixed_room(book, today) else choice
   wanted = slot_for(book, visit, home, room => {
     if only_room is some(only) { room == only } else { request is not :move(_) or home != room }
   })
@@ -133,7 +139,7 @@ pub fn plan(book: Book, request: Request, choice: RoomId?, today: Day) -> Plan {
     panic("the search proposed a chain that breaks a rule")
   }
 
-  Plan { after, subject, steps }
+  Plan { after: Frozen.of(after), subject, steps }
 }
 
 // Looks for a reason that's easier to give a guest than that the search found nothing.

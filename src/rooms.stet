@@ -6,7 +6,10 @@ pub const room_count = 7
 pub type RoomId = Int where 0 <= it < room_count
 
 pub type Name = Text where not it.is_blank(), "can't be blank"
-pub type BedCount = Int where 0 <= it <= 9
+
+// The most beds of one kind that a room has or a party asks for.
+pub const max_beds = 9
+pub type BedCount = Int where 0 <= it <= max_beds
 
 pub table Floor | flights: Int | label: Str {
   courtyard     | 0            | "courtyard"

@@ -3,7 +3,9 @@ import extra/term_ui as ui
 import extra/tui { Run, Style }
 import ./app { App }
 import ./days { Day }
+import ./forms { StayForm }
 import ./lanes { Chart, Look }
+import ./proposal { Proposal }
 import ./stays { Stay }
 
 // A screen of this many rows has space for lanes of two rows each.
@@ -15,11 +17,21 @@ pub fn show(edit app: App, today: Day) {
   _ = ui.every("today", 1m)
   app.today = today
 
+  // A notice lasts until the next key.
+  ui.intercept_keys(_ => {
+    app.notice = none
+    false
+  })
+
   ui.with_size((columns, rows) => {
     app.scroll_to_cursor(lanes.nights_in(columns))
     title_line(today)
     room_lanes(app, if rows >= tall_screen_rows { 2 } else { 1 })
-    browse(edit app)
+    match app.mode {
+      :browsing => browse(edit app)
+      :typing_stay(form) => stay_form(edit app, form)
+      :approving(offer, _) => approval(edit app, offer)
+    }
   })
 }
 
@@ -31,19 +43,25 @@ fn title_line(today: Day) {
   })
 }
 
+// While a chain is on offer, the lanes show the house as it would be.
 fn room_lanes(app: App, lane_rows: Size) {
+  var book = app.book, marked = Map<Size, Look>()
+  if app.mode is :approving(Proposal { outcome: :found(plan), .. }, _) {
+    book = plan.after
+    marked[plan.subject] = :subject
+    for step in plan.steps { marked[step.index] = :moved }
+  }
+
   chart = Chart {
     today: app.today,
     first_night: app.first_night,
     lane_rows,
     night: app.night,
     room: app.room,
+    marked,
   }
 
-  ui.canvas(
-    height: :fixed(lanes.height(lane_rows)),
-    (edit frame) => chart.draw(edit frame, app.book),
-  )
+  ui.canvas(height: :fixed(lanes.height(lane_rows)), (edit frame) => chart.draw(edit frame, book))
 }
 
 fn browse(edit app: App) {
@@ -61,8 +79,46 @@ fn browse(edit app: App) {
   })
 
   cursor_keys(edit app)
+  if ui.is_pressed(:char('n'), help: "new inquiry") { app.start_inquiry() }
   if ui.is_pressed(:char('q'), help: "quit") { ui.quit() }
+  footer(app, "↑↓ room  ←→ night  [ ] week  pgup pgdn four weeks  t today")
+}
+
+fn stay_form(edit app: App, take form: StayForm) {
+  answer = form.show(app.book.rooms, app.notice?.text else "")
+  app.mode = :typing_stay(form)
+  match answer {
+    :typing => {}
+    :submitted => app.submit_stay(form)
+    :canceled => app.go_back()
+  }
+}
+
+fn approval(edit app: App, offer: Proposal) {
+  // Approval isn't on Enter, which may still be held down from the form.
+  if offer.outcome is :found(_) and ui.is_pressed(:char('y'), help: "approve") { app.approve() }
+  if ui.is_pressed(:escape, help: "back") { app.go_back() }
+  if not offer.is_room_fixed and ui.is_pressed(:up) { app.try_lane(-1) }
+  if not offer.is_room_fixed and ui.is_pressed(:down) { app.try_lane(1) }
+  if ui.is_pressed(:left) { app.move_cursor(0, -1) }
+  if ui.is_pressed(:right) { app.move_cursor(0, 1) }
+
+  offer.show(app.book, app.today)
+  lane_keys = if offer.is_room_fixed { "" } else { "↑↓ try another room  " }
+  footer(app, "{lane_keys}←→ night  pgup pgdn scroll the chain")
+}
+
+// `movement` describes the keys that `key_help` has no short way to list.
+fn footer(app: App, movement: Str) {
+  if app.notice is some(notice) {
+    ui.text(notice.text, style: Style {
+      color: if notice.is_problem { :red } else { :green },
+      bold: true,
+    })
+  }
+
   ui.key_help()
+  ui.label(movement, style: ui.theme().muted)
 }
 
 fn stay_details(stay: Stay, today: Day) {
@@ -79,12 +135,13 @@ fn stay_details(stay: Stay, today: Day) {
     :checked_out => "Checked out."
     :overdue if stay.status is :booked => "Overdue: not checked in. No chain will move them."
     :overdue => "Overdue: not checked out."
+    :subject | :moved => panic("only a chain gives a stay these looks")
   })
 }
 
 fn legend() {
   var runs = List<Run>()
-  for look in Look.all {
+  for look in [Look.movable, :promised, :checked_in, :checked_out, :overdue] {
     runs.push(Run { text: "{look.mark}{look.label}", style: look.style() })
     runs.push(Run { text: " " })
   }
@@ -98,9 +155,9 @@ fn cursor_keys(edit app: App) {
   if ui.is_pressed(:down) { app.move_cursor(1, 0) }
   if ui.is_pressed(:left) { app.move_cursor(0, -1) }
   if ui.is_pressed(:right) { app.move_cursor(0, 1) }
-  if ui.is_pressed(:char('['), help: "week back") { app.move_cursor(0, -7) }
-  if ui.is_pressed(:char(']'), help: "week on") { app.move_cursor(0, 7) }
+  if ui.is_pressed(:char('[')) { app.move_cursor(0, -7) }
+  if ui.is_pressed(:char(']')) { app.move_cursor(0, 7) }
   if ui.is_pressed(:page_up) { app.move_cursor(0, -28) }
   if ui.is_pressed(:page_down) { app.move_cursor(0, 28) }
-  if ui.is_pressed(:char('t'), help: "today") { app.go_to(app.today) }
+  if ui.is_pressed(:char('t')) { app.go_to(app.today) }
 }

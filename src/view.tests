@@ -1,7 +1,15 @@
 // A Session runs the view with no terminal.
+import system { FakeDisk }
 import ./book { Book }
-import ./fixtures { book_of, jasmine, march, stay }
+import ./fixtures { book_of, couple, jasmine, march, olive, stay }
+import ./rooms { Needs }
 import ./sample
+import ./storage
+
+with Fs, Disk, FileInfo, FileControl = FakeDisk.new()
+
+const folder: Path = "."
+const escape = "\x1b"
 
 const up = "\x1b[A"
 const down = "\x1b[B"
@@ -12,7 +20,7 @@ const left = "\x1b[D"
 type Desk { app: App, session: ui.Session, today: Day }
 
 fn Desk.new(take book: Book = sample.book(march(1)), size: (Int, Int) = (80, 24)) -> Desk {
-  Desk { app: App(book, march(1)), session: ui.Session.new(size), today: march(1) }
+  Desk { app: App(folder, book, march(1)), session: ui.Session.new(size), today: march(1) }
 }
 
 // Types the keys, and returns the text on the screen.
@@ -59,4 +67,73 @@ test "a guest who hasn't checked in is overdue the next day" {
   expect not desk.press("").contains("!Amal")
   desk.today += 1
   expect desk.press("").contains("!Amal")
+}
+
+// Opens the form and fills in a couple's inquiry, without submitting it.
+fn inquiry(arrival: Str, nights: Int) -> Text { "nVisser\t\x15{arrival}\t{nights}" }
+
+fn Desk.room_of(self, guest: Str) -> Text {
+  found =
+    @app.book.stays.first_where(each_stay => each_stay.visit.guest == guest) else return "none"
+  @app.book.rooms[found.room].name
+}
+
+test "a chain is shown, and is applied and saved only when it's approved" {
+  var desk = Desk()
+  before = desk.app.book
+  screen = desk.press(inquiry("2027-03-04", 6) + "\r\r\r")
+  expect screen.contains("Saffron for Visser, with 1 other stay moved.")
+  expect screen.contains("1. Rossi (7 Mar – 11 Mar): Saffron → Atlas, to make way for Visser")
+  expect screen.contains("+Visser") and screen.contains("→Rossi")
+  expect desk.app.book == before and storage.load(folder) is none
+
+  expect desk.press("y").contains("Done: Saffron for Visser")
+  expect desk.room_of("Visser") == "Saffron" and desk.room_of("Rossi") == "Atlas"
+  expect storage.load(folder) == desk.app.book.value
+}
+
+test "the host can try another room, or back out" {
+  var desk = Desk()
+  before = desk.app.book
+  expect desk.press(inquiry("2027-03-04", 6) + "\r" + down)
+    .contains("Mint doesn't suit these needs: 1 double.")
+  expect desk.press("y" + down + down + down).contains("Atlas is held by Kowalski (2 Mar – 6 Mar)")
+  screen = desk.press(up.repeat(6))
+  expect screen.contains("1. Moreau (6 Mar – 10 Mar): Jasmine → Saffron, to make way for Visser")
+  expect screen.contains("2. Rossi (7 Mar – 11 Mar): Saffron → Atlas, to make way for Moreau")
+  expect desk.press(escape).contains("Thu 4 Mar 2027 – Wed 10 Mar 2027")
+  expect desk.press(escape).contains("new inquiry") and desk.app.book == before
+}
+
+test "an inquiry's beds, stairs and promised room are booked" {
+  var desk = Desk(book_of([]))
+  _ = desk.press(inquiry("2027-03-04", 2) + "{down}{left}{down}{right}{right}{down}{right}{right}")
+  expect not desk.press("{down}{right}{right}\r{down}").contains("another room")
+  _ = desk.press("y")
+  [booked] = desk.app.book.stays else panic("one stay was booked")
+  expect booked.room == olive and booked.is_promised
+  expect booked.visit.needs.describe() == "2 singles, no stairs"
+}
+
+test "a mistake keeps the form open" {
+  var desk = Desk()
+  expect desk.press(inquiry("March 4", 2) + "\r").contains("Write the arrival as a date")
+  expect desk.app.mode is :typing_stay(_)
+}
+
+test "a long chain scrolls" {
+  frail = Needs { ..couple, stairs: :no_stairs }
+  var desk = Desk(book_of(List.filled_by(20, n => stay("G{n}", n % 2, 3 + n, 5 + n, frail))))
+  screen = desk.press(inquiry("2027-03-02", 2) + "{down.repeat(4)}{right}\r")
+  expect screen.contains("with 20 other stays moved") and not screen.contains("20. G19")
+  expect desk.press("\x1b[6~".repeat(3)).contains("20. G19")
+}
+
+test "a chain that can't be saved isn't applied, and can be approved again" {
+  var desk = Desk()
+  Fs.free_bytes = 0
+  expect desk.press(inquiry("2027-03-04", 6) + "\ry").contains("Not saved, so nothing has changed")
+  expect desk.room_of("Visser") == "none" and desk.room_of("Rossi") == "Saffron"
+  Fs.free_bytes = 1 << 20
+  expect desk.press("y").contains("Done") and desk.room_of("Rossi") == "Atlas"
 }

@@ -1,0 +1,20 @@
+// The stay that a form describes, or its mistake.
+fn read_form(guest: Str, arrival: Str, nights: Str) -> Text {
+  StayForm { guest, arrival, nights }.visit().title() catch mistake { mistake.message }
+}
+
+test read_form {
+  " Amal ", "2028-02-28", "2"                 => "Amal (28 Feb – 1 Mar)"
+  "\u{a0}", "2027-03-01", "2"                 => "Write the guest's name."
+  "Amal", "2027-02-29", "2"                   => "Write the arrival as a date, like 2027-03-21."
+  "Amal", "2027-03-01", ""                    => "Write the nights as a number."
+  "Amal", "2027-03-01", "0"                   => "A stay lasts at least one night."
+  "Amal", "9999-12-31", "1"                   => "That stay runs off the end of the calendar."
+  "Amal", "2027-03-01", "9223372036854775807" => "That stay runs off the end of the calendar."
+}
+
+test "a guest needs a bed" {
+  var form = StayForm { guest: "Amal", arrival: "2027-03-01", nights: "2" }
+  form.needs.beds.doubles = 0
+  expect form.visit() fails Mistake { message: "A guest needs at least one bed." }
+}
