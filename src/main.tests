@@ -1,60 +1,123 @@
-// These tests run the real main on a fake terminal. Time is simulated, so waiting takes no time.
-import sockets { FakeSignals }
-import system { FakeDisk, FakeEnv, FakeLog, FakeStdin, FakeStdout }
-import unix { FakeTerminal }
-
-with Env = FakeEnv.new(),
-  Fs, Disk, FileInfo, FileControl = FakeDisk.new(),
-  Log = FakeLog.new(),
-  Signals = FakeSignals.new(),
-  Stdin = FakeStdin { input: [], stays_open: true },
-  Stdout, Console = FakeStdout.new(),
-  Terminal = FakeTerminal.new()
-
-test "q quits, and the terminal is put back" {
-  // If the q were lost, the program would rightly keep running.
-  run_as_written()
-  Stdin.after(2s, "q")
-  expect main() == 0 and Terminal.mode is :normal
-  expect Stdout.out.contains("Jasmine")
+// These tests run the real main on a simulated machine, which can crash, lose power or fail to
+// write.
+import extra/tui
+import server/scenarios {
+  HostProcess, becomes_true, power_loss, read_file, run_command, start_command, write_file,
 }
 
-test "Ctrl-C isn't a success" {
-  run_as_written()
-  Stdin.after(1s, "\x03")
-  expect main() == 130
+fn screen(process: HostProcess) -> Text {
+  var pane = tui.Pane.new(80, 24, 0)
+  _ = pane.push(process.terminal_output().bytes)
+  pane.frame(0).text()
 }
 
-test "the terminal is put back after SIGTERM" {
-  run_as_written()  // If the signal were lost, the program would rightly keep running.
-  Signals.after(1s, :term)
-  _ = main()
-  expect Terminal.mode is :normal and Signals.exit_signal == :term
+fn shows(process: HostProcess, text: Str) -> Bool {
+  becomes_true(2s, () => screen(process).contains(text))
 }
 
-test "it says so if there's no terminal" {
-  Terminal.attached = false
-  expect main() == 1 and Log.lines.any(line => line.contains("can't use the terminal"))
+// Starts the program, and waits for its lanes.
+fn open(arguments: Str) -> HostProcess {
+  process = start_command(arguments, has_terminal: true)
+  expect shows(process, "Jasmine")
+  process
 }
 
-test "a damaged book is left alone" {
-  Fs.files["guesthouse/book.json"] = copy "shopping list".bytes
-  Stdin.after(1s, "q")
-  expect main() == 1 and Fs.files["guesthouse/book.json"] == "shopping list"
-  expect Log.lines.any(line => line.contains("can't read the book"))
+fn is_terminal_put_back(process: HostProcess) -> Bool {
+  process.terminal_output().contains("\x1b[?1049l")
 }
 
-test "the sample never replaces a book" {
-  run_as_written()
-  Stdin.after(1s, "q")
-  expect main() == 0
-  Env.arguments = ["--sample"]
-  expect main() == 1 and load("guesthouse")?.stays.size == 0
+test "q quits, Ctrl-C isn't a success, and the terminal is put back" with scenarios {
+  scenarios.run(main, autostart: false, () => {
+    (key, exit_code) = each(("q", 0), ("\x03", 130))
+    process = open("")
+    process.type_text(key)
+    expect process.wait_for_exit(1s) == exit_code and is_terminal_put_back(process)
+  })
 }
 
-test "today is the date in the guesthouse's time zone" {
-  run_as_written()
-  Env.vars["TZ"] = "HST10"
-  Stdin.after(1s, "q")
-  expect main() == 0 and Stdout.out.contains("Today is Sun 28 Feb 2027")
+test "the terminal is put back after SIGTERM" with scenarios {
+  scenarios.run(main, autostart: false, () => {
+    process = open("")
+    process.signal(:term)
+    expect process.wait_for_exit(1s) == 143 and is_terminal_put_back(process)
+  })
+}
+
+test "it says so if there's no terminal" with scenarios {
+  scenarios.run(main, autostart: false, () => {
+    ended = run_command("")
+    expect ended.exit_code == 1 and ended.stderr.contains("can't use the terminal")
+  })
+}
+
+test "a damaged book is left alone" with scenarios {
+  scenarios.run(main, autostart: false, () => {
+    write_file("riad/book.json", "shopping list")
+    ended = run_command("riad", has_terminal: true)
+    expect ended.exit_code == 1 and ended.stderr.contains("can't read the book")
+    expect read_file("riad/book.json") == "shopping list"
+  })
+}
+
+test "the sample never replaces a book" with scenarios {
+  scenarios.run(main, autostart: false, () => {
+    process = open("")
+    process.type_text("q")
+    expect process.wait_for_exit(1s) == 0
+    before = read_file("guesthouse/book.json")
+    expect run_command("--sample", has_terminal: true).exit_code == 1
+    expect read_file("guesthouse/book.json") == before
+  })
+}
+
+test "today is the date in the guesthouse's time zone" with scenarios {
+  scenarios.run(main, autostart: false, () => {
+    expect shows(open("TZ=HST10"), "Today is Sun 28 Feb 2027")
+  })
+}
+
+// In the sample, this inquiry's chain moves Moreau and Rossi.
+const inquiry_for_jasmine = "nVisser\t\x152027-03-04\t6\r\x1b[A\x1b[A"
+
+// The rooms that the file gives the three guests of that chain.
+fn saved_chain() -> List<Text> {
+  contents = read_file("guesthouse/book.json") else panic("there's no book")
+  book = storage.decode(contents) catch e { panic("{e.reason}") }
+  book.stays
+    .filter(stay => ["Moreau", "Rossi", "Visser"].has(stay.visit.guest))
+    .map(stay => "{stay.visit.guest} in {book.rooms[stay.room].name}")
+}
+
+test "whatever fails, a chain is saved completely or not at all" with scenarios {
+  scenarios.run(main, autostart: false, () => {
+    process = open("--sample")
+    process.type_text(inquiry_for_jasmine)
+    expect shows(process, "2 other stays moved")
+
+    simulate(() => {
+      process.type_text("y")
+      _ = shows(process, "Done:")
+    })
+
+    before: List<Text> = ["Moreau in Jasmine", "Rossi in Saffron"]
+    after: List<Text> = ["Moreau in Saffron", "Rossi in Atlas", "Visser in Jasmine"]
+    last_screen = screen(process)
+    if last_screen.contains("Not saved") { expect saved_chain() == before }
+
+    power_loss()
+    expect saved_chain() == after or (saved_chain() == before and not last_screen.contains("Done:"))
+  })
+}
+
+test "of two copies that start together, only one opens the book" with scenarios {
+  scenarios.run(main, autostart: false, () => {
+    copies = [start_command("", has_terminal: true), start_command("", has_terminal: true)]
+    expect copies.count(process => shows(process, "Jasmine")) == 1
+    expect copies.count(process => shows(process, "already open in another window")) == 1
+
+    // A copy that's killed leaves no lock behind.
+    for process in copies { process.signal(:kill) }
+    for process in copies { _ = process.wait_for_exit(1s) }
+    _ = open("")
+  })
 }

@@ -51,7 +51,7 @@ fn encode(book: Book) -> Text {
 }
 
 // The file may have been edited by hand, so it's held to the same rules as any change.
-fn decode(contents: [u8]) -> Book {
+pub fn decode(contents: [u8]) -> Book {
   saved = json.decode_saved<SavedBook>(contents) catch e { fail Unreadable { reason: "{e}" } }
   Book(saved.rooms, saved.stays.map(from_saved)) catch refusal {
     fail Unreadable { reason: refusal.explain() }
