@@ -2,8 +2,10 @@
 import ./book { Book }
 import ./days { Day }
 import ./forms { StayForm }
+import ./planner { Request }
 import ./proposal { Proposal }
 import ./rooms { RoomId, room_count }
+import ./stays { Stay }
 import ./storage
 
 pub type Mode =
@@ -73,10 +75,51 @@ fn App.commit(edit self, take changed: Book, message: Str) {
 
 pub fn App.start_inquiry(edit self) { @mode = :typing_stay(StayForm.for_inquiry(@night)) }
 
+// The stay under the cursor and its position. If there's none, it tells the host.
+fn App.target(edit self) -> (Size, Stay)? {
+  if @selected() is some(index) { return (index, @book.stays[index]) }
+  @complain("Put the cursor on a stay first.")
+  none
+}
+
+pub fn App.start_edit(edit self) {
+  (index, stay) = @target() else return
+  if stay.status is :checked_out { return @complain("{stay.visit.guest} has checked out.") }
+  @mode = :typing_stay(StayForm.for_stay(index, stay.visit))
+}
+
+pub fn App.start_move(edit self) {
+  (index, stay) = @target() else return
+  if stay.is_pinned() {
+    reason = match stay.status {
+      :booked => "was promised this room"
+      :checked_in => "has checked in"
+      :checked_out => "has checked out"
+    }
+
+    return @complain("{stay.visit.guest} {reason}, and can't be moved.")
+  }
+
+  @propose(Proposal(@book, :move(index), none, @today), none)
+}
+
 pub fn App.submit_stay(edit self, form: StayForm) {
   visit = form.visit() catch mistake { return @complain(mistake.message) }
+  if form.amends is some(index) {
+    stay = @book.stays[index]
+    if stay.status is :checked_in and visit.arrival != stay.visit.arrival {
+      return @complain("{stay.visit.guest} has checked in, so the arrival can't change.")
+    }
+  }
+
+  request: Request = if form.amends is some(index) {
+    :amend(index, visit)
+  } else {
+    :inquiry(visit, form.promised)
+  }
+
   @go_to(visit.arrival)
-  @propose(Proposal(@book, :inquiry(visit, form.promised), none, @today), form)
+  @propose(Proposal(@book, request, none, @today), form)
 }
 
 // Puts the cursor in the lane that the proposal is about.
@@ -99,7 +142,7 @@ pub fn App.try_lane(edit self, lanes: Int) {
 
 pub fn App.approve(edit self) {
   :approving(Proposal { outcome: :found(plan), .. }, _) = @mode else return
-  @commit(plan.after, "Done: {proposal.summary(plan)}")
+  @commit(plan.after, "Done: {proposal.summary(plan, @book)}")
 }
 
 pub fn App.go_back(edit self) {

@@ -17,10 +17,22 @@ pub data StayForm {
   nights: Text = "",
   needs: Needs = Needs { beds: Beds { doubles: 1, singles: 0 }, stairs: :no_trouble },
   promised: RoomId? = none,
+  // The stay that's being edited, or none for an inquiry.
+  amends: Size? = none,
 }
 
 pub fn StayForm.for_inquiry(arrival: Day) -> StayForm {
   StayForm { arrival: "{days.date(arrival)}" }
+}
+
+pub fn StayForm.for_stay(index: Size, visit: Visit) -> StayForm {
+  StayForm {
+    guest: visit.guest,
+    arrival: "{days.date(visit.arrival)}",
+    nights: "{visit.nights()}",
+    needs: visit.needs,
+    amends: index,
+  }
 }
 
 fn StayForm.dates(self) -> (Day, Day) {
@@ -41,7 +53,7 @@ pub fn StayForm.visit(self) -> Visit {
 }
 
 pub fn StayForm.show(edit self, rooms: Rooms, mistake: Str) -> Answer {
-  dialog("New inquiry", mistake, () => {
+  dialog(if @amends is none { "New inquiry" } else { "Edit the stay" }, mistake, () => {
     text_field("Guest", edit @guest)
     text_field("Arrives", edit @arrival)
     text_field("Nights", edit @nights)
@@ -50,6 +62,9 @@ pub fn StayForm.show(edit self, rooms: Rooms, mistake: Str) -> Answer {
 
     stairs = choice_field("Stairs", @needs.stairs.label, Int(@needs.stairs), Stairs.all.size)
     @needs.stairs = Stairs.all[stairs]
+
+    // An edit can't name a room, since that would be a way to move a guest who was promised one.
+    if @amends is not none { return }
 
     // The first choice is no room, and the rooms follow it.
     (label, at) = if @promised is some(id) { (rooms[id].name[..], id + 1) } else { ("none", 0) }

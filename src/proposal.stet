@@ -30,7 +30,7 @@ pub fn Proposal.show(self, book: Book, today: Day) {
 
     match @outcome {
       :found(plan) => {
-        ui.text(summary(plan), style: Style { color: :green, bold: true })
+        ui.text(summary(plan, book), style: Style { color: :green, bold: true })
         ui.scroll_list("steps", plan.steps.size, takes_focus: false, at => {
           ui.text("{at + 1}. {describe_step(plan, plan.steps[at])}")
         })
@@ -41,7 +41,7 @@ pub fn Proposal.show(self, book: Book, today: Day) {
 }
 
 // Such as "Olive for Amal, with 2 other stays moved."
-pub fn summary(plan: Plan) -> Text {
+pub fn summary(plan: Plan, before: Book) -> Text {
   stay = plan.after.stays[plan.subject]
   moved = if plan.steps.is_empty() {
     "nobody else"
@@ -49,7 +49,13 @@ pub fn summary(plan: Plan) -> Text {
     plan.steps.size.with_noun("other stay", "other stays")
   }
 
-  "{plan.after.rooms[stay.room].name} for {stay.visit.guest}, with {moved} moved."
+  left = if before.stays.get(plan.subject) is some(was) and was.room != stay.room {
+    " instead of {before.rooms[was.room].name}"
+  } else {
+    ""
+  }
+
+  "{before.rooms[stay.room].name} for {stay.visit.guest}{left}, with {moved} moved."
 }
 
 fn describe_step(plan: Plan, step: Step) -> Text {
@@ -61,15 +67,16 @@ fn describe_step(plan: Plan, step: Step) -> Text {
 fn Proposal.explain(self, obstacle: Obstacle, book: Book) -> Text {
   needs = @request.visit(book).needs.describe()
   name: Str? = @room.map(id => book.rooms[id].name[..])
+  other = if @request is :move(_) { "other " } else { "" }
   match obstacle {
     :unsuitable => if name is some(room) {
       "{room} doesn't suit these needs: {needs}."
     } else {
-      "No room suits these needs: {needs}."
+      "No {other}room suits these needs: {needs}."
     }
     :held(stay) =>
       "{book.rooms[stay.room].name} is held by {stay.visit.title()}, who can't be moved."
     :full(night) => "Every room is taken on the night of {days.long(night)}."
-    :stuck(night) => "No chain opens {name else "a room"}. Whoever is moved, somebody has no room by the night of {days.long(night)}."
+    :stuck(night) => "No chain opens {name else "any {other}room"}. Whoever is moved, somebody has no room by the night of {days.long(night)}."
   }
 }

@@ -80,6 +80,8 @@ fn browse(edit app: App) {
 
   cursor_keys(edit app)
   if ui.is_pressed(:char('n'), help: "new inquiry") { app.start_inquiry() }
+  if ui.is_pressed(:char('m'), help: "move") { app.start_move() }
+  if ui.is_pressed(:char('e'), help: "edit") { app.start_edit() }
   if ui.is_pressed(:char('q'), help: "quit") { ui.quit() }
   footer(app, "↑↓ room  ←→ night  [ ] week  pgup pgdn four weeks  t today")
 }

@@ -137,3 +137,28 @@ test "a chain that can't be saved isn't applied, and can be approved again" {
   Fs.free_bytes = 1 << 20
   expect desk.press("y").contains("Done") and desk.room_of("Rossi") == "Atlas"
 }
+
+test "a stay is moved to the lane that the host picks" {
+  var desk = Desk(book_of([stay("Amal", jasmine, 1, 4), stay("Bo", olive, 2, 6)]))
+  expect desk.press("m").contains("Atlas for Amal instead of Jasmine, with nobody else moved.")
+  expect desk.press(up.repeat(5)).contains("1. Bo (2 Mar – 6 Mar): Olive → Atlas")
+  _ = desk.press("y")
+  expect desk.app.book.stays == [stay("Amal", olive, 1, 4), stay("Bo", fixtures.atlas, 2, 6)]
+}
+
+test "the host is told why a stay can't be moved" {
+  var desk = Desk()
+  expect desk.press("m").contains("Benali has checked in, and can't be moved.")
+  expect desk.press(down.repeat(6) + "m").contains("Put the cursor on a stay first.")
+  expect desk.press(right + "m").contains("Kowalski was promised this room, and can't be moved.")
+  expect desk.press(up + up + "m").contains("No other room suits these needs: 1 double, 2 singles.")
+}
+
+test "a guest who has checked in extends their stay, and the next guest makes way" {
+  var desk = Desk()
+  expect desk.press("e\t\x152027-02-26\r").contains("Benali has checked in, so the arrival")
+  screen = desk.press("\x152027-02-27\t\x159\r")
+  expect screen.contains("Jasmine for Benali") and screen.contains("1. Moreau")
+  expect desk.press(down + "y").contains("Benali (27 Feb – 8 Mar), 9 nights")
+  expect desk.room_of("Benali") == "Jasmine" and desk.room_of("Moreau") == "Saffron"
+}
