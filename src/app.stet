@@ -12,6 +12,10 @@ pub type Mode =
   | browsing
   | typing_stay(StayForm)
   | approving(Proposal, StayForm?)  // with the form that it came from, to go back to
+  | confirming(Question)
+
+// A step that gives up a stay's nights, with the stay's position.
+pub type Question = cancel(Size) | check_out(Size)
 
 pub data Notice { text: Text, is_problem: Bool = false }
 
@@ -25,6 +29,8 @@ pub data App {
   room: RoomId = 0,
   // The night at the left edge of the lanes.
   first_night: Int,
+  // The book before the last change.
+  previous: Frozen<Book>? = none,
   mode: Mode = :browsing,
   // What came of the last key.
   notice: Notice? = none,
@@ -69,7 +75,7 @@ fn App.commit(edit self, take changed: Book, message: Str) {
     @complain("Done, but a power cut could still undo it: {e}")
   }
 
-  @book = Frozen.of(changed)
+  @previous = replace(edit @book, Frozen.of(changed))
   @mode = :browsing
 }
 
@@ -147,4 +153,67 @@ pub fn App.approve(edit self) {
 
 pub fn App.go_back(edit self) {
   @mode = if @mode is :approving(_, some(form)) { :typing_stay(form) } else { :browsing }
+}
+
+// Undoing is a change like any other, so a second undo brings the change back.
+pub fn App.undo(edit self) {
+  earlier = @previous else return @complain("There's nothing to undo.")
+  @commit(earlier, "Undone. Press u again to redo it.")
+}
+
+pub fn App.toggle_promise(edit self) {
+  (index, stay) = @target() else return
+  var changed = copy @book.value
+  changed.set_promise(index, not stay.is_promised)
+  verb = if stay.is_promised { "is no longer promised" } else { "is promised" }
+  @commit(changed, "{stay.visit.guest} {verb} {changed.rooms[stay.room].name}.")
+}
+
+pub fn App.check_in(edit self) {
+  (index, stay) = @target() else return
+  guest = stay.visit.guest
+  var changed = copy @book.value
+  changed.check_in(index, @today) catch refusal {
+    return @complain(match refusal {
+      :not_booked => "{guest} has already checked in."
+      :too_early => "{guest} isn't due until {days.long(stay.visit.arrival)}."
+      :occupied(other) => "{other.visit.title()} has to check out first."
+    })
+  }
+
+  @commit(changed, "{guest} has checked in.")
+}
+
+// A guest has no bar on the day that they leave, so this goes by the lane. A past stay that was
+// never checked in is closed by putting the cursor on it.
+pub fn App.start_check_out(edit self) {
+  if @selected() is some(index) {
+    stay = @book.stays[index]
+    if stay.status is :booked and stay.visit.departure <= @today {
+      @mode = :confirming(:check_out(index))
+      return
+    }
+  }
+
+  index = @book.occupant(@room) else return @complain("Nobody is checked in to this room.")
+  @mode = :confirming(:check_out(index))
+}
+
+pub fn App.start_cancel(edit self) {
+  (index, _) = @target() else return
+  @mode = :confirming(:cancel(index))
+}
+
+pub fn App.confirm(edit self, question: Question) {
+  var changed = copy @book.value
+  match question {
+    :cancel(index) => {
+      changed.cancel(index)
+      @commit(changed, "{@book.stays[index].visit.title()} is canceled.")
+    }
+    :check_out(index) => {
+      changed.check_out(index, @today)
+      @commit(changed, "{@book.stays[index].visit.guest} has checked out.")
+    }
+  }
 }

@@ -1,4 +1,5 @@
 // The book of stays. Every change goes through this module, which keeps the house's rules.
+import ./days { Day }
 import ./rooms { RoomId, Rooms }
 import ./stays { Stay, Visit }
 
@@ -8,8 +9,9 @@ pub type Book { pub readonly rooms: Rooms, pub readonly stays: List<Stay> }
   claim has_no_clash(@stays)
   // Everyone who hasn't left yet has a room that suits them.
   claim suits_everyone(@rooms, @stays)
-  // Guests who have checked in or were promised a room are never moved.
-  claim every method { keeps_pinned(old @stays, @stays) }
+  // Guests who have checked in or were promised a room are never moved. A cancellation shifts the
+  // stays' positions, so `cancel` has a claim of its own.
+  claim every method except [cancel] { keeps_pinned(old @stays, @stays) }
 
 spec fn are_apart(a: Stay, b: Stay) -> Bool {
   a.room != b.room or a.visit.departure <= b.visit.arrival or b.visit.departure <= a.visit.arrival
@@ -161,4 +163,49 @@ pub fn Book.apply(edit self, chain: Chain) {
   }
 
   @stays = after
+}
+
+pub fn Book.cancel(edit self, index: Size) {
+  require index < @stays.size
+
+  claim @stays == (old @stays)[..index] + (old @stays)[index + 1..]
+
+  @stays.remove(index)
+}
+
+pub fn Book.set_promise(edit self, index: Size, is_promised: Bool) {
+  require index < @stays.size
+
+  @stays[index].is_promised = is_promised
+}
+
+// The position of the guest who has checked in to this room and not yet out.
+pub fn Book.occupant(self, room: RoomId) -> Size? {
+  @stays.find_where(stay => stay.room == room and stay.status is :checked_in)
+}
+
+pub type CheckInRefusal = not_booked | too_early | occupied(Stay)
+
+pub fn Book.check_in(edit self, index: Size, today: Day) {
+  require index < @stays.size
+
+  // Nobody is given the key to a room that the last guest still has.
+  claim if succeeds {
+    every other in old @stays {
+      other.room != @stays[index].room or other.status is not :checked_in
+    }
+  }
+
+  stay = @stays[index]
+  if stay.status is not :booked { fail CheckInRefusal.not_booked }
+  if today < stay.visit.arrival { fail CheckInRefusal.too_early }
+  if @occupant(stay.room) is some(other) { fail CheckInRefusal.occupied(@stays[other]) }
+  @stays[index].status = :checked_in
+}
+
+pub fn Book.check_out(edit self, index: Size, today: Day) {
+  require index < @stays.size
+
+  @stays[index].visit.departure = @stays[index].visit.departure_if_leaving(today)
+  @stays[index].status = :checked_out
 }

@@ -13,6 +13,9 @@ pub data Stay { visit: Visit, room: RoomId, is_promised: Bool = false, status: S
 pub fn Visit.nights(self) -> Int { @departure - @arrival }
 pub fn Visit.covers(self, night: Int) -> Bool { @arrival <= night < @departure }
 
+// Leaving early gives up the remaining nights, though never the first.
+pub fn Visit.departure_if_leaving(self, today: Day) -> Day { today.clamp(@arrival + 1, @departure) }
+
 pub fn Visit.overlaps(self, other: Visit) -> Bool {
   // Two visits overlap just when there's a night that both spend here.
   claim result == any night: Int { @covers(night) and other.covers(night) }

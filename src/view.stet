@@ -1,7 +1,7 @@
 // What the screen shows, and what each key does.
 import extra/term_ui as ui
 import extra/tui { Run, Style }
-import ./app { App }
+import ./app { App, Question }
 import ./days { Day }
 import ./forms { StayForm }
 import ./lanes { Chart, Look }
@@ -31,6 +31,7 @@ pub fn show(edit app: App, today: Day) {
       :browsing => browse(edit app)
       :typing_stay(form) => stay_form(edit app, form)
       :approving(offer, _) => approval(edit app, offer)
+      :confirming(question) => confirmation(edit app, question)
     }
   })
 }
@@ -74,6 +75,7 @@ fn browse(edit app: App) {
     }
 
     ui.label("Room: {room.floor.label}, {room.beds.describe()}", style: ui.theme().muted)
+    overdue_reminder(app)
     ui.spacer()
     legend()
   })
@@ -82,6 +84,11 @@ fn browse(edit app: App) {
   if ui.is_pressed(:char('n'), help: "new inquiry") { app.start_inquiry() }
   if ui.is_pressed(:char('m'), help: "move") { app.start_move() }
   if ui.is_pressed(:char('e'), help: "edit") { app.start_edit() }
+  if ui.is_pressed(:char('p'), help: "promise") { app.toggle_promise() }
+  if ui.is_pressed(:char('i'), help: "in") { app.check_in() }
+  if ui.is_pressed(:char('o'), help: "out") { app.start_check_out() }
+  if ui.is_pressed(:char('x'), help: "cancel") { app.start_cancel() }
+  if ui.is_pressed(:char('u'), help: "undo") { app.undo() }
   if ui.is_pressed(:char('q'), help: "quit") { ui.quit() }
   footer(app, "↑↓ room  ←→ night  [ ] week  pgup pgdn four weeks  t today")
 }
@@ -110,6 +117,28 @@ fn approval(edit app: App, offer: Proposal) {
   footer(app, "{lane_keys}←→ night  pgup pgdn scroll the chain")
 }
 
+fn confirmation(edit app: App, question: Question) {
+  wording = match question {
+    :cancel(index) => "Cancel {app.book.stays[index].visit.title()}, and remove the stay?"
+    :check_out(index) => {
+      visit = app.book.stays[index].visit
+      freed = visit.departure - visit.departure_if_leaving(app.today)
+      early = if freed > 0 {
+        " That's early, and frees {freed.with_noun("night", "nights")}."
+      } else {
+        ""
+      }
+
+      "Check out {visit.title()}?{early}"
+    }
+  }
+
+  ui.panel("Are you sure?", height: :fill, padding: (1, 0), () => ui.text(wording))
+  if ui.is_pressed(:char('y'), help: "yes") { app.confirm(question) }
+  if ui.is_pressed(:char('n'), help: "no") or ui.is_pressed(:escape) { app.go_back() }
+  footer(app, "")
+}
+
 // `movement` describes the keys that `key_help` has no short way to list.
 fn footer(app: App, movement: Str) {
   if app.notice is some(notice) {
@@ -135,10 +164,19 @@ fn stay_details(stay: Stay, today: Day) {
     :promised => "Promised this room, so never moved."
     :checked_in => "Checked in, so never moved."
     :checked_out => "Checked out."
-    :overdue if stay.status is :booked => "Overdue: not checked in. No chain will move them."
-    :overdue => "Overdue: not checked out."
+    :overdue if stay.status is :booked => "Not checked in yet. No chain will move them."
+    :overdue => "Not checked out yet."
     :subject | :moved => panic("only a chain gives a stay these looks")
   })
+}
+
+// An overdue stay soon scrolls out of sight, though its guest may still be in the room.
+fn overdue_reminder(app: App) {
+  overdue = app.book.stays.filter(stay => lanes.look_of(stay, app.today) is :overdue)
+  latest = overdue.max_by(stay => stay.visit.departure) else return
+  more = if overdue.size > 1 { ", and {overdue.size - 1} more" } else { "" }
+  room = app.book.rooms[latest.room].name
+  ui.label("Overdue: {latest.visit.title()} in {room}{more}", style: Style { color: :red })
 }
 
 fn legend() {

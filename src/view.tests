@@ -162,3 +162,53 @@ test "a guest who has checked in extends their stay, and the next guest makes wa
   expect desk.press(down + "y").contains("Benali (27 Feb – 8 Mar), 9 nights")
   expect desk.room_of("Benali") == "Jasmine" and desk.room_of("Moreau") == "Saffron"
 }
+
+test "a promise holds a stay in its room until it's taken back" {
+  var desk = Desk(book_of([stay("Amal", jasmine, 1, 4)]))
+  expect desk.press("p").contains("Amal is promised Jasmine.")
+  expect desk.press("m").contains("can't be moved")
+  expect desk.press("p").contains("Amal is no longer promised Jasmine.")
+  expect desk.press("m").contains("Atlas for Amal")
+}
+
+test "on a changeover day, one guest checks out before the next checks in" {
+  var desk = Desk()
+  expect desk.press(down.repeat(3) + "i").contains("Novak (26 Feb – 1 Mar) has to check out first.")
+  expect desk.press("o").contains("Check out Novak (26 Feb – 1 Mar)?  ")
+  expect desk.press("yi").contains("Dubois has checked in.")
+  expect desk.press("i").contains("Dubois has already checked in.")
+  expect desk.press(right.repeat(5) + "i").contains("Silva isn't due until Sat 6 Mar 2027.")
+  expect desk.press(down + "o").contains("Nobody is checked in to this room.")
+}
+
+test "leaving early frees the remaining nights, but never the first" {
+  var desk = Desk()
+  expect desk.press("o").contains("That's early, and frees 2 nights.")
+  expect desk.press("y").contains("│ Free")
+  expect desk.press(down + "ioy").contains("Okafor (1 Mar – 2 Mar), 1 night")
+  expect desk.press("e").contains("Okafor has checked out.")
+}
+
+test "a past stay that was never checked in is pointed out until it's closed" {
+  var desk = Desk(book_of([stay("Amal", jasmine, -3, 0)]))
+  expect desk.press("").contains("Overdue: Amal (25 Feb – 28 Feb) in Jasmine")
+  screen = desk.press(left + left + "oy")
+  expect screen.contains("│ Checked out.") and not screen.contains("Overdue")
+}
+
+test "a cancellation is confirmed first, and removes only that stay" {
+  var desk = Desk(book_of([stay("Amal", jasmine, 1, 4), stay("Bo", olive, 2, 6)]))
+  _ = desk.press("xn")
+  expect desk.app.book.stays.size == 2
+  _ = desk.press("xy")
+  expect desk.app.book.stays == [stay("Bo", olive, 2, 6)]
+}
+
+test "undo takes back a whole chain" {
+  var desk = Desk()
+  expect desk.press("u").contains("There's nothing to undo.")
+  _ = desk.press(inquiry("2027-03-04", 6) + "\ryu")
+  expect storage.load(folder) == sample.book(march(1))
+  _ = desk.press("u")
+  expect desk.room_of("Visser") == "Saffron" and desk.room_of("Rossi") == "Atlas"
+}
