@@ -2,6 +2,7 @@
 import ./book { Book }
 import ./days { Day }
 import ./forms { StayForm }
+import ./housekeeping
 import ./planner { Request }
 import ./proposal { Proposal }
 import ./rooms { RoomId, room_count }
@@ -13,6 +14,7 @@ pub type Mode =
   | typing_stay(StayForm)
   | approving(Proposal, StayForm?)  // with the form that it came from, to go back to
   | confirming(Question)
+  | housekeeping  // for the day that the cursor is on
 
 // A step that gives up a stay's nights, with the stay's position.
 pub type Question = cancel(Size) | check_out(Size)
@@ -216,4 +218,13 @@ pub fn App.confirm(edit self, question: Question) {
       @commit(changed, "{@book.stays[index].visit.guest} has checked out.")
     }
   }
+}
+
+pub fn App.print_housekeeping(edit self) {
+  page = housekeeping.page(@book, @night, @today)
+  file = storage.save_housekeeping(@folder, @night, page) catch e {
+    return @complain("Not printed: {e}")
+  }
+
+  @notice = Notice { text: "Printed to {file.display()}" }
 }

@@ -6,11 +6,13 @@ import io
 import screen_io { ScreenIo }
 import system
 import terminal
+import time
 import zone { Zone }
 import extra/term_ui as ui
 import ./app { App }
 import ./book { Book }
 import ./days { Day }
+import ./housekeeping
 import ./rooms
 import ./sample
 import ./storage
@@ -18,11 +20,15 @@ import ./view
 
 // Room lanes for a small guesthouse, which find the moves that make room for a new stay.
 data Options {
-  folder: cli.File?,  // where the book is kept (default: guesthouse)
-  sample: Bool,       // start a new book with sample stays
+  folder: cli.File?,   // where the book is kept (default: guesthouse)
+  sample: Bool,        // start a new book with sample stays
+  housekeeping: Bool,  // print the housekeeping list, and don't open the screen
+  day: time.Date?,     // the day of that list (default: today)
 }
+  where housekeeping or day is none, "--day needs --housekeeping",
+    not (housekeeping and sample), "--sample can't be used with --housekeeping"
 
-Options is cli.Cli { folder as "FOLDER" }
+Options is cli.Cli { folder as "FOLDER", day as "--day DATE" }
 
 // How long the program has to finish after a signal such as SIGTERM.
 const time_to_stop = 5s
@@ -61,8 +67,14 @@ fn open_book(folder: Path, wants_sample: Bool, day: Day) -> Book {
   book
 }
 
-fn run_on_screen(folder: Path, wants_sample: Bool) -> ui.Ending {
-  home = zone.local(system.time_zone()) catch e { fail Failure { message: "{e}" } }
+// This takes no lock, so it works while the screen is open. A save replaces the file whole.
+fn print_housekeeping(folder: Path, date: time.Date?, home: Zone) {
+  book = load(folder) else fail Failure { message: "there's no book in {folder.display()}" }
+  page = housekeeping.page(book, date?.day_number() else today(home), today(home))
+  io.write_stdout(page) catch e { fail Failure { message: "can't print the list: {e}" } }
+}
+
+fn run_on_screen(folder: Path, wants_sample: Bool, home: Zone) -> ui.Ending {
   _lock = lock(folder)
   var app = App(folder, open_book(folder, wants_sample, today(home)), today(home))
 
@@ -81,15 +93,23 @@ fn run_on_screen(folder: Path, wants_sample: Bool) -> ui.Ending {
   ending
 }
 
-fn main() -> u8 {
-  options = cli.read<Options>("shuffle") catch e { return cli.report(e) }
+fn run(options: Options) -> u8 {
   folder: Path = options.folder?.path() else "guesthouse"
-  ending = run_on_screen(folder, options.sample) catch failure {
-    return io.report(1, "shuffle: {system.unquoted_line(failure.message)}")
+  home = zone.local(system.time_zone()) catch e { fail Failure { message: "{e}" } }
+  if options.housekeeping {
+    print_housekeeping(folder, options.day, home)
+    return 0
   }
 
-  match ending {
+  match run_on_screen(folder, options.sample, home) {
     :quit => 0
     :interrupted => 130  // as a shell reports Ctrl-C
+  }
+}
+
+fn main() -> u8 {
+  options = cli.read<Options>("shuffle") catch e { return cli.report(e) }
+  run(options) catch failure {
+    io.report(1, "shuffle: {system.unquoted_line(failure.message)}")
   }
 }

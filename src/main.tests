@@ -121,3 +121,14 @@ test "of two copies that start together, only one opens the book" with scenarios
     _ = open("")
   })
 }
+
+test "the housekeeping list is printed while the screen is open" with scenarios {
+  scenarios.run(main, autostart: false, () => {
+    expect run_command("--housekeeping").stderr == "shuffle: there's no book in guesthouse\n"
+    _ = open("--sample")
+    expect run_command("--housekeeping").stdout.contains("Mint     Changeover  Novak leaves.")
+    later = run_command("--housekeeping --day 2027-03-02")
+    expect later.exit_code == 0 and later.stdout.starts_with("Housekeeping for Tue 2 Mar 2027\n")
+    expect run_command("--day 2027-03-02").exit_code == 2
+  })
+}

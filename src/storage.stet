@@ -3,7 +3,7 @@ import io
 import json { Json }
 import time
 import ./book { Book }
-import ./days
+import ./days { Day }
 import ./rooms { Name, Needs, RoomId, Rooms }
 import ./stays { Status, Stay, Visit }
 
@@ -71,3 +71,11 @@ pub fn load(folder: Path) -> Book? {
 // After a crash or a power cut, the file has the old book or the new one, and never part of a
 // chain.
 pub fn save(folder: Path, book: Book) { io.save("{folder}/book.json", encode(book)) }
+
+// Writes a day's housekeeping list beside the book, and returns where it is.
+pub fn save_housekeeping(folder: Path, day: Day, page: Str) -> Path {
+  name: Text = "housekeeping-{days.date(day)}.txt"
+  file: Path = "{folder}/{name}"
+  io.save(file, page)
+  file
+}

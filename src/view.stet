@@ -4,12 +4,22 @@ import extra/tui { Run, Style }
 import ./app { App, Question }
 import ./days { Day }
 import ./forms { StayForm }
+import ./housekeeping
 import ./lanes { Chart, Look }
 import ./proposal { Proposal }
 import ./stays { Stay }
 
 // A screen of this many rows has space for lanes of two rows each.
 const tall_screen_rows = 30
+
+const browsing_keys: List<(Text, Text)> = [
+  ("↑↓←→", "cursor"),
+  ("[]", "week"),
+  ("pgup/dn", "4 weeks"),
+  ("t", "today"),
+  ("h", "housekeeping"),
+  ("q", "quit"),
+]
 
 // This runs again after every key or timer, so change the state only inside a handler.
 pub fn show(edit app: App, today: Day) {
@@ -26,12 +36,16 @@ pub fn show(edit app: App, today: Day) {
   ui.with_size((columns, rows) => {
     app.scroll_to_cursor(lanes.nights_in(columns))
     title_line(today)
-    room_lanes(app, if rows >= tall_screen_rows { 2 } else { 1 })
+    if app.mode is not :housekeeping {
+      room_lanes(app, if rows >= tall_screen_rows { 2 } else { 1 })
+    }
+
     match app.mode {
       :browsing => browse(edit app)
       :typing_stay(form) => stay_form(edit app, form)
       :approving(offer, _) => approval(edit app, offer)
       :confirming(question) => confirmation(edit app, question)
+      :housekeeping => housekeeping_list(edit app)
     }
   })
 }
@@ -89,8 +103,9 @@ fn browse(edit app: App) {
   if ui.is_pressed(:char('o'), help: "out") { app.start_check_out() }
   if ui.is_pressed(:char('x'), help: "cancel") { app.start_cancel() }
   if ui.is_pressed(:char('u'), help: "undo") { app.undo() }
-  if ui.is_pressed(:char('q'), help: "quit") { ui.quit() }
-  footer(app, "↑↓ room  ←→ night  [ ] week  pgup pgdn four weeks  t today")
+  if ui.is_pressed(:char('h')) { app.mode = :housekeeping }
+  if ui.is_pressed(:char('q')) { ui.quit() }
+  footer(app, browsing_keys)
 }
 
 fn stay_form(edit app: App, take form: StayForm) {
@@ -113,8 +128,9 @@ fn approval(edit app: App, offer: Proposal) {
   if ui.is_pressed(:right) { app.move_cursor(0, 1) }
 
   offer.show(app.book, app.today)
-  lane_keys = if offer.is_room_fixed { "" } else { "↑↓ try another room  " }
-  footer(app, "{lane_keys}←→ night  pgup pgdn scroll the chain")
+  var keys: List<(Text, Text)> = [("←→", "night"), ("pgup/dn", "scroll the chain")]
+  if not offer.is_room_fixed { keys.insert(0, ("↑↓", "try another room")) }
+  footer(app, keys)
 }
 
 fn confirmation(edit app: App, question: Question) {
@@ -136,11 +152,25 @@ fn confirmation(edit app: App, question: Question) {
   ui.panel("Are you sure?", height: :fill, padding: (1, 0), () => ui.text(wording))
   if ui.is_pressed(:char('y'), help: "yes") { app.confirm(question) }
   if ui.is_pressed(:char('n'), help: "no") or ui.is_pressed(:escape) { app.go_back() }
-  footer(app, "")
+  footer(app, [])
 }
 
-// `movement` describes the keys that `key_help` has no short way to list.
-fn footer(app: App, movement: Str) {
+fn housekeeping_list(edit app: App) {
+  if ui.is_pressed(:char('p'), help: "print") { app.print_housekeeping() }
+  if ui.is_pressed(:escape, help: "back") or ui.is_pressed(:char('h')) { app.go_back() }
+  if ui.is_pressed(:left) { app.move_cursor(0, -1) }
+  if ui.is_pressed(:right) { app.move_cursor(0, 1) }
+
+  lines = housekeeping.lines(app.book, app.night, app.today)
+  ui.panel(housekeeping.title(app.night), height: :fill, padding: (1, 0), () => {
+    ui.scroll_list("tasks", lines.size, takes_focus: false, at => ui.text(lines[at]))
+  })
+
+  footer(app, [("←→", "day"), ("↑↓", "scroll")])
+}
+
+// `more_keys` go on a second line, and include the groups that `key_help` has no short way to list.
+fn footer(app: App, more_keys: [(Text, Text)]) {
   if app.notice is some(notice) {
     ui.text(notice.text, style: Style {
       color: if notice.is_problem { :red } else { :green },
@@ -149,7 +179,13 @@ fn footer(app: App, movement: Str) {
   }
 
   ui.key_help()
-  ui.label(movement, style: ui.theme().muted)
+  var runs = List<Run>()
+  for (keys, help) in more_keys {
+    runs.push(Run { text: keys, style: Style { bold: true } })
+    runs.push(Run { text: " {help}  ", style: ui.theme().muted })
+  }
+
+  ui.styled_text(runs)
 }
 
 fn stay_details(stay: Stay, today: Day) {

@@ -1,4 +1,5 @@
 // A Session runs the view with no terminal.
+import io
 import system { FakeDisk }
 import ./book { Book }
 import ./fixtures { book_of, couple, jasmine, march, olive, stay }
@@ -211,4 +212,16 @@ test "undo takes back a whole chain" {
   expect storage.load(folder) == sample.book(march(1))
   _ = desk.press("u")
   expect desk.room_of("Visser") == "Saffron" and desk.room_of("Rossi") == "Atlas"
+}
+
+test "the housekeeping list follows an approved chain, and is printed to a file" {
+  var desk = Desk()
+  screen = desk.press(inquiry("2027-03-04", 6) + "\ryh")
+  expect screen.contains("Housekeeping for Thu 4 Mar 2027")
+  expect screen.contains("Saffron  Changeover  Tanaka leaves.")
+  expect desk.press(right.repeat(3) + "p").contains("housekeeping-2027-03-07.txt")
+  expect io.read_text("housekeeping-2027-03-07.txt").contains("Atlas    Arrival     Rossi arrives")
+
+  Fs.free_bytes = 0
+  expect desk.press(left + "p").contains("Not printed")
 }
