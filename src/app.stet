@@ -1,7 +1,7 @@
 // The state of the interface, and what the host can do to it.
 import ./book { Book }
 import ./days { Day }
-import ./forms { StayForm }
+import ./forms { RoomForm, StayForm }
 import ./housekeeping
 import ./planner { Request }
 import ./proposal { Proposal }
@@ -12,6 +12,7 @@ import ./storage
 pub type Mode =
   | browsing
   | typing_stay(StayForm)
+  | typing_room(RoomForm)
   | approving(Proposal, StayForm?)  // with the form that it came from, to go back to
   | confirming(Question)
   | housekeeping  // for the day that the cursor is on
@@ -227,4 +228,13 @@ pub fn App.print_housekeeping(edit self) {
   }
 
   @notice = Notice { text: "Printed to {file.display()}" }
+}
+
+pub fn App.start_room(edit self) { @mode = :typing_room(RoomForm(@room, @book.rooms[@room])) }
+
+pub fn App.submit_room(edit self, form: RoomForm) {
+  room = form.room(@book.rooms) catch mistake { return @complain(mistake.message) }
+  var changed = copy @book.value
+  changed.set_room(form.id, room) catch refusal { return @complain(refusal.explain()) }
+  @commit(changed, "{room.name} is saved.")
 }

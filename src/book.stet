@@ -1,6 +1,6 @@
 // The book of stays. Every change goes through this module, which keeps the house's rules.
 import ./days { Day }
-import ./rooms { RoomId, Rooms }
+import ./rooms { Room, RoomId, Rooms }
 import ./stays { Stay, Visit }
 
 // A stay is known by its position in `stays`.
@@ -208,4 +208,17 @@ pub fn Book.check_out(edit self, index: Size, today: Day) {
 
   @stays[index].visit.departure = @stays[index].visit.departure_if_leaving(today)
   @stays[index].status = :checked_out
+}
+
+// Changes a room's description, unless it would no longer suit somebody who has it.
+pub fn Book.set_room(edit self, id: RoomId, take room: Room) {
+  claim @stays == old @stays
+
+  for stay in @stays {
+    if stay.room == id and stay.status is not :checked_out and not room.suits(stay.visit.needs) {
+      fail Refusal.unsuitable(stay)
+    }
+  }
+
+  @rooms[id] = room
 }

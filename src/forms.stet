@@ -3,7 +3,7 @@ import unicode
 import extra/term_ui as ui
 import extra/tui { Style }
 import ./days { Day }
-import ./rooms { Beds, Name, Needs, RoomId, Rooms, Stairs, max_beds, room_count }
+import ./rooms { Beds, Floor, Name, Needs, Room, RoomId, Rooms, Stairs, max_beds, room_count }
 import ./stays { Visit }
 
 pub type Answer = typing | submitted | canceled
@@ -75,6 +75,35 @@ pub fn StayForm.show(edit self, rooms: Rooms, mistake: Str) -> Answer {
 fn StayForm.dates_in_words(self) -> Text {
   (arrival, departure) = @dates() catch _ { return "" }
   "{days.long(arrival)} – {days.long(departure)}"
+}
+
+pub data RoomForm { id: RoomId, name: Text, floor: Floor, beds: Beds }
+
+pub fn RoomForm.new(id: RoomId, room: Room) -> RoomForm {
+  RoomForm { id, name: room.name, floor: room.floor, beds: room.beds }
+}
+
+pub fn RoomForm.room(self, rooms: Rooms) -> Room {
+  name = Name.of(unicode.trim(@name)) else fail Mistake { message: "Write the room's name." }
+  if @beds.count() == 0 { fail Mistake { message: "A room needs at least one bed." } }
+
+  // Rooms are promised by name.
+  for id, other in rooms {
+    if id != @id and unicode.name_key(other.name) == unicode.name_key(name) {
+      fail Mistake { message: "Another room is called {other.name}." }
+    }
+  }
+
+  Room { name, floor: @floor, beds: @beds }
+}
+
+pub fn RoomForm.show(edit self, mistake: Str) -> Answer {
+  dialog("Describe the room", mistake, () => {
+    text_field("Name", edit @name)
+    label = "{@floor.label}, {@floor.flights.with_noun("flight", "flights")} up"
+    @floor = Floor.all[choice_field("Floor", label, Int(@floor), Floor.all.size)]
+    bed_fields(edit @beds)
+  })
 }
 
 fn dialog(title: Str, mistake: Str, fields: fn()) -> Answer {

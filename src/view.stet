@@ -3,7 +3,7 @@ import extra/term_ui as ui
 import extra/tui { Run, Style }
 import ./app { App, Question }
 import ./days { Day }
-import ./forms { StayForm }
+import ./forms { RoomForm, StayForm }
 import ./housekeeping
 import ./lanes { Chart, Look }
 import ./proposal { Proposal }
@@ -18,6 +18,7 @@ const browsing_keys: List<(Text, Text)> = [
   ("pgup/dn", "4 weeks"),
   ("t", "today"),
   ("h", "housekeeping"),
+  ("r", "room"),
   ("q", "quit"),
 ]
 
@@ -43,6 +44,7 @@ pub fn show(edit app: App, today: Day) {
     match app.mode {
       :browsing => browse(edit app)
       :typing_stay(form) => stay_form(edit app, form)
+      :typing_room(form) => room_form(edit app, form)
       :approving(offer, _) => approval(edit app, offer)
       :confirming(question) => confirmation(edit app, question)
       :housekeeping => housekeeping_list(edit app)
@@ -104,6 +106,7 @@ fn browse(edit app: App) {
   if ui.is_pressed(:char('x'), help: "cancel") { app.start_cancel() }
   if ui.is_pressed(:char('u'), help: "undo") { app.undo() }
   if ui.is_pressed(:char('h')) { app.mode = :housekeeping }
+  if ui.is_pressed(:char('r')) { app.start_room() }
   if ui.is_pressed(:char('q')) { ui.quit() }
   footer(app, browsing_keys)
 }
@@ -114,6 +117,16 @@ fn stay_form(edit app: App, take form: StayForm) {
   match answer {
     :typing => {}
     :submitted => app.submit_stay(form)
+    :canceled => app.go_back()
+  }
+}
+
+fn room_form(edit app: App, take form: RoomForm) {
+  answer = form.show(app.notice?.text else "")
+  app.mode = :typing_room(form)
+  match answer {
+    :typing => {}
+    :submitted => app.submit_room(form)
     :canceled => app.go_back()
   }
 }

@@ -225,3 +225,13 @@ test "the housekeeping list follows an approved chain, and is printed to a file"
   Fs.free_bytes = 0
   expect desk.press(left + "p").contains("Not printed")
 }
+
+test "a room is renamed and refitted, unless that would fail a guest" {
+  var desk = Desk()
+  expect desk.press("r\x15OLIVE\r").contains("Another room is called Olive.")
+  expect desk.press("\x15\r").contains("Write the room's name.")
+  expect desk.press("Rose{down}{right}\r").contains("Haddad (11 Mar – 14 Mar) needs 1 single, no")
+  expect desk.press("{left}{down}{left}\r").contains("A room needs at least one bed.")
+  expect desk.press("{right}{right}\r").contains("▸ Rose       0↑2D")
+  expect storage.load(folder) == desk.app.book.value
+}
