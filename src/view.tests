@@ -1,5 +1,6 @@
 // A Session runs the view with no terminal.
 import io
+import random
 import system { FakeDisk }
 import ./book { Book }
 import ./fixtures { book_of, couple, jasmine, march, olive, stay }
@@ -234,4 +235,80 @@ test "a room is renamed and refitted, unless that would fail a guest" {
   expect desk.press("{left}{down}{left}\r").contains("A room needs at least one bed.")
   expect desk.press("{right}{right}\r").contains("▸ Rose       0↑2D")
   expect storage.load(folder) == desk.app.book.value
+}
+
+// Whole gestures as well as single keys, so that a random run gets through the forms.
+const gestures: List<Text> = [
+  up,
+  down,
+  left,
+  right,
+  "\r",
+  escape,
+  "y",
+  "y",
+  "y",
+  "m",
+  "my",
+  "p",
+  "i",
+  "o",
+  "x",
+  "u",
+  "h",
+  "r",
+  "e",
+  "t",
+  "[",
+  "]",
+  "e\t\t\x157\r",
+  "n李 Wei\t\t2\r",
+  "nVisser\t\t5\r",
+  "nAmal\t\t3{down.repeat(4)}{right}\r",
+]
+
+test "whatever is pressed, the file has what's shown and pinned guests stay put" (seed: u64) {
+  set_time_limit(120s)
+  var rng = random.new(seed), desk = Desk()
+  storage.save(folder, desk.app.book)
+  for _ in 0..40 {
+    (before, keys) = (desk.app.book, gestures[rng.below(gestures.size)])
+    if rng.below(15) == 0 { desk.today += 1 }
+    _ = desk.press(keys)
+    after = desk.app.book
+    if after == before { continue }
+
+    // Loading checks the whole book for clashes and unsuitable rooms.
+    expect storage.load(folder) == after.value
+    if after.stays.size < before.stays.size or keys == "u" { continue }
+    for index, was in before.stays {
+      if was.is_promised or was.status is not :booked { expect after.stays[index].room == was.room }
+    }
+  }
+}
+
+test "every screen is drawn at any size, and at the ends of the calendar" {
+  var desk = Desk(size: each((1, 1), (21, 5), (40, 16), (200, 60)))
+  desk.app.go_to(
+    days.parse(each("0000-01-01", "2027-03-01", "9999-12-31")) else panic("it's a date")
+  )
+  for keys in [
+    left,
+    right,
+    "]",
+    "[",
+    "h",
+    escape,
+    "r",
+    escape,
+    "nA\t\t1\r",
+    "y",
+    escape,
+    "x",
+    "n",
+  ] {
+    _ = desk.press(keys)
+  }
+
+  expect desk.app.book.stays.size >= 16
 }
