@@ -110,6 +110,12 @@ pub fn plan(book: Book, request: Request, choice: RoomId?, today: Day) -> Plan {
     }
   }
 
+  // A promised room is the one that's booked, and the promise is recorded.
+  claim if succeeds and request is :inquiry(_, some(room)) {
+    result.after.stays[book.stays.size].room == room
+      and result.after.stays[book.stays.size].is_promised
+  }
+
   // An inquiry is booked for just the visit that was asked for.
   claim if succeeds and request is :inquiry(asked, _) {
     result.after.stays.size == book.stays.size + 1
@@ -131,11 +137,12 @@ pub fn plan(book: Book, request: Request, choice: RoomId?, today: Day) -> Plan {
   chosen = search.cheapest_rooms(slots) catch stuck { fail Obstacle.stuck(stuck.day) }
 
   steps = steps_in_order(book, chosen, subject, visit)
+  subject_room = only_room else chosen[subject]
   var moves = steps.map(step => Move { stay: step.index, to: step.to })
-  if home is not none { moves.push(Move { stay: subject, to: chosen[subject] }) }
+  if home is not none { moves.push(Move { stay: subject, to: subject_room }) }
 
   var after = copy book
-  after.apply(Chain { goal: request.goal(chosen[subject]), moves }) catch _ {
+  after.apply(Chain { goal: request.goal(subject_room), moves }) catch _ {
     panic("the search proposed a chain that breaks a rule")
   }
 

@@ -170,7 +170,8 @@ test "a plan exists just when the model finds one, and has as few moves" (seed: 
   found: Plan? = plan(book, request, choice, march(1)) catch _ { none }
   fewest = fewest_moves(wishes, [])
   expect (found is none) == (fewest is none)
-  after = (found else return).after.stays
+  offered = found else return
+  after = offered.after.stays
   var moved = 0
   for i, wish in wishes {
     expect wish.allowed.has(after[i].room)
@@ -178,4 +179,14 @@ test "a plan exists just when the model finds one, and has as few moves" (seed: 
   }
 
   expect fewest == moved
+
+  // The steps that the host is shown are just the moves that would happen.
+  for i, before in book.stays {
+    shown = offered.steps.filter(step => step.index == i).map(step => step.to)
+    expect if i == offered.subject or after[i].room == before.room {
+      shown.is_empty()
+    } else {
+      shown == [after[i].room]
+    }
+  }
 }

@@ -60,6 +60,11 @@ pub fn Room.suits(self, needs: Needs) -> Bool {
     2 * needs.beds.doubles + needs.beds.singles <= 2 * @beds.doubles + @beds.singles
   }
 
+  claim if result { needs.beds.doubles <= @beds.doubles }
+  claim if result {
+    needs.beds.doubles + needs.beds.singles <= @beds.doubles + @beds.singles
+  }
+
   claim if result and needs.stairs is :no_stairs { @floor is :courtyard }
   claim if result and needs.stairs is :one_flight { @floor is not :roof }
 
