@@ -113,14 +113,7 @@ fn Chain.outcome(self, before: [Stay]) -> List<Stay> {
   }
 
   var after = copy before
-  for done, move in @moves {
-    invariant after.size == before.size
-    invariant every i in 0..before.size {
-      after[i] == Stay { ..before[i], room: room_after(@moves[..done], i, before[i].room) }
-    }
-
-    after[move.stay].room = move.to
-  }
+  for move in @moves { after[move.stay].room = move.to }
 
   match @goal {
     :add(stay) => after.push(stay)
@@ -143,7 +136,6 @@ pub fn Book.apply(edit self, chain: Chain) {
 
   after = chain.outcome(@stays)
   for index, stay in after {
-    invariant every i in 0..index { is_suited(@rooms, after[i]) }
     invariant every i in 0..index {
       (i < @stays.size and after[i] == @stays[i])
         or every j in 0..after.size { j == i or are_apart(after[i], after[j]) }

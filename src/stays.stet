@@ -20,11 +20,6 @@ pub fn Visit.overlaps(self, other: Visit) -> Bool {
   // Two visits overlap just when there's a night that both spend here.
   claim result == any night: Int { @covers(night) and other.covers(night) }
 
-  spec first = max(@arrival, other.arrival)
-  prove if @arrival < other.departure and other.arrival < @departure {
-    @covers(first) and other.covers(first)
-  }
-
   @arrival < other.departure and other.arrival < @departure
 }
 
