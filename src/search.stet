@@ -4,7 +4,6 @@
 // earlier ones is the day on which each room comes free, so of the ways that agree on those days it
 // keeps only the cheapest. Seven rooms allow at most 7! = 5,040 such ways at a time, so the search
 // can be exhaustive and still take time in proportion to the number of ranges.
-import arrays
 import ./days { Day }
 import ./rooms { RoomId, room_count }
 
@@ -54,7 +53,8 @@ fn extend(ways: [(FreeFrom, Size)], slot: Slot) -> Map<FreeFrom, Way> {
       cost = cost_so_far + (slot.costs[room] else continue)
 
       // It no longer matters how long a free room has been free, and forgetting that merges ways.
-      var next: FreeFrom = arrays.map(free_from, day => max(day, slot.arrival))
+      var next = free_from
+      for edit day in next { day = max(day, slot.arrival) }
       next[room] = slot.departure
 
       way = Way { cost, choice: Choice { room, follows } }
