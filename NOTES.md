@@ -14,6 +14,7 @@
 5. A chain never changes anyone's dates, and never loses a stay.
 6. Nothing changes until the host approves it, and then exactly what was shown happens.
 7. I never turn a guest away when some chain would have made room, and never move more guests than I have to.
+8. Two guests are never checked in to the same room at once, whatever their dates.
 
 ## Other rules
 - A spare double bed can serve as a single. Two singles never count as a double.

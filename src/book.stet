@@ -9,6 +9,8 @@ pub type Book { pub readonly rooms: Rooms, pub readonly stays: List<Stay> }
   claim has_no_clash(@stays)
   // Everyone who hasn't left yet has a room that suits them.
   claim suits_everyone(@rooms, @stays)
+  // Two guests are never checked in to the same room, whatever their dates.
+  claim has_no_shared_key(@stays)
   // Guests who have checked in or were promised a room are never moved. A cancellation shifts the
   // stays' positions, so `cancel` has a claim of its own.
   claim every method except [cancel] { keeps_pinned(old @stays, @stays) }
@@ -20,6 +22,16 @@ spec fn are_apart(a: Stay, b: Stay) -> Bool {
 spec fn has_no_clash(stays: [Stay]) -> Bool {
   every i in 0..stays.size {
     every j in 0..stays.size { i == j or are_apart(stays[i], stays[j]) }
+  }
+}
+
+spec fn share_a_key(a: Stay, b: Stay) -> Bool {
+  a.room == b.room and a.status is :checked_in and b.status is :checked_in
+}
+
+spec fn has_no_shared_key(stays: [Stay]) -> Bool {
+  every i in 0..stays.size {
+    every j in 0..stays.size { i == j or not share_a_key(stays[i], stays[j]) }
   }
 }
 
@@ -49,13 +61,21 @@ pub type Goal =
 pub data Chain { goal: Goal, moves: List<Move> }
 
 // Why a change would break a rule.
-pub type Refusal = pinned(Stay) | unsuitable(Stay) | clash(Stay, Stay)
+pub type Refusal = pinned(Stay) | unsuitable(Stay) | clash(Stay, Stay) | both_checked_in(Stay, Stay)
 
 pub fn Refusal.explain(self) -> Text {
   match self {
     :pinned(stay) => "{stay.visit.title()} can't be moved."
     :unsuitable(stay) => "{stay.visit.title()} needs {stay.visit.needs.describe()}."
     :clash(stay, other) => "{stay.visit.title()} and {other.visit.title()} would share a room."
+    :both_checked_in(stay, other) =>
+      "{stay.visit.title()} and {other.visit.title()} can't both be checked in to one room."
+  }
+}
+
+spec fn is_clear_of_others(stays: [Stay], index: Int) -> Bool {
+  every j in 0..stays.size {
+    j == index or (are_apart(stays[index], stays[j]) and not share_a_key(stays[index], stays[j]))
   }
 }
 
@@ -63,9 +83,7 @@ pub fn Refusal.explain(self) -> Text {
 fn check_stay(rooms: Rooms, stays: [Stay], index: Size) {
   require index < stays.size
 
-  claim succeeds
-    == (is_suited(rooms, stays[index])
-      and every j in 0..stays.size { j == index or are_apart(stays[index], stays[j]) })
+  claim succeeds == (is_suited(rooms, stays[index]) and is_clear_of_others(stays, index))
 
   stay = stays[index]
   if stay.status is not :checked_out and not rooms[stay.room].suits(stay.visit.needs) {
@@ -73,14 +91,19 @@ fn check_stay(rooms: Rooms, stays: [Stay], index: Size) {
   }
 
   for at, other in stays {
-    if at != index and stay.clashes_with(other) { fail Refusal.clash(stay, other) }
+    if at == index or other.room != stay.room { continue }
+    if stay.visit.overlaps(other.visit) { fail Refusal.clash(stay, other) }
+    if stay.status is :checked_in and other.status is :checked_in {
+      fail Refusal.both_checked_in(stay, other)
+    }
   }
 }
 
 pub fn Book.empty(take rooms: Rooms) -> Book { Book { rooms, stays: [] } }
 
 pub fn Book.new(take rooms: Rooms, take stays: List<Stay>) -> Book {
-  claim succeeds == (has_no_clash(stays) and suits_everyone(rooms, stays))
+  claim succeeds
+    == (has_no_clash(stays) and has_no_shared_key(stays) and suits_everyone(rooms, stays))
   claim if succeeds { result.rooms == rooms and result.stays == stays }
 
   for index in 0..stays.size { check_stay(rooms, stays, index) }
@@ -131,14 +154,14 @@ pub fn Book.apply(edit self, chain: Chain) {
   claim @rooms == old @rooms
   claim succeeds
     == (has_no_clash(wanted)
+      and has_no_shared_key(wanted)
       and suits_everyone(@rooms, wanted)
       and keeps_pinned(old @stays, wanted))
 
   after = chain.outcome(@stays)
   for index, stay in after {
     invariant every i in 0..index {
-      (i < @stays.size and after[i] == @stays[i])
-        or every j in 0..after.size { j == i or are_apart(after[i], after[j]) }
+      (i < @stays.size and after[i] == @stays[i]) or is_clear_of_others(after, i)
     }
 
     invariant every i in 0..min(index, @stays.size) {

@@ -1,5 +1,5 @@
 import ./fixtures {
-  atlas, book_of, checked_in, jasmine, mint, olive, promised, saffron, stay, visit,
+  atlas, book_of, checked_in, jasmine, march, mint, olive, promised, saffron, stay, visit,
 }
 
 fn rooms_of(book: Book) -> List<RoomId> { book.stays.map(each_stay => each_stay.room) }
@@ -47,4 +47,17 @@ test "a guest can stay longer only if the next one is moved" {
 test "a book can't begin with a clash" {
   stays: List<Stay> = [stay("Amal", jasmine, 1, 4), stay("Bo", jasmine, 3, 6)]
   expect Book(rooms.starting_rooms(), stays) fails :clash(_, _)
+}
+
+test "two guests can't be checked in to one room, even for different nights" {
+  (first, second) = (checked_in(stay("Amal", jasmine, 5, 7)), stay("Bo", jasmine, 7, 11))
+  expect Book(rooms.starting_rooms(), [first, checked_in(second)]) fails :both_checked_in(_, _)
+
+  var book = book_of([first])
+  expect book.apply(Chain { goal: :add(checked_in(second)), moves: [] }) fails :both_checked_in(
+    _, _,
+  )
+  book.apply(Chain { goal: :add(second), moves: [] })
+  expect book.check_in(1, march(7)) fails :occupied(_)
+  expect book.stays == [first, second]
 }

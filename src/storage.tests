@@ -26,8 +26,8 @@ test "any book reads back the same" (stays: List<Stay>) {
 }
 
 // Why the file is refused once this text in it has been replaced.
-fn reason_after_edit(from: Str, to: Str) -> Text {
-  _ = decode(encode(two_stays()).replace(from, to)) catch e { return e.reason }
+fn reason_after_edit(from: Str, to: Str, book: Book = two_stays()) -> Text {
+  _ = decode(encode(book).replace(from, to)) catch e { return e.reason }
   "accepted"
 }
 
@@ -39,4 +39,10 @@ test "a file that was edited to break a rule is refused" {
   expect reason_after_edit("2027-03-06", "2027-03-03").contains("at least one night")
   expect reason_after_edit(`"Bo"`, `" "`).contains("can't be blank")
   expect reason_after_edit(`"room": 1`, `"room": 1, "phone": 5`).contains("isn't known")
+}
+
+test "a file with two guests checked in to one room is refused" {
+  book = book_of([checked_in(stay("A", jasmine, 5, 7)), stay("B", jasmine, 7, 11)])
+  expect reason_after_edit(`"booked"`, `"checked_in"`, book)
+    == "A (5 Mar – 7 Mar) and B (7 Mar – 11 Mar) can't both be checked in to one room."
 }
