@@ -1,6 +1,6 @@
 // The book of stays. Every change goes through this module, which keeps the house's rules.
 import ./days { Day }
-import ./rooms { Room, RoomId, Rooms }
+import ./rooms { Room, RoomId, Rooms, room_count }
 import ./stays { Stay, Visit }
 
 // A stay is known by its position in `stays`.
@@ -14,6 +14,8 @@ pub type Book { pub readonly rooms: Rooms, pub readonly stays: List<Stay> }
   // Guests who have checked in or were promised a room are never moved. A cancellation shifts the
   // stays' positions, so `cancel` has a claim of its own.
   claim every method except [cancel] { keeps_pinned(old @stays, @stays) }
+  // Nothing that's done to a stay changes a room's name, floor or beds.
+  claim every method except [set_room] { @rooms == old @rooms }
 
 spec fn are_apart(a: Stay, b: Stay) -> Bool {
   a.room != b.room or a.visit.departure <= b.visit.arrival or b.visit.departure <= a.visit.arrival
@@ -191,6 +193,8 @@ pub fn Book.cancel(edit self, index: Size) {
 pub fn Book.set_promise(edit self, index: Size, is_promised: Bool) {
   require index < @stays.size
 
+  claim @stays == (old @stays).with_item_at(index, Stay { ..old @stays[index], is_promised })
+
   @stays[index].is_promised = is_promised
 }
 
@@ -211,6 +215,18 @@ pub fn Book.check_in(edit self, index: Size, today: Day) {
     }
   }
 
+  // A guest who is due is always let into a room that nobody has, and only their status changes.
+  spec was = old @stays[index]
+  claim succeeds
+    == (was.status is :booked
+      and was.visit.arrival <= today
+      and not (old @stays).any(other => other.room == was.room and other.status is :checked_in))
+  claim if succeeds {
+    @stays == (old @stays).with_item_at(index, Stay { ..was, status: :checked_in })
+  }
+
+  claim if fails { @stays == old @stays }
+
   stay = @stays[index]
   if stay.status is not :booked { fail CheckInRefusal.not_booked }
   if today < stay.visit.arrival { fail CheckInRefusal.too_early }
@@ -221,6 +237,11 @@ pub fn Book.check_in(edit self, index: Size, today: Day) {
 pub fn Book.check_out(edit self, index: Size, today: Day) {
   require index < @stays.size
 
+  // Only this stay changes, and only in its status and the nights that it gives up.
+  spec was = old @stays[index]
+  spec visit = Visit { ..was.visit, departure: was.visit.departure_if_leaving(today) }
+  claim @stays == (old @stays).with_item_at(index, Stay { ..was, visit, status: :checked_out })
+
   @stays[index].visit.departure = @stays[index].visit.departure_if_leaving(today)
   @stays[index].status = :checked_out
 }
@@ -228,6 +249,13 @@ pub fn Book.check_out(edit self, index: Size, today: Day) {
 // Changes a room's description, unless it would no longer suit somebody who has it.
 pub fn Book.set_room(edit self, id: RoomId, take room: Room) {
   claim @stays == old @stays
+  claim every other in 0..room_count {
+    @rooms[other] == if succeeds and other == id { room } else { (old @rooms)[other] }
+  }
+
+  claim fails == any stay in @stays {
+    stay.room == id and stay.status is not :checked_out and not room.suits(stay.visit.needs)
+  }
 
   for stay in @stays {
     if stay.room == id and stay.status is not :checked_out and not room.suits(stay.visit.needs) {

@@ -68,6 +68,12 @@ pub fn Room.suits(self, needs: Needs) -> Bool {
   claim if result and needs.stairs is :no_stairs { @floor is :courtyard }
   claim if result and needs.stairs is :one_flight { @floor is not :roof }
 
+  // A room that has the beds is ruled out only by its stairs.
+  claim if @has_beds_for(needs.beds) and not result {
+    (needs.stairs is :no_stairs and @floor is not :courtyard)
+      or (needs.stairs is :one_flight and @floor is :roof)
+  }
+
   @has_beds_for(needs.beds) and @floor.flights <= needs.stairs.max_flights
 }
 

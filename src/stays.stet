@@ -14,7 +14,14 @@ pub fn Visit.nights(self) -> Int { @departure - @arrival }
 pub fn Visit.covers(self, night: Int) -> Bool { @arrival <= night < @departure }
 
 // Leaving early gives up the remaining nights, though never the first.
-pub fn Visit.departure_if_leaving(self, today: Day) -> Day { today.clamp(@arrival + 1, @departure) }
+pub fn Visit.departure_if_leaving(self, today: Day) -> Day {
+  // The stay keeps its first night and those that have been slept, and gains none.
+  claim every night: Int {
+    (@arrival <= night < result) == (@covers(night) and (night == @arrival or night < today))
+  }
+
+  today.clamp(@arrival + 1, @departure)
+}
 
 pub fn Visit.overlaps(self, other: Visit) -> Bool {
   // Two visits overlap just when there's a night that both spend here.
