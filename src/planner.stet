@@ -98,7 +98,10 @@ fn Request.goal(self, room: RoomId) -> Goal {
 // and otherwise the room that's easiest to open.
 pub fn plan(book: Book, request: Request, choice: RoomId?, today: Day) -> Plan {
   // Nobody is lost, and nobody's dates change but those that the host has asked to amend.
-  claim if succeeds { result.after.stays.size >= book.stays.size }
+  claim if succeeds {
+    result.after.stays.size == book.stays.size + if request is :inquiry(_, _) { 1 } else { 0 }
+  }
+
   claim if succeeds {
     every i in 0..book.stays.size {
       result.after.stays[i].visit
@@ -110,16 +113,33 @@ pub fn plan(book: Book, request: Request, choice: RoomId?, today: Day) -> Plan {
     }
   }
 
+  // Approval saves `after` whole, so the rooms, promises and statuses in it have to be as they
+  // were, and guests who have checked in or were promised a room have to keep it.
+  claim if succeeds { result.after.rooms == book.rooms }
+  claim if succeeds {
+    every i, was in book.stays {
+      result.after.stays[i].is_promised == was.is_promised
+        and result.after.stays[i].status == was.status
+    }
+  }
+
+  claim if succeeds {
+    every i, was in book.stays {
+      if was.is_promised or was.status is not :booked { result.after.stays[i].room == was.room }
+    }
+  }
+
   // A promised room is the one that's booked, and the promise is recorded.
   claim if succeeds and request is :inquiry(_, some(room)) {
     result.after.stays[book.stays.size].room == room
       and result.after.stays[book.stays.size].is_promised
   }
 
-  // An inquiry is booked for just the visit that was asked for.
-  claim if succeeds and request is :inquiry(asked, _) {
-    result.after.stays.size == book.stays.size + 1
-      and result.after.stays[book.stays.size].visit == asked
+  // An inquiry is booked for just the visit that was asked for, with no promise that wasn't made.
+  claim if succeeds and request is :inquiry(asked, promised) {
+    result.after.stays[book.stays.size].visit == asked
+      and result.after.stays[book.stays.size].status is :booked
+      and result.after.stays[book.stays.size].is_promised == (promised is not none)
   }
 
   (subject, visit) = (request.subject(book), request.visit(book))
