@@ -114,6 +114,9 @@ pub fn Book.new(take rooms: Rooms, take stays: List<Stay>) -> Book {
 
 // The room that the moves give a stay, which is `room` if none of them names it.
 spec fn room_after(moves: [Move], stay: Int, room: Int) -> Int {
+  claim (result == room and every move in moves { move.stay != stay })
+    or any move in moves { move.stay == stay and move.to == result }
+
   last = moves.last() else return room
   if last.stay == stay { last.to } else { room_after(moves[..moves.size - 1], stay, room) }
 }

@@ -19,6 +19,16 @@ pub data Step { index: Size, stay: Stay, to: RoomId, makes_way_for: Size }
 // other guests, and each comes after the one that it makes way for.
 pub data Plan { after: Frozen<Book>, subject: Size, steps: List<Step> }
 
+// Each step is about a different stay of the book, and none is about the subject.
+spec fn are_of_other_stays(steps: [Step], book: Book, subject: Int) -> Bool {
+  every at, step in steps {
+    step.index != subject
+      and step.index < book.stays.size
+      and step.stay == book.stays[step.index]
+      and every earlier in 0..at { steps[earlier].index != step.index }
+  }
+}
+
 // Why there's no chain.
 pub type Obstacle =
   | unsuitable  // no room that the subject could have suits it
@@ -142,6 +152,27 @@ pub fn plan(book: Book, request: Request, choice: RoomId?, today: Day) -> Plan {
       and result.after.stays[book.stays.size].is_promised == (promised is not none)
   }
 
+  // The steps that the host is shown all happen, and nobody else but the subject is moved.
+  claim if succeeds {
+    result.subject == match request {
+      :inquiry(_, _) => book.stays.size
+      :amend(index, _) | :move(index) => index
+    }
+  }
+
+  claim if succeeds { are_of_other_stays(result.steps, book, result.subject) }
+  claim if succeeds {
+    every step in result.steps { result.after.stays[step.index].room == step.to }
+  }
+
+  claim if succeeds {
+    every i, was in book.stays {
+      i == result.subject
+        or result.after.stays[i].room == was.room
+        or any step in result.steps { step.index == i }
+    }
+  }
+
   (subject, visit) = (request.subject(book), request.visit(book))
   home = book.stays.get(subject)?.room
   only_room = request.fixed_room(book, today) else choice
@@ -191,10 +222,18 @@ fn plain_obstacle(book: Book, slots: [Slot], subject: Size, today: Day) -> Obsta
 
 // Follows the chain from the subject, to those it displaces, to those that they displace.
 fn steps_in_order(book: Book, chosen: [RoomId], subject: Size, visit: Visit) -> List<Step> {
+  claim are_of_other_stays(result, book, subject)
+
   var steps = List<Step>(), placed: List<Stay> = [Stay { visit, room: chosen[subject] }]
   var indexes: List<Size> = [subject], next = 0
   while next < placed.size {
+    invariant are_of_other_stays(steps, book, subject)
+    invariant indexes.has(subject) and every step in steps { indexes.has(step.index) }
+
     for index, stay in book.stays {
+      invariant are_of_other_stays(steps, book, subject)
+      invariant indexes.has(subject) and every step in steps { indexes.has(step.index) }
+
       if stay.clashes_with(placed[next]) and not indexes.has(index) {
         steps.push(Step { index, stay, to: chosen[index], makes_way_for: indexes[next] })
         placed.push(Stay { ..stay, room: chosen[index] })
