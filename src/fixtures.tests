@@ -1,7 +1,8 @@
-// Short ways to write rooms, visits and stays in tests.
-import ./book { Book }
+// Short ways to write rooms, visits and stays in tests, and to draw them at random.
+import random
+import ./book { Book, Chain }
 import ./days { Day }
-import ./rooms { Beds, Needs, RoomId }
+import ./rooms { Beds, Floor, Needs, RoomId, Rooms, Stairs, room_count }
 import ./stays { Stay, Visit }
 
 pub const jasmine: RoomId = 0
@@ -28,7 +29,63 @@ pub fn stay(guest: Str, room: RoomId, arrival: Int, departure: Int, needs: Needs
 
 pub fn promised(take stay: Stay) -> Stay { Stay { ..stay, is_promised: true } }
 pub fn checked_in(take stay: Stay) -> Stay { Stay { ..stay, status: :checked_in } }
+pub fn checked_out(take stay: Stay) -> Stay { Stay { ..stay, status: :checked_out } }
 
 pub fn book_of(take stays: List<Stay>) -> Book {
   Book(rooms.starting_rooms(), stays) catch _ { panic("the test's stays break a rule") }
+}
+
+// The starting rooms, or as often a house whose floors and beds are all drawn anew.
+fn random_rooms(edit rng: random.Rng) -> Rooms {
+  var house = rooms.starting_rooms()
+  if rng.below(2) == 0 { return house }
+  for edit room in house {
+    doubles = rng.below(3)
+    room.beds = Beds { doubles, singles: rng.below(3) + if doubles == 0 { 1 } else { 0 } }
+    room.floor = Floor.all[rng.below(3)]
+  }
+
+  house
+}
+
+// It begins between `march(0)` and `march(7)`, and lasts up to four nights.
+pub fn random_visit(edit rng: random.Rng, guest: Str) -> Visit {
+  arrival = rng.below(8)
+  beds = [
+    couple.beds,
+    couple.beds,
+    solo.beds,
+    solo.beds,
+    Beds { doubles: 1, singles: 1 },
+    Beds { doubles: 0, singles: 2 },
+    Beds { doubles: 1 + rng.below(2), singles: rng.below(3) },
+  ][rng.below(7)]
+  stairs = [Stairs.no_stairs, :one_flight, :one_flight, :no_trouble][rng.below(4)]
+  visit(guest, arrival, arrival + 1 + rng.below(4), Needs { beds, stairs })
+}
+
+// It has at least one stay, and every guest has a different name.
+pub fn random_book(edit rng: random.Rng, max_stays: Int) -> Book {
+  var book = Book.empty(random_rooms(edit rng))
+  size = 1 + max(rng.below(max_stays), rng.below(max_stays))
+
+  // Long chains need a book in which few guests are pinned.
+  rarity = [5, 10, 40][rng.below(3)]
+  for _ in 0..400 {
+    if book.stays.size == size { break }
+    added = Stay {
+      visit: random_visit(edit rng, "Guest{book.stays.size}"),
+      room: rng.below(room_count),
+      is_promised: rng.below(rarity) == 0,
+      status: match rng.below(rarity) {
+        0 => :checked_in
+        1 => :checked_out
+        else => :booked
+      },
+    }
+
+    book.apply(Chain { goal: :add(added), moves: [] }) catch _ { continue }
+  }
+
+  book
 }

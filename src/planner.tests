@@ -1,9 +1,9 @@
 import random
 import ./fixtures {
-  atlas, book_of, cedar, checked_in, couple, indigo, jasmine, march, mint, olive, promised, saffron,
-  solo, stay, visit,
+  atlas, book_of, cedar, checked_in, checked_out, couple, indigo, jasmine, march, mint, olive,
+  promised, random_book, random_visit, saffron, solo, stay, visit,
 }
-import ./rooms { Beds, Stairs }
+import ./rooms { Beds, Floor, Rooms }
 
 const frail = Needs { ..couple, stairs: :no_stairs }
 const frail_trio = Needs { beds: Beds { doubles: 1, singles: 1 }, stairs: :no_stairs }
@@ -37,6 +37,17 @@ test "a chain is listed in the order that guests are displaced" {
     == "Jasmine, Amal to Olive, Bo to Cedar"
 }
 
+test "any amount of waste is better than one more move" {
+  var book = book_of([stay("Amal", jasmine, 1, 4)])
+  book.set_room(olive, Room {
+    name: "Hall",
+    floor: :courtyard,
+    beds: Beds { doubles: 9, singles: 9 },
+  })
+
+  expect outline(book, :inquiry(visit("New", 2, 5, frail), none)) == "Hall"
+}
+
 test "a move into a taken room can be a swap" {
   book = book_of([stay("Amal", jasmine, 1, 4, frail), stay("Bo", olive, 2, 6, frail)])
   expect outline(book, :move(0)) == "Olive, Bo to Jasmine"
@@ -47,9 +58,10 @@ test "a guest who has checked in stays longer in the same room" {
   expect outline(book, :amend(0, visit("Amal", 1, 5))) == "Jasmine, Bo to Atlas"
 }
 
-test "guests who are checked in, promised or overdue hold their room" {
+test "guests who are checked in or out, promised or overdue hold their room" {
   holder = each(
     checked_in(stay("Amal", cedar, 1, 4)),
+    checked_out(stay("Amal", cedar, 1, 4)),
     promised(stay("Amal", cedar, 1, 4)),
     stay("Amal", cedar, 0, 4),
   )
@@ -79,106 +91,112 @@ fn model_fits(room: Room, needs: Needs) -> Bool {
   can_climb and spare_doubles >= 0 and room.beds.singles + spare_doubles >= needs.beds.singles
 }
 
-// A stay to place: the rooms that it may have, and the one that it has now.
-data Wish { visit: Visit, allowed: List<RoomId>, home: RoomId? }
-
-fn fewest_moves(wishes: [Wish], chosen: List<RoomId>) -> Int? {
-  wish = wishes.get(chosen.size) else return 0
-  wish.allowed
-    .filter_map(room => {
-      if not model_fits(rooms.starting_rooms()[room], wish.visit.needs) { return none }
-      for night in wish.visit.arrival..wish.visit.departure {
-        for i, taken in chosen {
-          if taken == room and wishes[i].visit.arrival <= night < wishes[i].visit.departure {
-            return none
-          }
-        }
-      }
-
-      (try fewest_moves(wishes, chosen + [room]))
-        + if wish.home is none or wish.home == room { 0 } else { 1 }
-    })
-    .min()
+// The places to sleep that go unused, and the flights that the party could have climbed besides.
+fn model_waste(room: Room, needs: Needs) -> Int {
+  spare = 2 * (room.beds.doubles - needs.beds.doubles) + room.beds.singles - needs.beds.singles
+  higher = Floor.all.count(
+    floor => Int(floor) > Int(room.floor) and model_fits(Room { ..room, floor }, needs)
+  )
+  spare + higher
 }
 
-fn random_visit(edit rng: random.Rng) -> Visit {
-  arrival = rng.below(5)
-  beds = [
-    couple.beds,
-    solo.beds,
-    Beds { doubles: 1, singles: 1 },
-    Beds { doubles: 0, singles: 2 },
-  ][rng.below(4)]
-  stairs = [Stairs.no_stairs, :one_flight, :one_flight, :no_trouble][rng.below(4)]
-  visit("Guest", arrival, arrival + 1 + rng.below(4), Needs { beds, stairs })
+// A stay to place: the rooms that it may have, and the one that it has now. Once its guest has
+// left, the room may be refitted, and needn't suit them.
+data Wish { visit: Visit, allowed: List<RoomId>, home: RoomId?, has_left: Bool = false }
+
+// The number of moves, and then the waste. The lower score is the better.
+type Score = (Int, Int)
+
+// The score once this wish has been given a room too.
+fn Wish.add_to(self, so_far: Score, house: Rooms, room: RoomId) -> Score {
+  if @home == room { return so_far }
+  (so_far.0 + if @home is none { 0 } else { 1 }, so_far.1 + model_waste(house[room], @visit.needs))
 }
 
-fn random_book(edit rng: random.Rng) -> Book {
-  var book = book_of([])
-  for _ in 0..40 {
-    if book.stays.size == 8 { break }
-    added = Stay {
-      visit: random_visit(edit rng),
-      room: rng.below(room_count),
-      is_promised: rng.below(10) == 0,
-      status: if rng.below(10) == 0 { :checked_in } else { :booked },
-    }
+fn share_a_night(a: Visit, b: Visit) -> Bool {
+  max(a.arrival, b.arrival) < min(a.departure, b.departure)
+}
 
-    book.apply(Chain { goal: :add(added), moves: [] }) catch _ { continue }
+// Tries each room for each wish, and gives a way up once it's no better than the best so far. Any
+// order would do, but it's quickest to begin with the wish that has the fewest rooms, at its home.
+fn try_all(house: Rooms, take wishes: List<Wish>, so_far: Score, edit best: Score?) {
+  evicted = wishes.count(wish => wish.home is some(home) and not wish.allowed.has(home))
+  if best is some(to_beat) and (so_far.0 + evicted, so_far.1) >= to_beat { return }
+  at = wishes.find_min_by(wish => wish.allowed.size) else {
+    best = so_far
+    return
   }
 
-  book
+  next = wishes.remove(at)
+  for room in next.allowed.sorted_by(id => next.home != id) {
+    var rest = copy wishes
+    for edit other in rest {
+      if share_a_night(next.visit, other.visit) { other.allowed.retain(id => id != room) }
+    }
+
+    try_all(house, rest, next.add_to(so_far, house, room), edit best)
+  }
 }
 
-test "a plan exists just when the model finds one, and has as few moves" (seed: u64) {
-  var rng = random.new(seed)
-  book = random_book(edit rng)
-  all_rooms: List<RoomId> = [jasmine, olive, saffron, mint, cedar, indigo, atlas]
-  choice: RoomId? = if rng.below(2) == 0 { rng.below(room_count) } else { none }
-  chosen_rooms = all_rooms.filter(room => choice is none or choice == room)
-  asked = random_visit(edit rng)
-  index = rng.below(book.stays.size)
-  subject = book.stays[index]
-  is_pinned = subject.is_promised or subject.status is :checked_in
+fn best_score(house: Rooms, take wishes: List<Wish>) -> Score? {
+  for edit wish in wishes {
+    needs = wish.visit.needs
+    if not wish.has_left { wish.allowed.retain(room => model_fits(house[room], needs)) }
+  }
 
+  var best: Score? = none
+  try_all(house, wishes, (0, 0), edit best)
+  best
+}
+
+fn wishes_for(book: Book, request: Request, choice: RoomId?, today: Day) -> List<Wish> {
+  all_rooms: List<RoomId> = [jasmine, olive, saffron, mint, cedar, indigo, atlas]
+  chosen_rooms = all_rooms.filter(room => choice is none or choice == room)
   var wishes = book.stays.map(other => {
-    is_free = not other.is_promised and other.status is :booked and other.visit.arrival >= march(1)
+    is_free = not other.is_promised and other.status is :booked and other.visit.arrival >= today
     Wish {
       visit: other.visit,
       allowed: if is_free { all_rooms } else { [other.room] },
       home: other.room,
+      has_left: other.status is :checked_out,
     }
   })
 
-  request = [Request.inquiry(asked, none), :amend(index, asked), :move(index)][rng.below(3)]
   match request {
-    :inquiry(_, _) => wishes.push(Wish { visit: asked, allowed: chosen_rooms, home: none })
-    :amend(_, _) => {
-      wishes[index].visit = asked
-      wishes[index].allowed = if is_pinned or asked.arrival < march(1) {
-        [subject.room]
-      } else {
-        chosen_rooms
-      }
+    :inquiry(asked, none) => wishes.push(Wish { visit: asked, allowed: chosen_rooms, home: none })
+    :inquiry(asked, some(room)) => wishes.push(Wish { visit: asked, allowed: [room], home: none })
+    :amend(index, asked) => {
+      subject = book.stays[index]
+      is_free = not subject.is_promised and subject.status is :booked and asked.arrival >= today
+      allowed: List<RoomId> = if is_free { chosen_rooms } else { [subject.room] }
+      wishes[index] = Wish { visit: asked, allowed, home: subject.room }
     }
-    :move(_) => {
+    :move(index) => {
+      subject = book.stays[index]
+      is_free = not subject.is_promised and subject.status is :booked
       elsewhere = chosen_rooms.filter(room => choice is not none or room != subject.room)
-      wishes[index].allowed = if is_pinned { [subject.room] } else { elsewhere }
+      allowed: List<RoomId> = if is_free { elsewhere } else { [subject.room] }
+      wishes[index] = Wish { visit: subject.visit, allowed, home: subject.room }
     }
   }
 
-  found: Plan? = plan(book, request, choice, march(1)) catch _ { none }
-  fewest = fewest_moves(wishes, [])
-  expect (found is none) == (fewest is none)
+  wishes
+}
+
+fn compare_with_model(book: Book, request: Request, choice: RoomId?, today: Day) {
+  wishes = wishes_for(book, request, choice, today)
+  best = best_score(book.rooms, wishes)
+  found: Plan? = plan(book, request, choice, today) catch _ { none }
+  expect (found is none) == (best is none)
   offered = found else return
   after = offered.after.stays
-  var moved = 0
+  var score: Score = (0, 0)
   for i, wish in wishes {
     expect wish.allowed.has(after[i].room)
-    if wish.home is some(home) and home != after[i].room { moved += 1 }
+    score = wish.add_to(score, book.rooms, after[i].room)
   }
 
-  expect fewest == moved
+  expect best == score
 
   // The steps that the host is shown are just the moves that would happen.
   for i, before in book.stays {
@@ -188,5 +206,33 @@ test "a plan exists just when the model finds one, and has as few moves" (seed: 
     } else {
       shown == [after[i].room]
     }
+  }
+
+  // Each makes way for a guest who was named before it, and who does take its room.
+  for at, step in offered.steps {
+    incomer = step.makes_way_for
+    expect incomer == offered.subject
+      or offered.steps[..at].any(earlier => earlier.index == incomer)
+    expect after[incomer].clashes_with(step.stay)
+  }
+}
+
+test "a plan exists just when the model finds one, with as few moves and as little waste" (
+  seed: u64,
+) {
+  set_time_limit(120s)
+  var rng = random.new(seed)
+  book = random_book(edit rng, 18)
+  for _ in 0..20 {
+    (asked, index) = (random_visit(edit rng, "New"), rng.below(book.stays.size))
+    request = [
+      Request.inquiry(asked, none),
+      :inquiry(asked, rng.below(room_count)),
+      :amend(index, asked),
+      :move(index),
+    ][rng.below(4)]
+
+    choice: RoomId? = if rng.below(2) == 0 { rng.below(room_count) } else { none }
+    compare_with_model(book, request, choice, march(rng.below(3)))
   }
 }
