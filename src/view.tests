@@ -3,8 +3,9 @@ import io
 import random
 import system { FakeDisk }
 import ./book { Book }
-import ./fixtures { book_of, couple, jasmine, march, olive, stay }
-import ./rooms { Needs }
+import ./fixtures { book_of, couple, jasmine, march, olive, random_book, stay }
+import ./planner { Request, Step }
+import ./rooms { Needs, RoomId, Rooms }
 import ./sample
 import ./storage
 
@@ -245,6 +246,8 @@ const gestures: List<Text> = [
   right,
   "\r",
   escape,
+  escape,
+  escape,
   "y",
   "y",
   "y",
@@ -253,7 +256,10 @@ const gestures: List<Text> = [
   "p",
   "i",
   "o",
+  "oy",
   "x",
+  "xy",
+  "u",
   "u",
   "h",
   "r",
@@ -262,27 +268,124 @@ const gestures: List<Text> = [
   "[",
   "]",
   "e\t\t\x157\r",
+  "e\t\t\x152\ry",
+  "r{down}{down}{right}\r",
+  "nBo\t\t1{down.repeat(4)}{right}{right}\ry",
+  "nCy\t\t2\ry",
   "n李 Wei\t\t2\r",
   "nVisser\t\t5\r",
   "nAmal\t\t3{down.repeat(4)}{right}\r",
 ]
 
-test "whatever is pressed, the file has what's shown and pinned guests stay put" (seed: u64) {
+fn keys_of(gesture: Str) -> List<Text> {
+  var keys = List<Text>()
+  for char in gesture.chars {
+    is_in_arrow = keys.last() is some(last) and (last == escape or last == "{escape}[")
+    if is_in_arrow { keys[keys.size - 1].push_char(char) } else { keys.push("{char}") }
+  }
+
+  keys
+}
+
+// What follows is a model of what each key does to the book. It calls none of the book's methods.
+data Contents { rooms: Rooms, stays: List<Stay> }
+
+fn contents_of(book: Book) -> Contents { Contents { rooms: book.rooms, stays: book.stays } }
+
+fn under_cursor(app: App) -> Size? {
+  app.book.stays.find_where(candidate => {
+    candidate.room == app.room and candidate.visit.arrival <= app.night < candidate.visit.departure
+  })
+}
+
+fn Contents.check_in(edit self, index: Size, today: Day) {
+  room = @stays[index].room
+  if @stays.any(other => other.room == room and other.status is :checked_in) { return }
+  edit guest = @stays[index]
+  if guest.status is :booked and guest.visit.arrival <= today { guest.status = :checked_in }
+}
+
+fn Contents.check_out(edit self, index: Size, today: Day) {
+  edit guest = @stays[index]
+  guest.status = :checked_out
+  if today < guest.visit.departure { guest.visit.departure = max(today, guest.visit.arrival + 1) }
+}
+
+// The subject goes to `lane`, which is where the cursor shows it.
+fn Contents.approve(edit self, request: Request, steps: [Step], lane: RoomId) {
+  for step in steps { @stays[step.index].room = step.to }
+  match request {
+    :inquiry(visit, promised) =>
+      @stays.push(Stay { visit, room: lane, is_promised: promised is not none })
+    :amend(index, visit) => @stays[index] = Stay { ..@stays[index], visit, room: lane }
+    :move(index) => @stays[index].room = lane
+  }
+}
+
+fn Contents.describe_room(edit self, form: RoomForm) {
+  room = form.room(@rooms) catch _ { return }
+  guests = @stays.filter(other => other.room == form.id and other.status is not :checked_out)
+  if guests.all(guest => room.suits(guest.visit.needs)) { @rooms[form.id] = room }
+}
+
+// `earlier` is the book before its last change.
+fn expected_after(key: Str, app: App, today: Day, earlier: Contents) -> Contents {
+  var next = contents_of(app.book)
+  match (app.mode, key, under_cursor(app)) {
+    (:browsing, "u", _) => next = earlier
+    (:browsing, "p", some(index)) =>
+      next.stays[index].is_promised = not next.stays[index].is_promised
+    (:browsing, "i", some(index)) => next.check_in(index, today)
+    (:confirming(:check_out(index)), "y", _) => next.check_out(index, today)
+    (:confirming(:cancel(_)), "y", some(index)) => next.stays.remove(index)
+    (:approving(Proposal { request, outcome: :found(plan), .. }, _), "y", _) =>
+      next.approve(request, plan.steps, app.room)
+    (:typing_room(form), "\r", _) => next.describe_room(form)
+    else => {}
+  }
+
+  next
+}
+
+// If one list is the longer, `gap` is the position of its extra stay.
+fn are_pinned_kept(take before: List<Stay>, take after: List<Stay>, gap: Size) -> Bool {
+  if before.size > after.size { before.remove(gap) }
+  if after.size > before.size { after.remove(gap) }
+  every index, was in before {
+    if was.is_promised or was.status is not :booked { after[index].room == was.room }
+  }
+}
+
+test "whatever is pressed, the book and its file change just as the model says" (seed: u64) {
   set_time_limit(120s)
-  var rng = random.new(seed), desk = Desk()
+  var rng = random.new(seed)
+  var desk = if rng.below(2) == 0 { Desk() } else { Desk(random_book(edit rng, 16)) }
+  var earlier = contents_of(desk.app.book), gap = 0
   storage.save(folder, desk.app.book)
   for _ in 0..40 {
-    (before, keys) = (desk.app.book, gestures[rng.below(gestures.size)])
-    if rng.below(15) == 0 { desk.today += 1 }
-    _ = desk.press(keys)
-    after = desk.app.book
-    if after == before { continue }
+    if rng.below(10) == 0 { desk.today += 1 }
+    is_disk_full = rng.below(10) == 0
+    Fs.free_bytes = if is_disk_full { 0 } else { 1 << 20 }
+    for key in keys_of(gestures[rng.below(gestures.size)]) {
+      (before, selected) = (contents_of(desk.app.book), under_cursor(desk.app))
+      wanted = expected_after(key, desk.app, desk.today, earlier)
+      _ = desk.press(key)
+      after = contents_of(desk.app.book)
+      expect after == if is_disk_full { before } else { wanted }
+      if wanted != before { expect storage.load(folder) == desk.app.book.value }
+      if after == before { continue }
 
-    // Loading checks the whole book for clashes and unsuitable rooms.
-    expect storage.load(folder) == after.value
-    if after.stays.size < before.stays.size or keys == "u" { continue }
-    for index, was in before.stays {
-      if was.is_promised or was.status is not :booked { expect after.stays[index].room == was.room }
+      // An undo takes out or puts back the same stay as the change that it undoes.
+      if key != "u" {
+        gap = if after.stays.size < before.stays.size and selected is some(index) {
+          index
+        } else {
+          before.stays.size
+        }
+      }
+
+      expect are_pinned_kept(before.stays, after.stays, gap)
+      earlier = before
     }
   }
 }
