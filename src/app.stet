@@ -73,7 +73,10 @@ fn App.commit(edit self, take changed: Book, message: Str) {
   @notice = Notice { text: message }
   storage.save(@folder, changed) catch e {
     // A save can fail after the new file is in place.
-    in_file = storage.load(@folder) catch _ { none }
+    in_file = storage.load(@folder) catch _ {
+      return @complain("Not done, but the file can't be read back, and may have this change: {e}")
+    }
+
     if in_file != changed { return @complain("Not saved, so nothing has changed: {e}") }
     @complain("Done, but a power cut could still undo it: {e}")
   }
@@ -166,6 +169,7 @@ pub fn App.undo(edit self) {
 
 pub fn App.toggle_promise(edit self) {
   (index, stay) = @target() else return
+  if stay.status is :checked_out { return @complain("{stay.visit.guest} has checked out.") }
   var changed = copy @book.value
   changed.set_promise(index, not stay.is_promised)
   verb = if stay.is_promised { "is no longer promised" } else { "is promised" }

@@ -3,7 +3,7 @@ import io
 import random
 import system { FakeDisk }
 import ./book { Book }
-import ./fixtures { book_of, couple, jasmine, march, olive, random_book, stay }
+import ./fixtures { book_of, checked_out, couple, jasmine, march, olive, random_book, stay }
 import ./planner { Request, Step }
 import ./rooms { Needs, RoomId, Rooms }
 import ./sample
@@ -141,6 +141,24 @@ test "a chain that can't be saved isn't applied, and can be approved again" {
   expect desk.press("y").contains("Done") and desk.room_of("Rossi") == "Atlas"
 }
 
+test "a save that fails with the new file in place isn't said to have changed nothing" {
+  var desk = Desk()
+  storage.save(folder, desk.app.book)
+  _ = desk.press(inquiry("2027-03-04", 6) + "\r")
+
+  // The new file is synced, but not its name.
+  Fs.syncs_before_failure = 1
+  can_read_back = each(true, false)
+  if not can_read_back { Fs.read.answer_next(:failed(:denied)) }
+  screen = desk.press("y")
+  expect io.read_text("book.json").contains("Visser")
+  if can_read_back {
+    expect screen.contains("Done, but a power cut") and desk.room_of("Visser") == "Saffron"
+  } else {
+    expect screen.contains("may have this change") and desk.room_of("Visser") == "none"
+  }
+}
+
 test "a stay is moved to the lane that the host picks" {
   var desk = Desk(book_of([stay("Amal", jasmine, 1, 4), stay("Bo", olive, 2, 6)]))
   expect desk.press("m").contains("Atlas for Amal instead of Jasmine, with nobody else moved.")
@@ -172,6 +190,12 @@ test "a promise holds a stay in its room until it's taken back" {
   expect desk.press("m").contains("can't be moved")
   expect desk.press("p").contains("Amal is no longer promised Jasmine.")
   expect desk.press("m").contains("Atlas for Amal")
+}
+
+test "a guest who has checked out can't be promised a room" {
+  var desk = Desk(book_of([checked_out(stay("Amal", jasmine, 1, 2))]))
+  expect desk.press("p").contains("Amal has checked out.")
+  expect not desk.app.book.stays[0].is_promised
 }
 
 test "on a changeover day, one guest checks out before the next checks in" {
@@ -333,7 +357,7 @@ fn expected_after(key: Str, app: App, today: Day, earlier: Contents) -> Contents
   var next = contents_of(app.book)
   match (app.mode, key, under_cursor(app)) {
     (:browsing, "u", _) => next = earlier
-    (:browsing, "p", some(index)) =>
+    (:browsing, "p", some(index)) if next.stays[index].status is not :checked_out =>
       next.stays[index].is_promised = not next.stays[index].is_promised
     (:browsing, "i", some(index)) => next.check_in(index, today)
     (:confirming(:check_out(index)), "y", _) => next.check_out(index, today)
@@ -347,12 +371,20 @@ fn expected_after(key: Str, app: App, today: Day, earlier: Contents) -> Contents
   next
 }
 
-// If one list is the longer, `gap` is the position of its extra stay.
-fn are_pinned_kept(take before: List<Stay>, take after: List<Stay>, gap: Size) -> Bool {
+// Each stay that's in both lists, as it was and as it is. If one list is the longer, `gap` is the
+// position of its extra stay.
+fn paired(take before: List<Stay>, take after: List<Stay>, gap: Size) -> List<(Stay, Stay)> {
   if before.size > after.size { before.remove(gap) }
   if after.size > before.size { after.remove(gap) }
-  every index, was in before {
-    if was.is_promised or was.status is not :booked { after[index].room == was.room }
+  List.filled_by(before.size, index => (before[index], after[index]))
+}
+
+// Only an undo rewrites what a guest has already done.
+fn expect_history_kept(was: Stay, now: Stay, today: Day) {
+  match was.status {
+    :checked_out => expect now == was
+    :checked_in => expect now.visit.arrival == was.visit.arrival and now.status is not :booked
+    :booked => expect now.status is not :checked_out or was.visit.departure <= today
   }
 }
 
@@ -384,7 +416,11 @@ test "whatever is pressed, the book and its file change just as the model says" 
         }
       }
 
-      expect are_pinned_kept(before.stays, after.stays, gap)
+      for (was, now) in paired(before.stays, after.stays, gap) {
+        if was.is_promised or was.status is not :booked { expect now.room == was.room }
+        if key != "u" { expect_history_kept(was, now, desk.today) }
+      }
+
       earlier = before
     }
   }
