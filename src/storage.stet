@@ -2,6 +2,7 @@
 import io
 import json { Json }
 import time
+import unicode
 import ./book { Book }
 import ./days { Day }
 import ./rooms { Name, Needs, RoomId, Rooms }
@@ -50,9 +51,27 @@ fn encode(book: Book) -> Text {
   json.pretty(json.encode(SavedBook { rooms: book.rooms, stays: book.stays.map(to_saved) })) + "\n"
 }
 
+// The rules that the forms keep, and that a Book doesn't.
+fn check_names_and_beds(saved: SavedBook) {
+  for id, room in saved.rooms {
+    if room.beds.count() == 0 {
+      fail Unreadable { reason: "{room.name} needs at least one bed." }
+    }
+
+    if saved.rooms[..id].any(other => unicode.name_key(other.name) == unicode.name_key(room.name)) {
+      fail Unreadable { reason: "Two rooms are called {room.name}." }
+    }
+  }
+
+  if saved.stays.first_where(stay => stay.needs.beds.count() == 0) is some(bedless) {
+    fail Unreadable { reason: "{bedless.guest} needs at least one bed." }
+  }
+}
+
 // The file may have been edited by hand, so it's held to the same rules as any change.
 pub fn decode(contents: [u8]) -> Book {
   saved = json.decode_saved<SavedBook>(contents) catch e { fail Unreadable { reason: "{e}" } }
+  check_names_and_beds(saved)
   Book(saved.rooms, saved.stays.map(from_saved)) catch refusal {
     fail Unreadable { reason: refusal.explain() }
   }

@@ -1,6 +1,7 @@
 import system { FakeDisk }
 import ./book { Chain }
 import ./fixtures { book_of, checked_in, jasmine, olive, promised, stay }
+import ./rooms { Beds }
 
 with Fs, Disk, FileInfo, FileControl = FakeDisk.new()
 
@@ -16,13 +17,17 @@ test "a book is saved and loaded" {
   expect io.read_text("house/book.json").contains(`"arrival": "2027-03-03"`)
 }
 
-test "any book reads back the same" (stays: List<Stay>) {
+test "any book reads back the same, unless a party has no bed" (stays: List<Stay>) {
   var book = book_of([])
   for each_stay in stays {
     book.apply(Chain { goal: :add(each_stay), moves: [] }) catch _ { continue }
   }
 
-  expect decode(encode(book)) == book
+  if book.stays.any(added => added.visit.needs.beds == Beds { doubles: 0, singles: 0 }) {
+    expect decode(encode(book)) fails Unreadable { .. }
+  } else {
+    expect decode(encode(book)) == book
+  }
 }
 
 // Why the file is refused once this text in it has been replaced.
@@ -45,4 +50,11 @@ test "a file with two guests checked in to one room is refused" {
   book = book_of([checked_in(stay("A", jasmine, 5, 7)), stay("B", jasmine, 7, 11)])
   expect reason_after_edit(`"booked"`, `"checked_in"`, book)
     == "A (5 Mar – 7 Mar) and B (7 Mar – 11 Mar) can't both be checked in to one room."
+}
+
+test "a file is held to the forms' rules on names and beds" {
+  expect reason_after_edit(`"Atlas"`, `"OLIVE"`) == "Two rooms are called OLIVE."
+  expect reason_after_edit(`"singles": 2`, `"singles": 0`) == "Mint needs at least one bed."
+  book = book_of([stay("Amal", jasmine, 1, 4, fixtures.solo)])
+  expect reason_after_edit(`"singles": 1`, `"singles": 0`, book) == "Amal needs at least one bed."
 }
