@@ -17,6 +17,10 @@ pub type Mode =
   | confirming(Question)
   | housekeeping  // for the day that the cursor is on
 
+spec fn is_on_offer(mode: Mode, book: Book) -> Bool {
+  mode is :approving(Proposal { outcome: :found(plan), .. }, _) and plan.after.value == book
+}
+
 // A step that gives up a stay's nights, with the stay's position.
 pub type Question = cancel(Size) | check_out(Size)
 
@@ -70,6 +74,13 @@ fn App.complain(edit self, text: Str) { @notice = Notice { text, is_problem: tru
 
 // Every change comes through here. The screen shows a change only once the file has it.
 fn App.commit(edit self, take changed: Book, message: Str) {
+  claim before storage.save(_, saved) { saved == old changed }
+  claim if storage.save returned _ or any storage.load(_) returned found { found == old changed } {
+    @book.value == old changed and @previous == old @book and @mode is :browsing
+  } else {
+    @book == old @book and @previous == old @previous
+  }
+
   @notice = Notice { text: message }
   storage.save(@folder, changed) catch e {
     // A save can fail after the new file is in place.
@@ -101,6 +112,9 @@ pub fn App.start_edit(edit self) {
 }
 
 pub fn App.start_move(edit self) {
+  claim @book == old @book
+  claim never uses files
+
   (index, stay) = @target() else return
   if stay.is_pinned() {
     reason = match stay.status {
@@ -116,6 +130,9 @@ pub fn App.start_move(edit self) {
 }
 
 pub fn App.submit_stay(edit self, form: StayForm) {
+  claim @book == old @book
+  claim never uses files
+
   visit = form.visit() catch mistake { return @complain(mistake.message) }
   if form.amends is some(index) {
     stay = @book.stays[index]
@@ -147,12 +164,19 @@ fn App.propose(edit self, take offer: Proposal, take form: StayForm?) {
 
 // Looks for a chain that opens the lane above or below instead.
 pub fn App.try_lane(edit self, lanes: Int) {
+  claim @book == old @book
+  claim never uses files
+
   :approving(offer, form) = copy @mode else return
   @move_cursor(lanes, 0)
   @propose(Proposal(@book, offer.request, @room, @today), form)
 }
 
 pub fn App.approve(edit self) {
+  // What's saved is the plan on offer, and the book becomes that or stays as it was.
+  claim before storage.save(_, saved) { is_on_offer(old @mode, saved) }
+  claim is_on_offer(old @mode, @book.value) or (@book == old @book and not storage.save returned _)
+
   :approving(Proposal { outcome: :found(plan), .. }, _) = @mode else return
   @commit(plan.after, "Done: {proposal.summary(plan, @book)}")
 }
@@ -163,6 +187,9 @@ pub fn App.go_back(edit self) {
 
 // Undoing is a change like any other, so a second undo brings the change back.
 pub fn App.undo(edit self) {
+  claim (old @previous == @book and @previous == old @book)
+    or (@book == old @book and not storage.save returned _)
+
   earlier = @previous else return @complain("There's nothing to undo.")
   @commit(earlier, "Undone. Press u again to redo it.")
 }

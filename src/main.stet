@@ -18,6 +18,10 @@ import ./sample
 import ./storage
 import ./view
 
+// The book is saved only when it's started and by `commit`, and nothing else can write over it.
+claim never uses storage.save except [App.commit, open_book]
+claim never uses files except [files.read, lock, storage.save, storage.save_housekeeping]
+
 // Room lanes for a small guesthouse, which find the moves that make room for a new stay.
 data Options {
   folder: cli.File?,   // where the book is kept (default: guesthouse)
@@ -54,6 +58,9 @@ fn lock(folder: Path) -> io.Lock {
 }
 
 fn open_book(folder: Path, wants_sample: Bool, day: Day) -> Book {
+  // A book that's there is never replaced, even if it's damaged.
+  claim before storage.save(_, _) { last storage.load returned none }
+
   if load(folder) is some(saved) {
     if wants_sample {
       fail Failure { message: "there's a book here already, so leave out --sample" }

@@ -47,6 +47,9 @@ fn from_saved(saved: SavedStay) -> Stay {
   Stay { visit, room: saved.room, is_promised: saved.is_promised, status: saved.status }
 }
 
+// Nothing about a stay is lost or altered in the form that the file has.
+pub proof fn stay_reads_back(stay: Stay) { claim from_saved(to_saved(stay)) == stay }
+
 fn encode(book: Book) -> Text {
   json.pretty(json.encode(SavedBook { rooms: book.rooms, stays: book.stays.map(to_saved) })) + "\n"
 }
