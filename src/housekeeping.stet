@@ -19,14 +19,40 @@ pub data Task { room: Text, job: Job, instructions: List<Text> }
 
 pub fn title(day: Day) -> Text { "Housekeeping for {days.long(day)}" }
 
-// Returns a task for every room.
+spec fn job_needed(book: Book, room: Int, day: Day) -> Job {
+  arrives = any stay in book.stays { stay.room == room and stay.visit.arrival == day }
+  leaves = any stay in book.stays { stay.room == room and stay.visit.departure == day }
+  stays_on = any stay in book.stays {
+    stay.room == room and stay.visit.arrival < day < stay.visit.departure
+  }
+
+  if stays_on { return :stayover }
+  if arrives {
+    return if leaves { :changeover } else { :arrival }
+  }
+
+  if leaves { :departure } else { :empty }
+}
+
 pub fn tasks(book: Book, day: Day, today: Day) -> List<Task> {
+  // Every room is listed with the job that its stays call for, the most urgent first.
+  claim result.size == room_count
+  claim every id in 0..room_count {
+    any task in result {
+      task.room == book.rooms[id].name and task.job == job_needed(book, id, day)
+    }
+  }
+
+  claim every at in 1..result.size { Int(result[at - 1].job) <= Int(result[at].job) }
+
   List
     .filled_by(room_count, room => task_for(book, room, day, today))
     .sorted_by(task => Int(task.job))
 }
 
 fn task_for(book: Book, id: RoomId, day: Day, today: Day) -> Task {
+  claim result.room == book.rooms[id].name and result.job == job_needed(book, id, day)
+
   room = book.rooms[id]
   leaving = book.stays.first_where(stay => stay.room == id and stay.visit.departure == day)
   tonight = book.stays.first_where(stay => stay.room == id and stay.visit.covers(day))
@@ -65,6 +91,13 @@ fn welcome(room: Room, visit: Visit) -> List<Text> {
 // Doubles stand in for any singles that the room lacks. It may have too few of both, but only for a
 // guest who left before its beds were changed.
 fn beds_to_make(room: Room, wanted: Beds) -> Beds {
+  // Only beds that are there are made up, and nobody arrives to find theirs unmade.
+  claim result.doubles <= room.beds.doubles and result.singles <= room.beds.singles
+  claim if room.has_beds_for(wanted) {
+    result.doubles >= wanted.doubles
+      and result.doubles + result.singles == wanted.doubles + wanted.singles
+  }
+
   singles = min(wanted.singles, room.beds.singles)
   Beds { doubles: min(wanted.count() - singles, room.beds.doubles), singles }
 }

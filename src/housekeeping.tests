@@ -1,7 +1,10 @@
+import random
 import ./fixtures {
-  atlas, book_of, checked_in, couple, indigo, jasmine, march, mint, olive, saffron, solo, stay,
+  atlas, book_of, checked_in, couple, indigo, jasmine, march, mint, olive, random_book, saffron,
+  solo, stay,
 }
 import ./rooms { Needs }
+import ./stays { Stay }
 
 test "every room is listed, the most urgent first" {
   book = book_of([
@@ -41,4 +44,94 @@ test "a room whose guest hasn't checked out isn't taken for empty" {
 test "a name can't send commands to a terminal or a printer" {
   printed = page(book_of([stay("A\x1b[2J\nmal", jasmine, 1, 3)]), march(1), march(1))
   expect not printed.contains("\x1b") and printed.lines().size == 10
+}
+
+// What follows is a model, which goes by who slept in a room last night and who sleeps there
+// tonight.
+
+fn sleeper(book: Book, room: Int, night: Int) -> Stay? {
+  for guest in book.stays {
+    for slept in guest.visit.arrival..guest.visit.departure {
+      if guest.room == room and slept == night { return guest }
+    }
+  }
+
+  none
+}
+
+// Hands the beds out one at a time, couples first, for as long as there are any.
+fn model_beds(room: Room, wanted: Beds) -> Beds {
+  var made = Beds { doubles: min(wanted.doubles, room.beds.doubles), singles: 0 }
+  for _ in 0..wanted.singles {
+    if made.singles < room.beds.singles {
+      made.singles += 1
+    } else if made.doubles < room.beds.doubles {
+      made.doubles += 1
+    }
+  }
+
+  made
+}
+
+fn model_job(last_night: Stay?, tonight: Stay?) -> Text {
+  match (last_night, tonight) {
+    (none, none) => "Empty"
+    (some(_), none) => "Departure"
+    (none, some(_)) => "Arrival"
+    (some(first), some(second)) => if first == second { "Stayover" } else { "Changeover" }
+  }
+}
+
+fn model_instructions(room: Room, last_night: Stay?, tonight: Stay?) -> Text {
+  var text = ""
+  if last_night?.visit is some(visit) and last_night != tonight {
+    text.add(" {visit.guest} leaves. Strip the beds and clean.")
+  }
+
+  visit = tonight?.visit else return text
+  if last_night == tonight {
+    return " {visit.guest} until {days.short(visit.departure)}. Tidy and change towels."
+  }
+
+  nights = (visit.departure - visit.arrival).with_noun("night", "nights")
+  text.add(" {visit.guest} arrives for {nights}.")
+  text.add(" Make up {model_beds(room, visit.needs.beds).describe()}.")
+  if visit.needs.stairs is :one_flight | :no_stairs {
+    text.add(" Trouble with stairs: carry their bags.")
+  }
+
+  text
+}
+
+// The words of the page, without its layout.
+fn model_page(book: Book, day: Day, today: Day) -> Text {
+  var text = "Housekeeping for {days.long(day)}"
+  for job in ["Changeover", "Arrival", "Departure", "Stayover", "Empty"] {
+    for id, room in book.rooms {
+      (last_night, tonight) = (sleeper(book, id, day - 1), sleeper(book, id, day))
+      if model_job(last_night, tonight) != job { continue }
+      if job != "Empty" { text.add(" [ ]") }
+      text.add(" {room.name} {job}")
+      for guest in book.stays {
+        is_late = guest.status is :checked_in and guest.visit.departure < today
+        if guest.room == id and is_late and day == today {
+          text.add(" Knock first: {guest.visit.guest} hasn't checked out.")
+        }
+      }
+
+      text.add(model_instructions(room, last_night, tonight))
+    }
+  }
+
+  text
+}
+
+test "every day's page says what the model does" (seed: u64) {
+  var rng = random.new(seed)
+  book = random_book(edit rng, 24)
+  for day in march(-1)..=march(13) {
+    for today in [day, march(rng.below(14))] {
+      expect page(book, day, today).words().list().join(" ") == model_page(book, day, today)
+    }
+  }
 }
