@@ -1,5 +1,7 @@
 // Turns what the host wants into the shortest chain that brings it about. The search only proposes
 // rooms: a chain is offered once a copy of the book has accepted it.
+part proofs/planner
+
 import ./book { Book, Chain, Goal, Move }
 import ./days { Day }
 import ./rooms { Needs, Room, RoomId, room_count }
@@ -53,6 +55,12 @@ const move_cost = 1 << 32
 
 // A slot that may have any of the allowed rooms that suit it. `home` is the room that it has now.
 fn slot_for(book: Book, visit: Visit, home: RoomId?, is_allowed: fn(RoomId) -> Bool) -> Slot {
+  claim result.arrival == visit.arrival and result.departure == visit.departure
+  claim is_priced(result, home)
+  claim every id, room in book.rooms {
+    (result.costs[id] is not none) == (is_allowed(id) and room.suits(visit.needs))
+  }
+
   var costs: [Size?; room_count] = [none; room_count]
   for id, room in book.rooms {
     if is_allowed(id) and room.suits(visit.needs) {
@@ -64,6 +72,13 @@ fn slot_for(book: Book, visit: Visit, home: RoomId?, is_allowed: fn(RoomId) -> B
 }
 
 fn bystander_slot(book: Book, stay: Stay, today: Day) -> Slot {
+  claim result.arrival == stay.visit.arrival and result.departure == stay.visit.departure
+  claim is_priced(result, stay.room)
+  claim every id, room in book.rooms {
+    (result.costs[id] is not none)
+      == if may_be_shuffled(stay, today) { room.suits(stay.visit.needs) } else { id == stay.room }
+  }
+
   if may_be_shuffled(stay, today) { return slot_for(book, stay.visit, stay.room, _ => true) }
   var costs: [Size?; room_count] = [none; room_count]
   costs[stay.room] = 0
@@ -102,6 +117,77 @@ fn Request.goal(self, room: RoomId) -> Goal {
     :amend(index, visit) => :amend(index, visit)
     :move(_) => :rearrange
   }
+}
+
+// What the host would accept, said without the search's slots and costs.
+spec fn may_have(
+  book: Book,
+  request: Request,
+  choice: RoomId?,
+  today: Day,
+  index: Int,
+  room: RoomId,
+) -> Bool {
+  visit = visit_after(book, request, index) else return false
+  suits = book.rooms[room].suits(visit.needs)
+  is_chosen = choice is none or choice == room
+  stay = book.stays.get(index) else {
+    return suits
+      and if request is :inquiry(_, some(promised)) { room == promised } else { is_chosen }
+  }
+
+  is_pinned = stay.is_promised or stay.status is not :booked
+  is_held = is_pinned or visit.arrival < today
+  is_home = room == stay.room
+  match request {
+    :move(moved) if moved == index => suits
+      and if is_pinned { is_home } else { choice == room or (choice is none and not is_home) }
+    :amend(amended, _) if amended == index => suits and if is_held { is_home } else { is_chosen }
+    else => if is_held { is_home } else { suits }
+  }
+}
+
+spec fn visit_after(book: Book, request: Request, index: Int) -> Visit? {
+  match request {
+    :inquiry(visit, _) if index == book.stays.size => visit
+    :amend(amended, visit) if index == amended => visit
+    else => book.stays.get(index)?.visit
+  }
+}
+
+// `chosen` gives every stay a room that it may have, and that's its own on each of its nights.
+spec fn is_solution(
+  book: Book,
+  request: Request,
+  choice: RoomId?,
+  today: Day,
+  chosen: [RoomId],
+) -> Bool {
+  chosen.size == book.stays.size + (if request is :inquiry(_, _) { 1 } else { 0 })
+    and every i, room in chosen {
+      may_have(book, request, choice, today, i, room) and every j, other in chosen {
+        if i != j
+            and room == other
+            and visit_after(book, request, i) is some(a)
+            and visit_after(book, request, j) is some(b) {
+          a.departure <= b.arrival or b.departure <= a.arrival
+        }
+      }
+    }
+}
+
+spec fn is_placed_anew(book: Book, chosen: [RoomId], index: Int) -> Bool {
+  book.stays.get(index)?.room != chosen.get(index)
+}
+
+// The number of moves, plus one for an inquiry.
+spec fn placed_anew(book: Book, chosen: [RoomId]) -> Int {
+  range_list(0, chosen.size).count(i => is_placed_anew(book, chosen, i))
+}
+
+// In a far larger book, the waste could add up to more than `move_cost`.
+spec fn is_as_short(book: Book, chosen: [RoomId], rival: [RoomId]) -> Bool {
+  if book.stays.size <= 100_000_000 { placed_anew(book, chosen) <= placed_anew(book, rival) }
 }
 
 // Plans the request with as few moves as there can be. The subject gets `choice` if there is one,
@@ -173,45 +259,112 @@ pub fn plan(book: Book, request: Request, choice: RoomId?, today: Day) -> Plan {
     }
   }
 
-  (subject, visit) = (request.subject(book), request.visit(book))
-  home = book.stays.get(subject)?.room
-  only_room = request.fixed_room(book, today) else choice
-  wanted = slot_for(book, visit, home, room => {
-    if only_room is some(only) { room == only } else { request is not :move(_) or home != room }
-  })
+  // Overdue guests are left alone, and the subject gets the room that the host chose.
+  claim if succeeds {
+    every i, stay in result.after.stays { may_have(book, request, choice, today, i, stay.room) }
+  }
 
-  if wanted.costs.all(cost => cost is none) { fail Obstacle.unsuitable }
+  // Nobody is turned away if any way of giving out the rooms would do, and none has fewer moves.
+  claim every rival: List<RoomId> {
+    if is_solution(book, request, choice, today, rival) {
+      succeeds and is_as_short(book, result.after.stays.map(stay => stay.room), rival)
+    }
+  }
 
-  var slots = book.stays.map(stay => bystander_slot(book, stay, today))
-  if subject < slots.size { slots[subject] = wanted } else { slots.push(wanted) }
-  if plain_obstacle(book, slots, subject, today) is some(obstacle) { fail obstacle }
-  chosen = search.cheapest_rooms(slots) catch stuck { fail Obstacle.stuck(stuck.day) }
-
-  steps = steps_in_order(book, chosen, subject, visit)
-  subject_room = only_room else chosen[subject]
+  subject = request.subject(book)
+  chosen = choose_rooms(book, request, choice, today)
+  steps = steps_in_order(book, chosen, subject, request.visit(book))
   var moves = steps.map(step => Move { stay: step.index, to: step.to })
-  if home is not none { moves.push(Move { stay: subject, to: subject_room }) }
+  if subject < book.stays.size { moves.push(Move { stay: subject, to: chosen[subject] }) }
 
   var after = copy book
-  after.apply(Chain { goal: request.goal(subject_room), moves }) catch _ {
+  after.apply(Chain { goal: request.goal(chosen[subject]), moves }) catch _ {
     panic("the search proposed a chain that breaks a rule")
   }
 
+  prove every i, stay in after.stays {
+    stay.room == chosen[i] or book.stays.get(i)?.room == stay.room
+  }
+
+  prove after.stays.size == chosen.size
+  proof fewer_placed(book, after.stays.map(stay => stay.room), chosen)
   Plan { after: Frozen.of(after), subject, steps }
+}
+
+// A slot for each stay that the book would have.
+fn slots_for(book: Book, request: Request, choice: RoomId?, today: Day) -> List<Slot> {
+  claim are_slots_for(result, book, request, choice, today)
+
+  subject = request.subject(book)
+  home = book.stays.get(subject)?.room
+  only_room = request.fixed_room(book, today) else choice
+  wanted = slot_for(book, request.visit(book), home, room => {
+    if only_room is some(only) { room == only } else { request is not :move(_) or home != room }
+  })
+
+  var slots = book.stays.map(stay => bystander_slot(book, stay, today))
+  if subject < slots.size { slots[subject] = wanted } else { slots.push(wanted) }
+  slots
+}
+
+fn choose_rooms(book: Book, request: Request, choice: RoomId?, today: Day) -> List<RoomId> {
+  claim if succeeds { is_solution(book, request, choice, today, result) }
+  claim every rival: List<RoomId> {
+    if is_solution(book, request, choice, today, rival) {
+      succeeds and is_as_short(book, result, rival)
+    }
+  }
+
+  (slots, subject) = (slots_for(book, request, choice, today), request.subject(book))
+  prove every rival: List<RoomId> {
+    is_solution(book, request, choice, today, rival) == search.is_placement(slots, rival)
+  } by {
+    solutions_are_placements(slots, book, request, choice, today, rival)
+  }
+
+  if slots[subject].costs.all(cost => cost is none) { fail Obstacle.unsuitable }
+  if plain_obstacle(book, slots, subject, today) is some(obstacle) { fail obstacle }
+  chosen = search.cheapest_rooms(slots) catch stuck { fail Obstacle.stuck(stuck.day) }
+  prove every rival: List<RoomId> {
+    if search.is_placement(slots, rival) { is_as_short(book, chosen, rival) }
+  } by {
+    cheaper_is_as_short(slots, book, chosen, rival)
+  }
+
+  chosen
 }
 
 // Looks for a reason that's easier to give a guest than that the search found nothing.
 fn plain_obstacle(book: Book, slots: [Slot], subject: Size, today: Day) -> Obstacle? {
+  proved require has_bystanders(slots, book, subject, today)
+
+  claim every rival: List<RoomId> {
+    if search.is_placement(slots, rival) { result is none }
+  }
+
   wanted = slots[subject]
   var others = List<Stay>()
+  spec var places = List<Int>()
   for index, stay in book.stays {
+    invariant are_in_the_way(others, places, book, wanted, subject)
+      and every place in places { place < index }
+
     overlaps = stay.visit.arrival < wanted.departure and wanted.arrival < stay.visit.departure
-    if index != subject and overlaps { others.push(stay) }
+    if index != subject and overlaps {
+      others.push(stay)
+      spec places = places + [index]
+    }
   }
 
   // The house can only fill up on a night when somebody arrives.
   for night in others.map(stay => max(stay.visit.arrival, wanted.arrival)).sorted() {
-    if others.count(stay => stay.visit.covers(night)) == room_count { return :full(night) }
+    if others.count(stay => stay.visit.covers(night)) == room_count {
+      prove every rival: List<RoomId> { not search.is_placement(slots, rival) } by {
+        full_house_has_no_room(slots, book, subject, today, others, places, night, rival)
+      }
+
+      return :full(night)
+    }
   }
 
   if wanted.costs.count(cost => cost is not none) > 1 { return none }
@@ -223,6 +376,7 @@ fn plain_obstacle(book: Book, slots: [Slot], subject: Size, today: Day) -> Obsta
 // Follows the chain from the subject, to those it displaces, to those that they displace.
 fn steps_in_order(book: Book, chosen: [RoomId], subject: Size, visit: Visit) -> List<Step> {
   claim are_of_other_stays(result, book, subject)
+  claim every step in result { chosen.get(step.index) == step.to }
 
   var steps = List<Step>(), placed: List<Stay> = [Stay { visit, room: chosen[subject] }]
   var indexes: List<Size> = [subject], next = 0

@@ -1,0 +1,143 @@
+// Why the cheapest placement of a request's slots is its shortest chain.
+part of planner
+
+// Nine doubles, nine singles and two flights, for a party that needs none of them.
+const max_waste = 29
+
+spec fn is_priced(slot: Slot, home: RoomId?) -> Bool {
+  every room in 0..room_count {
+    if slot.costs[room] is some(cost) {
+      if home == room { cost == 0 } else { move_cost <= cost <= move_cost + max_waste }
+    }
+  }
+}
+
+spec fn are_priced(slots: [Slot], book: Book) -> Bool {
+  every i, slot in slots { is_priced(slot, book.stays.get(i)?.room) }
+}
+
+spec fn are_slots_for(
+  slots: [Slot],
+  book: Book,
+  request: Request,
+  choice: RoomId?,
+  today: Day,
+) -> Bool {
+  slots.size == book.stays.size + (if request is :inquiry(_, _) { 1 } else { 0 })
+    and are_priced(slots, book)
+    and every i, slot in slots {
+      visit_after(book, request, i) is some(visit)
+        and slot.arrival == visit.arrival
+        and slot.departure == visit.departure
+        and every room in 0..room_count {
+          (slot.costs[room] is not none) == may_have(book, request, choice, today, i, room)
+        }
+    }
+}
+
+proof fn solutions_are_placements(
+  slots: [Slot],
+  book: Book,
+  request: Request,
+  choice: RoomId?,
+  today: Day,
+  chosen: [RoomId],
+) {
+  require are_slots_for(slots, book, request, choice, today)
+
+  claim is_solution(book, request, choice, today, chosen) == search.is_placement(slots, chosen)
+}
+
+proof fn cost_counts_moves(slots: [Slot], book: Book, chosen: [RoomId], done: Int) {
+  require are_priced(slots, book), search.is_placement(slots, chosen), 0 <= done <= slots.size
+
+  spec placed = range_list(0, done).count(i => is_placed_anew(book, chosen, i))
+  spec cost = range_list(0, done).sum(i => search.cost_at(slots, chosen, i))
+  claim placed * move_cost <= cost <= placed * (move_cost + max_waste)
+
+  if done > 0 { cost_counts_moves(slots, book, chosen, done - 1) }
+}
+
+proof fn cheaper_is_as_short(slots: [Slot], book: Book, chosen: [RoomId], rival: [RoomId]) {
+  require are_priced(slots, book),
+    search.is_placement(slots, chosen),
+    search.is_placement(slots, rival)
+  require slots.size <= book.stays.size + 1
+  require search.cost_of(slots, chosen) <= search.cost_of(slots, rival)
+
+  claim is_as_short(book, chosen, rival)
+
+  cost_counts_moves(slots, book, chosen, slots.size)
+  cost_counts_moves(slots, book, rival, slots.size)
+  prove placed_anew(book, chosen) * move_cost <= search.cost_of(slots, chosen)
+  prove search.cost_of(slots, rival) <= placed_anew(book, rival) * (move_cost + max_waste)
+  prove placed_anew(book, rival) <= slots.size
+}
+
+// Leaving out some of the moves doesn't make more of them.
+proof fn fewer_placed(book: Book, made: [RoomId], chosen: [RoomId]) {
+  require made.size == chosen.size
+  require every i, room in made { room == chosen[i] or book.stays.get(i)?.room == room }
+
+  claim placed_anew(book, made) <= placed_anew(book, chosen)
+}
+
+// Each other stay's slot has its nights, and only its own room if it can't be shuffled.
+spec fn has_bystanders(slots: [Slot], book: Book, subject: Int, today: Day) -> Bool {
+  book.stays.size <= slots.size and every i, stay in book.stays {
+    if i != subject {
+      slots[i].arrival == stay.visit.arrival
+        and slots[i].departure == stay.visit.departure
+        and every room in 0..room_count {
+          may_be_shuffled(stay, today) or room == stay.room or slots[i].costs[room] is none
+        }
+    }
+  }
+}
+
+// `others` are different stays, at these places in the book, and each shares a night with `wanted`.
+spec fn are_in_the_way(
+  others: [Stay],
+  places: [Int],
+  book: Book,
+  wanted: Slot,
+  subject: Int,
+) -> Bool {
+  others.size == places.size and every at, place in places {
+    place != subject
+      and book.stays.get(place) == others[at]
+      and others[at].visit.arrival < wanted.departure
+      and wanted.arrival < others[at].visit.departure
+      and every earlier in 0..at { places[earlier] < place }
+  }
+}
+
+proof fn full_house_has_no_room(
+  slots: [Slot],
+  book: Book,
+  subject: Int,
+  today: Day,
+  others: [Stay],
+  places: [Int],
+  night: Day,
+  chosen: [RoomId],
+) {
+  require 0 <= subject < slots.size, has_bystanders(slots, book, subject, today)
+  require are_in_the_way(others, places, book, slots[subject], subject)
+  require slots[subject].arrival <= night < slots[subject].departure
+  require others.count(stay => stay.visit.covers(night)) == room_count
+
+  claim not search.is_placement(slots, chosen)
+
+  if search.is_placement(slots, chosen) {
+    spec here = places.filter(i => book.stays.get(i) is some(stay) and stay.visit.covers(night))
+    prove here.size == room_count
+    spec sleepers = here + [subject]
+    prove sleepers.all_distinct(i => i)
+    prove every i in sleepers {
+      0 <= i < slots.size and slots[i].arrival <= night < slots[i].departure
+    }
+
+    pigeonhole_in_range(sleepers, i => chosen.get(i) else 0, 0, room_count)
+  }
+}
