@@ -122,7 +122,7 @@ spec fn room_after(moves: [Move], stay: Int, room: Int) -> Int {
 }
 
 // Returns the stays as the chain would leave them, whether or not that keeps the rules.
-fn Chain.outcome(self, before: [Stay]) -> List<Stay> {
+pub fn Chain.outcome(self, before: [Stay]) -> List<Stay> {
   // No stay is lost, and the only new one is the one that was asked for.
   claim result.size == before.size + if @goal is :add(_) { 1 } else { 0 }
   claim if @goal is :add(stay) { result[before.size] == stay }
@@ -152,16 +152,19 @@ fn Chain.outcome(self, before: [Stay]) -> List<Stay> {
   after
 }
 
+pub spec fn Book.may_become(self, wanted: [Stay]) -> Bool {
+  has_no_clash(wanted)
+    and has_no_shared_key(wanted)
+    and suits_everyone(@rooms, wanted)
+    and keeps_pinned(@stays, wanted)
+}
+
 pub fn Book.apply(edit self, chain: Chain) {
   // A chain applies completely or not at all, and it's refused only if it would break a rule.
   spec wanted = chain.outcome(old @stays)
   claim @stays == if succeeds { wanted } else { old @stays }
   claim @rooms == old @rooms
-  claim succeeds
-    == (has_no_clash(wanted)
-      and has_no_shared_key(wanted)
-      and suits_everyone(@rooms, wanted)
-      and keeps_pinned(old @stays, wanted))
+  claim succeeds == (old self).may_become(wanted)
 
   after = chain.outcome(@stays)
   for index, stay in after {

@@ -274,21 +274,40 @@ pub fn plan(book: Book, request: Request, choice: RoomId?, today: Day) -> Plan {
   subject = request.subject(book)
   chosen = choose_rooms(book, request, choice, today)
   steps = steps_in_order(book, chosen, subject, request.visit(book))
+  after = carried_out(book, request, chosen, steps, proof_only((choice, today)))
+  proof fewer_placed(book, after.stays.map(stay => stay.room), chosen)
+  Plan { after: Frozen.of(after), subject, steps }
+}
+
+// A copy of the book in which the subject and the steps' stays have their chosen rooms.
+fn carried_out(
+  book: Book,
+  request: Request,
+  chosen: [RoomId],
+  steps: [Step],
+  terms: ProofOnly<(RoomId?, Day)>,
+) -> Book {
+  proved require is_solution(book, request, terms.0, terms.1, chosen)
+  proved require are_steps_for(steps, book, request, chosen)
+
+  claim result.rooms == book.rooms and is_outcome(result.stays, book, request, chosen, steps)
+
+  subject = request.subject(book)
   var moves = steps.map(step => Move { stay: step.index, to: step.to })
   if subject < book.stays.size { moves.push(Move { stay: subject, to: chosen[subject] }) }
+  chain = Chain { goal: request.goal(chosen[subject]), moves }
 
   var after = copy book
-  after.apply(Chain { goal: request.goal(chosen[subject]), moves }) catch _ {
+  after.apply(chain) catch _ {
+    spec wanted = chain.outcome(book.stays)
+    proof outcome_keeps_the_rules(wanted, book, request, terms.0, terms.1, chosen, steps)
+
+    // The claims of `plan` say nothing of a call that panics, so this shows that none gets here.
+    prove false
     panic("the search proposed a chain that breaks a rule")
   }
 
-  prove every i, stay in after.stays {
-    stay.room == chosen[i] or book.stays.get(i)?.room == stay.room
-  }
-
-  prove after.stays.size == chosen.size
-  proof fewer_placed(book, after.stays.map(stay => stay.room), chosen)
-  Plan { after: Frozen.of(after), subject, steps }
+  after
 }
 
 // A slot for each stay that the book would have.
@@ -376,17 +395,26 @@ fn plain_obstacle(book: Book, slots: [Slot], subject: Size, today: Day) -> Obsta
 // Follows the chain from the subject, to those it displaces, to those that they displace.
 fn steps_in_order(book: Book, chosen: [RoomId], subject: Size, visit: Visit) -> List<Step> {
   claim are_of_other_stays(result, book, subject)
-  claim every step in result { chosen.get(step.index) == step.to }
+  claim clear_the_way(result, book, chosen, subject, visit)
 
   var steps = List<Step>(), placed: List<Stay> = [Stay { visit, room: chosen[subject] }]
   var indexes: List<Size> = [subject], next = 0
   while next < placed.size {
     invariant are_of_other_stays(steps, book, subject)
     invariant indexes.has(subject) and every step in steps { indexes.has(step.index) }
+    invariant are_in_step(steps, placed, indexes, chosen, subject, visit)
+    invariant 0 <= next <= placed.size
+      and every at in 0..next { has_cleared(steps, book, subject, placed[at]) }
 
     for index, stay in book.stays {
       invariant are_of_other_stays(steps, book, subject)
       invariant indexes.has(subject) and every step in steps { indexes.has(step.index) }
+      invariant are_in_step(steps, placed, indexes, chosen, subject, visit)
+      invariant 0 <= next < placed.size
+        and every at in 0..next { has_cleared(steps, book, subject, placed[at]) }
+      invariant every i in 0..index {
+        indexes.has(i) or not book.stays[i].clashes_with(placed[next])
+      }
 
       if stay.clashes_with(placed[next]) and not indexes.has(index) {
         steps.push(Step { index, stay, to: chosen[index], makes_way_for: indexes[next] })

@@ -141,3 +141,96 @@ proof fn full_house_has_no_room(
     pigeonhole_in_range(sleepers, i => chosen.get(i) else 0, 0, room_count)
   }
 }
+
+// The steps move everyone who's in this stay's way, apart from the subject.
+spec fn has_cleared(steps: [Step], book: Book, subject: Int, placed: Stay) -> Bool {
+  every i, stay in book.stays {
+    if i != subject and stay.clashes_with(placed) {
+      any step in steps { step.index == i }
+    }
+  }
+}
+
+// `placed` and `indexes` have the subject, and then each step's stay.
+spec fn are_in_step(
+  steps: [Step],
+  placed: [Stay],
+  indexes: [Size],
+  chosen: [RoomId],
+  subject: Int,
+  visit: Visit,
+) -> Bool {
+  room = chosen.get(subject) else return false
+  placed == [Stay { visit, room }] + steps.map(step => Stay { ..step.stay, room: step.to })
+    and indexes.size == placed.size
+    and indexes[0] == subject
+    and every at, step in steps {
+      indexes[at + 1] == step.index and chosen.get(step.index) == step.to
+    }
+}
+
+// Each step is to its chosen room, and whoever is left out is in the way of nobody who's placed.
+spec fn clear_the_way(
+  steps: [Step],
+  book: Book,
+  chosen: [RoomId],
+  subject: Int,
+  visit: Visit,
+) -> Bool {
+  room = chosen.get(subject) else return false
+  has_cleared(steps, book, subject, Stay { visit, room }) and every step in steps {
+    chosen.get(step.index) == step.to
+      and has_cleared(steps, book, subject, Stay { ..step.stay, room: step.to })
+  }
+}
+
+spec fn are_steps_for(steps: [Step], book: Book, request: Request, chosen: [RoomId]) -> Bool {
+  subject = request.subject(book)
+  visit = visit_after(book, request, subject) else return false
+  are_of_other_stays(steps, book, subject) and clear_the_way(steps, book, chosen, subject, visit)
+}
+
+// The subject and the steps' stays have their chosen rooms, and the rest are where they were.
+spec fn is_outcome(
+  after: [Stay],
+  book: Book,
+  request: Request,
+  chosen: [RoomId],
+  steps: [Step],
+) -> Bool {
+  after.size == book.stays.size + (if request is :inquiry(_, _) { 1 } else { 0 })
+    and every i, stay in after {
+      visit_after(book, request, i) == stay.visit
+        and stay.status == (book.stays.get(i)?.status else :booked)
+        and stay.is_promised
+          == (book.stays.get(i)?.is_promised else (request is :inquiry(_, some(_))))
+        and if i == request.subject(book) or any step in steps { step.index == i } {
+          chosen.get(i) == stay.room
+        } else {
+          book.stays.get(i)?.room == stay.room
+        }
+    }
+}
+
+proof fn outcome_keeps_the_rules(
+  after: [Stay],
+  book: Book,
+  request: Request,
+  choice: RoomId?,
+  today: Day,
+  chosen: [RoomId],
+  steps: [Step],
+) {
+  require is_solution(book, request, choice, today, chosen)
+  require is_outcome(after, book, request, chosen, steps)
+  require are_steps_for(steps, book, request, chosen)
+
+  claim book.may_become(after)
+
+  spec subject = request.subject(book)
+  prove every i, stay in after {
+    if i == subject or any step in steps { step.index == i } {
+      has_cleared(steps, book, subject, stay)
+    }
+  }
+}
