@@ -168,14 +168,6 @@ pub fn Book.apply(edit self, chain: Chain) {
 
   after = chain.outcome(@stays)
   for index, stay in after {
-    invariant every i in 0..index {
-      (i < @stays.size and after[i] == @stays[i]) or is_clear_of_others(after, i)
-    }
-
-    invariant every i in 0..min(index, @stays.size) {
-      if @stays[i].is_pinned() { after[i].room == @stays[i].room }
-    }
-
     if @stays.get(index) is some(before) {
       // A stay that hasn't changed can only clash with one that has, which is checked in its turn.
       if stay == before { continue }

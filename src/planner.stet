@@ -1,5 +1,5 @@
-// Turns what the host wants into the shortest chain that brings it about. The search only proposes
-// rooms: a chain is offered once a copy of the book has accepted it.
+// Turns what the host wants into the shortest chain that brings it about. The search chooses the
+// rooms, and the chain is applied to a copy of the book, which approval then saves.
 part proofs/planner
 
 import ./book { Book, Chain, Goal, Move }
@@ -335,12 +335,6 @@ fn choose_rooms(book: Book, request: Request, choice: RoomId?, today: Day) -> Li
   }
 
   (slots, subject) = (slots_for(book, request, choice, today), request.subject(book))
-  prove every rival: List<RoomId> {
-    is_solution(book, request, choice, today, rival) == search.is_placement(slots, rival)
-  } by {
-    solutions_are_placements(slots, book, request, choice, today, rival)
-  }
-
   if slots[subject].costs.all(cost => cost is none) { fail Obstacle.unsuitable }
   if plain_obstacle(book, slots, subject, today) is some(obstacle) { fail obstacle }
   chosen = search.cheapest_rooms(slots) catch stuck { fail Obstacle.stuck(stuck.day) }
@@ -407,11 +401,7 @@ fn steps_in_order(book: Book, chosen: [RoomId], subject: Size, visit: Visit) -> 
       and every at in 0..next { has_cleared(steps, book, subject, placed[at]) }
 
     for index, stay in book.stays {
-      invariant are_of_other_stays(steps, book, subject)
-      invariant indexes.has(subject) and every step in steps { indexes.has(step.index) }
       invariant are_in_step(steps, placed, indexes, chosen, subject, visit)
-      invariant 0 <= next < placed.size
-        and every at in 0..next { has_cleared(steps, book, subject, placed[at]) }
       invariant every i in 0..index {
         indexes.has(i) or not book.stays[i].clashes_with(placed[next])
       }

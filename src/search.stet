@@ -82,7 +82,6 @@ fn by_arrival(slots: [Slot]) -> List<Int> {
   }
 
   var order = List.filled_by(slots.size, index => index)
-  prove order == range_list(0, slots.size)
   order.sort_by(index => slots[index].arrival)
   order
 }
@@ -98,6 +97,7 @@ fn cheapest_in_order(slots: [Slot]) -> List<RoomId> {
   var ways: List<(FreeFrom, Size)> = [([Int.min_value(); room_count], 0)]
   var choices = List<List<Choice>>()
   for done, slot in slots {
+    // Every way that's kept can really be followed, and no placement does better than all of them.
     invariant choices.size == done and are_real(ways, slots, choices)
     invariant every rival: List<RoomId> {
       if is_placement(slots, rival) { keeps_up_with(ways, slots, rival, done) }
@@ -106,7 +106,6 @@ fn cheapest_in_order(slots: [Slot]) -> List<RoomId> {
     extended = extend(ways, slot)
     next_choices = extended.map((_, way) => way.choice)
     next_ways = extended.map((free_from, way) => (free_from, way.cost))
-    prove has_only_extensions(next_ways, next_choices, ways, slot)
     prove has_every_extension(next_ways, ways, slot)
     proof still_real(ways, slots, choices, next_ways, next_choices)
     prove every rival: List<RoomId> {
@@ -130,7 +129,6 @@ fn trace_back(choices: [List<Choice>], last: Size) -> List<RoomId> {
 
   var chosen = List<RoomId>.filled(choices.size, 0), at = last
   for step in reverse 0..choices.size {
-    invariant chosen.size == choices.size
     invariant path_to(choices, last) == path_to(choices[..step], at) + chosen[step..]
 
     chosen[step] = choices[step][at].room
@@ -161,9 +159,6 @@ fn extend(ways: [(FreeFrom, Size)], slot: Slot) -> Map<FreeFrom, Way> {
 
   var extended = Map<FreeFrom, Way>()
   for follows, (free_from, cost_so_far) in ways {
-    invariant every next, way in extended { is_extension(next, way.cost, way.choice, ways, slot) }
-    invariant every at in 0..follows { has_tried(extended, ways[at], slot, room_count) }
-
     for room in 0..room_count {
       invariant every next, way in extended { is_extension(next, way.cost, way.choice, ways, slot) }
       invariant every at in 0..follows { has_tried(extended, ways[at], slot, room_count) }

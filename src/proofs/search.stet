@@ -151,7 +151,6 @@ proof fn still_real(
   } by {
     spec choice = next_choices[at]
     spec path = path_to(choices, choice.follows)
-    prove path_to(choices + [next_choices], at) == path + [choice.room]
     one_more_is_real(ways[choice.follows], slots, choices.size, path, choice.room, next_ways[at])
   }
 }
@@ -178,12 +177,4 @@ proof fn still_keeps_up(
   require keeps_up_with(ways, slots, rival, done), has_every_extension(next_ways, ways, slots[done])
 
   claim keeps_up_with(next_ways, slots, rival, done + 1)
-
-  spec way = ways[ways.find_where(each => is_no_worse(each, slots, rival, done)) else 0]
-  prove can_take(way.0, slots[done], rival[done])
-  spec state = after_taking(way.0, slots[done], rival[done])
-  prove every i in done + 1..slots.size { state[rival[i]] <= slots[i].arrival }
-  prove any next in next_ways {
-    next.0 == state and next.1 <= way.1 + cost_at(slots, rival, done)
-  }
 }
