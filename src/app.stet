@@ -76,7 +76,9 @@ fn App.complain(edit self, text: Str) { @notice = Notice { text, is_problem: tru
 fn App.commit(edit self, take changed: Book, message: Str) {
   claim before storage.save(_, saved) { saved == old changed }
   claim if storage.save returned _ or any storage.load(_) returned found { found == old changed } {
-    @book.value == old changed and @previous == old @book and @mode is :browsing
+    @book.value == old changed
+      and @mode is :browsing
+      and if @book == old @book { @previous == old @previous } else { @previous == old @book }
   } else {
     @book == old @book and @previous == old @previous
   }
@@ -92,7 +94,8 @@ fn App.commit(edit self, take changed: Book, message: Str) {
     @complain("Done, but a power cut could still undo it: {e}")
   }
 
-  @previous = replace(edit @book, Frozen.of(changed))
+  // Saving a stay or a room just as it was doesn't use up the undo.
+  if changed != @book.value { @previous = replace(edit @book, Frozen.of(changed)) }
   @mode = :browsing
 }
 

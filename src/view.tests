@@ -240,6 +240,14 @@ test "undo takes back a whole chain" {
   expect desk.room_of("Visser") == "Saffron" and desk.room_of("Rossi") == "Atlas"
 }
 
+test "saving a stay or a room as it was doesn't use up the undo" {
+  var desk = Desk()
+  _ = desk.press("xy" + down)
+  expect desk.room_of("Benali") == "none"
+  expect desk.press(each("e\ry", "r\r") + "u").contains("Undone")
+  expect storage.load(folder) == sample.book(march(1))
+}
+
 test "the housekeeping list follows an approved chain, and is printed to a file" {
   var desk = Desk()
   screen = desk.press(inquiry("2027-03-04", 6) + "\ryh")
