@@ -63,6 +63,7 @@ test "the lanes scroll with the cursor, and t comes back" {
   var desk = Desk()
   expect desk.press("]]]]]" + left).contains("Apr 2027")
   expect desk.press("t").contains("night of Mon 1 Mar 2027")
+  expect desk.press("\x1b[6~\x1b[6~\x1b[5~").contains("night of Mon 29 Mar 2027")
 }
 
 test "a guest who hasn't checked in is overdue the next day" {
@@ -106,6 +107,21 @@ test "the host can try another room, or back out" {
   expect screen.contains("2. Rossi (7 Mar – 11 Mar): Saffron → Atlas, to make way for Moreau")
   expect desk.press(escape).contains("Thu 4 Mar 2027 – Wed 10 Mar 2027")
   expect desk.press(escape).contains("new inquiry") and desk.app.book == before
+}
+
+test "no offer moves a guest who has become overdue since the program started" {
+  frail = Needs { ..couple, stairs: :no_stairs }
+  book = book_of([stay("Amal", jasmine, 1, 6), stay("Bo", olive, 3, 6, frail)])
+  keys = each(
+    "{down}{right}{right}m",
+    "{down}{right}{right}e\r{up}",
+    inquiry("2027-03-02", 1) + "{down.repeat(4)}{right}\r",
+  )
+
+  var desk = Desk(book)
+  desk.today = each(march(1), march(2))
+  expected = if desk.today == march(1) { "1. Amal" } else { "Jasmine is held by Amal" }
+  expect desk.press(keys).contains(expected)
 }
 
 test "an inquiry's beds, stairs and promised room are booked" {
@@ -368,7 +384,8 @@ fn expected_after(key: Str, app: App, today: Day, earlier: Contents) -> Contents
     (:browsing, "p", some(index)) if next.stays[index].status is not :checked_out =>
       next.stays[index].is_promised = not next.stays[index].is_promised
     (:browsing, "i", some(index)) => next.check_in(index, today)
-    (:confirming(:check_out(index)), "y", _) => next.check_out(index, today)
+    (:confirming(:check_out(index)), "y", _) if next.stays[index].room == app.room =>
+      next.check_out(index, today)
     (:confirming(:cancel(_)), "y", some(index)) => next.stays.remove(index)
     (:approving(Proposal { request, outcome: :found(plan), .. }, _), "y", _) =>
       next.approve(request, plan.steps, app.room)
