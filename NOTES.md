@@ -5,6 +5,7 @@
 - **How short is a short chain?** There is no cut-off. The program offers the chain with the fewest moves, and the host decides whether it's too long.
 - **What does "prints" mean for the housekeeping list?** The list is shown on the screen, written to a text file, or sent to standard output. The program doesn't talk to a printer.
 - **Can a promise be taken back?** Yes, by the host, as a step of its own. Until then nothing moves that guest.
+- **When is a room cleaned if its guest leaves late?** The housekeeping list goes by the booked dates. It warns of a guest who hasn't checked out, but doesn't list the cleaning again on the day that they really go, unless the host extends the stay with `e` first.
 
 ## Rules that must always hold
 1. Two stays never share a room on the same night. One may arrive on the day another leaves.

@@ -43,19 +43,43 @@ To see a chain in the sample, press → three times, then `n`. Type a name, Tab 
 | `q` | Quit. Every change has been saved already, in book.json |
 
 ## What's proved
-These hold for every book, and every way of changing one (src/book.stet).
-- Two stays never share a room on the same night, even in a book that was read from an edited file.
-- Everyone who hasn't checked out has a room with enough beds, and no more stairs than they can manage.
-- No change moves a guest who is checked in or promised a room. Undo is only tested, since it puts back the earlier book whole.
-- A chain applies completely or not at all. It's refused only if it would break one of those three rules.
-- A chain loses no stay and changes nobody's dates, apart from the one stay that the host is editing. An inquiry is booked for the dates that were asked for, and in its promised room if it has one.
-- Nobody is checked in to a room that another guest is still checked in to.
+The proofs cover calls that return. That nothing panics or hangs is only tested.
 
-The search itself isn't proved. The book checks each chain that it finds, on every call, before the host sees it.
+**The book** (src/book.stet). The first three hold for every book, even one that was read from an edited file.
+- Two stays never share a room on the same night.
+- Two guests are never checked in to the same room, whatever their dates.
+- Everyone who hasn't checked out has a room with enough beds, and no more stairs than they can manage.
+- No change moves a guest who is checked in or promised a room. For undo, which puts back the earlier book whole, that's only tested.
+- A chain applies completely or not at all. It's refused only if it would break one of those four rules.
+- A promise changes only that stay's promise, and a check-in only its status. A check-out changes only its status and the nights that it gives up. Canceling removes only that stay, and editing a room changes only that room.
+- A check-in is refused just when the guest isn't due yet, has already checked in or out, or somebody else is checked in to the room.
+
+**The chain that's offered** (src/planner.stet and src/search.stet). These begin from a request. Making one from the keys and the form is only tested.
+- If any way of giving out the rooms would meet the request, a chain is found, and the book accepts it. No other way has fewer moves, in a book of up to 100 million stays.
+- Guests who have checked in or out, or were promised a room, keep their rooms. So does an overdue guest, unless theirs is the stay that the host is moving or editing.
+- No stay is lost, and nobody's dates or needs change, apart from the one stay that the host is editing. The rooms, promises and statuses are as they were.
+- An inquiry is booked for the dates that were asked for, and in its promised room if it has one.
+- Each listed move happens, and nobody else is moved but the guest that the chain is for. Putting that list into words is only tested.
+
+**Saving** (src/app.stet, src/main.stet and src/storage.stet)
+- Looking for a chain changes neither the book nor any file. Approving saves nothing but the book that was on offer.
+- One function saves every change. It takes the change up just when the save succeeds, or the file is read back and has it.
+- A new book is started only if none was found, so a damaged one isn't replaced.
+- A stay is the same after being turned into the file's record and back. Writing and reading the JSON is only tested.
+
+**Housekeeping** (src/housekeeping.stet)
+- Every room gets the job that its stays call for on that day, in the order changeover, arrival, departure, stayover, empty.
+- The beds chosen for an arrival are ones that the room has, and are enough for the party if the room has enough.
+
+## What's checked at run time
+- A stay lasts at least one night, and no name is blank.
+- The forms, and reading the file, refuse two rooms of one name, and a room or a party with no bed.
 
 ## What's only tested
-- The search finds a chain whenever there is one, and has the fewest moves. It's compared with trying every room for every stay, on small random books.
-- The moves that are shown are the ones that happen, and only after `y`.
+- Among chains of the same length, the one that wastes least is offered, and each move comes after the one that it makes way for. Plans are compared with brute force on random books of up to 18 stays, with random rooms and every kind of stay and request.
+- The reason that's given when there's no chain, on fixed examples.
+- What each key does, and that a chain waits for `y`. After each key of a random run, the whole book is compared with a model, through undo, cancellations, new days and a full disk.
 - After a crash, a power cut or a full disk, the file has all of a chain or none of it. A second copy of the program can't open the same book.
-- The forms, the screen, reading and writing the file, and the housekeeping list.
+- The housekeeping page's words, including the warning about a guest who hasn't checked out. They're compared with a model on random books.
+- The forms, the screen and the page's layout, on fixed examples.
 - test/large.py books a stay among 8,372 others, which include three years of bookings that can all be moved. The search took half a second and 100 MB there.
