@@ -175,6 +175,16 @@ test "a save that fails with the new file in place isn't said to have changed no
   }
 }
 
+test "a booking that reaches the file while the book is open isn't saved over" {
+  var desk = Desk(book_of([stay("Amal", jasmine, 1, 4)]))
+  replaced = book_of([stay("Amal", jasmine, 1, 4), stay("Bo", olive, 2, 6)])
+  storage.save(folder, replaced)
+  screen = desk.press("p")
+  expect storage.load(folder) == replaced
+  expect screen.contains("Not saved: something else has changed book.json.")
+  expect not desk.app.book.stays[0].is_promised
+}
+
 test "a stay is moved to the lane that the host picks" {
   var desk = Desk(book_of([stay("Amal", jasmine, 1, 4), stay("Bo", olive, 2, 6)]))
   expect desk.press("m").contains("Atlas for Amal instead of Jasmine, with nobody else moved.")
