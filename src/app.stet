@@ -74,6 +74,12 @@ fn App.complain(edit self, text: Str) { @notice = Notice { text, is_problem: tru
 
 // Every change comes through here. The screen shows a change only once the file has it.
 fn App.commit(edit self, take changed: Book, message: Str) {
+  // Nothing is saved over a file that's unreadable, or that has anything the host hasn't seen.
+  claim before storage.save(_, _) {
+    last storage.load returned found
+      and (found is none or found == (old @book).value or found == old changed)
+  }
+
   claim before storage.save(_, saved) { saved == old changed }
   claim if storage.save returned _ or any storage.load(_) returned found { found == old changed } {
     @book.value == old changed

@@ -82,6 +82,9 @@ pub fn decode(contents: [u8]) -> Book {
 
 // Returns none if the folder has no book yet.
 pub fn load(folder: Path) -> Book? {
+  // Callers save where there's no book, so a file that's damaged or locked mustn't pass for none.
+  claim if succeeds and result is none { io.read failed io.Error { reason: :missing, .. } }
+
   contents = io.read("{folder}/book.json") catch e {
     if e.reason is :missing { return none }
     fail Unreadable { reason: "{e}" }

@@ -185,6 +185,24 @@ test "a booking that reaches the file while the book is open isn't saved over" {
   expect not desk.app.book.stays[0].is_promised
 }
 
+test "no change touches a replaced or damaged file, and each is saved once that's moved away" {
+  var desk = Desk()
+  _ = desk.press(down + "p")
+  before = desk.app.book
+  saved = io.read_text("book.json")
+  foreign: Text = each(saved.replace("Chen", "Cheng"), saved.first_bytes(500), "")
+  io.save("book.json", foreign)
+
+  // The last key of each is the one that saves.
+  keys = each("p", "i", "u", "xy", "{up}oy", "r2\r", "e2\ry", inquiry("2027-03-04", 6) + "\ry")
+  expect desk.press(keys).contains("Not saved")
+  expect io.read_text("book.json") == foreign and desk.app.book == before
+
+  io.remove("book.json")
+  _ = desk.press(keys.last_bytes(1))
+  expect desk.app.book != before and storage.load(folder) == desk.app.book.value
+}
+
 test "a stay is moved to the lane that the host picks" {
   var desk = Desk(book_of([stay("Amal", jasmine, 1, 4), stay("Bo", olive, 2, 6)]))
   expect desk.press("m").contains("Atlas for Amal instead of Jasmine, with nobody else moved.")
