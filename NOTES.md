@@ -31,4 +31,5 @@
 - Undo goes back one change, and is forgotten at quitting. Saving a stay or a room just as it was isn't a change.
 - A change that can't be saved doesn't happen. If the file can't be read back either, the host is told that it may have the change.
 - A file that's damaged or breaks a rule is refused and left as it is.
+- If something else changes or damages the file while the screen is open, nothing is saved over it. The host restarts to open that file, or moves it away to keep the book on the screen.
 - Today is the date in the computer's time zone.

@@ -81,12 +81,25 @@ fn App.commit(edit self, take changed: Book, message: Str) {
   }
 
   claim before storage.save(_, saved) { saved == old changed }
-  claim if storage.save returned _ or any storage.load(_) returned found { found == old changed } {
+  claim if storage.save returned _ or (last storage.load returned found and found == old changed) {
     @book.value == old changed
       and @mode is :browsing
       and if @book == old @book { @previous == old @previous } else { @previous == old @book }
   } else {
     @book == old @book and @previous == old @previous
+  }
+
+  // The lock keeps out other copies of this program, but not an editor, a sync or a restore.
+  way_out = "or move it away to save the book that's on the screen."
+  current = storage.load(@folder) catch e {
+    return @complain("Not saved: book.json can't be read. Mend it, {way_out} {e.reason}")
+  }
+
+  // The file may have this very change already, from a save that couldn't be read back.
+  if current is some(other) and other != @book.value and other != changed {
+    return @complain(
+      "Not saved: something else has changed book.json. Restart to open it, {way_out}"
+    )
   }
 
   @notice = Notice { text: message }

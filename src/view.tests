@@ -165,13 +165,19 @@ test "a save that fails with the new file in place isn't said to have changed no
   // The new file is synced, but not its name.
   Fs.syncs_before_failure = 1
   can_read_back = each(true, false)
-  if not can_read_back { Fs.read.answer_next(:failed(:denied)) }
+  if not can_read_back {
+    Fs.read.answer_next(:ok(io.read("book.json")))  // for the read that comes before the save
+    Fs.read.answer_next(:failed(:denied))
+  }
+
   screen = desk.press("y")
   expect io.read_text("book.json").contains("Visser")
   if can_read_back {
     expect screen.contains("Done, but a power cut") and desk.room_of("Visser") == "Saffron"
   } else {
     expect screen.contains("may have this change") and desk.room_of("Visser") == "none"
+    Fs.syncs_before_failure = 100
+    expect desk.press("y").contains("Done: Saffron for Visser")
   }
 }
 
