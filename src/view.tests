@@ -124,6 +124,15 @@ test "no offer moves a guest who has become overdue since the program started" {
   expect desk.press(keys).contains(expected)
 }
 
+test "a chain that's left on the screen overnight doesn't move a guest who is overdue by then" {
+  var desk = Desk(book_of([stay("Amal", jasmine, 1, 6)]))
+  expect desk.press(inquiry("2027-03-02", 1) + "{down.repeat(4)}{right}\r").contains("1. Amal")
+  desk.today += 1
+  screen = desk.press("y")
+  expect desk.room_of("Amal") == "Jasmine" and desk.room_of("Visser") == "none"
+  expect screen.contains("Not done") and screen.contains("Jasmine is held by Amal")
+}
+
 test "an inquiry's beds, stairs and promised room are booked" {
   var desk = Desk(book_of([]))
   _ = desk.press(inquiry("2027-03-04", 2) + "{down}{left}{down}{right}{right}{down}{right}{right}")
