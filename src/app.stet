@@ -199,6 +199,18 @@ pub fn App.approve(edit self) {
   claim before storage.save(_, saved) { is_on_offer(old @mode, saved) }
   claim is_on_offer(old @mode, @book.value) or (@book == old @book and not storage.save returned _)
 
+  // However long the chain has been on the screen, it moves nobody who may be in their room by now,
+  // unless the host has asked to move that very guest.
+  claim before storage.save(_, saved) {
+    every i, was in (old @book).stays {
+      if saved.stays.get(i) is some(now)
+          and now.visit.arrival < old @today
+          and now.room != was.room {
+        old @mode is :approving(offer, _) and offer.request == Request.move(i)
+      }
+    }
+  }
+
   :approving(Proposal { outcome: :found(plan), .. }, _) = @mode else return
   @commit(plan.after, "Done: {proposal.summary(plan, @book)}")
 }

@@ -403,7 +403,13 @@ fn Contents.check_out(edit self, index: Size, today: Day) {
 }
 
 // The subject goes to `lane`, which is where the cursor shows it.
-fn Contents.approve(edit self, request: Request, steps: [Step], lane: RoomId) {
+fn Contents.approve(edit self, request: Request, steps: [Step], lane: RoomId, today: Day) {
+  // The date may have changed since the chain was found.
+  if steps.any(step => step.stay.visit.arrival < today) { return }
+  if request is :amend(index, visit) and visit.arrival < today and @stays[index].room != lane {
+    return
+  }
+
   for step in steps { @stays[step.index].room = step.to }
   match request {
     :inquiry(visit, promised) =>
@@ -431,7 +437,7 @@ fn expected_after(key: Str, app: App, today: Day, earlier: Contents) -> Contents
       next.check_out(index, today)
     (:confirming(:cancel(_)), "y", some(index)) => next.stays.remove(index)
     (:approving(Proposal { request, outcome: :found(plan), .. }, _), "y", _) =>
-      next.approve(request, plan.steps, app.room)
+      next.approve(request, plan.steps, app.room, today)
     (:typing_room(form), "\r", _) => next.describe_room(form)
     else => {}
   }
