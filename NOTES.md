@@ -21,7 +21,7 @@
 - A spare double bed can serve as a single. Two singles never count as a double.
 - A room has, and a party asks for, at least one bed and at most nine of each kind. Two rooms can't be given the same name.
 - Among chains of the same length, the one that wastes the fewest beds and low floors is offered. Each unused place to sleep counts one, as does each further flight that the party could have climbed, in the rooms that the chain gives out.
-- A guest who was due before today and hasn't checked in is overdue. The search leaves them where they are, since they may be in the room already, but the host can move them with `m`. An edit that has a stay begin before today keeps its room too.
+- A guest who was due before today and hasn't checked in is overdue. The search leaves them where they are, since they may be in the room already, but the host can move them with `m`. An edit that has a stay begin before today keeps its room too. If a guest becomes overdue while a chain that moves them is on the screen, `y` searches again and saves nothing.
 - An inquiry may begin before today, with a warning, so that guests who are already here can be entered.
 - A guest can check in from their arrival day on, once the room's last guest has checked out. After that their arrival can't be edited, and after checking out nothing can.
 - Checking out early frees the remaining nights, but never the first. A guest who hasn't checked out on time holds no extra nights, and is pointed out on the screen and on today's housekeeping list.

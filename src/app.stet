@@ -211,7 +211,13 @@ pub fn App.approve(edit self) {
     }
   }
 
-  :approving(Proposal { outcome: :found(plan), .. }, _) = @mode else return
+  :approving(offer, form) = copy @mode else return
+  :found(plan) = offer.outcome else return
+  if plan.moves_overdue_guest(@book, offer.request, @today) {
+    @propose(Proposal(@book, offer.request, offer.room, @today), form)
+    return @complain("Not done: a guest in that chain is now overdue. This is a new search.")
+  }
+
   @commit(plan.after, "Done: {proposal.summary(plan, @book)}")
 }
 

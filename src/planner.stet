@@ -44,6 +44,18 @@ fn may_be_shuffled(stay: Stay, today: Day) -> Bool {
   not stay.is_pinned() and stay.visit.arrival >= today
 }
 
+// No plan does so on the day that it's made, but it may wait for approval past midnight.
+pub fn Plan.moves_overdue_guest(self, before: Book, request: Request, today: Day) -> Bool {
+  for index, was in before.stays {
+    now = @after.stays[index]
+    if now.room != was.room and now.visit.arrival < today and request != Request.move(index) {
+      return true
+    }
+  }
+
+  false
+}
+
 // How much more a room has than a party needs. Among chains of the same length the one with the
 // least wins, which keeps large rooms and courtyard rooms for those who need them.
 fn waste(room: Room, needs: Needs) -> Size {

@@ -133,6 +133,15 @@ test "a chain that's left on the screen overnight doesn't move a guest who is ov
   expect screen.contains("Not done") and screen.contains("Jasmine is held by Amal")
 }
 
+test "overnight, the host's own move of a guest still stands, but an edit keeps their room" {
+  var desk = Desk(book_of([stay("Amal", jasmine, 1, 6)]))
+  (keys, room) = each(("m", "Atlas"), ("e\r{down}", "Jasmine"))
+  expect desk.press(keys).contains("instead of Jasmine")
+  desk.today += 1
+  _ = desk.press("y")
+  expect desk.room_of("Amal") == room
+}
+
 test "an inquiry's beds, stairs and promised room are booked" {
   var desk = Desk(book_of([]))
   _ = desk.press(inquiry("2027-03-04", 2) + "{down}{left}{down}{right}{right}{down}{right}{right}")
