@@ -3,7 +3,9 @@ import io
 import random
 import system { FakeDisk }
 import ./book { Book }
-import ./fixtures { book_of, checked_out, couple, jasmine, march, olive, random_book, stay }
+import ./fixtures {
+  book_of, checked_in, checked_out, couple, jasmine, march, olive, random_book, stay,
+}
 import ./planner { Request, Step }
 import ./rooms { Needs, RoomId, Rooms }
 import ./sample
@@ -289,6 +291,13 @@ test "a past stay that was never checked in is pointed out until it's closed" {
   expect desk.press("").contains("Overdue: Amal (25 Feb – 28 Feb) in Jasmine")
   screen = desk.press(left + left + "oy")
   expect screen.contains("│ Checked out.") and not screen.contains("Overdue")
+}
+
+test "a room whose guest hasn't checked out isn't offered without a warning" {
+  var desk =
+    Desk(book_of([checked_in(stay("Amal", fixtures.atlas, -3, -1)), stay("Bo", olive, 0, 4)]))
+  warning = "Amal (25 Feb – 27 Feb) hasn't checked out of Atlas."
+  expect desk.press(each(down.repeat(6), inquiry("2027-03-01", 1) + "\r")).contains(warning)
 }
 
 test "a cancellation is confirmed first, and removes only that stay" {
