@@ -7,7 +7,7 @@ import ./fixtures {
   book_of, checked_in, checked_out, couple, jasmine, march, olive, random_book, stay,
 }
 import ./planner { Request, Step }
-import ./rooms { Needs, RoomId, Rooms }
+import ./rooms { Needs, RoomId, Rooms, room_count }
 import ./sample
 import ./storage
 
@@ -298,6 +298,47 @@ test "a room whose guest hasn't checked out isn't offered without a warning" {
     Desk(book_of([checked_in(stay("Amal", fixtures.atlas, -3, -1)), stay("Bo", olive, 0, 4)]))
   warning = "Amal (25 Feb – 27 Feb) hasn't checked out of Atlas."
   expect desk.press(each(down.repeat(6), inquiry("2027-03-01", 1) + "\r")).contains(warning)
+}
+
+// The screen warns of each late guest in these rooms, and of nobody else.
+fn Desk.expect_warnings(edit self, about: [RoomId]) {
+  screen = @press("")
+  for guest in @app.book.stays {
+    is_late = guest.status is :checked_in and guest.visit.departure < @today
+    expect screen.contains("{guest.visit.title()} hasn't checked out")
+      == (is_late and about.has(guest.room))
+  }
+}
+
+test "a late guest is named when their room is under the cursor, or given out by a chain" (
+  seed: u64,
+) {
+  set_time_limit(120s)
+  var rng = random.new(seed)
+  var book = random_book(edit rng, 24)
+  today = march(3 + rng.below(3))
+  for index in 0..book.stays.size {
+    if rng.below(2) == 0 {
+      book.check_in(index, today) catch _ { continue }
+    }
+  }
+
+  var desk = Desk(book, (120, 60))
+  desk.today = today
+  for lane in 0..room_count {
+    desk.expect_warnings([lane])
+    _ = desk.press(down)
+  }
+
+  _ = desk.press(inquiry("{days.date(today + rng.below(3))}", 1 + rng.below(4)) + "\r")
+  _ = desk.press(up.repeat(room_count))
+  for lane in 0..room_count {
+    if desk.app.mode is :approving(Proposal { outcome: :found(plan), .. }, _) {
+      desk.expect_warnings(plan.steps.map(step => step.to) + [lane])
+    }
+
+    _ = desk.press(down)
+  }
 }
 
 test "a cancellation is confirmed first, and removes only that stay" {
