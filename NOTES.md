@@ -24,7 +24,7 @@
 - A guest who was due before today and hasn't checked in is overdue. The search leaves them where they are, since they may be in the room already, but the host can move them with `m`. An edit that has a stay begin before today keeps its room too. If a guest becomes overdue while a chain that moves them is on the screen, `y` searches again and saves nothing.
 - An inquiry may begin before today, with a warning, so that guests who are already here can be entered.
 - A guest can check in from their arrival day on, once the room's last guest has checked out. After that their arrival can't be edited, and after checking out nothing can.
-- Checking out early frees the remaining nights, but never the first. A guest who hasn't checked out on time holds no extra nights, and is pointed out on the screen and on today's housekeeping list.
+- Checking out early frees the remaining nights, but never the first. A guest who hasn't checked out on time holds no extra nights. They're named when the cursor is in their lane, when a chain gives out their room, and on today's housekeeping list.
 - A past stay that was never checked in can be checked out, to close it.
 - Any stay can be canceled, which removes it from the book.
 - A room can't be changed in a way that wouldn't suit a guest who has it and hasn't checked out.

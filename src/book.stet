@@ -201,6 +201,12 @@ pub fn Book.occupant(self, room: RoomId) -> Size? {
   @stays.find_where(stay => stay.room == room and stay.status is :checked_in)
 }
 
+// The guest who should have left this room before today, and hasn't checked out.
+pub fn Book.late_guest(self, room: RoomId, today: Day) -> Visit? {
+  visit = @stays[try @occupant(room)].visit
+  if visit.departure < today { visit } else { none }
+}
+
 pub type CheckInRefusal = not_booked | too_early | occupied(Stay)
 
 pub fn Book.check_in(edit self, index: Size, today: Day) {

@@ -58,8 +58,8 @@ fn task_for(book: Book, id: RoomId, day: Day, today: Day) -> Task {
   tonight = book.stays.first_where(stay => stay.room == id and stay.visit.covers(day))
 
   var job = Job.empty, instructions = List<Text>()
-  if day == today and book.occupant(id) is some(index) and book.stays[index].visit.departure < day {
-    instructions.push("Knock first: {book.stays[index].visit.guest} hasn't checked out.")
+  if day == today and book.late_guest(id, today) is some(late) {
+    instructions.push("Knock first: {late.guest} hasn't checked out.")
   }
 
   if leaving is some(stay) {

@@ -31,13 +31,21 @@ pub fn Proposal.show(self, book: Book, today: Day) {
     match @outcome {
       :found(plan) => {
         ui.text(summary(plan, book), style: Style { color: :green, bold: true })
+        warn_of_late_guest(plan.after, plan.after.stays[plan.subject].room, today)
         ui.scroll_list("steps", plan.steps.size, takes_focus: false, at => {
           ui.text("{at + 1}. {describe_step(plan, plan.steps[at])}")
+          warn_of_late_guest(plan.after, plan.steps[at].to, today)
         })
       }
       :blocked(obstacle) => ui.text(@explain(obstacle, book), style: ui.theme().error)
     }
   })
+}
+
+// A late guest holds no extra nights, so their room looks free.
+pub fn warn_of_late_guest(book: Book, room: RoomId, today: Day) {
+  late = book.late_guest(room, today) else return
+  ui.text("{late.title()} hasn't checked out of {book.rooms[room].name}.", style: ui.theme().error)
 }
 
 // Such as "Olive for Amal, with 2 other stays moved."

@@ -90,6 +90,7 @@ fn browse(edit app: App) {
       ui.label("Free")
     }
 
+    proposal.warn_of_late_guest(app.book, app.room, app.today)
     ui.label("Room: {room.floor.label}, {room.beds.describe()}", style: ui.theme().muted)
     overdue_reminder(app)
     ui.spacer()
