@@ -237,6 +237,12 @@ test "a stay is moved to the lane that the host picks" {
   expect desk.app.book.stays == [stay("Amal", olive, 1, 4), stay("Bo", fixtures.atlas, 2, 6)]
 }
 
+test "after backing out of a move, the next key is about the same guest" {
+  var desk = Desk(book_of([stay("Amal", jasmine, 1, 4), stay("Bo", olive, 1, 4)]))
+  expect desk.press("m" + up.repeat(5)).contains("Olive for Amal")
+  expect desk.press(escape + "i").contains("Amal has checked in.")
+}
+
 test "the host is told why a stay can't be moved" {
   var desk = Desk()
   expect desk.press("m").contains("Benali has checked in, and can't be moved.")
