@@ -243,6 +243,26 @@ test "after backing out of a move, the next key is about the same guest" {
   expect desk.press(escape + "i").contains("Amal has checked in.")
 }
 
+test "however a move or an edit is explored, backing out returns to its stay" (seed: u64) {
+  set_time_limit(120s)
+  var rng = random.new(seed)
+  var desk = Desk(random_book(edit rng, 16))
+  index = rng.below(desk.app.book.stays.size)
+  chosen = desk.app.book.stays[index]
+  desk.app.room = chosen.room
+  desk.app.go_to(chosen.visit.arrival + rng.below(chosen.visit.nights()))
+
+  new_arrival = days.date(march(rng.below(40)))
+  _ = desk.press(if rng.below(2) == 0 { "m" } else { "e\t\x15{new_arrival}\r" })
+  for _ in 0..rng.below(8) {
+    if desk.app.mode is :approving(_, _) { _ = desk.press([up, down, left, right][rng.below(4)]) }
+  }
+
+  _ = desk.press(escape)
+  _ = desk.press(escape)
+  expect desk.app.mode is :browsing and under_cursor(desk.app) == index
+}
+
 test "the host is told why a stay can't be moved" {
   var desk = Desk()
   expect desk.press("m").contains("Benali has checked in, and can't be moved.")
