@@ -28,6 +28,7 @@
 - A past stay that was never checked in can be checked out, to close it.
 - Any stay can be canceled, which removes it from the book.
 - A room can't be changed in a way that wouldn't suit a guest who has it and hasn't checked out.
+- Backing out of a move or an edit puts the cursor back on that stay.
 - Undo goes back one change, and is forgotten at quitting. Saving a stay or a room just as it was isn't a change.
 - A change that can't be saved doesn't happen. If the file can't be read back either, the host is told that it may have the change.
 - A file that's damaged or breaks a rule is refused and left as it is.

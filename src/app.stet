@@ -222,6 +222,13 @@ pub fn App.approve(edit self) {
 }
 
 pub fn App.go_back(edit self) {
+  // The cursor has followed the offer, and may be where the book has somebody else.
+  if @mode is :approving(Proposal { request: :move(index) | :amend(index, _), .. }, _) {
+    stay = @book.stays[index]
+    @room = stay.room
+    @night = @night.clamp(stay.visit.arrival, stay.visit.departure - 1)
+  }
+
   @mode = if @mode is :approving(_, some(form)) { :typing_stay(form) } else { :browsing }
 }
 
