@@ -404,6 +404,19 @@ test "the housekeeping list follows an approved chain, and is printed to a file"
   expect desk.press(left + "p").contains("Not printed")
 }
 
+// Every room changes hands on 1 March, which makes a list that's longer than the screen.
+fn changeovers() -> List<Stay> {
+  List.filled_by(room_count, room => stay("Out{room}", room, 0, 1, fixtures.solo))
+    + List.filled_by(room_count, room => stay("In{room}", room, 1, 2, fixtures.solo))
+}
+
+test "the arrows scroll a long housekeeping list" {
+  var desk = Desk(book_of(changeovers()))
+  expect not desk.press("h").contains("In6 arrives")
+  expect desk.press(down.repeat(2)).contains("In6 arrives")
+  expect desk.press(up.repeat(2)).contains("Out0 leaves")
+}
+
 test "a room is renamed and refitted, unless that would fail a guest" {
   var desk = Desk()
   expect desk.press("r\x15OLIVE\r").contains("Another room is called Olive.")
