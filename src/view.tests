@@ -417,6 +417,42 @@ test "the arrows scroll a long housekeeping list" {
   expect desk.press(up.repeat(2)).contains("Out0 leaves")
 }
 
+// The keys that a word of the footer stands for, in an order in which each has something to do.
+fn keys_named(word: Str) -> List<Text> {
+  match word {
+    "↑↓←→" => [down, up, right, left]
+    "↑↓" => [down, up]
+    "←→" => [right, left]
+    "[]" => ["]", "["]
+    "pgup/dn" => ["\x1b[6~", "\x1b[5~"]
+    "escape" => [escape]
+    "q" => []  // Quitting draws nothing, so it's tested in main.tests.
+    else => [word]
+  }
+}
+
+// A screen that the keys have opened, on a book with a long housekeeping list and a long chain.
+fn busy_desk(opening: Str) -> Desk {
+  frail = Needs { ..couple, stairs: :no_stairs }
+  links = List.filled_by(20, n => stay("G{n}", n % 2, 3 + n, 5 + n, frail))
+  var desk = Desk(book_of(changeovers() + links))
+  storage.save(folder, desk.app.book)
+  _ = desk.press(opening)
+  desk
+}
+
+test "every key that a screen's footer names does something there" {
+  opening = each(right + right, "{right}{right}m", "x", "h")
+  var first = busy_desk(opening)
+  for help in first.press("").lines()[22..].join("  ").split_text("  ") {
+    var desk = busy_desk(opening)
+    for key in keys_named(help.words().first() else continue) {
+      (screen, night) = (desk.press(""), desk.app.night)
+      expect desk.press(key) != screen or desk.app.night != night
+    }
+  }
+}
+
 test "a room is renamed and refitted, unless that would fail a guest" {
   var desk = Desk()
   expect desk.press("r\x15OLIVE\r").contains("Another room is called Olive.")
