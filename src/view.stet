@@ -177,7 +177,7 @@ fn housekeeping_list(edit app: App) {
 
   lines = housekeeping.lines(app.book, app.night, app.today)
   ui.panel(housekeeping.title(app.night), height: :fill, padding: (1, 0), () => {
-    ui.scroll_list("tasks", lines.size, takes_focus: false, at => ui.text(lines[at]))
+    ui.scroll_list("tasks", lines.size, at => ui.text(lines[at]))
   })
 
   footer(app, [("←→", "day"), ("↑↓", "scroll")])
