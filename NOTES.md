@@ -5,7 +5,11 @@
 - **How short is a short chain?** There is no cut-off. The program offers the chain with the fewest moves, and the host decides whether it's too long.
 - **What does "prints" mean for the housekeeping list?** The list is shown on the screen, written to a text file, or sent to standard output. The program doesn't talk to a printer.
 - **Can a promise be taken back?** Yes, by the host, as a step of its own. Until then nothing moves that guest.
-- **When is a room cleaned if its guest leaves late?** The housekeeping list goes by the booked dates. It warns of a guest who hasn't checked out, but doesn't list the cleaning again on the day that they really go, unless the host extends the stay with `e` first.
+- **When is a room cleaned if its guest leaves late?** The housekeeping list goes by the booked dates. It warns of a guest who hasn't checked out, but doesn't list the cleaning again on the day that they really go, unless the host extends the stay with `e` first. So the next arrival's list says only to make up the beds. The alternative is to record the day of each check-out, which would list a second cleaning whenever the host had just forgotten `o`.
+- **Should a guest who hasn't checked out on time hold tonight?** They don't, so their room can be offered, with a warning, even when others are empty. Holding it could turn an inquiry away over a forgotten `o`.
+- **Can a room be let again on the day that its guest checks in and out?** No. They keep their first night, and that day's list still has them arriving, unless the host cancels the stay. The alternative is to free the night and list a cleaning.
+- **Should a guest who has checked in be cancelable?** They are, with the usual question. Their room is then free, and no cleaning is listed. The alternative is to insist on a check-out.
+- **Should undo last past midnight?** It does, so it can put an overdue guest back in their earlier room, and says only "Undone". The alternative is to forget it each day.
 
 ## Rules that must always hold
 1. Two stays never share a room on the same night. One may arrive on the day another leaves.

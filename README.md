@@ -55,20 +55,22 @@ The proofs cover calls that return. That nothing panics or hangs is only tested.
 - A check-in is refused just when the guest isn't due yet, has already checked in or out, or somebody else is checked in to the room.
 
 **The chain that's offered** (src/planner.stet and src/search.stet). These begin from a request. Making one from the keys and the form is only tested.
-- If any way of giving out the rooms would meet the request, a chain is found, and the book accepts it. No other way has fewer moves, in a book of up to 100 million stays.
 - Guests who have checked in or out, or were promised a room, keep their rooms. So does an overdue guest, unless theirs is the stay that the host is moving or editing.
+- If the request can be met without moving those guests, a chain is found, and the book accepts it. No other way has fewer moves, in a book of up to 100 million stays.
 - No stay is lost, and nobody's dates or needs change, apart from the one stay that the host is editing. The rooms, promises and statuses are as they were.
 - An inquiry is booked for the dates that were asked for, and in its promised room if it has one.
 - Each listed move happens, and nobody else is moved but the guest that the chain is for. Putting that list into words is only tested.
 
-**Saving** (src/app.stet, src/main.stet and src/storage.stet)
+**Saving** (src/app.stet, src/main.stet and src/storage.stet). These say what's never saved. That a good change does get saved, and that the offer is the planner's chain, are only tested.
 - Looking for a chain changes neither the book nor any file. Approving saves nothing but the book that was on offer.
+- Every approval checks again that the chain moves no overdue guest, in case the date has changed. The host can still move one with `m`.
 - One function saves every change. It takes the change up just when the save succeeds, or the file is read back and has it.
-- A new book is started only if none was found, so a damaged one isn't replaced.
+- The file is checked before every change, and isn't saved over if it's unreadable or something else has changed the book. An edit in the instant between that check and the save can still be lost.
+- A new book is started only if the file is missing, so a damaged one isn't replaced.
 - A stay is the same after being turned into the file's record and back. Writing and reading the JSON is only tested.
 
 **Housekeeping** (src/housekeeping.stet)
-- Every room gets the job that its stays call for on that day, in the order changeover, arrival, departure, stayover, empty.
+- Every room gets the job that its stays' dates call for on that day, in the order changeover, arrival, departure, stayover, empty.
 - The beds chosen for an arrival are ones that the room has, and are enough for the party if the room has enough.
 
 ## What's checked at run time
@@ -81,5 +83,6 @@ The proofs cover calls that return. That nothing panics or hangs is only tested.
 - What each key does, and that a chain waits for `y`. After each key of a random run, the whole book is compared with a model, through undo, cancellations, new days and a full disk.
 - After a crash, a power cut or a full disk, the file has all of a chain or none of it. A second copy of the program can't open the same book.
 - The housekeeping page's words, including the warning about a guest who hasn't checked out. They're compared with a model on random books.
-- The forms, the screen and the page's layout, on fixed examples.
+- The screen's warning about a guest who hasn't checked out, and where Esc leaves the cursor, on random books.
+- The forms, the rest of the screen and the page's layout, on fixed examples.
 - test/large.py books a stay among 8,372 others, which include three years of bookings that can all be moved. The search took half a second and 100 MB there.
