@@ -63,7 +63,7 @@ The proofs cover calls that return. That nothing panics or hangs is only tested.
 
 **Saving** (src/app.stet, src/main.stet and src/storage.stet). These say what's never saved. That a good change does get saved, and that the offer is the planner's chain, are only tested.
 - Looking for a chain changes neither the book nor any file. Approving saves nothing but the book that was on offer.
-- Every approval checks again that the chain moves no overdue guest, in case the date has changed. The host can still move one with `m`.
+- Every approval checks again that the chain moves no overdue guest, in case the date has changed. The host can still move one with `m`, or by putting off their arrival.
 - One function saves every change. It takes the change up just when the save succeeds, or the file is read back and has it.
 - The file is checked before every change, and isn't saved over if it's unreadable or something else has changed the book. An edit in the instant between that check and the save can still be lost.
 - A new book is started only if the file is missing, so a damaged one isn't replaced.

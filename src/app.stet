@@ -92,7 +92,7 @@ fn App.commit(edit self, take changed: Book, message: Str) {
   // The lock keeps out other copies of this program, but not an editor, a sync or a restore.
   way_out = "or move it away to save the book that's on the screen."
   current = storage.load(@folder) catch e {
-    return @complain("Not saved: book.json can't be read. Mend it, {way_out} {e.reason}")
+    return @complain("Not saved: book.json can't be read ({e.reason}). Mend it, {way_out}")
   }
 
   // The file may have this very change already, from a save that couldn't be read back.

@@ -44,7 +44,7 @@ fn may_be_shuffled(stay: Stay, today: Day) -> Bool {
   not stay.is_pinned() and stay.visit.arrival >= today
 }
 
-// No plan does so on the day that it's made, but it may wait for approval past midnight.
+// This is false on the day that the plan is made, but it may wait for approval past midnight.
 pub fn Plan.moves_overdue_guest(self, before: Book, request: Request, today: Day) -> Bool {
   for index, was in before.stays {
     now = @after.stays[index]
