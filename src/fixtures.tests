@@ -27,6 +27,21 @@ pub fn stay(guest: Str, room: RoomId, arrival: Int, departure: Int, needs: Needs
   Stay { visit: visit(guest, arrival, departure, needs), room }
 }
 
+pub fn january(day: Int) -> Day { 20_818 + day }
+
+pub fn january_stay(
+  guest: Str,
+  room: RoomId,
+  arrival: Int,
+  departure: Int,
+  needs: Needs = couple,
+) -> Stay {
+  Stay {
+    visit: Visit { guest, arrival: january(arrival), departure: january(departure), needs },
+    room,
+  }
+}
+
 pub fn promised(take stay: Stay) -> Stay { Stay { ..stay, is_promised: true } }
 pub fn checked_in(take stay: Stay) -> Stay { Stay { ..stay, status: :checked_in } }
 pub fn checked_out(take stay: Stay) -> Stay { Stay { ..stay, status: :checked_out } }

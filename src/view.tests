@@ -4,7 +4,8 @@ import random
 import system { FakeDisk }
 import ./book { Book }
 import ./fixtures {
-  book_of, checked_in, checked_out, couple, jasmine, march, olive, random_book, stay,
+  atlas, book_of, checked_in, checked_out, couple, january, january_stay, jasmine, march, olive,
+  random_book, stay,
 }
 import ./planner { Request, Step }
 import ./rooms { Needs, RoomId, Rooms, room_count }
@@ -234,7 +235,7 @@ test "a stay is moved to the lane that the host picks" {
   expect desk.press("m").contains("Atlas for Amal instead of Jasmine, with nobody else moved.")
   expect desk.press(up.repeat(5)).contains("1. Bo (2 Mar – 6 Mar): Olive → Atlas")
   _ = desk.press("y")
-  expect desk.app.book.stays == [stay("Amal", olive, 1, 4), stay("Bo", fixtures.atlas, 2, 6)]
+  expect desk.app.book.stays == [stay("Amal", olive, 1, 4), stay("Bo", atlas, 2, 6)]
 }
 
 test "after backing out of a move, the next key is about the same guest" {
@@ -320,8 +321,7 @@ test "a past stay that was never checked in is pointed out until it's closed" {
 }
 
 test "a room whose guest hasn't checked out isn't offered without a warning" {
-  var desk =
-    Desk(book_of([checked_in(stay("Amal", fixtures.atlas, -3, -1)), stay("Bo", olive, 0, 4)]))
+  var desk = Desk(book_of([checked_in(stay("Amal", atlas, -3, -1)), stay("Bo", olive, 0, 4)]))
   warning = "Amal (25 Feb – 27 Feb) hasn't checked out of Atlas."
   expect desk.press(each(down.repeat(6), inquiry("2027-03-01", 1) + "\r")).contains(warning)
 }
@@ -402,6 +402,78 @@ test "the housekeeping list follows an approved chain, and is printed to a file"
 
   Fs.free_bytes = 0
   expect desk.press(left + "p").contains("Not printed")
+}
+
+// It's Friday 8 January 2027, and the cursor is on tonight in Atlas.
+fn january_desk(take stays: List<Stay>) -> Desk {
+  var desk = Desk(book_of(stays))
+  desk.today = january(8)
+  _ = desk.press("t" + down.repeat(atlas))
+  desk
+}
+
+// Forgets all but what's in the file.
+fn Desk.restart(edit self) {
+  @app = App(folder, storage.load(folder) else panic("the book was saved"), @today)
+}
+
+// A room's job and instructions on that day's list, as one line.
+fn Desk.task(self, room: Str, day: Day) -> Text {
+  tasks = housekeeping.tasks(@app.book, day, @today)
+  task = tasks.first_where(listed => listed.room == room) else panic("every room is listed")
+  "{task.job.label} {task.instructions.join(" ")}".trim_end()
+}
+
+const amal_leaves = "Amal leaves. Strip the beds and clean."
+const bo_arrives = "Bo arrives for 2 nights. Make up 1 double."
+
+test "a late guest's room is cleaned today, both before and after they check out" {
+  var desk = january_desk([checked_in(january_stay("Amal", atlas, 5, 7))])
+  expect desk.press("h").contains("[ ] Atlas    Departure   Knock first")
+  expect desk.task("Atlas", january(8))
+    == "Departure Knock first: Amal hasn't checked out. {amal_leaves}"
+  for day in [7, 9] { expect desk.task("Atlas", january(day)) == "Empty" }
+
+  _ = desk.press("hoy")
+  desk.restart()
+  desk.today = january(each(8, 9))
+  expect desk.task("Atlas", january(8)) == "Departure {amal_leaves}"
+  for day in [7, 9] { expect desk.task("Atlas", january(day)) == "Empty" }
+  expect desk.app.book.stays[0].visit.dates() == "5 Jan – 7 Jan"
+}
+
+test "a late check-out makes an arrival a changeover, and adds its line to a stayover" {
+  (arrival, expected) = each(
+    (8, "Changeover {amal_leaves} {bo_arrives}"),
+    (7, "Stayover {amal_leaves} Bo until 10 Jan. Tidy and change towels."),
+  )
+
+  var desk = january_desk([
+    checked_in(january_stay("Amal", atlas, 5, 7)),
+    january_stay("Bo", atlas, arrival, 10),
+  ])
+  _ = desk.press("oy")
+  expect desk.task("Atlas", january(8)) == expected
+}
+
+test "a guest who checks in and out on one day leaves and doesn't arrive, until that's undone" {
+  booking = january_stay("Amal", atlas, 8, 11)
+  var desk = january_desk([booking])
+  expect desk.press("ioy").contains("Amal (8 Jan – 9 Jan)")
+  expect desk.task("Atlas", january(8)) == "Departure {amal_leaves}"
+  expect desk.task("Atlas", january(9)) == "Empty"
+
+  _ = desk.press("u")
+  expect desk.app.book.stays == [checked_in(booking)]
+  expect desk.task("Atlas", january(8)) == "Arrival Amal arrives for 3 nights. Make up 1 double."
+  expect desk.task("Atlas", january(11)) == "Departure {amal_leaves}"
+}
+
+test "a past stay that's closed without a check-in is cleaned on its departure date" {
+  var desk = january_desk([january_stay("Amal", atlas, 5, 7)])
+  expect desk.press("{left}{left}oy").contains("Amal has checked out.")
+  expect desk.task("Atlas", january(7)) == "Departure {amal_leaves}"
+  expect desk.task("Atlas", january(8)) == "Empty"
 }
 
 // Every room changes hands on 1 March, which makes a list that's longer than the screen.
