@@ -706,6 +706,81 @@ test "whatever is pressed, the book and its file change just as the model says" 
   }
 }
 
+// What follows keeps its own diary of check-outs, and doesn't look at how the book records them.
+// Each guest's name gives their room, and the day on which it's cleaned.
+type Diary = Map<Text, (RoomId, Day)>
+
+// Each guest has one line on all the lists together, for the right room and day.
+fn Desk.expect_cleanings(self, take due: Diary) {
+  for other in @app.book.stays {
+    if due.has(other.visit.guest) { continue }
+    departure = other.visit.departure
+    due[other.visit.guest] =
+      (other.room, if other.status is :checked_in { max(departure, @today) } else { departure })
+  }
+
+  var listed = List<Text>()
+  for day in march(-1)..=max(@today, march(7)) + 5 {
+    for task in housekeeping.tasks(@app.book, day, @today) {
+      for line in task.instructions {
+        if line.contains("Strip") { listed.push("{days.short(day)}, {task.room}: {line}") }
+      }
+    }
+  }
+
+  wanted = due.map((guest, (room, day)) => {
+    "{days.short(day)}, {@app.book.rooms[room].name}: {guest} leaves. Strip the beds and clean."
+  })
+
+  expect listed.sorted() == wanted.sorted()
+}
+
+test "whatever the host does, each guest's room is cleaned once, on the day that they go" (
+  seed: u64,
+) {
+  set_time_limit(120s)
+  var rng = random.new(seed)
+  var desk = Desk(random_book(edit rng, 4))
+  var diary: Diary = Map(), earlier: Diary = Map()
+  storage.save(folder, desk.app.book)
+  for turn in 0..30 {
+    if rng.below(4) == 0 { desk.today += 1 }
+    if rng.below(10) == 0 { desk.restart() }
+    before = desk.app.book
+    if rng.choice(before.stays) is some(chosen) {
+      desk.app.room = chosen.room
+      desk.app.go_to(chosen.visit.arrival)
+    }
+
+    nights = 1 + rng.below(4)
+    choices: List<Text> = [
+      "i",
+      "i",
+      "oy",
+      "oy",
+      "u",
+      "my",
+      "r2\r",
+      "e\t\t\x15{nights}\ry",
+      "tnNew{turn}\t\t{nights}\ry",
+    ]
+    keys = choices[rng.below(choices.size)]
+    _ = desk.press(keys)
+    desk.app.mode = :browsing
+    if desk.app.book != before {
+      if keys == "u" { swap(edit diary, edit earlier) } else { earlier = copy diary }
+    }
+
+    for index, was in before.stays {
+      if keys == "oy" and was.status is :checked_in and desk.app.book.stays[index] != was {
+        diary[was.visit.guest] = (was.room, desk.today)
+      }
+    }
+
+    desk.expect_cleanings(diary)
+  }
+}
+
 test "every screen is drawn at any size, and at the ends of the calendar" {
   var desk = Desk(size: each((1, 1), (21, 5), (40, 16), (200, 60)))
   desk.app.go_to(
