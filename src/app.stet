@@ -129,7 +129,7 @@ fn App.target(edit self) -> (Size, Stay)? {
 
 pub fn App.start_edit(edit self) {
   (index, stay) = @target() else return
-  if stay.status is :checked_out { return @complain("{stay.visit.guest} has checked out.") }
+  if stay.status is :checked_out(_) { return @complain("{stay.visit.guest} has checked out.") }
   @mode = :typing_stay(StayForm.for_stay(index, stay.visit))
 }
 
@@ -142,7 +142,7 @@ pub fn App.start_move(edit self) {
     reason = match stay.status {
       :booked => "was promised this room"
       :checked_in => "has checked in"
-      :checked_out => "has checked out"
+      :checked_out(_) => "has checked out"
     }
 
     return @complain("{stay.visit.guest} {reason}, and can't be moved.")
@@ -243,7 +243,7 @@ pub fn App.undo(edit self) {
 
 pub fn App.toggle_promise(edit self) {
   (index, stay) = @target() else return
-  if stay.status is :checked_out { return @complain("{stay.visit.guest} has checked out.") }
+  if stay.status is :checked_out(_) { return @complain("{stay.visit.guest} has checked out.") }
   var changed = copy @book.value
   changed.set_promise(index, not stay.is_promised)
   verb = if stay.is_promised { "is no longer promised" } else { "is promised" }

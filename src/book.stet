@@ -1,7 +1,7 @@
 // The book of stays. Every change goes through this module, which keeps the house's rules.
 import ./days { Day }
 import ./rooms { Room, RoomId, Rooms, room_count }
-import ./stays { Stay, Visit }
+import ./stays { Status, Stay, Visit }
 
 // A stay is known by its position in `stays`.
 pub type Book { pub readonly rooms: Rooms, pub readonly stays: List<Stay> }
@@ -38,7 +38,7 @@ spec fn has_no_shared_key(stays: [Stay]) -> Bool {
 }
 
 spec fn is_suited(rooms: Rooms, stay: Stay) -> Bool {
-  stay.status is :checked_out or rooms[stay.room].suits(stay.visit.needs)
+  stay.status is :checked_out(_) or rooms[stay.room].suits(stay.visit.needs)
 }
 
 spec fn suits_everyone(rooms: Rooms, stays: [Stay]) -> Bool {
@@ -88,7 +88,7 @@ fn check_stay(rooms: Rooms, stays: [Stay], index: Size) {
   claim succeeds == (is_suited(rooms, stays[index]) and is_clear_of_others(stays, index))
 
   stay = stays[index]
-  if stay.status is not :checked_out and not rooms[stay.room].suits(stay.visit.needs) {
+  if stay.status is not :checked_out(_) and not rooms[stay.room].suits(stay.visit.needs) {
     fail Refusal.unsuitable(stay)
   }
 
@@ -239,15 +239,17 @@ pub fn Book.check_in(edit self, index: Size, today: Day) {
 }
 
 pub fn Book.check_out(edit self, index: Size, today: Day) {
-  require index < @stays.size
+  require index < @stays.size, @stays[index].status is not :checked_out(_)
 
   // Only this stay changes, and only in its status and the nights that it gives up.
   spec was = old @stays[index]
   spec visit = Visit { ..was.visit, departure: was.visit.departure_if_leaving(today) }
-  claim @stays == (old @stays).with_item_at(index, Stay { ..was, visit, status: :checked_out })
+  spec status = Status.checked_out(if was.status is :booked { none } else { today })
+  claim @stays == (old @stays).with_item_at(index, Stay { ..was, visit, status })
 
-  @stays[index].visit.departure = @stays[index].visit.departure_if_leaving(today)
-  @stays[index].status = :checked_out
+  edit stay = @stays[index]
+  stay.visit.departure = stay.visit.departure_if_leaving(today)
+  stay.status = :checked_out(if stay.status is :checked_in { today } else { none })
 }
 
 // Changes a room's description, unless it would no longer suit somebody who has it.
@@ -258,11 +260,11 @@ pub fn Book.set_room(edit self, id: RoomId, take room: Room) {
   }
 
   claim fails == any stay in @stays {
-    stay.room == id and stay.status is not :checked_out and not room.suits(stay.visit.needs)
+    stay.room == id and stay.status is not :checked_out(_) and not room.suits(stay.visit.needs)
   }
 
   for stay in @stays {
-    if stay.room == id and stay.status is not :checked_out and not room.suits(stay.visit.needs) {
+    if stay.room == id and stay.status is not :checked_out(_) and not room.suits(stay.visit.needs) {
       fail Refusal.unsuitable(stay)
     }
   }

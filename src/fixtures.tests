@@ -44,7 +44,7 @@ pub fn january_stay(
 
 pub fn promised(take stay: Stay) -> Stay { Stay { ..stay, is_promised: true } }
 pub fn checked_in(take stay: Stay) -> Stay { Stay { ..stay, status: :checked_in } }
-pub fn checked_out(take stay: Stay) -> Stay { Stay { ..stay, status: :checked_out } }
+pub fn checked_out(take stay: Stay) -> Stay { Stay { ..stay, status: :checked_out(none) } }
 
 pub fn book_of(take stays: List<Stay>) -> Book {
   Book(rooms.starting_rooms(), stays) catch _ { panic("the test's stays break a rule") }
@@ -94,7 +94,7 @@ pub fn random_book(edit rng: random.Rng, max_stays: Int) -> Book {
       is_promised: rng.below(rarity) == 0,
       status: match rng.below(rarity) {
         0 => :checked_in
-        1 => :checked_out
+        1 => :checked_out(none)
         else => :booked
       },
     }

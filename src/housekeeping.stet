@@ -4,7 +4,7 @@ import extra/tui
 import ./book { Book }
 import ./days { Day }
 import ./rooms { Beds, Room, RoomId, room_count }
-import ./stays { Visit }
+import ./stays { Stay, Visit }
 
 // The list is in this order, so that rooms are ready before their guests come.
 pub table Job | label: Str {
@@ -19,11 +19,22 @@ pub data Task { room: Text, job: Job, instructions: List<Text> }
 
 pub fn title(day: Day) -> Text { "Housekeeping for {days.long(day)}" }
 
-spec fn job_needed(book: Book, room: Int, day: Day) -> Job {
-  arrives = any stay in book.stays { stay.room == room and stay.visit.arrival == day }
-  leaves = any stay in book.stays { stay.room == room and stay.visit.departure == day }
+spec fn leaves_on(stay: Stay, day: Day, today: Day) -> Bool {
+  if stay.status is :checked_out(some(left)) { return day == left }
+  is_late = stay.status is :checked_in and stay.visit.departure < today
+  day == if is_late { today } else { stay.visit.departure }
+}
+
+spec fn job_needed(book: Book, room: Int, day: Day, today: Day) -> Job {
+  arrives = any stay in book.stays {
+    stay.room == room and stay.visit.arrival == day and not stay.has_left_by(day)
+  }
+
+  leaves = any stay in book.stays { stay.room == room and leaves_on(stay, day, today) }
   stays_on = any stay in book.stays {
-    stay.room == room and stay.visit.arrival < day < stay.visit.departure
+    stay.room == room
+      and stay.visit.arrival < day < stay.visit.departure
+      and not stay.has_left_by(day)
   }
 
   if stays_on { return :stayover }
@@ -39,7 +50,7 @@ pub fn tasks(book: Book, day: Day, today: Day) -> List<Task> {
   claim result.size == room_count
   claim every id in 0..room_count {
     any task in result {
-      task.room == book.rooms[id].name and task.job == job_needed(book, id, day)
+      task.room == book.rooms[id].name and task.job == job_needed(book, id, day, today)
     }
   }
 
@@ -51,24 +62,28 @@ pub fn tasks(book: Book, day: Day, today: Day) -> List<Task> {
 }
 
 fn task_for(book: Book, id: RoomId, day: Day, today: Day) -> Task {
-  claim result.room == book.rooms[id].name and result.job == job_needed(book, id, day)
+  claim result.room == book.rooms[id].name and result.job == job_needed(book, id, day, today)
 
   room = book.rooms[id]
-  leaving = book.stays.first_where(stay => stay.room == id and stay.visit.departure == day)
-  tonight = book.stays.first_where(stay => stay.room == id and stay.visit.covers(day))
+  leaving = book.stays.filter(stay => stay.room == id and stay.cleaning_day(today) == day)
+
+  // A guest who checks out on their arrival day still holds that night.
+  tonight = book.stays.first_where(
+    stay => stay.room == id and stay.visit.covers(day) and not stay.has_left_by(day)
+  )
 
   var job = Job.empty, instructions = List<Text>()
   if day == today and book.late_guest(id, today) is some(late) {
     instructions.push("Knock first: {late.guest} hasn't checked out.")
   }
 
-  if leaving is some(stay) {
+  for stay in leaving {
     job = :departure
     instructions.push("{stay.visit.guest} leaves. Strip the beds and clean.")
   }
 
   if tonight is some(stay) and stay.visit.arrival == day {
-    job = if leaving is none { :arrival } else { :changeover }
+    job = if leaving.is_empty() { :arrival } else { :changeover }
     instructions.append(welcome(room, stay.visit))
   } else if tonight is some(stay) {
     job = :stayover

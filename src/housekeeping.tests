@@ -46,11 +46,22 @@ test "a name can't send commands to a terminal or a printer" {
   expect not printed.contains("\x1b") and printed.lines().size == 10
 }
 
-// What follows is a model, which goes by who slept in a room last night and who sleeps there
-// tonight.
+// What follows is a model, which goes by who leaves a room that day and who sleeps there that
+// night.
+
+fn leavers(book: Book, room: Int, day: Day, today: Day) -> List<Stay> {
+  book.stays.filter(
+    guest => guest.room == room and match guest.status {
+      :checked_out(some(left)) => day == left
+      :checked_in if guest.visit.departure < today => day == today
+      else => day == guest.visit.departure
+    }
+  )
+}
 
 fn sleeper(book: Book, room: Int, night: Int) -> Stay? {
   for guest in book.stays {
+    if guest.status is :checked_out(some(left)) and left <= guest.visit.arrival { continue }
     for slept in guest.visit.arrival..guest.visit.departure {
       if guest.room == room and slept == night { return guest }
     }
@@ -73,28 +84,24 @@ fn model_beds(room: Room, wanted: Beds) -> Beds {
   made
 }
 
-fn model_job(last_night: Stay?, tonight: Stay?) -> Text {
-  match (last_night, tonight) {
-    (none, none) => "Empty"
-    (some(_), none) => "Departure"
-    (none, some(_)) => "Arrival"
-    (some(first), some(second)) => if first == second { "Stayover" } else { "Changeover" }
+fn model_job(is_left: Bool, last_night: Stay?, tonight: Stay?) -> Text {
+  match (is_left, tonight) {
+    (_, some(_)) if last_night == tonight => "Stayover"
+    (false, none) => "Empty"
+    (true, none) => "Departure"
+    (false, some(_)) => "Arrival"
+    (true, some(_)) => "Changeover"
   }
 }
 
 fn model_instructions(room: Room, last_night: Stay?, tonight: Stay?) -> Text {
-  var text = ""
-  if last_night?.visit is some(visit) and last_night != tonight {
-    text.add(" {visit.guest} leaves. Strip the beds and clean.")
-  }
-
-  visit = tonight?.visit else return text
+  visit = tonight?.visit else return ""
   if last_night == tonight {
     return " {visit.guest} until {days.short(visit.departure)}. Tidy and change towels."
   }
 
   nights = (visit.departure - visit.arrival).with_noun("night", "nights")
-  text.add(" {visit.guest} arrives for {nights}.")
+  var text = " {visit.guest} arrives for {nights}."
   text.add(" Make up {model_beds(room, visit.needs.beds).describe()}.")
   if visit.needs.stairs is :one_flight | :no_stairs {
     text.add(" Trouble with stairs: carry their bags.")
@@ -109,7 +116,8 @@ fn model_page(book: Book, day: Day, today: Day) -> Text {
   for job in ["Changeover", "Arrival", "Departure", "Stayover", "Empty"] {
     for id, room in book.rooms {
       (last_night, tonight) = (sleeper(book, id, day - 1), sleeper(book, id, day))
-      if model_job(last_night, tonight) != job { continue }
+      leaving = leavers(book, id, day, today)
+      if model_job(leaving.size > 0, last_night, tonight) != job { continue }
       if job != "Empty" { text.add(" [ ]") }
       text.add(" {room.name} {job}")
       for guest in book.stays {
@@ -117,6 +125,10 @@ fn model_page(book: Book, day: Day, today: Day) -> Text {
         if guest.room == id and is_late and day == today {
           text.add(" Knock first: {guest.visit.guest} hasn't checked out.")
         }
+      }
+
+      for guest in leaving {
+        text.add(" {guest.visit.guest} leaves. Strip the beds and clean.")
       }
 
       text.add(model_instructions(room, last_night, tonight))
@@ -128,7 +140,16 @@ fn model_page(book: Book, day: Day, today: Day) -> Text {
 
 test "every day's page says what the model does" (seed: u64) {
   var rng = random.new(seed)
-  book = random_book(edit rng, 24)
+  var book = random_book(edit rng, 24)
+
+  // Some guests leave on their arrival day, early, on time or late.
+  for index in 0..book.stays.size {
+    if rng.below(2) == 0 { continue }
+    left = book.stays[index].visit.arrival + rng.below(6)
+    book.check_in(index, left) catch _ { continue }
+    book.check_out(index, left)
+  }
+
   for day in march(-1)..=march(13) {
     for today in [day, march(rng.below(14))] {
       expect page(book, day, today).words().list().join(" ") == model_page(book, day, today)

@@ -39,7 +39,7 @@ pub fn height(lane_rows: Size) -> Size { header_rows + room_count * lane_rows + 
 // How a stay looks in itself, with no chain on offer.
 pub fn look_of(stay: Stay, today: Day) -> Look {
   match stay.status {
-    :checked_out => :checked_out
+    :checked_out(_) => :checked_out
     :checked_in => if stay.visit.departure < today { :overdue } else { :checked_in }
     :booked if stay.visit.arrival < today => :overdue
     :booked => if stay.is_promised { :promised } else { :movable }

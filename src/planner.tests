@@ -158,7 +158,7 @@ fn wishes_for(book: Book, request: Request, choice: RoomId?, today: Day) -> List
       visit: other.visit,
       allowed: if is_free { all_rooms } else { [other.room] },
       home: other.room,
-      has_left: other.status is :checked_out,
+      has_left: other.status is :checked_out(_),
     }
   })
 

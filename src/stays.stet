@@ -6,7 +6,8 @@ import ./rooms { Name, Needs, RoomId }
 pub data Visit { guest: Name, arrival: Day, departure: Day, needs: Needs }
   where arrival < departure, "a stay lasts at least one night"
 
-pub type Status = booked | checked_in | checked_out
+// A check-out has no day if the stay was closed without a check-in, or if an older book has it.
+pub type Status = booked | checked_in | checked_out(Day?)
 
 pub data Stay { visit: Visit, room: RoomId, is_promised: Bool = false, status: Status = :booked }
 
@@ -36,6 +37,19 @@ pub fn Stay.clashes_with(self, other: Stay) -> Bool {
 
 // Whether the stay has to keep its room.
 pub fn Stay.is_pinned(self) -> Bool { @is_promised or @status is not :booked }
+
+// The day whose housekeeping list has the room stripped and cleaned after this stay.
+pub fn Stay.cleaning_day(self, today: Day) -> Day {
+  match @status {
+    :checked_out(some(day)) => day
+    :checked_in => max(@visit.departure, today)
+    :booked | :checked_out(none) => @visit.departure
+  }
+}
+
+pub fn Stay.has_left_by(self, day: Day) -> Bool {
+  @status is :checked_out(some(left)) and left <= day
+}
 
 // Such as "1 Mar – 4 Mar".
 pub fn Visit.dates(self) -> Text { "{days.short(@arrival)} – {days.short(@departure)}" }

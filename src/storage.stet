@@ -8,6 +8,8 @@ import ./days { Day }
 import ./rooms { Name, Needs, RoomId, Rooms }
 import ./stays { Status, Stay, Visit }
 
+type SavedStatus = booked | checked_in | checked_out
+
 // The file has dates where a Stay has day numbers, so that a person can read it.
 data SavedStay {
   guest: Name,
@@ -16,8 +18,11 @@ data SavedStay {
   needs: Needs,
   room: RoomId,
   is_promised: Bool,
-  status: Status,
-} where arrival.day_number() < departure.day_number(), "a stay lasts at least one night"
+  status: SavedStatus,
+  checked_out_on: time.Date? = none,
+}
+  where arrival.day_number() < departure.day_number(), "a stay lasts at least one night",
+    checked_out_on is none or status is :checked_out, "checked_out_on needs the status checked_out"
 
 data SavedBook { rooms: Rooms, stays: List<SavedStay> }
 SavedBook is Json { is_saved = true }
@@ -25,6 +30,12 @@ SavedBook is Json { is_saved = true }
 pub data Unreadable { reason: Text }
 
 fn to_saved(stay: Stay) -> SavedStay {
+  status: SavedStatus = match stay.status {
+    :booked => :booked
+    :checked_in => :checked_in
+    :checked_out(_) => :checked_out
+  }
+
   SavedStay {
     guest: stay.visit.guest,
     arrival: days.date(stay.visit.arrival),
@@ -32,7 +43,8 @@ fn to_saved(stay: Stay) -> SavedStay {
     needs: stay.visit.needs,
     room: stay.room,
     is_promised: stay.is_promised,
-    status: stay.status,
+    status,
+    checked_out_on: if stay.status is :checked_out(some(day)) { days.date(day) } else { none },
   }
 }
 
@@ -44,7 +56,13 @@ fn from_saved(saved: SavedStay) -> Stay {
     needs: saved.needs,
   }
 
-  Stay { visit, room: saved.room, is_promised: saved.is_promised, status: saved.status }
+  status: Status = match saved.status {
+    :booked => :booked
+    :checked_in => :checked_in
+    :checked_out => :checked_out(saved.checked_out_on?.day_number())
+  }
+
+  Stay { visit, room: saved.room, is_promised: saved.is_promised, status }
 }
 
 // Nothing about a stay is lost or altered in the form that the file has.

@@ -1,6 +1,6 @@
 import system { FakeDisk }
 import ./book { Chain }
-import ./fixtures { book_of, checked_in, jasmine, olive, promised, stay }
+import ./fixtures { book_of, checked_in, checked_out, jasmine, march, olive, promised, stay }
 import ./rooms { Beds }
 
 with Fs, Disk, FileInfo, FileControl = FakeDisk.new()
@@ -57,4 +57,21 @@ test "a file is held to the forms' rules on names and beds" {
   expect reason_after_edit(`"singles": 2`, `"singles": 0`) == "Mint needs at least one bed."
   book = book_of([stay("Amal", jasmine, 1, 4, fixtures.solo)])
   expect reason_after_edit(`"singles": 1`, `"singles": 0`, book) == "Amal needs at least one bed."
+}
+
+test "a check-out's day is saved as a date, which no other status can have" {
+  var book = two_stays()
+  book.check_out(0, march(5))
+  expect encode(book).contains(`"checked_out_on": "2027-03-05"`)
+  expect reason_after_edit(`"checked_out"`, `"checked_in"`, book)
+    .contains("checked_out_on needs the status checked_out")
+}
+
+test "an older book opens, with no day for its check-outs" {
+  older_stay = `{"guest": "Amal", "arrival": "2027-03-01", "departure": "2027-03-04", `
+    + `"needs": {"beds": {"doubles": 1, "singles": 0}, "stairs": "no_trouble"}, `
+    + `"room": 0, "is_promised": false, "status": "checked_out"}`
+  (up_to_stays, _) = encode(book_of([])).cut_text(`"stays"`)
+  expect decode(up_to_stays + `"stays": [` + older_stay + "]}")
+    == book_of([checked_out(stay("Amal", jasmine, 1, 4))])
 }

@@ -604,7 +604,7 @@ fn Contents.check_in(edit self, index: Size, today: Day) {
 
 fn Contents.check_out(edit self, index: Size, today: Day) {
   edit guest = @stays[index]
-  guest.status = :checked_out
+  guest.status = if guest.status is :checked_in { :checked_out(today) } else { :checked_out(none) }
   if today < guest.visit.departure { guest.visit.departure = max(today, guest.visit.arrival + 1) }
 }
 
@@ -627,7 +627,7 @@ fn Contents.approve(edit self, request: Request, steps: [Step], lane: RoomId, to
 
 fn Contents.describe_room(edit self, form: RoomForm) {
   room = form.room(@rooms) catch _ { return }
-  guests = @stays.filter(other => other.room == form.id and other.status is not :checked_out)
+  guests = @stays.filter(other => other.room == form.id and other.status is not :checked_out(_))
   if guests.all(guest => room.suits(guest.visit.needs)) { @rooms[form.id] = room }
 }
 
@@ -636,7 +636,7 @@ fn expected_after(key: Str, app: App, today: Day, earlier: Contents) -> Contents
   var next = contents_of(app.book)
   match (app.mode, key, under_cursor(app)) {
     (:browsing, "u", _) => next = earlier
-    (:browsing, "p", some(index)) if next.stays[index].status is not :checked_out =>
+    (:browsing, "p", some(index)) if next.stays[index].status is not :checked_out(_) =>
       next.stays[index].is_promised = not next.stays[index].is_promised
     (:browsing, "i", some(index)) => next.check_in(index, today)
     (:confirming(:check_out(index)), "y", _) if next.stays[index].room == app.room =>
@@ -662,9 +662,9 @@ fn paired(take before: List<Stay>, take after: List<Stay>, gap: Size) -> List<(S
 // Only an undo rewrites what a guest has already done.
 fn expect_history_kept(was: Stay, now: Stay, today: Day) {
   match was.status {
-    :checked_out => expect now == was
+    :checked_out(_) => expect now == was
     :checked_in => expect now.visit.arrival == was.visit.arrival and now.status is not :booked
-    :booked => expect now.status is not :checked_out or was.visit.departure <= today
+    :booked => expect now.status is not :checked_out(_) or was.visit.departure <= today
   }
 }
 
