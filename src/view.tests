@@ -476,6 +476,26 @@ test "a past stay that's closed without a check-in is cleaned on its departure d
   expect desk.task("Atlas", january(8)) == "Empty"
 }
 
+test "a checked-in guest can't be canceled" {
+  guest = checked_in(january_stay("Amal", atlas, 6, 11))
+  var desk = january_desk([guest])
+  expect desk.press("x").contains("Amal has to check out first.") and desk.app.mode is :browsing
+  _ = desk.press("y")
+  expect desk.app.book.stays == [guest] and storage.load(folder) is none
+}
+
+test "canceling a checked-out stay frees its night, and keeps its cleaning" {
+  var desk = january_desk([january_stay("Amal", atlas, 8, 11)])
+  expect desk.press("ioyxy").contains("│ Free")
+  expect desk.press("nBo\t\t2\ry").contains("Done: Atlas for Bo")
+  desk.restart()
+  expect desk.task("Atlas", january(8)) == "Changeover {amal_leaves} {bo_arrives}"
+
+  _ = desk.press(down.repeat(atlas) + "ioy")
+  expect desk.task("Atlas", january(8))
+    == "Departure {amal_leaves} Bo leaves. Strip the beds and clean."
+}
+
 // Every room changes hands on 1 March, which makes a list that's longer than the screen.
 fn changeovers() -> List<Stay> {
   List.filled_by(room_count, room => stay("Out{room}", room, 0, 1, fixtures.solo))
