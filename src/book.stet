@@ -16,6 +16,10 @@ pub type Book { pub readonly rooms: Rooms, pub readonly stays: List<Stay> }
   claim every method except [cancel] { keeps_pinned(old @stays, @stays) }
   // Nothing that's done to a stay changes a room's name, floor or beds.
   claim every method except [set_room] { @rooms == old @rooms }
+  // A guest who is checked in stays so, and in the book, until they check out.
+  claim every method except [check_out] { keeps_occupants(old @stays, @stays) }
+  // No change forgets that a guest has left a room, or on which day.
+  claim every method { keeps_check_outs(old self, self) }
 
 spec fn are_apart(a: Stay, b: Stay) -> Bool {
   a.room != b.room or a.visit.departure <= b.visit.arrival or b.visit.departure <= a.visit.arrival
@@ -48,6 +52,26 @@ spec fn suits_everyone(rooms: Rooms, stays: [Stay]) -> Bool {
 spec fn keeps_pinned(before: [Stay], after: [Stay]) -> Bool {
   before.size <= after.size and every i in 0..before.size {
     if before[i].is_promised or before[i].status is not :booked { after[i].room == before[i].room }
+  }
+}
+
+spec fn keeps_occupants(before: [Stay], after: [Stay]) -> Bool {
+  every was in before {
+    if was.status is :checked_in {
+      any now in after { share_a_key(was, now) }
+    }
+  }
+}
+
+pub spec fn Book.has_check_out(self, room: Int, day: Day) -> Bool {
+  any stay in @stays { stay.room == room and stay.status == :checked_out(day) }
+}
+
+spec fn keeps_check_outs(before: Book, after: Book) -> Bool {
+  every room in 0..room_count {
+    every day: Day {
+      if before.has_check_out(room, day) { after.has_check_out(room, day) }
+    }
   }
 }
 
@@ -246,6 +270,7 @@ pub fn Book.check_out(edit self, index: Size, today: Day) {
   spec visit = Visit { ..was.visit, departure: was.visit.departure_if_leaving(today) }
   spec status = Status.checked_out(if was.status is :booked { none } else { today })
   claim @stays == (old @stays).with_item_at(index, Stay { ..was, visit, status })
+  claim if was.status is :checked_in { @has_check_out(was.room, today) }
 
   edit stay = @stays[index]
   stay.visit.departure = stay.visit.departure_if_leaving(today)

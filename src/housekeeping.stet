@@ -45,6 +45,11 @@ spec fn job_needed(book: Book, room: Int, day: Day, today: Day) -> Job {
   if leaves { :departure } else { :empty }
 }
 
+spec fn has_cleaning(task: Task) -> Bool {
+  task.job is :changeover | :departure | :stayover
+    and any line in task.instructions { line.ends_with("Strip the beds and clean.") }
+}
+
 pub fn tasks(book: Book, day: Day, today: Day) -> List<Task> {
   // Every room is listed with the job that its stays call for, the most urgent first.
   claim result.size == room_count
@@ -56,6 +61,13 @@ pub fn tasks(book: Book, day: Day, today: Day) -> List<Task> {
 
   claim every at in 1..result.size { Int(result[at - 1].job) <= Int(result[at].job) }
 
+  // A room that a guest checked out of that day is stripped and cleaned.
+  claim every id in 0..room_count {
+    if book.has_check_out(id, day) {
+      any task in result { task.room == book.rooms[id].name and has_cleaning(task) }
+    }
+  }
+
   List
     .filled_by(room_count, room => task_for(book, room, day, today))
     .sorted_by(task => Int(task.job))
@@ -63,6 +75,7 @@ pub fn tasks(book: Book, day: Day, today: Day) -> List<Task> {
 
 fn task_for(book: Book, id: RoomId, day: Day, today: Day) -> Task {
   claim result.room == book.rooms[id].name and result.job == job_needed(book, id, day, today)
+  claim if book.has_check_out(id, day) { has_cleaning(result) }
 
   room = book.rooms[id]
   leaving = book.stays.filter(stay => stay.room == id and stay.cleaning_day(today) == day)

@@ -779,6 +779,7 @@ test "whatever the host does, each guest's room is cleaned once, on the day that
       "oy",
       "oy",
       "u",
+      "xy",
       "my",
       "r2\r",
       "e\t\t\x15{nights}\ry",
@@ -792,6 +793,7 @@ test "whatever the host does, each guest's room is cleaned once, on the day that
     }
 
     for index, was in before.stays {
+      if was.status is :checked_in { expect desk.room_of(was.visit.guest) != "none" }
       if keys == "oy" and was.status is :checked_in and desk.app.book.stays[index] != was {
         diary[was.visit.guest] = (was.room, desk.today)
       }
