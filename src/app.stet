@@ -282,6 +282,7 @@ pub fn App.start_check_out(edit self) {
 
 pub fn App.start_cancel(edit self) {
   (index, _) = @target() else return
+  @book.check_cancelable(index) catch refusal { return @complain(refusal.explain()) }
   @mode = :confirming(:cancel(index))
 }
 
@@ -289,7 +290,7 @@ pub fn App.confirm(edit self, question: Question) {
   var changed = copy @book.value
   match question {
     :cancel(index) => {
-      changed.cancel(index)
+      changed.cancel(index) catch refusal { return @complain(refusal.explain()) }
       @commit(changed, "{@book.stays[index].visit.title()} is canceled.")
     }
     :check_out(index) => {

@@ -1,10 +1,14 @@
 // The book of stays. Every change goes through this module, which keeps the house's rules.
 import ./days { Day }
 import ./rooms { Room, RoomId, Rooms, room_count }
-import ./stays { Status, Stay, Visit }
+import ./stays { CheckOut, Status, Stay, Visit }
 
 // A stay is known by its position in `stays`.
-pub type Book { pub readonly rooms: Rooms, pub readonly stays: List<Stay> }
+pub type Book {
+  pub readonly rooms: Rooms,
+  pub readonly stays: List<Stay>,
+  pub readonly canceled_check_outs: List<CheckOut>,
+}
   // Two stays never share a room on the same night.
   claim has_no_clash(@stays)
   // Everyone who hasn't left yet has a room that suits them.
@@ -65,6 +69,7 @@ spec fn keeps_occupants(before: [Stay], after: [Stay]) -> Bool {
 
 pub spec fn Book.has_check_out(self, room: Int, day: Day) -> Bool {
   any stay in @stays { stay.room == room and stay.status == :checked_out(day) }
+    or any left in @canceled_check_outs { left.room == room and left.day == day }
 }
 
 spec fn keeps_check_outs(before: Book, after: Book) -> Bool {
@@ -87,7 +92,12 @@ pub type Goal =
 pub data Chain { goal: Goal, moves: List<Move> }
 
 // Why a change would break a rule.
-pub type Refusal = pinned(Stay) | unsuitable(Stay) | clash(Stay, Stay) | both_checked_in(Stay, Stay)
+pub type Refusal =
+  | pinned(Stay)
+  | unsuitable(Stay)
+  | clash(Stay, Stay)
+  | both_checked_in(Stay, Stay)
+  | still_checked_in(Stay)
 
 pub fn Refusal.explain(self) -> Text {
   match self {
@@ -96,6 +106,7 @@ pub fn Refusal.explain(self) -> Text {
     :clash(stay, other) => "{stay.visit.title()} and {other.visit.title()} would share a room."
     :both_checked_in(stay, other) =>
       "{stay.visit.title()} and {other.visit.title()} can't both be checked in to one room."
+    :still_checked_in(stay) => "{stay.visit.guest} has to check out first."
   }
 }
 
@@ -125,15 +136,23 @@ fn check_stay(rooms: Rooms, stays: [Stay], index: Size) {
   }
 }
 
-pub fn Book.empty(take rooms: Rooms) -> Book { Book { rooms, stays: [] } }
+pub fn Book.empty(take rooms: Rooms) -> Book { Book { rooms, stays: [], canceled_check_outs: [] } }
 
-pub fn Book.new(take rooms: Rooms, take stays: List<Stay>) -> Book {
+pub fn Book.new(
+  take rooms: Rooms,
+  take stays: List<Stay>,
+  take canceled_check_outs: List<CheckOut> = [],
+) -> Book {
   claim succeeds
     == (has_no_clash(stays) and has_no_shared_key(stays) and suits_everyone(rooms, stays))
-  claim if succeeds { result.rooms == rooms and result.stays == stays }
+  claim if succeeds {
+    result.rooms == rooms
+      and result.stays == stays
+      and result.canceled_check_outs == canceled_check_outs
+  }
 
   for index in 0..stays.size { check_stay(rooms, stays, index) }
-  Book { rooms, stays }
+  Book { rooms, stays, canceled_check_outs }
 }
 
 // The room that the moves give a stay, which is `room` if none of them names it.
@@ -204,12 +223,25 @@ pub fn Book.apply(edit self, chain: Chain) {
   @stays = after
 }
 
+pub fn Book.check_cancelable(self, index: Size) {
+  if @stays[index].status is :checked_in { fail Refusal.still_checked_in(@stays[index]) }
+}
+
 pub fn Book.cancel(edit self, index: Size) {
   require index < @stays.size
 
-  claim @stays == (old @stays)[..index] + (old @stays)[index + 1..]
+  claim fails == (old @stays[index].status is :checked_in)
+  claim if succeeds {
+    @stays == (old @stays)[..index] + (old @stays)[index + 1..]
+  } else {
+    self == old self
+  }
 
-  @stays.remove(index)
+  @check_cancelable(index)
+  stay = @stays.remove(index)
+  if stay.status is :checked_out(some(day)) {
+    @canceled_check_outs.push(CheckOut { guest: stay.visit.guest, room: stay.room, day })
+  }
 }
 
 pub fn Book.set_promise(edit self, index: Size, is_promised: Bool) {

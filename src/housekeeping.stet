@@ -25,17 +25,21 @@ spec fn leaves_on(stay: Stay, day: Day, today: Day) -> Bool {
   day == if is_late { today } else { stay.visit.departure }
 }
 
-spec fn job_needed(book: Book, room: Int, day: Day, today: Day) -> Job {
-  arrives = any stay in book.stays {
-    stay.room == room and stay.visit.arrival == day and not stay.has_left_by(day)
-  }
+spec fn is_vacated(book: Book, room: Int, day: Day, today: Day) -> Bool {
+  book.has_check_out(room, day)
+    or any stay in book.stays { stay.room == room and leaves_on(stay, day, today) }
+}
 
-  leaves = any stay in book.stays { stay.room == room and leaves_on(stay, day, today) }
-  stays_on = any stay in book.stays {
-    stay.room == room
-      and stay.visit.arrival < day < stay.visit.departure
-      and not stay.has_left_by(day)
-  }
+spec fn sleeps_in(stay: Stay, room: Int, night: Day) -> Bool {
+  stay.room == room
+    and stay.visit.arrival <= night < stay.visit.departure
+    and if stay.status is :checked_out(some(left)) { night < left } else { true }
+}
+
+spec fn job_needed(book: Book, room: Int, day: Day, today: Day) -> Job {
+  arrives = any stay in book.stays { sleeps_in(stay, room, day) and stay.visit.arrival == day }
+  stays_on = any stay in book.stays { sleeps_in(stay, room, day) and stay.visit.arrival < day }
+  leaves = is_vacated(book, room, day, today)
 
   if stays_on { return :stayover }
   if arrives {
@@ -45,9 +49,11 @@ spec fn job_needed(book: Book, room: Int, day: Day, today: Day) -> Job {
   if leaves { :departure } else { :empty }
 }
 
+spec fn is_cleaning(line: Str) -> Bool { line.ends_with("Strip the beds and clean.") }
+
 spec fn has_cleaning(task: Task) -> Bool {
   task.job is :changeover | :departure | :stayover
-    and any line in task.instructions { line.ends_with("Strip the beds and clean.") }
+    and any line in task.instructions { is_cleaning(line) }
 }
 
 pub fn tasks(book: Book, day: Day, today: Day) -> List<Task> {
@@ -78,25 +84,22 @@ fn task_for(book: Book, id: RoomId, day: Day, today: Day) -> Task {
   claim if book.has_check_out(id, day) { has_cleaning(result) }
 
   room = book.rooms[id]
-  leaving = book.stays.filter(stay => stay.room == id and stay.cleaning_day(today) == day)
+  cleanings = cleaning_lines(book, id, day, today)
 
   // A guest who checks out on their arrival day still holds that night.
   tonight = book.stays.first_where(
     stay => stay.room == id and stay.visit.covers(day) and not stay.has_left_by(day)
   )
 
-  var job = Job.empty, instructions = List<Text>()
+  var job: Job = if cleanings.is_empty() { :empty } else { :departure }
+  var instructions = List<Text>()
   if day == today and book.late_guest(id, today) is some(late) {
     instructions.push("Knock first: {late.guest} hasn't checked out.")
   }
 
-  for stay in leaving {
-    job = :departure
-    instructions.push("{stay.visit.guest} leaves. Strip the beds and clean.")
-  }
-
+  instructions.extend(cleanings)
   if tonight is some(stay) and stay.visit.arrival == day {
-    job = if leaving.is_empty() { :arrival } else { :changeover }
+    job = if cleanings.is_empty() { :arrival } else { :changeover }
     instructions.append(welcome(room, stay.visit))
   } else if tonight is some(stay) {
     job = :stayover
@@ -106,6 +109,17 @@ fn task_for(book: Book, id: RoomId, day: Day, today: Day) -> Task {
   }
 
   Task { room: room.name, job, instructions }
+}
+
+// A line for each guest who leaves the room that day.
+fn cleaning_lines(book: Book, id: RoomId, day: Day, today: Day) -> List<Text> {
+  claim result.is_empty() != is_vacated(book, id, day, today)
+  claim every line in result { is_cleaning(line) }
+
+  canceled = book.canceled_check_outs.filter(left => left.room == id and left.day == day)
+  in_book = book.stays.filter(stay => stay.room == id and stay.cleaning_day(today) == day)
+  guests = canceled.map(left => left.guest) + in_book.map(stay => stay.visit.guest)
+  guests.map(guest => "{guest} leaves. Strip the beds and clean.")
 }
 
 fn welcome(room: Room, visit: Visit) -> List<Text> {

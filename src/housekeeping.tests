@@ -49,14 +49,23 @@ test "a name can't send commands to a terminal or a printer" {
 // What follows is a model, which goes by who leaves a room that day and who sleeps there that
 // night.
 
-fn leavers(book: Book, room: Int, day: Day, today: Day) -> List<Stay> {
-  book.stays.filter(
-    guest => guest.room == room and match guest.status {
-      :checked_out(some(left)) => day == left
-      :checked_in if guest.visit.departure < today => day == today
-      else => day == guest.visit.departure
+fn leavers(book: Book, room: Int, day: Day, today: Day) -> List<Text> {
+  var names = List<Text>()
+  for left in book.canceled_check_outs {
+    if left.room == room and left.day == day { names.push(left.guest) }
+  }
+
+  for guest in book.stays {
+    goes_on = match guest.status {
+      :checked_out(some(left)) => left
+      :checked_in if guest.visit.departure < today => today
+      else => guest.visit.departure
     }
-  )
+
+    if guest.room == room and goes_on == day { names.push(guest.visit.guest) }
+  }
+
+  names
 }
 
 fn sleeper(book: Book, room: Int, night: Int) -> Stay? {
@@ -84,8 +93,8 @@ fn model_beds(room: Room, wanted: Beds) -> Beds {
   made
 }
 
-fn model_job(is_left: Bool, last_night: Stay?, tonight: Stay?) -> Text {
-  match (is_left, tonight) {
+fn model_job(is_vacated: Bool, last_night: Stay?, tonight: Stay?) -> Text {
+  match (is_vacated, tonight) {
     (_, some(_)) if last_night == tonight => "Stayover"
     (false, none) => "Empty"
     (true, none) => "Departure"
@@ -127,9 +136,7 @@ fn model_page(book: Book, day: Day, today: Day) -> Text {
         }
       }
 
-      for guest in leaving {
-        text.add(" {guest.visit.guest} leaves. Strip the beds and clean.")
-      }
+      for name in leaving { text.add(" {name} leaves. Strip the beds and clean.") }
 
       text.add(model_instructions(room, last_night, tonight))
     }
@@ -142,12 +149,13 @@ test "every day's page says what the model does" (seed: u64) {
   var rng = random.new(seed)
   var book = random_book(edit rng, 24)
 
-  // Some guests leave on their arrival day, early, on time or late.
-  for index in 0..book.stays.size {
+  // Some guests leave on their arrival day, early, on time or late, and some are then canceled.
+  for index in reverse 0..book.stays.size {
     if rng.below(2) == 0 { continue }
     left = book.stays[index].visit.arrival + rng.below(6)
     book.check_in(index, left) catch _ { continue }
     book.check_out(index, left)
+    if rng.below(3) == 0 { book.cancel(index) }
   }
 
   for day in march(-1)..=march(13) {

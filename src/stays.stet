@@ -11,6 +11,9 @@ pub type Status = booked | checked_in | checked_out(Day?)
 
 pub data Stay { visit: Visit, room: RoomId, is_promised: Bool = false, status: Status = :booked }
 
+// What housekeeping still needs to know about a guest who checked out, once their stay is canceled.
+pub data CheckOut { guest: Name, room: RoomId, day: Day }
+
 pub fn Visit.nights(self) -> Int { @departure - @arrival }
 pub fn Visit.covers(self, night: Int) -> Bool { @arrival <= night < @departure }
 

@@ -6,7 +6,7 @@ import unicode
 import ./book { Book }
 import ./days { Day }
 import ./rooms { Name, Needs, RoomId, Rooms }
-import ./stays { Status, Stay, Visit }
+import ./stays { CheckOut, Status, Stay, Visit }
 
 type SavedStatus = booked | checked_in | checked_out
 
@@ -24,7 +24,14 @@ data SavedStay {
   where arrival.day_number() < departure.day_number(), "a stay lasts at least one night",
     checked_out_on is none or status is :checked_out, "checked_out_on needs the status checked_out"
 
-data SavedBook { rooms: Rooms, stays: List<SavedStay> }
+data SavedCheckOut { guest: Name, room: RoomId, day: time.Date }
+
+data SavedBook {
+  rooms: Rooms,
+  stays: List<SavedStay>,
+  canceled_check_outs: List<SavedCheckOut> = [],
+}
+
 SavedBook is Json { is_saved = true }
 
 pub data Unreadable { reason: Text }
@@ -65,11 +72,29 @@ fn from_saved(saved: SavedStay) -> Stay {
   Stay { visit, room: saved.room, is_promised: saved.is_promised, status }
 }
 
-// Nothing about a stay is lost or altered in the form that the file has.
+fn check_out_to_saved(left: CheckOut) -> SavedCheckOut {
+  SavedCheckOut { guest: left.guest, room: left.room, day: days.date(left.day) }
+}
+
+fn check_out_from_saved(saved: SavedCheckOut) -> CheckOut {
+  CheckOut { guest: saved.guest, room: saved.room, day: saved.day.day_number() }
+}
+
+// Nothing about a stay or a check-out is lost or altered in the form that the file has.
 pub proof fn stay_reads_back(stay: Stay) { claim from_saved(to_saved(stay)) == stay }
 
+pub proof fn check_out_reads_back(left: CheckOut) {
+  claim check_out_from_saved(check_out_to_saved(left)) == left
+}
+
 fn encode(book: Book) -> Text {
-  json.pretty(json.encode(SavedBook { rooms: book.rooms, stays: book.stays.map(to_saved) })) + "\n"
+  saved = SavedBook {
+    rooms: book.rooms,
+    stays: book.stays.map(to_saved),
+    canceled_check_outs: book.canceled_check_outs.map(check_out_to_saved),
+  }
+
+  json.pretty(json.encode(saved)) + "\n"
 }
 
 // The rules that the forms keep, and that a Book doesn't.
@@ -93,7 +118,8 @@ fn check_names_and_beds(saved: SavedBook) {
 pub fn decode(contents: [u8]) -> Book {
   saved = json.decode_saved<SavedBook>(contents) catch e { fail Unreadable { reason: "{e}" } }
   check_names_and_beds(saved)
-  Book(saved.rooms, saved.stays.map(from_saved)) catch refusal {
+  canceled_check_outs = saved.canceled_check_outs.map(check_out_from_saved)
+  Book(saved.rooms, saved.stays.map(from_saved), canceled_check_outs) catch refusal {
     fail Unreadable { reason: refusal.explain() }
   }
 }

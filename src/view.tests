@@ -386,8 +386,8 @@ test "undo takes back a whole chain" {
 
 test "saving a stay or a room as it was doesn't use up the undo" {
   var desk = Desk()
-  _ = desk.press("xy" + down)
-  expect desk.room_of("Benali") == "none"
+  _ = desk.press(right.repeat(5) + "xyt" + down)
+  expect desk.room_of("Moreau") == "none"
   expect desk.press(each("e\ry", "r\r") + "u").contains("Undone")
   expect storage.load(folder) == sample.book(march(1))
 }
@@ -661,7 +661,8 @@ fn expected_after(key: Str, app: App, today: Day, earlier: Contents) -> Contents
     (:browsing, "i", some(index)) => next.check_in(index, today)
     (:confirming(:check_out(index)), "y", _) if next.stays[index].room == app.room =>
       next.check_out(index, today)
-    (:confirming(:cancel(_)), "y", some(index)) => next.stays.remove(index)
+    (:confirming(:cancel(_)), "y", some(index)) if next.stays[index].status is not :checked_in =>
+      next.stays.remove(index)
     (:approving(Proposal { request, outcome: :found(plan), .. }, _), "y", _) =>
       next.approve(request, plan.steps, app.room, today)
     (:typing_room(form), "\r", _) => next.describe_room(form)
