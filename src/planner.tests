@@ -48,6 +48,25 @@ test "any amount of waste is better than one more move" {
   expect outline(book, :inquiry(visit("New", 2, 5, frail), none)) == "Hall"
 }
 
+test "a guest who makes way tonight isn't sent to a late guest's room while another is free" {
+  book = book_of([checked_in(stay("Amal", atlas, -2, 0)), stay("Bo", saffron, 1, 3)])
+  expect outline(book, :inquiry(visit("New", 2, 4), saffron)) == "Saffron, Bo to Indigo"
+}
+
+test "an edit gives out a late guest's room for tonight only if the stay didn't have that night" {
+  (arrival, expected) = each((2, "Indigo"), (1, "Atlas, Cy to Saffron"))
+  book = book_of([
+    checked_in(stay("Amal", atlas, -2, 0)),
+    stay("Bo", atlas, arrival, 3, solo),
+    stay("Cy", atlas, 3, 5),
+    promised(stay("Di", saffron, 1, 2)),
+    promised(stay("Ed", mint, 1, 2, solo)),
+    promised(stay("Flo", indigo, 4, 5)),
+  ])
+
+  expect outline(book, :amend(1, visit("Bo", 1, 4, solo))) == expected
+}
+
 test "a move into a taken room can be a swap" {
   book = book_of([stay("Amal", jasmine, 1, 4, frail), stay("Bo", olive, 2, 6, frail)])
   expect outline(book, :move(0)) == "Olive, Bo to Jasmine"

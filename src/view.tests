@@ -326,6 +326,35 @@ test "a room whose guest hasn't checked out isn't offered without a warning" {
   expect desk.press(each(down.repeat(6), inquiry("2027-03-01", 1) + "\r")).contains(warning)
 }
 
+const amal_is_late = "Amal (5 Jan – 7 Jan) hasn't checked out of Atlas."
+
+test "a late guest's room isn't offered first for tonight, but can be chosen, or had for tomorrow" {
+  var desk = january_desk([checked_in(january_stay("Amal", atlas, 5, 7))])
+  screen = desk.press("nBo\t\t2\r")
+  expect ["Saffron", "Indigo"].any(
+    room => screen.contains("{room} for Bo, with nobody else moved.")
+  )
+
+  other = desk.press(each(down.repeat(atlas), "{escape}\t\x152027-01-09\r"))
+  expect other.contains("Atlas for Bo, with nobody else moved.") and other.contains(amal_is_late)
+  expect desk.press("y").contains("Done: Atlas for Bo")
+}
+
+test "a late guest's room is offered if any other would take a move" {
+  others = [jasmine, olive, fixtures.cedar, fixtures.indigo].map(
+    room => checked_in(january_stay("Guest", room, 7, 12))
+  )
+  var desk = january_desk(
+    others + [
+      checked_in(january_stay("Amal", atlas, 5, 7)),
+      january_stay("Cy", fixtures.saffron, 9, 11, fixtures.solo),
+    ]
+  )
+
+  screen = desk.press("nBo\t\t2\r")
+  expect screen.contains("Atlas for Bo, with nobody else moved.") and screen.contains(amal_is_late)
+}
+
 // The screen warns of each late guest in these rooms, and of nobody else.
 fn Desk.expect_warnings(edit self, about: [RoomId]) {
   screen = @press("")
