@@ -120,16 +120,26 @@ fn model_waste(room: Room, needs: Needs) -> Int {
 }
 
 // A stay to place: the rooms that it may have, and the one that it has now. Once its guest has
-// left, the room may be refitted, and needn't suit them.
-data Wish { visit: Visit, allowed: List<RoomId>, home: RoomId?, has_left: Bool = false }
+// left, the room may be refitted, and needn't suit them. With any of `late_rooms`, it would be
+// given a late guest's room for tonight.
+data Wish {
+  visit: Visit,
+  allowed: List<RoomId>,
+  home: RoomId?,
+  has_left: Bool = false,
+  late_rooms: List<RoomId> = [],
+}
 
-// The number of moves, and then the waste. The lower score is the better.
-type Score = (Int, Int)
+// The number of moves, then of late guests' rooms, and then the waste. The lower score is the
+// better.
+type Score = (Int, Int, Int)
 
 // The score once this wish has been given a room too.
 fn Wish.add_to(self, so_far: Score, house: Rooms, room: RoomId) -> Score {
-  if @home == room { return so_far }
-  (so_far.0 + if @home is none { 0 } else { 1 }, so_far.1 + model_waste(house[room], @visit.needs))
+  late = so_far.1 + if @late_rooms.has(room) { 1 } else { 0 }
+  if @home == room { return (so_far.0, late, so_far.2) }
+  moves = so_far.0 + if @home is none { 0 } else { 1 }
+  (moves, late, so_far.2 + model_waste(house[room], @visit.needs))
 }
 
 fn share_a_night(a: Visit, b: Visit) -> Bool {
@@ -140,7 +150,7 @@ fn share_a_night(a: Visit, b: Visit) -> Bool {
 // order would do, but it's quickest to begin with the wish that has the fewest rooms, at its home.
 fn try_all(house: Rooms, take wishes: List<Wish>, so_far: Score, edit best: Score?) {
   evicted = wishes.count(wish => wish.home is some(home) and not wish.allowed.has(home))
-  if best is some(to_beat) and (so_far.0 + evicted, so_far.1) >= to_beat { return }
+  if best is some(to_beat) and (so_far.0 + evicted, so_far.1, so_far.2) >= to_beat { return }
   at = wishes.find_min_by(wish => wish.allowed.size) else {
     best = so_far
     return
@@ -164,7 +174,7 @@ fn best_score(house: Rooms, take wishes: List<Wish>) -> Score? {
   }
 
   var best: Score? = none
-  try_all(house, wishes, (0, 0), edit best)
+  try_all(house, wishes, (0, 0, 0), edit best)
   best
 }
 
@@ -199,6 +209,16 @@ fn wishes_for(book: Book, request: Request, choice: RoomId?, today: Day) -> List
     }
   }
 
+  for late in book.stays {
+    if late.status is not :checked_in or late.visit.departure >= today { continue }
+    holder = book.stays.find_where(other => other.room == late.room and other.visit.covers(today))
+    for index in 0..wishes.size {
+      if wishes[index].visit.covers(today) and holder != index {
+        wishes[index].late_rooms.push(late.room)
+      }
+    }
+  }
+
   wishes
 }
 
@@ -209,7 +229,7 @@ fn compare_with_model(book: Book, request: Request, choice: RoomId?, today: Day)
   expect (found is none) == (best is none)
   offered = found else return
   after = offered.after.stays
-  var score: Score = (0, 0)
+  var score: Score = (0, 0, 0)
   for i, wish in wishes {
     expect wish.allowed.has(after[i].room)
     score = wish.add_to(score, book.rooms, after[i].room)
@@ -236,12 +256,7 @@ fn compare_with_model(book: Book, request: Request, choice: RoomId?, today: Day)
   }
 }
 
-test "a plan exists just when the model finds one, with as few moves and as little waste" (
-  seed: u64,
-) {
-  set_time_limit(120s)
-  var rng = random.new(seed)
-  book = random_book(edit rng, 18)
+fn compare_random_requests(edit rng: random.Rng, book: Book) {
   for _ in 0..20 {
     (asked, index) = (random_visit(edit rng, "New"), rng.below(book.stays.size))
     request = [
@@ -254,4 +269,25 @@ test "a plan exists just when the model finds one, with as few moves and as litt
     choice: RoomId? = if rng.below(2) == 0 { rng.below(room_count) } else { none }
     compare_with_model(book, request, choice, march(rng.below(3)))
   }
+}
+
+test "a plan exists just when the model finds one, with as few moves and as little waste" (
+  seed: u64,
+) {
+  set_time_limit(120s)
+  var rng = random.new(seed)
+  book = random_book(edit rng, 18)
+  compare_random_requests(edit rng, book)
+}
+
+test "with many late guests, a plan avoids their rooms just as far as the model does" (seed: u64) {
+  set_time_limit(120s)
+  var rng = random.new(seed)
+  var book = random_book(edit rng, 18)
+  for _ in 0..=rng.below(8) {
+    late = checked_in(stay("Late", rng.below(room_count), -2, rng.below(3) - 1, solo))
+    book.apply(Chain { goal: :add(late), moves: [] }) catch _ { continue }
+  }
+
+  compare_random_requests(edit rng, book)
 }
