@@ -56,19 +56,36 @@ pub fn Plan.moves_overdue_guest(self, before: Book, request: Request, today: Day
   false
 }
 
-// How much more a room has than a party needs. Among chains of the same length the one with the
+// How much more a room has than a party needs. Among chains that otherwise tie, the one with the
 // least wins, which keeps large rooms and courtyard rooms for those who need them.
 fn waste(room: Room, needs: Needs) -> Size {
   room.beds.sleepers() - needs.beds.sleepers() + needs.stairs.max_flights - room.floor.flights
 }
 
-// One move costs more than all the waste that a book could hold.
-const move_cost = 1 << 32
+// Whether this room is a late guest's, and would be given out for tonight. `was` is the stay as the
+// book has it.
+fn takes_late_room(book: Book, was: Stay?, visit: Visit, room: RoomId, today: Day) -> Bool {
+  if was is some(stay) and stay.room == room and stay.visit.covers(today) { return false }
 
-// A slot that may have any of the allowed rooms that suit it. `home` is the room that it has now.
-fn slot_for(book: Book, visit: Visit, home: RoomId?, is_allowed: fn(RoomId) -> Bool) -> Slot {
+  // Finding a late guest reads the whole book, so it's only done for tonight's few stays.
+  visit.covers(today) and book.late_guest(room, today) is not none
+}
+
+// One late guest's room costs more than all the waste that a book could hold, and one move costs
+// more than that waste and a late guest's room in every lane.
+const late_room_cost = 1 << 32
+const move_cost = (room_count + 1) * late_room_cost
+
+// A slot that may have any of the allowed rooms that suit it.
+fn slot_for(
+  book: Book,
+  was: Stay?,
+  visit: Visit,
+  today: Day,
+  is_allowed: fn(RoomId) -> Bool,
+) -> Slot {
   claim result.arrival == visit.arrival and result.departure == visit.departure
-  claim is_priced(result, home)
+  claim is_priced(result, book, was, visit, today)
   claim every id, room in book.rooms {
     (result.costs[id] is not none) == (is_allowed(id) and room.suits(visit.needs))
   }
@@ -76,7 +93,9 @@ fn slot_for(book: Book, visit: Visit, home: RoomId?, is_allowed: fn(RoomId) -> B
   var costs: [Size?; room_count] = [none; room_count]
   for id, room in book.rooms {
     if is_allowed(id) and room.suits(visit.needs) {
-      costs[id] = if home == id { 0 } else { move_cost + waste(room, visit.needs) }
+      for_moving = if was?.room == id { 0 } else { move_cost + waste(room, visit.needs) }
+      for_late_guest = if takes_late_room(book, was, visit, id, today) { late_room_cost } else { 0 }
+      costs[id] = for_moving + for_late_guest
     }
   }
 
@@ -85,13 +104,13 @@ fn slot_for(book: Book, visit: Visit, home: RoomId?, is_allowed: fn(RoomId) -> B
 
 fn bystander_slot(book: Book, stay: Stay, today: Day) -> Slot {
   claim result.arrival == stay.visit.arrival and result.departure == stay.visit.departure
-  claim is_priced(result, stay.room)
+  claim is_priced(result, book, stay, stay.visit, today)
   claim every id, room in book.rooms {
     (result.costs[id] is not none)
       == if may_be_shuffled(stay, today) { room.suits(stay.visit.needs) } else { id == stay.room }
   }
 
-  if may_be_shuffled(stay, today) { return slot_for(book, stay.visit, stay.room, _ => true) }
+  if may_be_shuffled(stay, today) { return slot_for(book, stay, stay.visit, today, _ => true) }
   var costs: [Size?; room_count] = [none; room_count]
   costs[stay.room] = 0
   Slot { arrival: stay.visit.arrival, departure: stay.visit.departure, costs }
@@ -197,9 +216,47 @@ spec fn placed_anew(book: Book, chosen: [RoomId]) -> Int {
   range_list(0, chosen.size).count(i => is_placed_anew(book, chosen, i))
 }
 
-// In a far larger book, the waste could add up to more than `move_cost`.
-spec fn is_as_short(book: Book, chosen: [RoomId], rival: [RoomId]) -> Bool {
-  if book.stays.size <= 100_000_000 { placed_anew(book, chosen) <= placed_anew(book, rival) }
+// The visit has this room tonight, which it didn't before, and a late guest is still in it.
+spec fn meets_late_guest(book: Book, was: Stay?, visit: Visit, room: Int, today: Day) -> Bool {
+  visit.arrival <= today < visit.departure
+    and not (was is some(stay)
+      and stay.room == room
+      and stay.visit.arrival <= today < stay.visit.departure)
+    and any late in book.stays {
+      late.room == room and late.status is :checked_in and late.visit.departure < today
+    }
+}
+
+spec fn is_in_late_room(
+  book: Book,
+  request: Request,
+  today: Day,
+  chosen: [RoomId],
+  index: Int,
+) -> Bool {
+  visit_after(book, request, index) is some(visit)
+    and chosen.get(index) is some(room)
+    and meets_late_guest(book, book.stays.get(index), visit, room, today)
+}
+
+// The number of late guests' rooms that are given out for tonight.
+spec fn late_rooms(book: Book, request: Request, today: Day, chosen: [RoomId]) -> Int {
+  range_list(0, chosen.size).count(i => is_in_late_room(book, request, today, chosen, i))
+}
+
+// In a far larger book, the waste could add up to more than `late_room_cost`.
+spec fn is_as_good(
+  book: Book,
+  request: Request,
+  today: Day,
+  chosen: [RoomId],
+  rival: [RoomId],
+) -> Bool {
+  if book.stays.size <= 100_000_000 {
+    placed_anew(book, chosen) < placed_anew(book, rival)
+      or (placed_anew(book, chosen) == placed_anew(book, rival)
+        and late_rooms(book, request, today, chosen) <= late_rooms(book, request, today, rival))
+  }
 }
 
 // Plans the request with as few moves as there can be. The subject gets `choice` if there is one,
@@ -277,9 +334,11 @@ pub fn plan(book: Book, request: Request, choice: RoomId?, today: Day) -> Plan {
   }
 
   // Nobody is turned away if any way of giving out the rooms would do, and none has fewer moves.
+  // Of those with as few, none gives out fewer late guests' rooms for tonight.
   claim every rival: List<RoomId> {
     if is_solution(book, request, choice, today, rival) {
-      succeeds and is_as_short(book, result.after.stays.map(stay => stay.room), rival)
+      succeeds
+        and is_as_good(book, request, today, result.after.stays.map(stay => stay.room), rival)
     }
   }
 
@@ -287,7 +346,7 @@ pub fn plan(book: Book, request: Request, choice: RoomId?, today: Day) -> Plan {
   chosen = choose_rooms(book, request, choice, today)
   steps = steps_in_order(book, chosen, subject, request.visit(book))
   after = carried_out(book, request, chosen, steps, proof_only((choice, today)))
-  proof fewer_placed(book, after.stays.map(stay => stay.room), chosen)
+  proof fewer_placed(book, request, today, after.stays.map(stay => stay.room), chosen)
   Plan { after: Frozen.of(after), subject, steps }
 }
 
@@ -327,10 +386,14 @@ fn slots_for(book: Book, request: Request, choice: RoomId?, today: Day) -> List<
   claim are_slots_for(result, book, request, choice, today)
 
   subject = request.subject(book)
-  home = book.stays.get(subject)?.room
+  was = book.stays.get(subject)
   only_room = request.fixed_room(book, today) else choice
-  wanted = slot_for(book, request.visit(book), home, room => {
-    if only_room is some(only) { room == only } else { request is not :move(_) or home != room }
+  wanted = slot_for(book, was, request.visit(book), today, room => {
+    if only_room is some(only) {
+      room == only
+    } else {
+      request is not :move(_) or was?.room != room
+    }
   })
 
   var slots = book.stays.map(stay => bystander_slot(book, stay, today))
@@ -342,7 +405,7 @@ fn choose_rooms(book: Book, request: Request, choice: RoomId?, today: Day) -> Li
   claim if succeeds { is_solution(book, request, choice, today, result) }
   claim every rival: List<RoomId> {
     if is_solution(book, request, choice, today, rival) {
-      succeeds and is_as_short(book, result, rival)
+      succeeds and is_as_good(book, request, today, result, rival)
     }
   }
 
@@ -351,9 +414,9 @@ fn choose_rooms(book: Book, request: Request, choice: RoomId?, today: Day) -> Li
   if plain_obstacle(book, slots, subject, today) is some(obstacle) { fail obstacle }
   chosen = search.cheapest_rooms(slots) catch stuck { fail Obstacle.stuck(stuck.day) }
   prove every rival: List<RoomId> {
-    if search.is_placement(slots, rival) { is_as_short(book, chosen, rival) }
+    if search.is_placement(slots, rival) { is_as_good(book, request, today, chosen, rival) }
   } by {
-    cheaper_is_as_short(slots, book, chosen, rival)
+    cheaper_is_as_good(slots, book, request, today, chosen, rival)
   }
 
   chosen

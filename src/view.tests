@@ -323,7 +323,7 @@ test "a past stay that was never checked in is pointed out until it's closed" {
 test "a room whose guest hasn't checked out isn't offered without a warning" {
   var desk = Desk(book_of([checked_in(stay("Amal", atlas, -3, -1)), stay("Bo", olive, 0, 4)]))
   warning = "Amal (25 Feb – 27 Feb) hasn't checked out of Atlas."
-  expect desk.press(each(down.repeat(6), inquiry("2027-03-01", 1) + "\r")).contains(warning)
+  expect desk.press(each("", inquiry("2027-03-01", 1) + "\r") + down.repeat(6)).contains(warning)
 }
 
 const amal_is_late = "Amal (5 Jan – 7 Jan) hasn't checked out of Atlas."

@@ -4,16 +4,26 @@ part of planner
 // Nine doubles, nine singles and two flights, for a party that needs none of them.
 const max_waste = 29
 
-spec fn is_priced(slot: Slot, home: RoomId?) -> Bool {
+spec fn is_priced(slot: Slot, book: Book, was: Stay?, visit: Visit, today: Day) -> Bool {
   every room in 0..room_count {
     if slot.costs[room] is some(cost) {
-      if home == room { cost == 0 } else { move_cost <= cost <= move_cost + max_waste }
+      is_price(cost, was?.room != room, meets_late_guest(book, was, visit, room, today))
     }
   }
 }
 
-spec fn are_priced(slots: [Slot], book: Book) -> Bool {
-  every i, slot in slots { is_priced(slot, book.stays.get(i)?.room) }
+spec fn is_price(cost: Int, is_moved: Bool, is_late_room: Bool) -> Bool {
+  rest = cost - if is_late_room { late_room_cost } else { 0 }
+  if is_moved { move_cost <= rest <= move_cost + max_waste } else { rest == 0 }
+}
+
+spec fn are_priced(slots: [Slot], book: Book, request: Request, today: Day) -> Bool {
+  every i, slot in slots {
+    visit_after(book, request, i) is some(visit)
+      and slot.arrival == visit.arrival
+      and slot.departure == visit.departure
+      and is_priced(slot, book, book.stays.get(i), visit, today)
+  }
 }
 
 spec fn are_slots_for(
@@ -24,48 +34,86 @@ spec fn are_slots_for(
   today: Day,
 ) -> Bool {
   slots.size == book.stays.size + (if request is :inquiry(_, _) { 1 } else { 0 })
-    and are_priced(slots, book)
+    and are_priced(slots, book, request, today)
     and every i, slot in slots {
-      visit_after(book, request, i) is some(visit)
-        and slot.arrival == visit.arrival
-        and slot.departure == visit.departure
-        and every room in 0..room_count {
-          (slot.costs[room] is not none) == may_have(book, request, choice, today, i, room)
-        }
+      every room in 0..room_count {
+        (slot.costs[room] is not none) == may_have(book, request, choice, today, i, room)
+      }
     }
 }
 
-proof fn cost_counts_moves(slots: [Slot], book: Book, chosen: [RoomId], done: Int) {
-  require are_priced(slots, book), search.is_placement(slots, chosen), 0 <= done <= slots.size
+proof fn cost_counts_moves(
+  slots: [Slot],
+  book: Book,
+  request: Request,
+  today: Day,
+  chosen: [RoomId],
+  done: Int,
+) {
+  require are_priced(slots, book, request, today),
+    search.is_placement(slots, chosen),
+    0 <= done <= slots.size
 
   spec placed = range_list(0, done).count(i => is_placed_anew(book, chosen, i))
+  spec late = range_list(0, done).count(i => is_in_late_room(book, request, today, chosen, i))
   spec cost = range_list(0, done).sum(i => search.cost_at(slots, chosen, i))
-  claim placed * move_cost <= cost <= placed * (move_cost + max_waste)
+  claim placed * move_cost <= cost - late * late_room_cost <= placed * (move_cost + max_waste)
 
-  if done > 0 { cost_counts_moves(slots, book, chosen, done - 1) }
+  if done > 0 {
+    cost_counts_moves(slots, book, request, today, chosen, done - 1)
+  }
 }
 
-proof fn cheaper_is_as_short(slots: [Slot], book: Book, chosen: [RoomId], rival: [RoomId]) {
-  require are_priced(slots, book),
+// A room is given out for tonight only once.
+proof fn late_rooms_are_few(
+  slots: [Slot],
+  book: Book,
+  request: Request,
+  today: Day,
+  chosen: [RoomId],
+) {
+  require are_priced(slots, book, request, today), search.is_placement(slots, chosen)
+
+  claim late_rooms(book, request, today, chosen) <= room_count
+
+  spec given =
+    range_list(0, chosen.size).filter(i => is_in_late_room(book, request, today, chosen, i))
+  pigeonhole_in_range(given, i => chosen.get(i) else 0, 0, room_count)
+}
+
+proof fn cheaper_is_as_good(
+  slots: [Slot],
+  book: Book,
+  request: Request,
+  today: Day,
+  chosen: [RoomId],
+  rival: [RoomId],
+) {
+  require are_priced(slots, book, request, today),
     search.is_placement(slots, chosen),
     search.is_placement(slots, rival)
   require slots.size <= book.stays.size + 1
   require search.cost_of(slots, chosen) <= search.cost_of(slots, rival)
 
-  claim is_as_short(book, chosen, rival)
+  claim is_as_good(book, request, today, chosen, rival)
 
-  cost_counts_moves(slots, book, chosen, slots.size)
+  cost_counts_moves(slots, book, request, today, chosen, slots.size)
 
-  // The rival's waste comes to less than one move, so with fewer moves it would have been cheaper.
-  cost_counts_moves(slots, book, rival, slots.size)
+  // The rival's waste comes to less than one late guest's room, and with those rooms, to less than
+  // one move. So if it were better it would have been cheaper.
+  cost_counts_moves(slots, book, request, today, rival, slots.size)
+  late_rooms_are_few(slots, book, request, today, rival)
 }
 
-// Leaving out some of the moves doesn't make more of them.
-proof fn fewer_placed(book: Book, made: [RoomId], chosen: [RoomId]) {
+// Leaving out some of the other stays' moves doesn't make more of them, or give out more rooms.
+proof fn fewer_placed(book: Book, request: Request, today: Day, made: [RoomId], chosen: [RoomId]) {
   require made.size == chosen.size
-  require every i, room in made { room == chosen[i] or book.stays.get(i)?.room == room }
+  require every i, room in made {
+    room == chosen[i] or (i != request.subject(book) and book.stays.get(i)?.room == room)
+  }
 
   claim placed_anew(book, made) <= placed_anew(book, chosen)
+  claim late_rooms(book, request, today, made) <= late_rooms(book, request, today, chosen)
 }
 
 // Each other stay's slot has its nights, and only its own room if it can't be shuffled.
