@@ -155,6 +155,13 @@ test "an inquiry's beds, stairs and promised room are booked" {
   expect booked.visit.needs.describe() == "2 singles, no stairs"
 }
 
+test "a long name doesn't hide the dates in the approval's title" {
+  var desk = january_desk([])
+  screen = desk.press("nMaria del Carmen Fernandez de la Torre and Jean-Baptiste Moreau\t\t2\r")
+  expect screen.contains("╭ Maria del Carmen")
+    and screen.contains("…, Fri 8 Jan 2027 – Sun 10 Jan 2027 ")
+}
+
 test "a mistake keeps the form open" {
   var desk = Desk()
   expect desk.press(inquiry("March 4", 2) + "\r").contains("Write the arrival as a date")
