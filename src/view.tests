@@ -2,6 +2,7 @@
 import io
 import random
 import system { FakeDisk }
+import extra/tui
 import ./book { Book }
 import ./fixtures {
   atlas, book_of, checked_in, checked_out, couple, january, january_stay, jasmine, march, olive,
@@ -160,6 +161,24 @@ test "a long name doesn't hide the dates in the approval's title" {
   screen = desk.press("nMaria del Carmen Fernandez de la Torre and Jean-Baptiste Moreau\t\t2\r")
   expect screen.contains("╭ Maria del Carmen")
     and screen.contains("…, Fri 8 Jan 2027 – Sun 10 Jan 2027 ")
+}
+
+test "the approval's title has both dates whole, and the whole name if that fits" (seed: u64) {
+  var rng = random.new(seed)
+
+  // Letters take no, one or two columns, and an edited file can have control characters.
+  letters: List<Text> = ["a", " b", "e\u{301}", "李", "👩‍👩‍👧", "\t", "\x07"]
+  name = "A" + List.filled_by(rng.below(70), _ => letters[rng.below(letters.size)]).join("")
+  guest = stay(name, jasmine, 1, 2 + rng.below(400))
+  columns = 80 + rng.below(2) * rng.below(60)
+  var desk = Desk(book_of([guest]), (columns, 24))
+  title = desk.press(["m", "m{up}{up}{up}", "e\r"][rng.below(3)]).lines()[12]
+
+  dates = ", {days.long(guest.visit.arrival)} – {days.long(guest.visit.departure)} "
+  expect title.starts_with("╭ A") and title.contains(dates)
+  if tui.display_width("╭ {name.replace("\t", " ".repeat(8))}{dates}╮") <= columns {
+    expect not title.contains("…")
+  }
 }
 
 test "a mistake keeps the form open" {
