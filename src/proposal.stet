@@ -5,6 +5,10 @@ import ./book { Book }
 import ./days { Day }
 import ./planner { Obstacle, Plan, Request, Step }
 import ./rooms { RoomId }
+import ./stays { Visit }
+
+// A panel's title has a corner and a space on each side.
+const title_margins = 4
 
 pub type Outcome = found(Plan) | blocked(Obstacle)
 
@@ -20,10 +24,15 @@ pub fn Proposal.new(book: Book, take request: Request, choice: RoomId?, today: D
   Proposal { request, room: fixed_room else choice, is_room_fixed: fixed_room is not none, outcome }
 }
 
-pub fn Proposal.show(self, book: Book, today: Day) {
+// The name has only the columns that the dates leave.
+fn title(visit: Visit, columns: Size) -> Text {
+  dates = ", {days.long(visit.arrival)} – {days.long(visit.departure)}"
+  tui.truncate(visit.guest, max(columns - title_margins - tui.display_width(dates), 0)) + dates
+}
+
+pub fn Proposal.show(self, book: Book, today: Day, columns: Size) {
   visit = @request.visit(book)
-  title = "{visit.guest}, {days.long(visit.arrival)} – {days.long(visit.departure)}"
-  ui.panel(title, height: :fill, padding: (1, 0), () => {
+  ui.panel(title(visit, columns), height: :fill, padding: (1, 0), () => {
     if @request is :inquiry(_, _) and visit.arrival < today {
       ui.label("This stay begins before today.", style: ui.theme().error)
     }

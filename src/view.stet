@@ -45,7 +45,7 @@ pub fn show(edit app: App, today: Day) {
       :browsing => browse(edit app)
       :typing_stay(form) => stay_form(edit app, form)
       :typing_room(form) => room_form(edit app, form)
-      :approving(offer, _) => approval(edit app, offer)
+      :approving(offer, _) => approval(edit app, offer, columns)
       :confirming(question) => confirmation(edit app, question)
       :housekeeping => housekeeping_list(edit app)
     }
@@ -132,7 +132,7 @@ fn room_form(edit app: App, take form: RoomForm) {
   }
 }
 
-fn approval(edit app: App, offer: Proposal) {
+fn approval(edit app: App, offer: Proposal, columns: Size) {
   // Approval isn't on Enter, which may still be held down from the form.
   if offer.outcome is :found(_) and ui.is_pressed(:char('y'), help: "approve") { app.approve() }
   if ui.is_pressed(:escape, help: "back") { app.go_back() }
@@ -141,7 +141,7 @@ fn approval(edit app: App, offer: Proposal) {
   if ui.is_pressed(:left) { app.move_cursor(0, -1) }
   if ui.is_pressed(:right) { app.move_cursor(0, 1) }
 
-  offer.show(app.book, app.today)
+  offer.show(app.book, app.today, columns)
   var keys: List<(Text, Text)> = [("←→", "night"), ("pgup/dn", "scroll the chain")]
   if not offer.is_room_fixed { keys.insert(0, ("↑↓", "try another room")) }
   footer(app, keys)
