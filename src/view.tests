@@ -181,6 +181,13 @@ test "the approval's title has both dates whole, and the whole name if that fits
   }
 }
 
+test "a tab that's pasted into a name is saved and printed as a space" {
+  var desk = january_desk([])
+  _ = desk.press("n\x1b[200~Amal\tIdrissi\x1b[201~\t\t2\ryhp")
+  expect io.read_text("housekeeping-2027-01-08.txt").contains("Amal Idrissi arrives")
+  expect io.read_text("book.json").contains(`"Amal Idrissi"`)
+}
+
 test "a mistake keeps the form open" {
   var desk = Desk()
   expect desk.press(inquiry("March 4", 2) + "\r").contains("Write the arrival as a date")
