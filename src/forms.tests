@@ -18,3 +18,18 @@ test "a guest needs a bed" {
   form.needs.beds.doubles = 0
   expect form.visit() fails Mistake { message: "A guest needs at least one bed." }
 }
+
+test "both forms save each tab as one space, wherever it is in a name" {
+  (gap, edge) = (each("\t", "\t\t", " \t", "\t \t"), each("", "\t", " \t"))
+  typed = "{edge}Dar{gap}el{gap}Bacha{edge}"
+  saved = ["Dar", "el", "Bacha"].join(" ".repeat(gap.size))
+  expect StayForm { guest: typed, arrival: "2027-03-01", nights: "2" }.visit().guest == saved
+
+  var house = rooms.starting_rooms()
+  form = RoomForm { ..RoomForm(0, house[0]), name: typed }
+  expect form.room(house).name == saved
+
+  // A file with two rooms of one name wouldn't open again.
+  house[1].name = saved
+  expect form.room(house) fails Mistake { .. }
+}
