@@ -11,6 +11,9 @@ pub type Answer = typing | submitted | canceled
 // What's wrong with a form, in words for the host.
 pub data Mistake { message: Text }
 
+// A tab can't be typed into a field, but it can be pasted.
+fn parse_name(typed: Str) -> Name? { Name.of(unicode.trim(typed).replace("\t", " ")) }
+
 pub data StayForm {
   guest: Text = "",
   arrival: Text,
@@ -46,7 +49,7 @@ fn StayForm.dates(self) -> (Day, Day) {
 }
 
 pub fn StayForm.visit(self) -> Visit {
-  guest = Name.of(unicode.trim(@guest)) else fail Mistake { message: "Write the guest's name." }
+  guest = parse_name(@guest) else fail Mistake { message: "Write the guest's name." }
   (arrival, departure) = @dates()
   if @needs.beds.count() == 0 { fail Mistake { message: "A guest needs at least one bed." } }
   Visit { guest, arrival, departure, needs: @needs }
@@ -84,7 +87,7 @@ pub fn RoomForm.new(id: RoomId, room: Room) -> RoomForm {
 }
 
 pub fn RoomForm.room(self, rooms: Rooms) -> Room {
-  name = Name.of(unicode.trim(@name)) else fail Mistake { message: "Write the room's name." }
+  name = parse_name(@name) else fail Mistake { message: "Write the room's name." }
   if @beds.count() == 0 { fail Mistake { message: "A room needs at least one bed." } }
 
   // Rooms are promised by name.
