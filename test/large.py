@@ -18,6 +18,7 @@ import time
 PROGRAM = os.environ["PROGRAM"]
 TODAY = datetime.date.today()
 BOOK = "guesthouse/book.json"
+DOWN, LEFT = "\x1b[B", "\x1b[D"
 
 
 def day(offset):
@@ -44,6 +45,26 @@ def make_book():
     return {"rooms": rooms, "stays": stays}
 
 
+def open_screen():
+    child, terminal = pty.fork()
+    if child == 0:
+        fcntl.ioctl(0, termios.TIOCSWINSZ, struct.pack("HHHH", 24, 80, 0, 0))
+        os.execve(PROGRAM, [PROGRAM], {**os.environ, "TERM": "xterm"})
+    press(terminal, "", "Room0, night of")
+    return child, terminal
+
+
+def quit_screen(child, terminal):
+    os.write(terminal, b"q")
+    try:
+        while os.read(terminal, 1 << 16):
+            pass
+    except OSError:  # This is how Linux reports that the program has closed its terminal.
+        pass
+    _, status = os.waitpid(child, 0)
+    assert status == 0, status
+
+
 def press(terminal, keys, expected):
     """Types the keys and waits for the text."""
     started = time.monotonic()
@@ -61,22 +82,10 @@ os.mkdir("guesthouse", 0o700)
 with open(BOOK, "w") as file:
     json.dump(before, file)
 
-child, terminal = pty.fork()
-if child == 0:
-    fcntl.ioctl(0, termios.TIOCSWINSZ, struct.pack("HHHH", 24, 80, 0, 0))
-    os.execve(PROGRAM, [PROGRAM], {**os.environ, "TERM": "xterm"})
-
-press(terminal, "", "Room0, night of")
+child, terminal = open_screen()
 press(terminal, f"nVisser\t\x15{day(1000)}\t3\r", "for Visser, with")
 press(terminal, "y", "Done:")
-os.write(terminal, b"q")
-try:
-    while os.read(terminal, 1 << 16):
-        pass
-except OSError:  # This is how Linux reports that the program has closed its terminal.
-    pass
-_, status = os.waitpid(child, 0)
-assert status == 0, status
+quit_screen(child, terminal)
 
 with open(BOOK) as file:
     *others, added = json.load(file)["stays"]
@@ -93,3 +102,16 @@ print(f"{len(others)} stays, {len(moved)} moved")
 
 listed = subprocess.check_output([PROGRAM, "--housekeeping", "--day", day(1000)], text=True)
 assert "Visser arrives for 3 nights." in listed
+
+# Room6's guest came yesterday. They leave early, and then their stay is canceled.
+child, terminal = open_screen()
+press(terminal, DOWN * 6 + "oy", "checked out.")
+press(terminal, LEFT + "xy", "canceled.")
+quit_screen(child, terminal)
+
+# Midnight may have passed since the script began.
+lists = [
+    subprocess.check_output([PROGRAM, "--housekeeping", "--day", day(offset)], text=True)
+    for offset in range((datetime.date.today() - TODAY).days + 1)
+]
+assert "[ ] Room6  Departure   Guest6.-1 leaves. Strip the beds and clean." in "".join(lists)
