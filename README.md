@@ -37,7 +37,7 @@ To see a chain in the sample, press → three times, then `n`. Type a name, Tab 
 | `y`, ↑ ↓, Esc | While a chain is shown: approve it, try another room, or go back |
 | `p` | Promise the stay its room, or take the promise back |
 | `i`, `o` | Check in the stay under the cursor, or check out whoever is in that room |
-| `x`, `u` | Cancel the stay, or undo the last change |
+| `x`, `u` | Cancel the stay unless its guest is checked in, or undo the last change |
 | `h` | Show the housekeeping list for the cursor's day. There, `p` prints it to a text file in the book's folder |
 | `r` | Change the room's name, floor and beds |
 | `q` | Quit. Every change has been saved already, in book.json |
@@ -53,10 +53,12 @@ The proofs cover calls that return. That nothing panics or hangs is only tested.
 - A chain applies completely or not at all. It's refused only if it would break one of those four rules.
 - A promise changes only that stay's promise, and a check-in only its status. A check-out changes only its status and the nights that it gives up. Canceling removes only that stay, and editing a room changes only that room.
 - A check-in is refused just when the guest isn't due yet, has already checked in or out, or somebody else is checked in to the room.
+- Canceling is refused just when the guest is checked in.
+- A checked-in guest's check-out is recorded with its room and day, and no later change loses that, not even canceling the stay. What undo and a restart do to it is only tested.
 
 **The chain that's offered** (src/planner.stet and src/search.stet). These begin from a request. Making one from the keys and the form is only tested.
 - Guests who have checked in or out, or were promised a room, keep their rooms. So does an overdue guest, unless theirs is the stay that the host is moving or editing.
-- If the request can be met without moving those guests, a chain is found, and the book accepts it. No other way has fewer moves, in a book of up to 100 million stays.
+- If the request can be met without moving those guests, a chain is found, and the book accepts it. No other way has fewer moves, in a book of up to 100 million stays. Nor does one with as few moves give out fewer late guests' rooms for tonight.
 - No stay is lost, and nobody's dates or needs change, apart from the one stay that the host is editing. The rooms, promises and statuses are as they were.
 - An inquiry is booked for the dates that were asked for, and in its promised room if it has one.
 - Each listed move happens, and nobody else is moved but the guest that the chain is for. Putting that list into words is only tested.
@@ -67,10 +69,11 @@ The proofs cover calls that return. That nothing panics or hangs is only tested.
 - One function saves every change. It takes the change up just when the save succeeds, or the file is read back and has it.
 - The file is checked before every change, and isn't saved over if it's unreadable or something else has changed the book. An edit in the instant between that check and the save can still be lost.
 - A new book is started only if the file is missing, so a damaged one isn't replaced.
-- A stay is the same after being turned into the file's record and back. Writing and reading the JSON is only tested.
+- A stay, or a canceled stay's check-out, is the same after being turned into the file's record and back. Writing and reading the JSON is only tested.
 
 **Housekeeping** (src/housekeeping.stet)
-- Every room gets the job that its stays' dates call for on that day, in the order changeover, arrival, departure, stayover, empty.
+- Every room gets the job that its stays call for on that day, in the order changeover, arrival, departure, stayover, empty. A guest leaves on the day of their recorded check-out, today if they're late, and otherwise on their departure date.
+- On the day of a recorded check-out, that room's task says to strip the beds and clean. That each guest has a line of their own, on just one day, is only tested.
 - The beds chosen for an arrival are ones that the room has, and are enough for the party if the room has enough.
 
 ## What's checked at run time
@@ -78,11 +81,12 @@ The proofs cover calls that return. That nothing panics or hangs is only tested.
 - The forms, and reading the file, refuse two rooms of one name, and a room or a party with no bed.
 
 ## What's only tested
-- Among chains of the same length, the one that wastes least is offered, and each move comes after the one that it makes way for. Plans are compared with brute force on random books of up to 18 stays, with random rooms and every kind of stay and request.
+- Among chains that tie on moves and late guests' rooms, the one that wastes least is offered, and each move comes after the one that it makes way for. Plans are compared with brute force on random books of up to 18 stays and some late guests, with random rooms and every kind of stay and request.
 - The reason that's given when there's no chain, on fixed examples.
 - What each key does, and that a chain waits for `y`. After each key of a random run, the whole book is compared with a model, through undo, cancellations, new days and a full disk.
 - After a crash, a power cut or a full disk, the file has all of a chain or none of it. A second copy of the program can't open the same book.
 - The housekeeping page's words, including the warning about a guest who hasn't checked out. They're compared with a model on random books.
-- The screen's warning about a guest who hasn't checked out, and where Esc leaves the cursor, on random books.
+- Each guest's cleaning is compared with a diary through random check-outs, cancellations, undo, new days and restarts. A book from before check-outs were recorded still opens.
+- The screen's warning about a guest who hasn't checked out, and where Esc leaves the cursor, on random books. The approval's title keeps its dates, with random names.
 - The forms, the rest of the screen and the page's layout, on fixed examples.
 - test/large.py books a stay among 8,372 others, which include three years of bookings that can all be moved. The search took half a second and 100 MB there.
