@@ -27,7 +27,10 @@ pub fn Proposal.new(book: Book, take request: Request, choice: RoomId?, today: D
 // The name has only the columns that the dates leave.
 fn title(visit: Visit, columns: Size) -> Text {
   dates = ", {days.long(visit.arrival)} – {days.long(visit.departure)}"
-  tui.truncate(visit.guest, max(columns - title_margins - tui.display_width(dates), 0)) + dates
+
+  // A name from the file may have a tab, whose width would depend on where the title is drawn.
+  name = visit.guest.replace("\t", " ")
+  tui.truncate(name, max(columns - title_margins - tui.display_width(dates), 0)) + dates
 }
 
 pub fn Proposal.show(self, book: Book, today: Day, columns: Size) {

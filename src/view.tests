@@ -163,6 +163,13 @@ test "a long name doesn't hide the dates in the approval's title" {
     and screen.contains("…, Fri 8 Jan 2027 – Sun 10 Jan 2027 ")
 }
 
+test "a tab in an older book's name doesn't push the dates out of the approval's title" {
+  var desk = january_desk([
+    january_stay("Mohamed\tben Abdallah ben Youssef el Idrissi el Alaoui", atlas, 8, 10),
+  ])
+  expect desk.press("m").contains("…, Fri 8 Jan 2027 – Sun 10 Jan 2027 ")
+}
+
 test "the approval's title has both dates whole, and the whole name if that fits" (seed: u64) {
   var rng = random.new(seed)
 
