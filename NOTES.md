@@ -1,7 +1,7 @@
 # Notes
 
 ## Open questions about the spec
-None.
+- Should booking an inquiry that's typed with `n` take an identical entry off the waiting list? For now it doesn't, since it may be for a second room. Only booking from the list does.
 
 ## Rules that must always hold
 1. Two stays never share a room on the same night. One may arrive on the day another leaves.
@@ -15,6 +15,9 @@ None.
 9. When a checked-in guest checks out, that day's list has their room to be stripped and cleaned, whatever I do afterward, unless I undo the check-out.
 10. A checked-in guest can't be canceled.
 11. Avoiding a late guest's room never costs a booking or an extra move.
+12. Every offer, and every waiting entry that "fits", can be booked as shown. No nearer date, longer run or fitting entry is missed.
+13. A waiting inquiry holds no night, moves nobody and is never booked without my approval.
+14. Booking an entry leaves that guest either booked or still waiting, never both or neither, even after an undo, a failed save or a power cut.
 
 ## Other rules
 - A new book starts with seven made-up rooms, and the host can change each one's name, floor and beds.
@@ -24,7 +27,17 @@ None.
 - A chain has no cut-off. The one with the fewest moves is offered, and the host decides whether it's too long.
 - Among chains of the same length, the one that gives out the fewest late guests' rooms for tonight is offered, though the host can still choose such a room. A room is given out for tonight to a stay that didn't have it for tonight before, even by an edit of that stay's dates.
 - Among chains that still tie, the one that wastes the fewest beds and low floors is offered. Each unused place to sleep counts one, as does each further flight that the party could have climbed, in the rooms that the chain gives out.
-- The approval's title shortens a name that doesn't fit, and never the dates.
+- The approval's title, the offers and the waiting list shorten a name that doesn't fit, and never the dates.
+- An inquiry is refused when no chain opens any room that it may have. It then gets three offers: as many nights from the nearest earlier arrival that has a chain, the same from the nearest later one, each at most 14 days away, and the longest unbroken run of its nights that has a chain. Among runs that tie, the fewest moves win, and then the earliest.
+- Offers keep the guest's needs and any promised room, and never begin before today. An offer's chain is the one that typing its dates would give.
+- A refusal names each guest whose promise, taken back alone, would let the dates asked for fit, in order of arrival and then lane.
+- Trying another room on a refusal changes only the reason. Edits, moves, needs that no room (or the promised one) suits, and a blocked room while another is open get neither offers nor `w`.
+- `w` saves a refused inquiry as it was asked, unless its arrival is before today or an identical one is waiting. Identical means the same dates, needs and promised room, and the name spelled the same.
+- The waiting list is in the order added. Each entry is judged alone against the current book: "lapsed" if its arrival is before today, and otherwise "fits", with its moves, or "no room". A lapsed entry can only be removed.
+- Approving an entry, on its own dates or an offer's, books it and takes it off the list in one change, and returns to the lanes. Removing one returns to the list.
+- While any entries fit, the lanes' screen says how many, and names the first.
+- At midnight the waiting list is judged again, and offers on the screen are worked out again. An offer's chain gives way to the new offers if its dates have begun or no longer fit, and an entry's search gives way to the list if the entry has lapsed.
+- With the starting rooms, a year of bookings and 30 waiting, no key takes over a second, even for a refused inquiry of 60 nights.
 - The host can take back a promise, as a step of its own. Until then nothing moves that guest.
 - A guest who was due before today and hasn't checked in is overdue. The search leaves them where they are, since they may be in the room already, but the host can move them with `m`. An edit that has a stay begin before today keeps its room too. If a guest becomes overdue while a chain that moves them is on the screen, `y` searches again and saves nothing.
 - An inquiry may begin before today, with a warning, so that guests who are already here can be entered.
