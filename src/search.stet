@@ -16,7 +16,7 @@ pub data Slot { arrival: Day, departure: Day, costs: [Size?; room_count] } where
 pub data Stuck { day: Day }
 
 // The day from which each room is free.
-type FreeFrom = [Int; room_count]
+pub type FreeFrom = [Int; room_count]
 
 // One slot's room, and which of the previous slot's choices it follows.
 type Choice { room: RoomId, follows: Size }
@@ -75,7 +75,7 @@ pub fn cheapest_rooms(slots: [Slot]) -> List<RoomId> {
 }
 
 // The slots' positions, in order of arrival.
-fn by_arrival(slots: [Slot]) -> List<Int> {
+pub fn by_arrival(slots: [Slot]) -> List<Int> {
   claim is_ordering(result, slots.size)
   claim every j in 0..result.size {
     every i in 0..j { slots[result[i]].arrival <= slots[result[j]].arrival }
