@@ -2,8 +2,9 @@
 import random
 import ./book { Book, Chain }
 import ./days { Day }
+import ./planner
 import ./rooms { Beds, Floor, Needs, RoomId, Rooms, Stairs, room_count }
-import ./stays { Stay, Visit }
+import ./stays { Inquiry, Stay, Visit }
 
 pub const jasmine: RoomId = 0
 pub const olive: RoomId = 1
@@ -79,6 +80,13 @@ pub fn random_visit(edit rng: random.Rng, guest: Str) -> Visit {
   visit(guest, arrival, arrival + 1 + rng.below(4), Needs { beds, stairs })
 }
 
+// It lasts up to ten nights, and is sometimes promised a room.
+pub fn random_inquiry(edit rng: random.Rng, guest: Str) -> Inquiry {
+  var asked = random_visit(edit rng, guest)
+  asked.departure += rng.below(2) * rng.below(7)
+  Inquiry { visit: asked, promised: RoomId.of(rng.below(3 * room_count)) }
+}
+
 // It has at least one stay, and every guest has a different name.
 pub fn random_book(edit rng: random.Rng, max_stays: Int) -> Book {
   var book = Book.empty(random_rooms(edit rng))
@@ -103,4 +111,12 @@ pub fn random_book(edit rng: random.Rng, max_stays: Int) -> Book {
   }
 
   book
+}
+
+pub fn moves_by_planner(book: Book, inquiry: Inquiry, today: Day) -> Int? {
+  plan = planner.plan(book, :inquiry(inquiry.visit, inquiry.promised), none, today) catch _ {
+    return none
+  }
+
+  plan.steps.size
 }

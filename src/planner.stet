@@ -40,7 +40,7 @@ pub type Obstacle =
 
 // A guest who was due before today may be in the room already, with the check-in forgotten, so the
 // search leaves them alone too.
-fn may_be_shuffled(stay: Stay, today: Day) -> Bool {
+pub fn may_be_shuffled(stay: Stay, today: Day) -> Bool {
   not stay.is_pinned() and stay.visit.arrival >= today
 }
 

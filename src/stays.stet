@@ -1,10 +1,13 @@
 // One party's stay. It has a single room, so there's no way to record a change of rooms midway.
 import ./days { Day }
-import ./rooms { Name, Needs, RoomId }
+import ./rooms { Name, Needs, RoomId, Rooms }
 
 // What a guest asks for. They sleep here from the night of `arrival` to the morning of `departure`.
 pub data Visit { guest: Name, arrival: Day, departure: Day, needs: Needs }
   where arrival < departure, "a stay lasts at least one night"
+
+// A visit that isn't booked yet, with the room that it's promised, if any.
+pub data Inquiry { visit: Visit, promised: RoomId? = none }
 
 // A check-out has no day if the stay was closed without a check-in, or if an older book has it.
 pub type Status = booked | checked_in | checked_out(Day?)
@@ -59,3 +62,7 @@ pub fn Visit.dates(self) -> Text { "{days.short(@arrival)} – {days.short(@depa
 
 // Such as "Amal (1 Mar – 4 Mar)".
 pub fn Visit.title(self) -> Text { "{@guest} ({@dates()})" }
+
+pub fn Inquiry.may_have(self, rooms: Rooms, room: RoomId) -> Bool {
+  rooms[room].suits(@visit.needs) and (@promised is none or @promised == room)
+}

@@ -29,6 +29,21 @@ pub fn Survey.cost_of_freeing(self, room: RoomId, arrival: Day, departure: Day) 
   if cost < impossible { cost } else { none }
 }
 
+// `loosened` has the same slots, each with at least the rooms that it has in `slots`. Returns the
+// positions of those that, loosened alone, let all the slots be placed.
+pub fn enough_to_loosen(slots: [Slot], loosened: [Slot]) -> List<Size> {
+  order = search.by_arrival(slots)
+  layers = layers_for(order.map(index => loosened[index]))
+  graph = Routes(layers, order.map(index => prices_of(slots[index])))
+
+  var found = List<Size>()
+  for at, index in order {
+    if graph.cheapest_with(at, [prices_of(loosened[index])]) < impossible { found.push(index) }
+  }
+
+  found
+}
+
 fn prices_of(slot: Slot) -> Prices {
   var prices: Prices = [impossible; room_count]
   for room, cost in slot.costs { prices[room] = cost else impossible }
