@@ -16,6 +16,7 @@ pub const atlas: RoomId = 6
 
 pub const solo = Needs { beds: Beds { doubles: 0, singles: 1 }, stairs: :no_trouble }
 pub const couple = Needs { beds: Beds { doubles: 1, singles: 0 }, stairs: :no_trouble }
+pub const frail = Needs { ..couple, stairs: :no_stairs }
 
 // A day in March 2027, which is when a test's clock starts.
 pub fn march(day: Int) -> Day { 20_877 + day }
@@ -46,6 +47,19 @@ pub fn january_stay(
 pub fn promised(take stay: Stay) -> Stay { Stay { ..stay, is_promised: true } }
 pub fn checked_in(take stay: Stay) -> Stay { Stay { ..stay, status: :checked_in } }
 pub fn checked_out(take stay: Stay) -> Stay { Stay { ..stay, status: :checked_out(none) } }
+
+// From 12 to 14 January, these two hold both courtyard rooms.
+pub fn amal_and_cy() -> List<Stay> {
+  [promised(january_stay("Amal", jasmine, 10, 14)), january_stay("Cy", olive, 12, 15, frail)]
+}
+
+// It's for a couple who need a courtyard room.
+pub fn january_inquiry(guest: Str, arrival: Int, departure: Int, room: RoomId? = none) -> Inquiry {
+  Inquiry {
+    visit: Visit { guest, arrival: january(arrival), departure: january(departure), needs: frail },
+    promised: room,
+  }
+}
 
 pub fn book_of(take stays: List<Stay>) -> Book {
   Book(rooms.starting_rooms(), stays) catch _ { panic("the test's stays break a rule") }

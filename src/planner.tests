@@ -1,11 +1,10 @@
 import random
 import ./fixtures {
-  atlas, book_of, cedar, checked_in, checked_out, couple, indigo, jasmine, march, mint, olive,
-  promised, random_book, random_visit, saffron, solo, stay, visit,
+  atlas, book_of, cedar, checked_in, checked_out, couple, frail, indigo, jasmine, march, mint,
+  olive, promised, random_book, random_visit, saffron, solo, stay, visit,
 }
 import ./rooms { Beds, Floor, Rooms }
 
-const frail = Needs { ..couple, stairs: :no_stairs }
 const frail_trio = Needs { beds: Beds { doubles: 1, singles: 1 }, stairs: :no_stairs }
 const family = Needs { beds: Beds { doubles: 1, singles: 2 }, stairs: :no_trouble }
 

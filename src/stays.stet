@@ -66,3 +66,13 @@ pub fn Visit.title(self) -> Text { "{@guest} ({@dates()})" }
 pub fn Inquiry.may_have(self, rooms: Rooms, room: RoomId) -> Bool {
   rooms[room].suits(@visit.needs) and (@promised is none or @promised == room)
 }
+
+// Whether it would get a room in an empty house.
+pub fn Inquiry.is_suited(self, rooms: Rooms) -> Bool {
+  if @promised is some(room) { return rooms[room].suits(@visit.needs) }
+  rooms.any(room => room.suits(@visit.needs))
+}
+
+pub fn Inquiry.on_dates(self, arrival: Day, departure: Day) -> Inquiry {
+  Inquiry { visit: Visit { ..@visit, arrival, departure }, promised: @promised }
+}

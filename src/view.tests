@@ -5,11 +5,11 @@ import system { FakeDisk }
 import extra/tui
 import ./book { Book }
 import ./fixtures {
-  atlas, book_of, checked_in, checked_out, couple, january, january_stay, jasmine, march, olive,
+  atlas, book_of, checked_in, checked_out, frail, january, january_stay, jasmine, march, olive,
   random_book, stay,
 }
 import ./planner { Request, Step }
-import ./rooms { Needs, RoomId, Rooms, room_count }
+import ./rooms { RoomId, Rooms, room_count }
 import ./sample
 import ./storage
 
@@ -114,7 +114,6 @@ test "the host can try another room, or back out" {
 }
 
 test "no offer moves a guest who has become overdue since the program started" {
-  frail = Needs { ..couple, stairs: :no_stairs }
   book = book_of([stay("Amal", jasmine, 1, 6), stay("Bo", olive, 3, 6, frail)])
   keys = each(
     "{down}{right}{right}m",
@@ -202,7 +201,6 @@ test "a mistake keeps the form open" {
 }
 
 test "a long chain scrolls" {
-  frail = Needs { ..couple, stairs: :no_stairs }
   var desk = Desk(book_of(List.filled_by(20, n => stay("G{n}", n % 2, 3 + n, 5 + n, frail))))
   screen = desk.press(inquiry("2027-03-02", 2) + "{down.repeat(4)}{right}\r")
   expect screen.contains("with 20 other stays moved") and not screen.contains("20. G19")
@@ -594,7 +592,6 @@ fn keys_named(word: Str) -> List<Text> {
 
 // A screen that the keys have opened, on a book with a long housekeeping list and a long chain.
 fn busy_desk(opening: Str) -> Desk {
-  frail = Needs { ..couple, stairs: :no_stairs }
   links = List.filled_by(20, n => stay("G{n}", n % 2, 3 + n, 5 + n, frail))
   var desk = Desk(book_of(changeovers() + links))
   storage.save(folder, desk.app.book)
