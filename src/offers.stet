@@ -1,5 +1,4 @@
 // What the host can propose to a guest whose inquiry has no chain.
-import parallel
 import ./book { Book }
 import ./days { Day }
 import ./openings { Openings }
@@ -32,13 +31,10 @@ pub fn find(book: Book, asked: Inquiry, today: Day) -> Offers? {
   open = Openings(book, today)
   if open.moves_for(asked) is not none { return none }
 
-  // Each of these four takes as long as a search, or longer.
-  (by_kind, promises) = parallel.both_complete(
-    () => parallel.map(Kind.all, kind => offer_of(kind, book, open, asked, today)),
-    () => openings.promises_in_the_way(book, asked, today),
-  )
-
-  Offers { by_kind, promises }
+  Offers {
+    by_kind: Kind.all.map(kind => offer_of(kind, book, open, asked, today)),
+    promises: openings.promises_in_the_way(book, asked, today),
+  }
 }
 
 fn offer_of(kind: Kind, book: Book, open: Openings, asked: Inquiry, today: Day) -> Offer? {

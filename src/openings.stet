@@ -1,5 +1,4 @@
 // Says whether inquiries have a chain, and how long it is, without planning each one.
-import parallel
 import ./book { Book }
 import ./days { Day }
 import ./planner
@@ -18,14 +17,10 @@ pub fn Openings.new(book: Book, today: Day) -> Openings {
 
 // The moves in the inquiry's shortest chain, or none if it has no chain.
 pub fn Openings.moves_for(self, inquiry: Inquiry) -> Int? {
-  (arrival, departure) = (inquiry.visit.arrival, inquiry.visit.departure)
-  by_room: List<Int?> = parallel.filled_by(room_count, room => {
-    if inquiry.may_have(@rooms, room) {
-      @survey.cost_of_freeing(room, arrival, departure)
-    } else {
-      none
-    }
-  })
+  var by_room = @survey.costs_of_freeing(inquiry.visit.arrival, inquiry.visit.departure)
+  for room in 0..room_count {
+    if not inquiry.may_have(@rooms, room) { by_room[room] = none }
+  }
 
   by_room.filter_map(moves => moves).min()
 }

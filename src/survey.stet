@@ -2,6 +2,7 @@
 //
 // It goes through the slots as the search does, but keeps every choice and not just the cheapest.
 // That gives a graph with a layer for each slot, whose routes are all the ways to place them.
+// Costs have to be small, since a total of `impossible` counts as no way at all.
 import ./days { Day }
 import ./rooms { RoomId, room_count }
 import ./routes { Layer, Link, Prices, Routes, impossible }
@@ -15,18 +16,23 @@ pub fn Survey.new(slots: [Slot]) -> Survey {
   Survey { routes: Routes(layers_for(sorted), sorted.map(prices_of)), slots: sorted }
 }
 
-// The least cost of placing the slots so that this room is empty for these nights.
-pub fn Survey.cost_of_freeing(self, room: RoomId, arrival: Day, departure: Day) -> Int? {
+// For each room, the least cost of placing the slots so that it's empty for these nights.
+pub fn Survey.costs_of_freeing(self, arrival: Day, departure: Day) -> List<Int?> {
   end = @slots.find_where(slot => slot.arrival >= departure) else @slots.size
   first = @slots[..end].find_where(slot => slot.departure > arrival) else end
+
+  // Each room is barred in a trial of its own.
   changed = @slots[first..end].map(slot => {
-    var prices = prices_of(slot)
-    if slot.departure > arrival { prices[room] = impossible }
+    var prices = routes.for_every_trial(prices_of(slot))
+    if slot.departure > arrival {
+      for room in 0..room_count { prices[room][room] = impossible }
+    }
+
     prices
   })
 
-  cost = @routes.cheapest_with(first, changed)
-  if cost < impossible { cost } else { none }
+  costs = @routes.cheapest_with(first, changed)
+  costs[..room_count].map(cost => if cost < impossible { Int(cost) } else { none })
 }
 
 // `loosened` has the same slots, each with at least the rooms that it has in `slots`. Returns the
@@ -38,7 +44,8 @@ pub fn enough_to_loosen(slots: [Slot], loosened: [Slot]) -> List<Size> {
 
   var found = List<Size>()
   for at, index in order {
-    if graph.cheapest_with(at, [prices_of(loosened[index])]) < impossible { found.push(index) }
+    prices = routes.for_every_trial(prices_of(loosened[index]))
+    if graph.cheapest_with(at, [prices])[0] < impossible { found.push(index) }
   }
 
   found
@@ -46,7 +53,7 @@ pub fn enough_to_loosen(slots: [Slot], loosened: [Slot]) -> List<Size> {
 
 fn prices_of(slot: Slot) -> Prices {
   var prices: Prices = [impossible; room_count]
-  for room, cost in slot.costs { prices[room] = cost else impossible }
+  for room, cost in slot.costs { prices[room] = i32(cost else impossible) }
   prices
 }
 

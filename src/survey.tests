@@ -17,7 +17,7 @@ fn cost_by_search(slots: [Slot]) -> Int? {
   total
 }
 
-expect Survey([]).cost_of_freeing(0, 1, 2) == 0
+expect Survey([]).costs_of_freeing(1, 2)[0] == 0
 
 test "freeing a room costs what a search finds with one more slot in that room" (seed: u64) {
   var rng = random.new(seed)
@@ -27,7 +27,7 @@ test "freeing a room costs what a search finds with one more slot in that room" 
     (room, arrival) = (rng.below(room_count), rng.below(24) - 8)
     var added = Slot { arrival, departure: arrival + 1 + rng.below(8), costs: [none; room_count] }
     added.costs[room] = 0
-    expect surveyed.cost_of_freeing(room, arrival, added.departure)
+    expect surveyed.costs_of_freeing(arrival, added.departure)[room]
       == cost_by_search(slots + [added])
   }
 }
