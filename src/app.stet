@@ -3,19 +3,27 @@ import ./book { Book }
 import ./days { Day }
 import ./forms { RoomForm, StayForm }
 import ./housekeeping
+import ./offers { Kind }
 import ./planner { Request }
 import ./proposal { Proposal }
 import ./rooms { RoomId, room_count }
-import ./stays { Stay }
+import ./stays { Inquiry, Stay }
 import ./storage
 
 pub type Mode =
   | browsing
   | typing_stay(StayForm)
   | typing_room(RoomForm)
-  | approving(Proposal, StayForm?)  // with the form that it came from, to go back to
+  | approving(Proposal, Origin)
   | confirming(Question)
   | housekeeping  // for the day that the cursor is on
+
+// What led to a proposal, so that the host can go back to it.
+pub data Origin {
+  form: StayForm? = none,
+  // The inquiry as it was asked, if the proposal is for one of its offers.
+  refused: Inquiry? = none,
+}
 
 spec fn is_on_offer(mode: Mode, book: Book) -> Bool {
   mode is :approving(Proposal { outcome: :found(plan), .. }, _) and plan.after.value == book
@@ -45,6 +53,25 @@ pub data App {
 
 pub fn App.new(folder: Path, take book: Book, today: Day) -> App {
   App { folder, book: Frozen.of(book), today, night: today, first_night: today - 1 }
+}
+
+// The program may be left open past midnight.
+pub fn App.set_today(edit self, today: Day) {
+  claim @book == old @book
+  claim never uses files
+
+  if today == @today { return }
+  @today = today
+  :approving(shown, origin) = copy @mode else return
+  var offer = shown
+  offer.find_offers(@book, today)
+  has_begun = offer.request.visit(@book).arrival < today
+  if origin.refused is not none and (has_begun or offer.offers is not none) {
+    @go_back()
+    return @complain("The date has changed, and that offer no longer stands.")
+  }
+
+  @mode = :approving(offer, origin)
 }
 
 // The cursor stops at the edges of the house and of the calendar.
@@ -148,7 +175,7 @@ pub fn App.start_move(edit self) {
     return @complain("{stay.visit.guest} {reason}, and can't be moved.")
   }
 
-  @propose(Proposal(@book, :move(index), none, @today), none)
+  @propose(Proposal(@book, :move(index), none, @today), Origin {})
 }
 
 pub fn App.submit_stay(edit self, form: StayForm) {
@@ -156,32 +183,52 @@ pub fn App.submit_stay(edit self, form: StayForm) {
   claim never uses files
 
   visit = form.visit() catch mistake { return @complain(mistake.message) }
-  if form.amends is some(index) {
-    stay = @book.stays[index]
-    if stay.status is :checked_in and visit.arrival != stay.visit.arrival {
-      return @complain("{stay.visit.guest} has checked in, so the arrival can't change.")
-    }
-  }
-
-  request: Request = if form.amends is some(index) {
-    :amend(index, visit)
-  } else {
-    :inquiry(visit, form.promised)
+  origin = Origin { form }
+  index = form.amends else return @inquire(Inquiry { visit, promised: form.promised }, origin)
+  stay = @book.stays[index]
+  if stay.status is :checked_in and visit.arrival != stay.visit.arrival {
+    return @complain("{stay.visit.guest} has checked in, so the arrival can't change.")
   }
 
   @go_to(visit.arrival)
-  @propose(Proposal(@book, request, none, @today), form)
+  @propose(Proposal(@book, :amend(index, visit), none, @today), origin)
+}
+
+// Shows the inquiry's chain, or else its offers.
+fn App.inquire(edit self, asked: Inquiry, take origin: Origin) {
+  var offer = Proposal(@book, :inquiry(asked.visit, asked.promised), none, @today)
+  if offer.outcome is :blocked(_) { offer.find_offers(@book, @today) }
+  @go_to(asked.visit.arrival)
+  @propose(offer, origin)
+}
+
+// Shows the chain for one of a refusal's offers.
+pub fn App.take_offer(edit self, kind: Kind) {
+  claim @book == old @book
+  claim never uses files
+
+  :approving(refusal, origin) = copy @mode else return
+  by_kind = refusal.offers?.by_kind else return
+  chosen = by_kind[Int(kind)] else return
+  @inquire(chosen.inquiry, Origin { ..origin, refused: refusal.inquiry() })
 }
 
 // Puts the cursor in the lane that the proposal is about.
-fn App.propose(edit self, take offer: Proposal, take form: StayForm?) {
+fn App.propose(edit self, take offer: Proposal, take origin: Origin) {
   @room = if offer.outcome is :found(plan) {
     plan.after.stays[plan.subject].room
   } else {
     offer.room else @room
   }
 
-  @mode = :approving(offer, form)
+  @mode = :approving(offer, origin)
+}
+
+fn App.search_again(edit self, offer: Proposal, choice: RoomId?, take origin: Origin) {
+  @propose(
+    Proposal { ..Proposal(@book, offer.request, choice, @today), offers: offer.offers },
+    origin,
+  )
 }
 
 // Looks for a chain that opens the lane above or below instead.
@@ -189,9 +236,9 @@ pub fn App.try_lane(edit self, lanes: Int) {
   claim @book == old @book
   claim never uses files
 
-  :approving(offer, form) = copy @mode else return
+  :approving(offer, origin) = copy @mode else return
   @move_cursor(lanes, 0)
-  @propose(Proposal(@book, offer.request, @room, @today), form)
+  @search_again(offer, @room, origin)
 }
 
 pub fn App.approve(edit self) {
@@ -211,10 +258,10 @@ pub fn App.approve(edit self) {
     }
   }
 
-  :approving(offer, form) = copy @mode else return
+  :approving(offer, origin) = copy @mode else return
   :found(plan) = offer.outcome else return
   if plan.moves_overdue_guest(@book, offer.request, @today) {
-    @propose(Proposal(@book, offer.request, offer.room, @today), form)
+    @search_again(offer, offer.room, origin)
     return @complain("Not done: a guest in that chain is now overdue. This is a new search.")
   }
 
@@ -229,7 +276,12 @@ pub fn App.go_back(edit self) {
     @night = @night.clamp(stay.visit.arrival, stay.visit.departure - 1)
   }
 
-  @mode = if @mode is :approving(_, some(form)) { :typing_stay(form) } else { :browsing }
+  match copy @mode {
+    :approving(_, origin) if origin.refused is some(asked) =>
+      @inquire(asked, Origin { ..origin, refused: none })
+    :approving(_, Origin { form: some(form), .. }) => @mode = :typing_stay(form)
+    else => @mode = :browsing
+  }
 }
 
 // Undoing is a change like any other, so a second undo brings the change back.

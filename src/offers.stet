@@ -9,11 +9,10 @@ import ./stays { Inquiry }
 // How far an earlier or a later arrival may be from the one that was asked for.
 const max_days_away = 14
 
-// The offers are numbered in this order.
-pub table Kind | label: Str {
-  earlier      | "Earlier"
-  later        | "Later"
-  shorter      | "Shorter"
+pub table Kind | number: Char | label: Str {
+  earlier      | '1'          | "Earlier"
+  later        | '2'          | "Later"
+  shorter      | '3'          | "Shorter"
 }
 
 // The same inquiry on other dates, with what the planner makes of it.

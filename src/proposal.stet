@@ -3,17 +3,29 @@ import extra/term_ui as ui
 import extra/tui { Style }
 import ./book { Book }
 import ./days { Day }
+import ./names
+import ./offers { Kind, Offer, Offers }
 import ./planner { Obstacle, Plan, Request, Step }
 import ./rooms { RoomId }
-import ./stays { Visit }
+import ./stays { Inquiry, Stay }
 
 // A panel's title has a corner and a space on each side.
 const title_margins = 4
 
+// A list in a panel has a border and a space on each side, and may have a scroll bar.
+pub const list_margins = 5
+
 pub type Outcome = found(Plan) | blocked(Obstacle)
 
-// `room` is the only one that was tried, or none if they all were.
-pub data Proposal { request: Request, room: RoomId?, is_room_fixed: Bool, outcome: Outcome }
+pub data Proposal {
+  request: Request,
+  // The only room that was tried, or none if they all were.
+  room: RoomId?,
+  is_room_fixed: Bool,
+  outcome: Outcome,
+  // These are about all the rooms that an inquiry may have, whichever was tried.
+  offers: Offers? = none,
+}
 
 pub fn Proposal.new(book: Book, take request: Request, choice: RoomId?, today: Day) -> Proposal {
   outcome = Outcome.found(planner.plan(book, request, choice, today)) catch obstacle {
@@ -24,18 +36,22 @@ pub fn Proposal.new(book: Book, take request: Request, choice: RoomId?, today: D
   Proposal { request, room: fixed_room else choice, is_room_fixed: fixed_room is not none, outcome }
 }
 
-// The name has only the columns that the dates leave.
-fn title(visit: Visit, columns: Size) -> Text {
-  dates = ", {days.long(visit.arrival)} – {days.long(visit.departure)}"
+pub fn Proposal.inquiry(self) -> Inquiry? {
+  :inquiry(visit, promised) = @request else return none
+  Inquiry { visit, promised }
+}
 
-  // A name from the file may have a tab, whose width would depend on where the title is drawn.
-  name = visit.guest.replace("\t", " ")
-  tui.truncate(name, max(columns - title_margins - tui.display_width(dates), 0)) + dates
+// Whether the host is shown offers.
+pub fn Proposal.is_refusal(self) -> Bool { @outcome is :blocked(_) and @offers is not none }
+
+pub fn Proposal.find_offers(edit self, book: Book, today: Day) {
+  if @inquiry() is some(asked) { @offers = offers.find(book, asked, today) }
 }
 
 pub fn Proposal.show(self, book: Book, today: Day, columns: Size) {
   visit = @request.visit(book)
-  ui.panel(title(visit, columns), height: :fill, padding: (1, 0), () => {
+  title = names.fit("", visit.guest, ", {visit.long_dates()}", columns - title_margins)
+  ui.panel(title, height: :fill, padding: (1, 0), () => {
     if @request is :inquiry(_, _) and visit.arrival < today {
       ui.label("This stay begins before today.", style: ui.theme().error)
     }
@@ -49,9 +65,45 @@ pub fn Proposal.show(self, book: Book, today: Day, columns: Size) {
           warn_of_late_guest(plan.after, plan.steps[at].to, today)
         })
       }
-      :blocked(obstacle) => ui.text(@explain(obstacle, book), style: ui.theme().error)
+      :blocked(obstacle) => {
+        lines = @describe_offers(book, columns - list_margins)
+        ui.scroll_list("refusal", 1 + lines.size, takes_focus: false, at => {
+          if at == 0 {
+            ui.text(@explain(obstacle, book), style: ui.theme().error)
+          } else {
+            ui.label(lines[at - 1])
+          }
+        })
+      }
     }
   })
+}
+
+fn Proposal.describe_offers(self, book: Book, columns: Int) -> List<Text> {
+  found = @offers else return []
+  var lines = Kind.all.map(kind => describe_offer(kind, found.by_kind[Int(kind)], book, columns))
+  if not found.promises.is_empty() {
+    lines.push("The dates asked for would fit if you took back any one of these promises:")
+  }
+
+  lines + found.promises.map(index => describe_promise(book.stays[index], book, columns))
+}
+
+fn describe_offer(kind: Kind, choice: Offer?, book: Book, columns: Int) -> Text {
+  heading = "{kind.number}. {kind.label}:"
+  offer = choice else return "{heading} none"
+  before = "{heading} {offer.inquiry.visit.long_dates()} in "
+  names.fit(before, book.rooms[offer.room].name, ", {describe_moves(offer.moves)}", columns)
+}
+
+pub fn describe_moves(moves: Int) -> Text {
+  if moves == 0 { "no moves" } else { moves.with_noun("move", "moves") }
+}
+
+// The guest's name always has about half of the line, since that's whom the host has to phone.
+fn describe_promise(stay: Stay, book: Book, columns: Int) -> Text {
+  details = names.fit(" ({stay.visit.dates()}) in ", book.rooms[stay.room].name, "", columns / 2)
+  names.fit("   ", stay.visit.guest, details, columns)
 }
 
 // A late guest holds no extra nights, so their room looks free.

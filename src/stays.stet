@@ -60,6 +60,9 @@ pub fn Stay.has_left_by(self, day: Day) -> Bool {
 // Such as "1 Mar – 4 Mar".
 pub fn Visit.dates(self) -> Text { "{days.short(@arrival)} – {days.short(@departure)}" }
 
+// Such as "Mon 1 Mar 2027 – Thu 4 Mar 2027".
+pub fn Visit.long_dates(self) -> Text { "{days.long(@arrival)} – {days.long(@departure)}" }
+
 // Such as "Amal (1 Mar – 4 Mar)".
 pub fn Visit.title(self) -> Text { "{@guest} ({@dates()})" }
 

@@ -6,6 +6,7 @@ import ./days { Day }
 import ./forms { RoomForm, StayForm }
 import ./housekeeping
 import ./lanes { Chart, Look }
+import ./offers { Kind }
 import ./proposal { Proposal }
 import ./stays { Stay }
 
@@ -26,7 +27,7 @@ const browsing_keys: List<(Text, Text)> = [
 pub fn show(edit app: App, today: Day) {
   // The timer makes the view run again, so that the date changes at midnight with no key pressed.
   _ = ui.every("today", 1m)
-  app.today = today
+  app.set_today(today)
 
   // A notice lasts until the next key.
   ui.intercept_keys(_ => {
@@ -140,11 +141,20 @@ fn approval(edit app: App, offer: Proposal, columns: Size) {
   if not offer.is_room_fixed and ui.is_pressed(:down) { app.try_lane(1) }
   if ui.is_pressed(:left) { app.move_cursor(0, -1) }
   if ui.is_pressed(:right) { app.move_cursor(0, 1) }
+  if offer.is_refusal() { refusal_keys(edit app) }
 
   offer.show(app.book, app.today, columns)
-  var keys: List<(Text, Text)> = [("←→", "night"), ("pgup/dn", "scroll the chain")]
+  scroll = if offer.is_refusal() { "scroll" } else { "scroll the chain" }
+  var keys: List<(Text, Text)> = [("←→", "night"), ("pgup/dn", scroll)]
   if not offer.is_room_fixed { keys.insert(0, ("↑↓", "try another room")) }
+  if offer.is_refusal() { keys.insert(0, ("1-3", "see an offer")) }
   footer(app, keys)
+}
+
+fn refusal_keys(edit app: App) {
+  for kind in Kind.all {
+    if ui.is_pressed(:char(kind.number)) { app.take_offer(kind) }
+  }
 }
 
 fn confirmation(edit app: App, question: Question) {

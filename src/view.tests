@@ -5,8 +5,8 @@ import system { FakeDisk }
 import extra/tui
 import ./book { Book }
 import ./fixtures {
-  atlas, book_of, checked_in, checked_out, frail, january, january_stay, jasmine, march, olive,
-  random_book, stay,
+  amal_and_cy, atlas, book_of, checked_in, checked_out, frail, january, january_stay, jasmine,
+  march, olive, promised, random_book, stay,
 }
 import ./planner { Request, Step }
 import ./rooms { RoomId, Rooms, room_count }
@@ -171,10 +171,7 @@ test "a tab in an older book's name doesn't push the dates out of the approval's
 
 test "the approval's title has both dates whole, and the whole name if that fits" (seed: u64) {
   var rng = random.new(seed)
-
-  // Letters take no, one or two columns, and an edited file can have control characters.
-  letters: List<Text> = ["a", " b", "e\u{301}", "李", "👩‍👩‍👧", "\t", "\x07"]
-  name = "A" + List.filled_by(rng.below(70), _ => letters[rng.below(letters.size)]).join("")
+  name = random_name(edit rng)
   guest = stay(name, jasmine, 1, 2 + rng.below(400))
   columns = 80 + rng.below(2) * rng.below(60)
   var desk = Desk(book_of([guest]), (columns, 24))
@@ -561,6 +558,142 @@ test "canceling a checked-out stay frees its night, and keeps its cleaning" {
   _ = desk.press(down.repeat(atlas) + "ioy")
   expect desk.task("Atlas", january(8))
     == "Departure {amal_leaves} Bo leaves. Strip the beds and clean."
+}
+
+// Submits an inquiry for a couple who can't manage stairs, on days of January.
+fn ask(guest: Str, arrival: Int, departure: Int, room: RoomId? = none) -> Text {
+  dates = "\x15{days.date(january(arrival))}\t{departure - arrival}"
+  promise = if room is some(id) { down + right.repeat(id + 1) } else { "" }
+  "n{guest}\t{dates}{down.repeat(3)}{right}{right}{promise}\r"
+}
+
+const offers_for_bo: List<Text> = [
+  "1. Earlier: Fri 8 Jan 2027 – Tue 12 Jan 2027 in Olive, no moves",
+  "2. Later: Thu 14 Jan 2027 – Mon 18 Jan 2027 in Jasmine, no moves",
+  "3. Shorter: Mon 11 Jan 2027 – Tue 12 Jan 2027 in Olive, no moves",
+  "Amal (10 Jan – 14 Jan) in Jasmine",
+]
+
+fn below_lanes(screen: Str) -> Text { screen.lines()[12..].join("\n") }
+fn has_all(screen: Str, lines: [Text]) -> Bool { lines.all(line => screen.contains(line)) }
+
+test "a refusal keeps its reason and has offers, and one is booked only when it's approved" {
+  var desk = january_desk(amal_and_cy())
+  refusal = desk.press(ask("Bo", 11, 15))
+  expect refusal.contains("No chain opens any room.") and has_all(refusal, offers_for_bo)
+  expect desk.press("y") == refusal
+  expect desk.press("2").contains("Jasmine for Bo, with nobody else moved.")
+  expect below_lanes(desk.press(escape)) == below_lanes(refusal) and storage.load(folder) is none
+
+  _ = desk.press("2y")
+  expect desk.app.book.stays == amal_and_cy() + [january_stay("Bo", jasmine, 14, 18, frail)]
+}
+
+test "an offer's chain is the one that typing its dates gives, and Esc retraces the way to it" {
+  var desk = january_desk(amal_and_cy() + [january_stay("Di", olive, 10, 12)])
+  expect desk.press(ask("Bo", 11, 15)).contains("Tue 12 Jan 2027 in Olive, 1 move ")
+  chain = desk.press("1")
+  expect chain.contains("1. Di (10 Jan – 12 Jan): Olive → Atlas")
+  expect not desk.press(up).contains("Earlier") and desk.press(escape).contains("Earlier")
+  expect has_all(desk.press(escape), ["New inquiry", "Mon 11 Jan 2027 – Fri 15 Jan 2027"])
+  expect desk.press(escape + ask("Bo", 8, 12)) == chain
+}
+
+test "the number of an offer that there isn't does nothing" {
+  var desk = january_desk(amal_and_cy() + [january_stay("Di", jasmine, 15, 17)])
+  refusal = desk.press(ask("Bo", 9, 14))
+  expect refusal.contains("1. Earlier: none") and desk.press("1") == refusal
+}
+
+test "an offer is booked with the promise that was asked for" {
+  var desk = january_desk(amal_and_cy())
+  _ = desk.press(ask("Bo", 11, 15, olive) + "2y")
+  expect desk.app.book.stays == amal_and_cy() + [promised(january_stay("Bo", olive, 15, 19, frail))]
+}
+
+test "trying another room keeps a refusal's offers" {
+  var desk = january_desk(amal_and_cy())
+  screen = desk.press(ask("Bo", 11, 15) + up.repeat(atlas))
+  expect screen.contains("Jasmine is held by Amal") and has_all(screen, offers_for_bo)
+}
+
+// Keys that end with no chain, but not in a refusal, each with the reason that's given.
+fn dead_ends() -> List<(Text, Text)> {
+  to_cy = up.repeat(5) + right.repeat(4)
+  [
+    ("{to_cy}m", "Jasmine is held by Amal"),
+    ("{to_cy}e\r{up}", "Jasmine is held by Amal"),
+    (ask("Bo", 10, 12) + up, "Jasmine is held by Amal"),
+    (ask("Bo", 11, 15, atlas), "Atlas doesn't suit these needs"),
+    ("nBo\t\t4{down}{right}\r", "No room suits these needs: 2 doubles."),
+  ]
+}
+
+test "a move, an edit, one blocked room and needs that can't be suited get no offers" {
+  var desk = january_desk(amal_and_cy())
+  (keys, reason) = each(dead_ends())
+  screen = desk.press(keys)
+  expect screen.contains(reason) and not screen.contains("Earlier")
+  expect desk.press("123y") == screen and storage.load(folder) is none
+}
+
+test "an offer that's left on the screen overnight doesn't begin before today" {
+  var desk = january_desk(amal_and_cy())
+  _ = desk.press(ask("Bo", 11, 15) + each("", "1"))
+  desk.today += 1
+  expect desk.press(each("", "y", "1y")).contains("1. Earlier: none")
+    and storage.load(folder) is none
+}
+
+test "overnight, an offer's chain stands unless its dates no longer fit" {
+  var desk = january_desk([
+    promised(january_stay("Amal", jasmine, 10, 14)),
+    january_stay("Di", olive, 8, 12),
+    january_stay("Cy", olive, 12, 15, frail),
+  ])
+  (key, expected) = each(("2", "Done: Jasmine for Bo"), ("1", "1. Earlier: none"))
+  expect desk.press(ask("Bo", 12, 14) + key).contains(" for Bo, with ")
+  desk.today += 1
+  expect desk.press("y").contains(expected)
+}
+
+test "a chain that's lost overnight gives way to offers" {
+  var desk = january_desk([january_stay("Di", olive, 8, 12)])
+  expect desk.press(ask("Bo", 10, 12, olive)).contains("1. Di")
+  desk.today += 1
+  expect desk.press("y").contains("2. Later: Tue 12 Jan 2027 – Thu 14 Jan 2027 in Olive")
+}
+
+// Letters take no, one or two columns, and an edited file can have control characters.
+fn random_name(edit rng: random.Rng) -> Text {
+  letters: List<Text> = ["a", " b", "e\u{301}", "李", "👩‍👩‍👧", "\t", "\x07"]
+  "A" + List.filled_by(rng.below(70), _ => letters[rng.below(letters.size)]).join("")
+}
+
+test "whatever the names, a refusal scrolls to every offer and promise, with its dates whole" (
+  seed: u64,
+) {
+  set_time_limit(120s)
+  var rng = random.new(seed), house = rooms.starting_rooms()
+  for edit room in house {
+    (room.name, room.floor, room.beds) = (random_name(edit rng), :courtyard, frail.beds)
+  }
+
+  guests = List.filled_by(
+    room_count,
+    room => promised(january_stay(random_name(edit rng), room, 20 + room, 21 + room)),
+  )
+  var desk = Desk(Book(house, guests))
+  desk.today = january(8)
+  screens = desk.press(ask("Bo", 20, 27)) + desk.press("\x1b[6~")
+  expect has_all(screens, guests.map(guest => " ({guest.visit.dates()}) in A"))
+  for dates in [
+    "Tue 19 Jan 2027 – Tue 26",
+    "Thu 21 Jan 2027 – Thu 28",
+    "Wed 20 Jan 2027 – Tue 26",
+  ] {
+    expect screens.lines().any(line => has_all(line, ["{dates} Jan 2027 in A", ", no moves"]))
+  }
 }
 
 // Every room changes hands on 1 March, which makes a list that's longer than the screen.

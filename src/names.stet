@@ -1,0 +1,10 @@
+// Fits a name into a line, so that whatever else the line says stays whole.
+import extra/tui
+
+// Joins the three parts. The name has only the columns that the others leave.
+pub fn fit(before: Str, name: Str, after: Str, columns: Int) -> Text {
+  space = max(columns - tui.display_width(before + after), 0)
+
+  // A name from the file may have a tab, whose width would depend on where it's drawn.
+  before + tui.truncate(name.replace("\t", " "), space) + after
+}
