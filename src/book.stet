@@ -1,13 +1,15 @@
 // The book of stays. Every change goes through this module, which keeps the house's rules.
 import ./days { Day }
 import ./rooms { Room, RoomId, Rooms, room_count }
-import ./stays { CheckOut, Status, Stay, Visit }
+import ./stays { CheckOut, Inquiry, Status, Stay, Visit }
 
 // A stay is known by its position in `stays`.
 pub type Book {
   pub readonly rooms: Rooms,
   pub readonly stays: List<Stay>,
   pub readonly canceled_check_outs: List<CheckOut>,
+  // In the order added. They hold no nights.
+  pub readonly waiting: List<Inquiry>,
 }
   // Two stays never share a room on the same night.
   claim has_no_clash(@stays)
@@ -24,6 +26,16 @@ pub type Book {
   claim every method except [check_out] { keeps_occupants(old @stays, @stays) }
   // No change forgets that a guest has left a room, or on which day.
   claim every method { keeps_check_outs(old self, self) }
+  // No inquiry is waiting twice.
+  claim has_no_repeat(@waiting)
+  // Nothing that's done to a stay or a room changes who is waiting.
+  claim every method except [add_waiting, remove_waiting] { @waiting == old @waiting }
+
+spec fn has_no_repeat(waiting: [Inquiry]) -> Bool {
+  every j in 0..waiting.size {
+    every i in 0..j { waiting[i] != waiting[j] }
+  }
+}
 
 spec fn are_apart(a: Stay, b: Stay) -> Bool {
   a.room != b.room or a.visit.departure <= b.visit.arrival or b.visit.departure <= a.visit.arrival
@@ -98,6 +110,8 @@ pub type Refusal =
   | clash(Stay, Stay)
   | both_checked_in(Stay, Stay)
   | still_checked_in(Stay)
+  | already_waiting(Inquiry)
+  | lapsed
 
 pub fn Refusal.explain(self) -> Text {
   match self {
@@ -107,6 +121,8 @@ pub fn Refusal.explain(self) -> Text {
     :both_checked_in(stay, other) =>
       "{stay.visit.title()} and {other.visit.title()} can't both be checked in to one room."
     :still_checked_in(stay) => "{stay.visit.guest} has to check out first."
+    :already_waiting(inquiry) => "{inquiry.visit.guest} is already waiting."
+    :lapsed => "An inquiry that begins before today can't go on the waiting list."
   }
 }
 
@@ -136,23 +152,34 @@ fn check_stay(rooms: Rooms, stays: [Stay], index: Size) {
   }
 }
 
-pub fn Book.empty(take rooms: Rooms) -> Book { Book { rooms, stays: [], canceled_check_outs: [] } }
+pub fn Book.empty(take rooms: Rooms) -> Book {
+  Book { rooms, stays: [], canceled_check_outs: [], waiting: [] }
+}
 
 pub fn Book.new(
   take rooms: Rooms,
   take stays: List<Stay>,
   take canceled_check_outs: List<CheckOut> = [],
+  take waiting: List<Inquiry> = [],
 ) -> Book {
   claim succeeds
-    == (has_no_clash(stays) and has_no_shared_key(stays) and suits_everyone(rooms, stays))
+    == (has_no_clash(stays)
+      and has_no_shared_key(stays)
+      and suits_everyone(rooms, stays)
+      and has_no_repeat(waiting))
   claim if succeeds {
     result.rooms == rooms
       and result.stays == stays
       and result.canceled_check_outs == canceled_check_outs
+      and result.waiting == waiting
   }
 
   for index in 0..stays.size { check_stay(rooms, stays, index) }
-  Book { rooms, stays, canceled_check_outs }
+  for at, inquiry in waiting {
+    if waiting[..at].has(inquiry) { fail Refusal.already_waiting(inquiry) }
+  }
+
+  Book { rooms, stays, canceled_check_outs, waiting }
 }
 
 // The room that the moves give a stay, which is `room` if none of them names it.
@@ -327,4 +354,24 @@ pub fn Book.set_room(edit self, id: RoomId, take room: Room) {
   }
 
   @rooms[id] = room
+}
+
+pub fn Book.add_waiting(edit self, inquiry: Inquiry, today: Day) {
+  // A waiting inquiry holds no night and moves nobody.
+  claim @stays == old @stays
+  claim fails == (inquiry.visit.arrival < today or (old @waiting).has(inquiry))
+  claim @waiting == if succeeds { old @waiting + [inquiry] } else { old @waiting }
+
+  if inquiry.has_lapsed(today) { fail Refusal.lapsed }
+  if @waiting.has(inquiry) { fail Refusal.already_waiting(inquiry) }
+  @waiting.push(inquiry)
+}
+
+pub fn Book.remove_waiting(edit self, entry: Size) {
+  require entry < @waiting.size
+
+  claim @stays == old @stays
+  claim @waiting == (old @waiting)[..entry] + (old @waiting)[entry + 1..]
+
+  @waiting.remove(entry)
 }

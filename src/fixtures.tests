@@ -61,8 +61,10 @@ pub fn january_inquiry(guest: Str, arrival: Int, departure: Int, room: RoomId? =
   }
 }
 
-pub fn book_of(take stays: List<Stay>) -> Book {
-  Book(rooms.starting_rooms(), stays) catch _ { panic("the test's stays break a rule") }
+pub fn book_of(take stays: List<Stay>, take waiting: List<Inquiry> = []) -> Book {
+  Book(rooms.starting_rooms(), stays, waiting: waiting) catch _ {
+    panic("the test's stays break a rule")
+  }
 }
 
 // The starting rooms, or as often a house whose floors and beds are all drawn anew.

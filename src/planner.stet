@@ -278,9 +278,12 @@ pub fn plan(book: Book, request: Request, choice: RoomId?, today: Day) -> Plan {
     }
   }
 
-  // Approval saves `after` whole, so the rooms, promises and statuses in it have to be as they
-  // were, and guests who have checked in or were promised a room have to keep it.
-  claim if succeeds { result.after.rooms == book.rooms }
+  // Approval saves `after` whole, so its rooms, waiting list, promises and statuses have to be as
+  // they were, and guests who have checked in or were promised a room have to keep it.
+  claim if succeeds {
+    result.after.rooms == book.rooms and result.after.waiting == book.waiting
+  }
+
   claim if succeeds {
     every i, was in book.stays {
       result.after.stays[i].is_promised == was.is_promised
@@ -362,6 +365,7 @@ fn carried_out(
   proved require are_steps_for(steps, book, request, chosen)
 
   claim result.rooms == book.rooms and is_outcome(result.stays, book, request, chosen, steps)
+  claim result.waiting == book.waiting
 
   subject = request.subject(book)
   var moves = steps.map(step => Move { stay: step.index, to: step.to })

@@ -66,6 +66,8 @@ pub fn Visit.long_dates(self) -> Text { "{days.long(@arrival)} – {days.long(@d
 // Such as "Amal (1 Mar – 4 Mar)".
 pub fn Visit.title(self) -> Text { "{@guest} ({@dates()})" }
 
+pub fn Inquiry.has_lapsed(self, today: Day) -> Bool { @visit.arrival < today }
+
 pub fn Inquiry.may_have(self, rooms: Rooms, room: RoomId) -> Bool {
   rooms[room].suits(@visit.needs) and (@promised is none or @promised == room)
 }

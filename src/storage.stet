@@ -6,7 +6,7 @@ import unicode
 import ./book { Book }
 import ./days { Day }
 import ./rooms { Name, Needs, RoomId, Rooms }
-import ./stays { CheckOut, Status, Stay, Visit }
+import ./stays { CheckOut, Inquiry, Status, Stay, Visit }
 
 type SavedStatus = booked | checked_in | checked_out
 
@@ -26,10 +26,19 @@ data SavedStay {
 
 data SavedCheckOut { guest: Name, room: RoomId, day: time.Date }
 
+data SavedInquiry {
+  guest: Name,
+  arrival: time.Date,
+  departure: time.Date,
+  needs: Needs,
+  promised_room: RoomId? = none,
+} where arrival.day_number() < departure.day_number(), "a stay lasts at least one night"
+
 data SavedBook {
   rooms: Rooms,
   stays: List<SavedStay>,
   canceled_check_outs: List<SavedCheckOut> = [],
+  waiting: List<SavedInquiry> = [],
 }
 
 SavedBook is Json { is_saved = true }
@@ -80,11 +89,36 @@ fn check_out_from_saved(saved: SavedCheckOut) -> CheckOut {
   CheckOut { guest: saved.guest, room: saved.room, day: saved.day.day_number() }
 }
 
-// Nothing about a stay or a check-out is lost or altered in the form that the file has.
+fn inquiry_to_saved(inquiry: Inquiry) -> SavedInquiry {
+  SavedInquiry {
+    guest: inquiry.visit.guest,
+    arrival: days.date(inquiry.visit.arrival),
+    departure: days.date(inquiry.visit.departure),
+    needs: inquiry.visit.needs,
+    promised_room: inquiry.promised,
+  }
+}
+
+fn inquiry_from_saved(saved: SavedInquiry) -> Inquiry {
+  visit = Visit {
+    guest: saved.guest,
+    arrival: saved.arrival.day_number(),
+    departure: saved.departure.day_number(),
+    needs: saved.needs,
+  }
+
+  Inquiry { visit, promised: saved.promised_room }
+}
+
+// Nothing about a stay, a check-out or an inquiry is lost or altered in the form that the file has.
 pub proof fn stay_reads_back(stay: Stay) { claim from_saved(to_saved(stay)) == stay }
 
 pub proof fn check_out_reads_back(left: CheckOut) {
   claim check_out_from_saved(check_out_to_saved(left)) == left
+}
+
+pub proof fn inquiry_reads_back(inquiry: Inquiry) {
+  claim inquiry_from_saved(inquiry_to_saved(inquiry)) == inquiry
 }
 
 fn encode(book: Book) -> Text {
@@ -92,6 +126,7 @@ fn encode(book: Book) -> Text {
     rooms: book.rooms,
     stays: book.stays.map(to_saved),
     canceled_check_outs: book.canceled_check_outs.map(check_out_to_saved),
+    waiting: book.waiting.map(inquiry_to_saved),
   }
 
   json.pretty(json.encode(saved)) + "\n"
@@ -112,6 +147,10 @@ fn check_names_and_beds(saved: SavedBook) {
   if saved.stays.first_where(stay => stay.needs.beds.count() == 0) is some(bedless) {
     fail Unreadable { reason: "{bedless.guest} needs at least one bed." }
   }
+
+  if saved.waiting.first_where(entry => entry.needs.beds.count() == 0) is some(bedless) {
+    fail Unreadable { reason: "{bedless.guest} needs at least one bed." }
+  }
 }
 
 // The file may have been edited by hand, so it's held to the same rules as any change.
@@ -119,7 +158,8 @@ pub fn decode(contents: [u8]) -> Book {
   saved = json.decode_saved<SavedBook>(contents) catch e { fail Unreadable { reason: "{e}" } }
   check_names_and_beds(saved)
   canceled_check_outs = saved.canceled_check_outs.map(check_out_from_saved)
-  Book(saved.rooms, saved.stays.map(from_saved), canceled_check_outs) catch refusal {
+  waiting = saved.waiting.map(inquiry_from_saved)
+  Book(saved.rooms, saved.stays.map(from_saved), canceled_check_outs, waiting) catch refusal {
     fail Unreadable { reason: refusal.explain() }
   }
 }

@@ -1,6 +1,6 @@
 import system { FakeDisk }
 import ./book { Chain }
-import ./fixtures { book_of, checked_in, checked_out, jasmine, march, olive, promised, stay }
+import ./fixtures { book_of, checked_in, checked_out, jasmine, march, olive, promised, stay, visit }
 import ./rooms { Beds }
 
 with Fs, Disk, FileInfo, FileControl = FakeDisk.new()
@@ -74,4 +74,25 @@ test "an older book opens, with no day for its check-outs" {
   (up_to_stays, _) = encode(book_of([])).cut_text(`"stays"`)
   expect decode(up_to_stays + `"stays": [` + older_stay + "]}")
     == book_of([checked_out(stay("Amal", jasmine, 1, 4))])
+}
+
+fn two_waiting() -> Book {
+  book_of([], ["Ed", "Bo"].map(guest => Inquiry {
+    visit: visit(guest, 2, 5, fixtures.solo),
+    promised: olive,
+  }))
+}
+
+test "the waiting list reads back in its order" {
+  var book = two_waiting()
+  book.add_waiting(Inquiry { visit: visit("Di", 1, 3) }, march(1))
+  expect decode(encode(book)) == book
+}
+
+test "a waiting list that was edited to break a rule is refused" {
+  book = two_waiting()
+  expect reason_after_edit(`"Ed"`, `"Bo"`, book) == "Bo is already waiting."
+  expect reason_after_edit(`"singles": 1`, `"singles": 0`, book) == "Ed needs at least one bed."
+  expect reason_after_edit("2027-03-05", "2027-03-02", book).contains("at least one night")
+  expect reason_after_edit(`_room": 1`, `_room": 7`, book).contains("waiting[0].promised_room")
 }
