@@ -9,6 +9,7 @@ import ./proposal { Proposal }
 import ./rooms { RoomId, room_count }
 import ./stays { Inquiry, Stay }
 import ./storage
+import ./waiting { Verdict }
 
 pub type Mode =
   | browsing
@@ -16,7 +17,8 @@ pub type Mode =
   | typing_room(RoomForm)
   | approving(Proposal, Origin)
   | confirming(Question)
-  | housekeeping  // for the day that the cursor is on
+  | housekeeping        // for the day that the cursor is on
+  | waiting_list(Size)  // with the selected entry's position
 
 // What led to a proposal, so that the host can go back to it.
 pub data Origin {
@@ -29,8 +31,8 @@ spec fn is_on_offer(mode: Mode, book: Book) -> Bool {
   mode is :approving(Proposal { outcome: :found(plan), .. }, _) and plan.after.value == book
 }
 
-// A step that gives up a stay's nights, with the stay's position.
-pub type Question = cancel(Size) | check_out(Size)
+// A step that gives up a stay's nights or a waiting entry, with that one's position.
+pub type Question = cancel(Size) | check_out(Size) | remove_entry(Size)
 
 pub data Notice { text: Text, is_problem: Bool = false }
 
@@ -39,6 +41,8 @@ pub data App {
   // It's frozen because the whole App is copied for every key.
   book: Frozen<Book>,
   today: Day,
+  // One for each waiting entry. They take too long to work out for every key.
+  verdicts: List<Verdict>,
   // The cursor is on one night of one room.
   night: Day,
   room: RoomId = 0,
@@ -52,7 +56,8 @@ pub data App {
 }
 
 pub fn App.new(folder: Path, take book: Book, today: Day) -> App {
-  App { folder, book: Frozen.of(book), today, night: today, first_night: today - 1 }
+  verdicts = waiting.judge(book, today)
+  App { folder, book: Frozen.of(book), today, verdicts, night: today, first_night: today - 1 }
 }
 
 // The program may be left open past midnight.
@@ -62,6 +67,7 @@ pub fn App.set_today(edit self, today: Day) {
 
   if today == @today { return }
   @today = today
+  @verdicts = waiting.judge(@book, today)
   :approving(shown, origin) = copy @mode else return
   var offer = shown
   offer.find_offers(@book, today)
@@ -141,7 +147,11 @@ fn App.commit(edit self, take changed: Book, message: Str) {
   }
 
   // Saving a stay or a room just as it was doesn't use up the undo.
-  if changed != @book.value { @previous = replace(edit @book, Frozen.of(changed)) }
+  if changed != @book.value {
+    @verdicts = waiting.judge(changed, @today)
+    @previous = replace(edit @book, Frozen.of(changed))
+  }
+
   @mode = :browsing
 }
 
@@ -213,6 +223,15 @@ pub fn App.take_offer(edit self, kind: Kind) {
   @inquire(chosen.inquiry, Origin { ..origin, refused: refusal.inquiry() })
 }
 
+// Puts the inquiry that's been refused on the waiting list.
+pub fn App.add_waiting(edit self) {
+  :approving(refusal, _) = copy @mode else return
+  asked = refusal.inquiry() else return
+  var changed = copy @book.value
+  changed.add_waiting(asked, @today) catch reason { return @complain(reason.explain()) }
+  @commit(changed, "{asked.visit.guest} is on the waiting list.")
+}
+
 // Puts the cursor in the lane that the proposal is about.
 fn App.propose(edit self, take offer: Proposal, take origin: Origin) {
   @room = if offer.outcome is :found(plan) {
@@ -280,6 +299,7 @@ pub fn App.go_back(edit self) {
     :approving(_, origin) if origin.refused is some(asked) =>
       @inquire(asked, Origin { ..origin, refused: none })
     :approving(_, Origin { form: some(form), .. }) => @mode = :typing_stay(form)
+    :confirming(:remove_entry(entry)) => @mode = :waiting_list(entry)
     else => @mode = :browsing
   }
 }
@@ -348,6 +368,11 @@ pub fn App.confirm(edit self, question: Question) {
     :check_out(index) => {
       changed.check_out(index, @today)
       @commit(changed, "{@book.stays[index].visit.guest} has checked out.")
+    }
+    :remove_entry(entry) => {
+      changed.remove_waiting(entry)
+      @commit(changed, "{@book.waiting[entry].visit.guest} is off the waiting list.")
+      if @mode is :browsing { @mode = :waiting_list(entry) }
     }
   }
 }

@@ -6,9 +6,11 @@ import ./days { Day }
 import ./forms { RoomForm, StayForm }
 import ./housekeeping
 import ./lanes { Chart, Look }
+import ./names
 import ./offers { Kind }
 import ./proposal { Proposal }
 import ./stays { Stay }
+import ./waiting
 
 // A screen of this many rows has space for lanes of two rows each.
 const tall_screen_rows = 30
@@ -38,7 +40,7 @@ pub fn show(edit app: App, today: Day) {
   ui.with_size((columns, rows) => {
     app.scroll_to_cursor(lanes.nights_in(columns))
     title_line(today)
-    if app.mode is not :housekeeping {
+    if app.mode is not :housekeeping | :waiting_list(_) {
       room_lanes(app, if rows >= tall_screen_rows { 2 } else { 1 })
     }
 
@@ -47,8 +49,9 @@ pub fn show(edit app: App, today: Day) {
       :typing_stay(form) => stay_form(edit app, form)
       :typing_room(form) => room_form(edit app, form)
       :approving(offer, _) => approval(edit app, offer, columns)
-      :confirming(question) => confirmation(edit app, question)
+      :confirming(question) => confirmation(edit app, question, columns)
       :housekeeping => housekeeping_list(edit app)
+      :waiting_list(selected) => waiting_list(edit app, selected, columns)
     }
   })
 }
@@ -107,6 +110,7 @@ fn browse(edit app: App) {
   if ui.is_pressed(:char('o'), help: "out") { app.start_check_out() }
   if ui.is_pressed(:char('x'), help: "cancel") { app.start_cancel() }
   if ui.is_pressed(:char('u'), help: "undo") { app.undo() }
+  if ui.is_pressed(:char('w'), help: "wait") { app.mode = :waiting_list(0) }
   if ui.is_pressed(:char('h')) { app.mode = :housekeeping }
   if ui.is_pressed(:char('r')) { app.start_room() }
   if ui.is_pressed(:char('q')) { ui.quit() }
@@ -152,12 +156,13 @@ fn approval(edit app: App, offer: Proposal, columns: Size) {
 }
 
 fn refusal_keys(edit app: App) {
+  if ui.is_pressed(:char('w'), help: "add to the waiting list") { app.add_waiting() }
   for kind in Kind.all {
     if ui.is_pressed(:char(kind.number)) { app.take_offer(kind) }
   }
 }
 
-fn confirmation(edit app: App, question: Question) {
+fn confirmation(edit app: App, question: Question, columns: Size) {
   wording = match question {
     :cancel(index) => "Cancel {app.book.stays[index].visit.title()}, and remove the stay?"
     :check_out(index) => {
@@ -170,6 +175,11 @@ fn confirmation(edit app: App, question: Question) {
       }
 
       "Check out {visit.title()}?{early}"
+    }
+    :remove_entry(entry) => {
+      visit = app.book.waiting[entry].visit
+      rest = " ({visit.dates()}) off the waiting list?"
+      names.fit("Take ", visit.guest, rest, columns - proposal.list_margins)
     }
   }
 
@@ -191,6 +201,30 @@ fn housekeeping_list(edit app: App) {
   })
 
   footer(app, [("←→", "day"), ("↑↓", "scroll")])
+}
+
+fn waiting_list(edit app: App, was_selected: Size, columns: Size) {
+  count = app.book.waiting.size
+  var selected = was_selected
+  ui.panel("Waiting list", height: :fill, padding: (1, 0), () => {
+    if count == 0 { return ui.label("Nobody is waiting.") }
+    selected = ui.list("entries", count, was_selected, at => {
+      waiting.show_entry(
+        app.book.waiting[at],
+        app.verdicts[at],
+        app.book.rooms,
+        columns - proposal.list_margins,
+      )
+    })
+  })
+
+  app.mode = :waiting_list(selected)
+  if count > 0 and ui.is_pressed(:char('x'), help: "remove") {
+    app.mode = :confirming(:remove_entry(selected))
+  }
+
+  if ui.is_pressed(:escape, help: "back") { app.go_back() }
+  footer(app, if count > 1 { [("↑↓", "select")] } else { [] })
 }
 
 // `more_keys` go on a second line, and include the groups that `key_help` has no short way to list.

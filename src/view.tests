@@ -5,12 +5,13 @@ import system { FakeDisk }
 import extra/tui
 import ./book { Book }
 import ./fixtures {
-  amal_and_cy, atlas, book_of, checked_in, checked_out, frail, january, january_stay, jasmine,
-  march, olive, promised, random_book, stay,
+  amal_and_cy, atlas, book_of, checked_in, checked_out, frail, january, january_inquiry,
+  january_stay, jasmine, march, olive, promised, random_book, stay,
 }
 import ./planner { Request, Step }
 import ./rooms { RoomId, Rooms, room_count }
 import ./sample
+import ./stays { Inquiry }
 import ./storage
 
 with Fs, Disk, FileInfo, FileControl = FakeDisk.new()
@@ -629,12 +630,12 @@ fn dead_ends() -> List<(Text, Text)> {
   ]
 }
 
-test "a move, an edit, one blocked room and needs that can't be suited get no offers" {
+test "a move, an edit, one blocked room and needs that can't be suited get no offers and no w" {
   var desk = january_desk(amal_and_cy())
   (keys, reason) = each(dead_ends())
   screen = desk.press(keys)
   expect screen.contains(reason) and not screen.contains("Earlier")
-  expect desk.press("123y") == screen and storage.load(folder) is none
+  expect desk.press("123wy") == screen and storage.load(folder) is none
 }
 
 test "an offer that's left on the screen overnight doesn't begin before today" {
@@ -694,6 +695,80 @@ test "whatever the names, a refusal scrolls to every offer and promise, with its
   ] {
     expect screens.lines().any(line => has_all(line, ["{dates} Jan 2027 in A", ", no moves"]))
   }
+}
+
+fn bo_and_ed() -> List<Inquiry> {
+  [january_inquiry("Bo", 11, 15), january_inquiry("Ed", 12, 14)]
+}
+
+const bo_entry = "Bo, Mon 11 Jan 2027 – Fri 15 Jan 2027"
+const ed_entry = "Ed, Tue 12 Jan 2027 – Thu 14 Jan 2027"
+
+// Bo and then Ed have been refused, and are waiting.
+fn waiting_desk() -> Desk {
+  var desk = january_desk(amal_and_cy())
+  expect desk.press(ask("Bo", 11, 15) + "w").contains("Bo is on the waiting list.")
+  expect desk.press(ask("Ed", 12, 14)).contains("3. Shorter: none")
+  expect desk.press("w").contains("new inquiry")
+  desk
+}
+
+test "refused inquiries wait in the order added, through a restart, and hold no night" {
+  var desk = waiting_desk()
+  desk.restart()
+  expect desk.app.book.value == book_of(amal_and_cy(), bo_and_ed())
+  lines = desk.press("w").lines()
+  expect lines[2].contains("{bo_entry}: no room") and lines[4].contains("{ed_entry}: no room")
+  expect desk.press(escape).contains("new inquiry")
+}
+
+test "an inquiry waits with its needs and its promise, whichever room was tried, until that's undone" {
+  var desk = january_desk(amal_and_cy())
+  room: RoomId? = each(none, olive)
+  screen = desk.press(ask("Bo", 11, 15, room) + "{up}2{escape}ww")
+  expect screen.contains(
+    if room is none { "1 double, no stairs  " } else { "1 double, no stairs, promised Olive" }
+  )
+  expect desk.app.book.waiting == [january_inquiry("Bo", 11, 15, room)]
+  expect desk.press("{escape}uwx\r").contains("Nobody is waiting.")
+  expect storage.load(folder) == book_of(amal_and_cy())
+}
+
+test "w is refused for an inquiry that's already waiting, or that begins before today" {
+  var desk = waiting_desk()
+  (arrival, complaint) = each((11, "Bo is already waiting."), (7, "before today can't go on"))
+  expect has_all(desk.press(ask("Bo", arrival, 15) + "w"), [complaint, "3. Shorter"])
+  expect storage.load(folder) == book_of(amal_and_cy(), bo_and_ed())
+}
+
+test "an entry lapses, and is removed once that's confirmed, until it's undone" {
+  var desk = waiting_desk()
+  desk.today = january(12)
+  expect desk.press("t{up.repeat(5)}xy").contains("Cy (12 Jan – 15 Jan) is canceled.")
+  expect desk.task("Olive", january(12)) == "Empty"
+  list = desk.press("w")
+  expect has_all(list, ["{bo_entry}: lapsed", "{ed_entry}: fits, no moves"])
+  expect desk.press("x").contains("Take Bo (11 Jan – 15 Jan) off the waiting list?")
+  expect desk.press(each("n", escape)) == list
+  expect desk.press("xy").contains(ed_entry) and desk.app.book.waiting == bo_and_ed()[1..]
+  expect desk.press("{escape}uw") == list
+}
+
+test "whatever the names, the list scrolls to every entry, with its dates and verdict whole" (
+  seed: u64,
+) {
+  set_time_limit(120s)
+  var rng = random.new(seed)
+  entries = List.filled_by(30, n => january_inquiry(random_name(edit rng), 70 + n, 400))
+  var desk = Desk(book_of([], entries))
+  for at, entry in entries {
+    screen = desk.press(if at == 0 { "w" } else { down })
+    expect screen.contains(", {entry.visit.long_dates()}: fits, no moves")
+  }
+
+  expect desk.press("x").contains(" ({entries[29].visit.dates()}) off the waiting list?")
+  _ = desk.press("yxy")
+  expect desk.app.book.waiting == entries[..28]
 }
 
 // Every room changes hands on 1 March, which makes a list that's longer than the screen.

@@ -1,0 +1,43 @@
+// How each inquiry on the waiting list stands, and how that's put to the host.
+import extra/term_ui as ui
+import extra/tui { Style }
+import ./book { Book }
+import ./days { Day }
+import ./names
+import ./openings { Openings }
+import ./proposal
+import ./rooms { Rooms }
+import ./stays { Inquiry }
+
+const fits_style = Style { color: :green, bold: true }
+
+pub type Verdict = lapsed | fits(moves: Int) | no_room
+
+// Judges each entry alone, in the list's order.
+pub fn judge(book: Book, today: Day) -> List<Verdict> {
+  // With nobody to ask about, a change needn't wait for a survey.
+  if book.waiting.all(entry => entry.has_lapsed(today)) {
+    return List.filled(book.waiting.size, Verdict.lapsed)
+  }
+
+  open = Openings(book, today)
+  book.waiting.map(entry => verdict_on(entry, open, today))
+}
+
+fn verdict_on(entry: Inquiry, open: Openings, today: Day) -> Verdict {
+  if entry.has_lapsed(today) { return :lapsed }
+  if open.moves_for(entry) is some(moves) { :fits(moves) } else { :no_room }
+}
+
+pub fn show_entry(entry: Inquiry, verdict: Verdict, rooms: Rooms, columns: Int) {
+  (status, style): (Text, Style) = match verdict {
+    :lapsed => ("lapsed", ui.theme().muted)
+    :fits(moves) => ("fits, {proposal.describe_moves(moves)}", fits_style)
+    :no_room => ("no room", Style {})
+  }
+
+  details = ", {entry.visit.long_dates()}: {status}"
+  ui.label(names.fit("", entry.visit.guest, details, columns), style: style)
+  promise = if entry.promised is some(room) { ", promised {rooms[room].name}" } else { "" }
+  ui.label("  {entry.visit.needs.describe()}{promise}")
+}
