@@ -23,12 +23,24 @@ pub type Mode =
 // What led to a proposal, so that the host can go back to it.
 pub data Origin {
   form: StayForm? = none,
+  // The position of the waiting entry that approval would book.
+  entry: Size? = none,
   // The inquiry as it was asked, if the proposal is for one of its offers.
   refused: Inquiry? = none,
 }
 
+// It's the plan's book, without any entry that the plan is for.
 spec fn is_on_offer(mode: Mode, book: Book) -> Bool {
-  mode is :approving(Proposal { outcome: :found(plan), .. }, _) and plan.after.value == book
+  :approving(Proposal { outcome: :found(plan), .. }, origin) = mode else return false
+  before = plan.after.waiting
+  book.rooms == plan.after.rooms
+    and book.stays == plan.after.stays
+    and book.canceled_check_outs == plan.after.canceled_check_outs
+    and if origin.entry is some(entry) {
+      entry < before.size and book.waiting == before[..entry] + before[entry + 1..]
+    } else {
+      book.waiting == before
+    }
 }
 
 // A step that gives up a stay's nights or a waiting entry, with that one's position.
@@ -69,6 +81,11 @@ pub fn App.set_today(edit self, today: Day) {
   @today = today
   @verdicts = waiting.judge(@book, today)
   :approving(shown, origin) = copy @mode else return
+  if origin.entry is some(entry) and @book.waiting[entry].has_lapsed(today) {
+    @mode = :waiting_list(entry)
+    return @complain("The date has changed, and that entry has lapsed.")
+  }
+
   var offer = shown
   offer.find_offers(@book, today)
   has_begun = offer.request.visit(@book).arrival < today
@@ -223,6 +240,18 @@ pub fn App.take_offer(edit self, kind: Kind) {
   @inquire(chosen.inquiry, Origin { ..origin, refused: refusal.inquiry() })
 }
 
+pub fn App.search_for_entry(edit self, entry: Size) {
+  claim @book == old @book
+  claim never uses files
+
+  asked = @book.waiting[entry]
+  if asked.has_lapsed(@today) {
+    return @complain("That entry has lapsed, and can only be removed.")
+  }
+
+  @inquire(asked, Origin { entry })
+}
+
 // Puts the inquiry that's been refused on the waiting list.
 pub fn App.add_waiting(edit self) {
   :approving(refusal, _) = copy @mode else return
@@ -284,7 +313,10 @@ pub fn App.approve(edit self) {
     return @complain("Not done: a guest in that chain is now overdue. This is a new search.")
   }
 
-  @commit(plan.after, "Done: {proposal.summary(plan, @book)}")
+  // One save makes the booking and removes its entry, so the file never has both or neither.
+  var changed = copy plan.after.value
+  if origin.entry is some(entry) { changed.remove_waiting(entry) }
+  @commit(changed, "Done: {proposal.summary(plan, @book)}")
 }
 
 pub fn App.go_back(edit self) {
@@ -299,7 +331,8 @@ pub fn App.go_back(edit self) {
     :approving(_, origin) if origin.refused is some(asked) =>
       @inquire(asked, Origin { ..origin, refused: none })
     :approving(_, Origin { form: some(form), .. }) => @mode = :typing_stay(form)
-    :confirming(:remove_entry(entry)) => @mode = :waiting_list(entry)
+    :approving(_, Origin { entry: some(entry), .. }) | :confirming(:remove_entry(entry)) =>
+      @mode = :waiting_list(entry)
     else => @mode = :browsing
   }
 }

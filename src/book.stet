@@ -370,7 +370,7 @@ pub fn Book.add_waiting(edit self, inquiry: Inquiry, today: Day) {
 pub fn Book.remove_waiting(edit self, entry: Size) {
   require entry < @waiting.size
 
-  claim @stays == old @stays
+  claim @stays == old @stays and @canceled_check_outs == old @canceled_check_outs
   claim @waiting == (old @waiting)[..entry] + (old @waiting)[entry + 1..]
 
   @waiting.remove(entry)

@@ -79,10 +79,14 @@ test "today is the date in the guesthouse's time zone" with scenarios {
 // In the sample, this inquiry's chain moves Moreau and Rossi.
 const inquiry_for_jasmine = "nVisser\t\x152027-03-04\t6\r\x1b[A\x1b[A"
 
+fn saved_book() -> Book {
+  contents = read_file("guesthouse/book.json") else panic("there's no book")
+  storage.decode(contents) catch e { panic("{e.reason}") }
+}
+
 // The rooms that the file gives the three guests of that chain.
 fn saved_chain() -> List<Text> {
-  contents = read_file("guesthouse/book.json") else panic("there's no book")
-  book = storage.decode(contents) catch e { panic("{e.reason}") }
+  book = saved_book()
   book.stays
     .filter(stay => ["Moreau", "Rossi", "Visser"].has(stay.visit.guest))
     .map(stay => "{stay.visit.guest} in {book.rooms[stay.room].name}")
@@ -106,6 +110,25 @@ test "whatever fails, a chain is saved completely or not at all" with scenarios 
 
     power_loss()
     expect saved_chain() == after or (saved_chain() == before and not last_screen.contains("Done:"))
+  })
+}
+
+test "whatever fails, an entry is either booked or still waiting" with scenarios {
+  scenarios.run(main, autostart: false, () => {
+    // Kowalski was promised Atlas for these nights.
+    process = open("--sample")
+    process.type_text("nVisser\t\t3{"\x1b[B".repeat(4)}{"\x1b[C".repeat(7)}\rww\r2")
+    expect shows(process, "Atlas for Visser")
+
+    simulate(() => {
+      process.type_text(each("y", "yu"))
+      _ = shows(process, "Undone")
+    })
+
+    power_loss()
+    book = saved_book()
+    booked = book.stays.count(stay => stay.visit.guest == "Visser")
+    expect booked + book.waiting.count(entry => entry.visit.guest == "Visser") == 1
   })
 }
 

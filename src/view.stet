@@ -219,6 +219,7 @@ fn waiting_list(edit app: App, was_selected: Size, columns: Size) {
   })
 
   app.mode = :waiting_list(selected)
+  if count > 0 and ui.is_pressed(:enter, help: "search") { app.search_for_entry(selected) }
   if count > 0 and ui.is_pressed(:char('x'), help: "remove") {
     app.mode = :confirming(:remove_entry(selected))
   }

@@ -748,6 +748,8 @@ test "an entry lapses, and is removed once that's confirmed, until it's undone" 
   expect desk.task("Olive", january(12)) == "Empty"
   list = desk.press("w")
   expect has_all(list, ["{bo_entry}: lapsed", "{ed_entry}: fits, no moves"])
+  expect desk.press("\r123y").contains("{bo_entry}: lapsed")
+  expect desk.press("\r").contains("can only be removed")
   expect desk.press("x").contains("Take Bo (11 Jan – 15 Jan) off the waiting list?")
   expect desk.press(each("n", escape)) == list
   expect desk.press("xy").contains(ed_entry) and desk.app.book.waiting == bo_and_ed()[1..]
@@ -769,6 +771,56 @@ test "whatever the names, the list scrolls to every entry, with its dates and ve
   expect desk.press("x").contains(" ({entries[29].visit.dates()}) off the waiting list?")
   _ = desk.press("yxy")
   expect desk.app.book.waiting == entries[..28]
+}
+
+fn release_amal() -> Text { "t{up.repeat(atlas)}{right}{right}p" }
+
+test "booking an entry takes it off the list, and one undo takes back both" {
+  var desk = waiting_desk()
+  both_fit: List<Text> = ["{bo_entry}: fits, 1 move", "{ed_entry}: fits, 1 move"]
+  expect has_all(desk.press(release_amal() + "w"), both_fit)
+  before = desk.app.book
+  expect desk.press("\r\r").contains("Jasmine for Bo") and desk.app.book == before
+
+  _ = desk.press("y")
+  expect desk.room_of("Bo") == "Jasmine" and desk.room_of("Amal") == "Atlas"
+  expect desk.press("w").contains("{ed_entry}: no room") and desk.app.book.waiting.size == 1
+  expect has_all(desk.press("{escape}uw"), both_fit) and storage.load(folder) == before.value
+}
+
+test "an entry can be booked on an offer's dates, and undo has it wait for its own again" {
+  var desk = january_desk(amal_and_cy())
+  expect has_all(desk.press(ask("Bo", 11, 15) + "ww\r"), offers_for_bo)
+  expect desk.press("w").contains("Bo is already waiting.")
+  _ = desk.press("2{down}{up}y")
+  expect storage.load(folder)
+    == book_of(amal_and_cy() + [january_stay("Bo", jasmine, 14, 18, frail)])
+  _ = desk.press("u")
+  expect storage.load(folder) == book_of(amal_and_cy(), [january_inquiry("Bo", 11, 15)])
+}
+
+test "Esc goes from an offer to the entry's offers, and then to that entry in the list" {
+  var desk = waiting_desk()
+  expect desk.press("w{down}\r1").contains("Olive for Ed")
+  expect desk.press(escape).contains("3. Shorter: none")
+  expect desk.press("{escape}x").contains("Take Ed")
+}
+
+test "an entry whose booking can't be saved is still waiting, and can be approved again" {
+  var desk = waiting_desk()
+  Fs.free_bytes = 0
+  expect desk.press("w{down}\r2y").contains("Not saved")
+  expect desk.app.book.value == book_of(amal_and_cy(), bo_and_ed())
+  Fs.free_bytes = 1 << 20
+  expect desk.press("y").contains("Done: Jasmine for Ed")
+    and desk.app.book.waiting == bo_and_ed()[..1]
+}
+
+test "an entry that lapses while it's on the screen isn't booked" {
+  var desk = waiting_desk()
+  _ = desk.press(each("w\r", "w\r2", release_amal() + "w\r"))
+  desk.today = january(12)
+  expect desk.press(each("y", "2y")).contains("{bo_entry}: lapsed") and desk.room_of("Bo") == "none"
 }
 
 // Every room changes hands on 1 March, which makes a list that's longer than the screen.
