@@ -45,7 +45,7 @@ pub fn show(edit app: App, today: Day) {
     }
 
     match app.mode {
-      :browsing => browse(edit app)
+      :browsing => browse(edit app, columns)
       :typing_stay(form) => stay_form(edit app, form)
       :typing_room(form) => room_form(edit app, form)
       :approving(offer, _) => approval(edit app, offer, columns)
@@ -85,7 +85,8 @@ fn room_lanes(app: App, lane_rows: Size) {
   ui.canvas(height: :fixed(lanes.height(lane_rows)), (edit frame) => chart.draw(edit frame, book))
 }
 
-fn browse(edit app: App) {
+fn browse(edit app: App, columns: Size) {
+  waiting.show_reminder(app.book, app.verdicts, columns)
   room = app.book.rooms[app.room]
   ui.panel("{room.name}, night of {days.long(app.night)}", height: :fill, padding: (1, 0), () => {
     if app.selected() is some(index) {

@@ -823,6 +823,36 @@ test "an entry that lapses while it's on the screen isn't booked" {
   expect desk.press(each("y", "2y")).contains("{bo_entry}: lapsed") and desk.room_of("Bo") == "none"
 }
 
+test "the lanes say who fits, through changes, undo, a restart and midnight" {
+  var desk = waiting_desk()
+  (two_fit, ed_fits) = ("2 waiting inquiries fit. The first is Bo.", "1 waiting inquiry fits: Ed.")
+  expect not desk.press("").contains("waiting inquir")
+  expect desk.press(release_amal()).contains(two_fit)
+  expect not desk.press("w\ry").contains("waiting inquir")
+  expect desk.press("u").contains(two_fit)
+  desk.restart()
+  expect desk.press("").contains(two_fit)
+
+  // Bo has lapsed, and Amal is overdue, so no chain moves them.
+  desk.today = january(12)
+  expect not desk.press("").contains("waiting inquir")
+  expect desk.press("t{down}xy").contains(ed_fits)
+}
+
+test "a long name and a full panel leave the reminder and every date on the screen" {
+  stays: List<Stay> = [checked_in(stay("Amal", jasmine, -3, -1)), stay("Cy", jasmine, 1, 3)]
+  var desk = Desk(book_of(stays, [Inquiry { visit: fixtures.visit("Bo".repeat(50), 5, 6) }]))
+  expect has_all(desk.press("p"), [
+    "1 waiting inquiry fits: BoBo",
+    "…. Press w.",
+    "Cy (1 Mar – 3 Mar)",
+    "Amal (25 Feb – 27 Feb) hasn't checked out",
+    "Overdue: Amal (25 Feb – 27 Feb)",
+    "Cy is promised Jasmine.",
+    "u undo  w wait",
+  ])
+}
+
 // Every room changes hands on 1 March, which makes a list that's longer than the screen.
 fn changeovers() -> List<Stay> {
   List.filled_by(room_count, room => stay("Out{room}", room, 0, 1, fixtures.solo))

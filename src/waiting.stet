@@ -41,3 +41,19 @@ pub fn show_entry(entry: Inquiry, verdict: Verdict, rooms: Rooms, columns: Int) 
   promise = if entry.promised is some(room) { ", promised {rooms[room].name}" } else { "" }
   ui.label("  {entry.visit.needs.describe()}{promise}")
 }
+
+// Says how many entries fit, and names the first. It takes no row if none does.
+pub fn show_reminder(book: Book, verdicts: [Verdict], columns: Int) {
+  first = verdicts.find_where(verdict => verdict is :fits(_)) else return
+  count = verdicts.count(verdict => verdict is :fits(_))
+  before = if count == 1 {
+    "1 waiting inquiry fits: "
+  } else {
+    "{count} waiting inquiries fit. The first is "
+  }
+
+  ui.label(
+    names.fit(before, book.waiting[first].visit.guest, ". Press w.", columns),
+    style: fits_style,
+  )
+}
