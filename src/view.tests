@@ -6,13 +6,14 @@ import extra/tui
 import ./book { Book }
 import ./fixtures {
   amal_and_cy, atlas, book_of, checked_in, checked_out, frail, january, january_inquiry,
-  january_stay, jasmine, march, olive, promised, random_book, stay,
+  january_stay, jasmine, march, moves_by_planner, olive, promised, random_book, stay,
 }
 import ./planner { Request, Step }
 import ./rooms { RoomId, Rooms, room_count }
 import ./sample
 import ./stays { Inquiry }
 import ./storage
+import ./waiting { Verdict }
 
 with Fs, Disk, FileInfo, FileControl = FakeDisk.new()
 
@@ -950,6 +951,31 @@ const gestures: List<Text> = [
   "nAmal\t\t3{down.repeat(4)}{right}\r",
 ]
 
+// These make refusals, and then work on the offers and the waiting list.
+const waiting_gestures: List<Text> = [
+  up,
+  down,
+  right,
+  escape,
+  escape,
+  "\r",
+  "\ry",
+  "1",
+  "2y",
+  "3y",
+  "y",
+  "w",
+  "w\r",
+  "wxy",
+  "u",
+  "p",
+  "xy",
+  "tnBo\t\t6{down.repeat(4)}{right}\r",
+  "t{right}{right}nCy\t\t3{down.repeat(4)}{right}\rw",
+  "t{right.repeat(4)}nDi\t\t4{down.repeat(3)}{right}{right}\rw",
+  "t]nEd\t\t2{down.repeat(4)}{right}{right}\rw",
+]
+
 fn keys_of(gesture: Str) -> List<Text> {
   var keys = List<Text>()
   for char in gesture.chars {
@@ -961,9 +987,11 @@ fn keys_of(gesture: Str) -> List<Text> {
 }
 
 // What follows is a model of what each key does to the book. It calls none of the book's methods.
-data Contents { rooms: Rooms, stays: List<Stay> }
+data Contents { rooms: Rooms, stays: List<Stay>, waiting: List<Inquiry> }
 
-fn contents_of(book: Book) -> Contents { Contents { rooms: book.rooms, stays: book.stays } }
+fn contents_of(book: Book) -> Contents {
+  Contents { rooms: book.rooms, stays: book.stays, waiting: book.waiting }
+}
 
 fn under_cursor(app: App) -> Size? {
   app.book.stays.find_where(candidate => {
@@ -1001,6 +1029,22 @@ fn Contents.approve(edit self, request: Request, steps: [Step], lane: RoomId, to
   }
 }
 
+// An entry is booked as it was asked, though it may be on other dates.
+fn Contents.take_off_list(edit self, entry: Size, booked: Stay, today: Day) {
+  asked = @waiting.remove(entry)
+  expect asked.visit.arrival >= today and booked.visit.arrival >= today
+  expect booked.visit.guest == asked.visit.guest and booked.visit.needs == asked.visit.needs
+  expect asked.promised == if booked.is_promised { booked.room } else { none }
+}
+
+fn Contents.add_to_list(edit self, asked: Inquiry, book: Book, today: Day) {
+  is_suited = moves_by_planner(Book.empty(@rooms), asked, today) is not none
+  is_refused = is_suited and moves_by_planner(book, asked, today) is none
+  if is_refused and asked.visit.arrival >= today and not @waiting.has(asked) {
+    @waiting.push(asked)
+  }
+}
+
 fn Contents.describe_room(edit self, form: RoomForm) {
   room = form.room(@rooms) catch _ { return }
   guests = @stays.filter(other => other.room == form.id and other.status is not :checked_out(_))
@@ -1019,8 +1063,17 @@ fn expected_after(key: Str, app: App, today: Day, earlier: Contents) -> Contents
       next.check_out(index, today)
     (:confirming(:cancel(_)), "y", some(index)) if next.stays[index].status is not :checked_in =>
       next.stays.remove(index)
-    (:approving(Proposal { request, outcome: :found(plan), .. }, _), "y", _) =>
+    (:approving(Proposal { request, outcome: :found(plan), .. }, origin), "y", _) => {
       next.approve(request, plan.steps, app.room, today)
+      if origin.entry is some(entry) and next.stays.get(app.book.stays.size) is some(booked) {
+        next.take_off_list(entry, booked, today)
+      }
+    }
+    (
+      :approving(Proposal { request: :inquiry(visit, room), outcome: :blocked(_), .. }, _),
+      "w",
+      _,
+    ) => next.add_to_list(Inquiry { visit, promised: room }, app.book, today)
     (:typing_room(form), "\r", _) => next.describe_room(form)
     else => {}
   }
@@ -1045,20 +1098,33 @@ fn expect_history_kept(was: Stay, now: Stay, today: Day) {
   }
 }
 
-test "whatever is pressed, the book and its file change just as the model says" (seed: u64) {
-  set_time_limit(120s)
+fn Desk.expect_verdicts(self) {
+  expected: List<Verdict> = @app.book.waiting.map(entry => {
+    if entry.visit.arrival < @today { return :lapsed }
+    if moves_by_planner(@app.book, entry, @today) is some(moves) { :fits(moves) } else { :no_room }
+  })
+
+  expect @app.verdicts == expected
+}
+
+fn compare_run_with_model(seed: u64, choices: [Text]) {
   var rng = random.new(seed)
   var desk = if rng.below(2) == 0 { Desk() } else { Desk(random_book(edit rng, 16)) }
   var earlier = contents_of(desk.app.book), gap = 0
   storage.save(folder, desk.app.book)
   for _ in 0..40 {
-    if rng.below(10) == 0 { desk.today += 1 }
+    if rng.below(10) == 0 {
+      desk.today += 1
+      _ = desk.press("")
+    }
+
     is_disk_full = rng.below(10) == 0
     Fs.free_bytes = if is_disk_full { 0 } else { 1 << 20 }
-    for key in keys_of(gestures[rng.below(gestures.size)]) {
+    for key in keys_of(choices[rng.below(choices.size)]) {
       (before, selected) = (contents_of(desk.app.book), under_cursor(desk.app))
       wanted = expected_after(key, desk.app, desk.today, earlier)
       _ = desk.press(key)
+      desk.expect_verdicts()
       after = contents_of(desk.app.book)
       expect after == if is_disk_full { before } else { wanted }
       if wanted != before { expect storage.load(folder) == desk.app.book.value }
@@ -1081,6 +1147,18 @@ test "whatever is pressed, the book and its file change just as the model says" 
       earlier = before
     }
   }
+}
+
+test "whatever is pressed, the book and its file change just as the model says" (seed: u64) {
+  set_time_limit(120s)
+  compare_run_with_model(seed, gestures)
+}
+
+test "the waiting list changes just as the model says, and its verdicts are never stale" (
+  seed: u64,
+) {
+  set_time_limit(120s)
+  compare_run_with_model(seed, waiting_gestures)
 }
 
 // What follows keeps its own diary of check-outs, and doesn't look at how the book records them.
@@ -1179,6 +1257,14 @@ test "every screen is drawn at any size, and at the ends of the calendar" {
     escape,
     "x",
     "n",
+    escape,
+    "nB\t\t1{down.repeat(4)}{right}\ry",
+    "nC\t\t1{down.repeat(4)}{right}\r",
+    "w",
+    "w",
+    "\r",
+    escape,
+    "x",
   ] {
     _ = desk.press(keys)
   }
