@@ -5,24 +5,11 @@ The bookings are the search's hardest case: every room suits every guest, nobody
 house is never empty, so nearly every arrangement of the rooms stays possible throughout.
 """
 import datetime
-import fcntl
 import json
 import os
-import pty
-import select
-import struct
 import subprocess
-import termios
-import time
 
-PROGRAM = os.environ["PROGRAM"]
-TODAY = datetime.date.today()
-BOOK = "guesthouse/book.json"
-DOWN, LEFT = "\x1b[B", "\x1b[D"
-
-
-def day(offset):
-    return (TODAY + datetime.timedelta(days=offset)).isoformat()
+from screen import BOOK, DOWN, LEFT, PROGRAM, TODAY, day, open_screen, press, quit_screen
 
 
 def make_book():
@@ -43,38 +30,6 @@ def make_book():
         for arrival in range(room - 20 * 364, 3 * 364, 7)
     ]
     return {"rooms": rooms, "stays": stays}
-
-
-def open_screen():
-    child, terminal = pty.fork()
-    if child == 0:
-        fcntl.ioctl(0, termios.TIOCSWINSZ, struct.pack("HHHH", 24, 80, 0, 0))
-        os.execve(PROGRAM, [PROGRAM], {**os.environ, "TERM": "xterm"})
-    press(terminal, "", "Room0, night of")
-    return child, terminal
-
-
-def quit_screen(child, terminal):
-    os.write(terminal, b"q")
-    try:
-        while os.read(terminal, 1 << 16):
-            pass
-    except OSError:  # This is how Linux reports that the program has closed its terminal.
-        pass
-    _, status = os.waitpid(child, 0)
-    assert status == 0, status
-
-
-def press(terminal, keys, expected):
-    """Types the keys and waits for the text."""
-    started = time.monotonic()
-    os.write(terminal, keys.encode())
-    output = b""
-    while expected.encode() not in output:
-        ready, _, _ = select.select([terminal], [], [], 30)
-        assert ready, f"it didn't show {expected!r}, but {output[-1000:]!r}"
-        output += os.read(terminal, 1 << 16)
-    print(f"{expected}: {time.monotonic() - started:.2f} s")
 
 
 before = make_book()
