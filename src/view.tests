@@ -1113,16 +1113,16 @@ fn compare_run_with_model(seed: u64, choices: [Text]) {
   var earlier = contents_of(desk.app.book), gap = 0
   storage.save(folder, desk.app.book)
   for _ in 0..40 {
-    if rng.below(10) == 0 {
-      desk.today += 1
-      _ = desk.press("")
-    }
-
+    if rng.below(10) == 0 { desk.today += 1 }
     is_disk_full = rng.below(10) == 0
     Fs.free_bytes = if is_disk_full { 0 } else { 1 << 20 }
     for key in keys_of(choices[rng.below(choices.size)]) {
       (before, selected) = (contents_of(desk.app.book), under_cursor(desk.app))
-      wanted = expected_after(key, desk.app, desk.today, earlier)
+
+      // A new day can change the screen that the key goes to.
+      var shown = copy desk.app
+      shown.set_today(desk.today)
+      wanted = expected_after(key, shown, desk.today, earlier)
       _ = desk.press(key)
       desk.expect_verdicts()
       after = contents_of(desk.app.book)
