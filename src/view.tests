@@ -951,35 +951,36 @@ const gestures: List<Text> = [
   "nAmal\t\t3{down.repeat(4)}{right}\r",
 ]
 
+const to_lanes: Text = escape.repeat(3)
+
 // These make refusals, and then work on the offers and the waiting list.
 const waiting_gestures: List<Text> = [
   up,
   down,
-  right,
-  escape,
   escape,
   "\r",
-  "\ry",
   "1",
-  "2y",
-  "3y",
+  "3",
   "y",
   "w",
-  "w\r",
-  "wxy",
-  "u",
-  "p",
-  "xy",
-  "tnBo\t\t6{down.repeat(4)}{right}\r",
-  "t{right}{right}nCy\t\t3{down.repeat(4)}{right}\rw",
-  "t{right.repeat(4)}nDi\t\t4{down.repeat(3)}{right}{right}\rw",
-  "t]nEd\t\t2{down.repeat(4)}{right}{right}\rw",
+  "{to_lanes}w\r",
+  "{to_lanes}w\r2y",
+  "{to_lanes}w{down}\r3y",
+  "{to_lanes}wxy",
+  "{to_lanes}u",
+  "{to_lanes}p",
+  "{to_lanes}xy",
+  "{to_lanes}tnBo\t\t6{down.repeat(4)}{right}\r",
+  "{to_lanes}t{right}{right}nCy\t\t3{down.repeat(4)}{right}\rwy",
+  "{to_lanes}t{right.repeat(4)}nDi\t\t4{down.repeat(3)}{right}{right}\rwy",
+  "{to_lanes}t]nEd\t\t2{down.repeat(4)}{right}{right}\rwy",
 ]
 
 fn keys_of(gesture: Str) -> List<Text> {
   var keys = List<Text>()
   for char in gesture.chars {
-    is_in_arrow = keys.last() is some(last) and (last == escape or last == "{escape}[")
+    is_in_arrow =
+      keys.last() is some(last) and ((last == escape and char == '[') or last == "{escape}[")
     if is_in_arrow { keys[keys.size - 1].push_char(char) } else { keys.push("{char}") }
   }
 
@@ -1074,6 +1075,7 @@ fn expected_after(key: Str, app: App, today: Day, earlier: Contents) -> Contents
       "w",
       _,
     ) => next.add_to_list(Inquiry { visit, promised: room }, app.book, today)
+    (:confirming(:remove_entry(entry)), "y", _) => next.waiting.remove(entry)
     (:typing_room(form), "\r", _) => next.describe_room(form)
     else => {}
   }
