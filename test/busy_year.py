@@ -3,6 +3,8 @@
 
 Every guest can have any room, and the stays are staggered, so nearly every arrangement of the rooms
 stays possible all year. The inquiry of 60 nights is refused because night 320 is full.
+
+The limit is for an optimized build, so give `stet test --scripts` --thorough or --optimized.
 """
 import json
 import os
@@ -82,4 +84,4 @@ for name, lanes in YEARS.items():
     book = {"rooms": rooms, "stays": make_stays(lanes), "waiting": waiting}
 
     # Other tests share the machine, so this counts processor time, in the best of a few runs.
-    assert any(slowest_key(book) < 1 for _ in range(5)), "a key took over a second"
+    assert any(slowest_key(book) < 1 for _ in range(5)), "over a second. Is the build optimized?"
