@@ -9,7 +9,7 @@ spec fn are_trial_prices(prices: Prices, tried: TrialPrices, trial: Int) -> Bool
   0 <= trial < trial_count and every room in 0..room_count { tried[room][trial] == prices[room] }
 }
 
-spec fn price_of(link: Link, prices: Prices) -> Int { prices.get(link.room) else impossible }
+pub spec fn price_of(link: Link, prices: Prices) -> Int { prices.get(link.room) else impossible }
 
 // Each node after the layer has the cost of its cheapest link.
 spec fn is_forward(links: [Link], prices: Prices, before: [Cost], after: [Cost]) -> Bool {

@@ -3,14 +3,14 @@
 // more so far, and leaves open every room that the rival goes on to use.
 part of search
 
-spec fn is_in_order(slots: [Slot]) -> Bool {
+pub spec fn is_in_order(slots: [Slot]) -> Bool {
   every j in 0..slots.size {
     every i in 0..j { slots[i].arrival <= slots[j].arrival }
   }
 }
 
 // It has each position below `size` once.
-spec fn is_ordering(order: [Int], size: Int) -> Bool {
+pub spec fn is_ordering(order: [Int], size: Int) -> Bool {
   order.size == size
     and is_permutation(order, range_list(0, size))
     and (every index in 0..size { order.has(index) })
@@ -19,11 +19,11 @@ spec fn is_ordering(order: [Int], size: Int) -> Bool {
     }
 }
 
-spec fn reordered(chosen: [RoomId], order: [Int]) -> List<RoomId> {
+pub spec fn reordered(chosen: [RoomId], order: [Int]) -> List<RoomId> {
   order.map(index => chosen.get(index) else 0)
 }
 
-proof fn order_is_ignored(
+pub proof fn order_is_ignored(
   slots: [Slot],
   chosen: [RoomId],
   order: [Int],
