@@ -187,7 +187,7 @@ spec fn visit_after(book: Book, request: Request, index: Int) -> Visit? {
 }
 
 // `chosen` gives every stay a room that it may have, and that's its own on each of its nights.
-spec fn is_solution(
+pub spec fn is_solution(
   book: Book,
   request: Request,
   choice: RoomId?,
@@ -212,7 +212,7 @@ spec fn is_placed_anew(book: Book, chosen: [RoomId], index: Int) -> Bool {
 }
 
 // The number of moves, plus one for an inquiry.
-spec fn placed_anew(book: Book, chosen: [RoomId]) -> Int {
+pub spec fn placed_anew(book: Book, chosen: [RoomId]) -> Int {
   range_list(0, chosen.size).count(i => is_placed_anew(book, chosen, i))
 }
 

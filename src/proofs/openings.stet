@@ -1,0 +1,158 @@
+// Why a placement that leaves a room free for an inquiry is a chain, and costs what that moves.
+part of openings
+
+spec fn is_slot_of(slot: Slot, rooms: Rooms, stay: Stay, today: Day) -> Bool {
+  slot.arrival == stay.visit.arrival
+    and slot.departure == stay.visit.departure
+    and every id, room in rooms {
+      if id == stay.room {
+        slot.costs[id] == 0
+      } else if planner.may_be_shuffled(stay, today) and room.suits(stay.visit.needs) {
+        slot.costs[id] == 1
+      } else {
+        slot.costs[id] is none
+      }
+    }
+}
+
+spec fn are_slots_of(slots: [Slot], book: Book, today: Day) -> Bool {
+  slots.size == book.stays.size
+    and every i, slot in slots { is_slot_of(slot, book.rooms, book.stays[i], today) }
+}
+
+spec fn is_slot_for(slot: Slot, rooms: Rooms, inquiry: Inquiry) -> Bool {
+  slot.arrival == inquiry.visit.arrival
+    and slot.departure == inquiry.visit.departure
+    and every room in 0..room_count {
+      if inquiry.may_have(rooms, room) { slot.costs[room] == 0 } else { slot.costs[room] is none }
+    }
+}
+
+proof fn chain_is_placement(
+  slots: [Slot],
+  wanted: Slot,
+  book: Book,
+  inquiry: Inquiry,
+  today: Day,
+  others: [RoomId],
+  room: RoomId,
+  moves: Int,
+) {
+  require are_slots_of(slots, book, today), is_slot_for(wanted, book.rooms, inquiry)
+
+  spec all = slots + [wanted]
+  spec chosen = others + [room]
+  claim is_chain(book, inquiry, today, chosen, moves)
+    == (search.is_placement(all, chosen) and search.cost_of(all, chosen) <= moves)
+
+  prove planner.is_solution(book, :inquiry(inquiry.visit, inquiry.promised), none, today, chosen)
+    == search.is_placement(all, chosen)
+  prove if search.is_placement(all, chosen) {
+    search.cost_of(all, chosen) + 1 == planner.placed_anew(book, chosen)
+  }
+}
+
+proof fn chain_frees_its_room(
+  slots: [Slot],
+  book: Book,
+  inquiry: Inquiry,
+  today: Day,
+  others: [RoomId],
+  room: RoomId,
+  moves: Int,
+) {
+  require are_slots_of(slots, book, today)
+
+  spec rest = survey.barred(slots, room, inquiry.visit.arrival, inquiry.visit.departure)
+  spec is_free = inquiry.may_have(book.rooms, room) and search.is_placement(rest, others)
+  spec chosen = others + [room]
+  claim is_chain(book, inquiry, today, chosen, moves)
+    == (is_free and search.cost_of(rest, others) <= moves)
+
+  prove planner.is_solution(book, :inquiry(inquiry.visit, inquiry.promised), none, today, chosen)
+    == is_free
+  prove if is_free {
+    search.cost_of(rest, others) + 1 == planner.placed_anew(book, chosen)
+  }
+}
+
+proof fn chains_are_placements(
+  slots: [Slot],
+  wanted: Slot,
+  book: Book,
+  inquiry: Inquiry,
+  today: Day,
+  moves: Int,
+) {
+  require are_slots_of(slots, book, today),
+    is_slot_for(wanted, book.rooms, inquiry),
+    slots.size < 1 << 48
+
+  spec all = slots + [wanted]
+  claim has_chain(book, inquiry, today, moves) == survey.is_affordable(all, moves)
+
+  prove every others: List<RoomId> {
+    every room in 0..room_count {
+      if is_chain(book, inquiry, today, others + [room], moves) { survey.is_affordable(all, moves) }
+    }
+  } by {
+    chain_is_placement(slots, wanted, book, inquiry, today, others, room, moves)
+  }
+
+  prove every chosen: List<RoomId> {
+    if search.is_placement(all, chosen) and search.cost_of(all, chosen) <= moves {
+      has_chain(book, inquiry, today, moves)
+    }
+  } by {
+    prove chosen[..slots.size] + [chosen[slots.size]] == chosen
+    chain_is_placement(
+      slots,
+      wanted,
+      book,
+      inquiry,
+      today,
+      chosen[..slots.size],
+      chosen[slots.size],
+      moves,
+    )
+  }
+}
+
+spec fn can_free(slots: [Slot], rooms: Rooms, inquiry: Inquiry, moves: Int) -> Bool {
+  any room in 0..room_count {
+    inquiry.may_have(rooms, room)
+      and survey.is_affordable(
+        survey.barred(slots, room, inquiry.visit.arrival, inquiry.visit.departure),
+        moves,
+      )
+  }
+}
+
+proof fn chains_free_rooms(slots: [Slot], book: Book, inquiry: Inquiry, today: Day, moves: Int) {
+  require are_slots_of(slots, book, today)
+
+  claim has_chain(book, inquiry, today, moves) == can_free(slots, book.rooms, inquiry, moves)
+
+  prove every others: List<RoomId> {
+    every room in 0..room_count {
+      is_chain(book, inquiry, today, others + [room], moves)
+        == frees(slots, book.rooms, inquiry, others, room, moves)
+    }
+  } by {
+    chain_frees_its_room(slots, book, inquiry, today, others, room, moves)
+  }
+}
+
+spec fn frees(
+  slots: [Slot],
+  rooms: Rooms,
+  inquiry: Inquiry,
+  others: [RoomId],
+  room: RoomId,
+  moves: Int,
+) -> Bool {
+  rest = survey.barred(slots, room, inquiry.visit.arrival, inquiry.visit.departure)
+  inquiry.may_have(rooms, room)
+    and search.is_placement(rest, others)
+    and search.cost_of(rest, others) <= moves
+}
