@@ -156,3 +156,22 @@ spec fn frees(
     and search.is_placement(rest, others)
     and search.cost_of(rest, others) <= moves
 }
+
+// A chain serves for any other dates that meet no further stay.
+pub proof fn chain_serves(book: Book, inquiry: Inquiry, other: Inquiry, today: Day, moves: Int) {
+  require has_chain(book, inquiry, today, moves), moves <= max_moves
+  require other.promised == inquiry.promised, other.visit.needs == inquiry.visit.needs
+  require every stay in book.stays {
+    stay.visit.overlaps(inquiry.visit) or not stay.visit.overlaps(other.visit)
+  }
+
+  claim has_chain(book, other, today, max_moves)
+
+  prove every others: List<RoomId> {
+    every room in 0..room_count {
+      if is_chain(book, inquiry, today, others + [room], moves) {
+        is_chain(book, other, today, others + [room], max_moves)
+      }
+    }
+  }
+}
