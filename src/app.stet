@@ -48,24 +48,26 @@ pub type Question = cancel(Size) | check_out(Size) | remove_entry(Size)
 
 pub data Notice { text: Text, is_problem: Bool = false }
 
-pub data App {
+pub type App {
   folder: Path,
   // It's frozen because the whole App is copied for every key.
-  book: Frozen<Book>,
-  today: Day,
+  pub readonly book: Frozen<Book>,
+  pub readonly today: Day,
   // One for each waiting entry. They take too long to work out for every key.
-  verdicts: List<Verdict>,
+  pub readonly verdicts: List<Verdict>,
   // The cursor is on one night of one room.
-  night: Day,
-  room: RoomId = 0,
+  pub night: Day,
+  pub room: RoomId = 0,
   // The night at the left edge of the lanes.
-  first_night: Int,
+  pub first_night: Int,
   // The book before the last change.
-  previous: Frozen<Book>? = none,
-  mode: Mode = :browsing,
+  pub previous: Frozen<Book>? = none,
+  pub mode: Mode = :browsing,
   // What came of the last key.
-  notice: Notice? = none,
+  pub notice: Notice? = none,
 }
+  // No change, undo or new day leaves a verdict out of date.
+  claim waiting.are_verdicts(@verdicts, @book, @today)
 
 pub fn App.new(folder: Path, take book: Book, today: Day) -> App {
   verdicts = waiting.judge(book, today)
@@ -254,6 +256,8 @@ pub fn App.search_for_entry(edit self, entry: Size) {
 
 // Puts the inquiry that's been refused on the waiting list.
 pub fn App.add_waiting(edit self) {
+  claim @book.stays == (old @book).stays
+
   :approving(refusal, _) = copy @mode else return
   asked = refusal.inquiry() else return
   var changed = copy @book.value

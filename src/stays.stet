@@ -74,6 +74,8 @@ pub fn Inquiry.may_have(self, rooms: Rooms, room: RoomId) -> Bool {
 
 // Whether it would get a room in an empty house.
 pub fn Inquiry.is_suited(self, rooms: Rooms) -> Bool {
+  claim result == any room in 0..rooms.size { @may_have(rooms, room) }
+
   if @promised is some(room) { return rooms[room].suits(@visit.needs) }
   rooms.any(room => room.suits(@visit.needs))
 }

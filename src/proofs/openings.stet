@@ -175,3 +175,11 @@ pub proof fn chain_serves(book: Book, inquiry: Inquiry, other: Inquiry, today: D
     }
   }
 }
+
+// Whatever the planner books is a chain. That it finds the shortest is its own claim.
+pub proof fn plan_is_chain(book: Book, inquiry: Inquiry, today: Day) {
+  spec request = planner.Request.inquiry(inquiry.visit, inquiry.promised)
+  claim if planner.plan(book, request, none, today) returns plan {
+    planner.is_solution(book, request, none, today, plan.after.stays.map(stay => stay.room))
+  }
+}
