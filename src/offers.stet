@@ -145,17 +145,6 @@ fn nearest(open: Openings, asked: Inquiry, today: Day, direction: Int) -> Inquir
   claim is_nearest(result, open.book, asked, today, direction)
 
   for distance in 1..max_days_away + 1 {
-    invariant every days in 1..distance {
-      not fits_on(
-        open.book,
-        asked,
-        today,
-        asked.visit.arrival + direction * days,
-        asked.visit.departure + direction * days,
-        max_moves,
-      )
-    }
-
     arrival = Day.of(asked.visit.arrival + direction * distance) else continue
     departure = Day.of(arrival + asked.visit.nights()) else continue
     shifted = asked.on_dates(arrival, departure)
@@ -179,14 +168,12 @@ fn longest_run(book: Book, open: Openings, asked: Inquiry, today: Day) -> Inquir
 
   var best: Inquiry? = none, best_nights = 0, best_moves = 0, start = first
   for end in first + 1..last + 1 {
+    // A run that's better than `best` has to reach `end`, and can't begin before `start`.
     invariant first <= start < end and none_start_before(book, asked, today, start, end)
     invariant are_beaten(best, book, asked, today, end)
-    invariant is_inside(best, book, asked, today)
-      and is_scored(best, book, today, start, best_nights, best_moves)
 
     if not ends.has(end) {
       proof quiet_end_is_passed(best, book, asked, today, end)
-      proof later_end_is_no_help(book, asked, today, start, end)
       continue
     }
 
@@ -210,7 +197,6 @@ fn longest_run(book: Book, open: Openings, asked: Inquiry, today: Day) -> Inquir
     }
 
     proof tried_end_is_passed(was, best, book, asked, today, start, end)
-    proof later_end_is_no_help(book, asked, today, start, end)
   }
 
   best

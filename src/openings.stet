@@ -125,7 +125,6 @@ pub fn promises_in_the_way(book: Book, inquiry: Inquiry, today: Day) -> List<Siz
     }
   } by {
     spec changed = slots[..book.stays.size].with_item_at(index, loosened[index])
-    prove changed + [wanted] == slots.with_item_at(index, loosened[index])
     chains_are_placements(changed, wanted, released, inquiry, today, max_moves)
   }
 

@@ -109,7 +109,6 @@ fn Layer.forward(self, before: [Trials], prices: TrialPrices) -> List<Trials> {
 fn Layer.forward_once(self, before: [Cost], prices: Prices) -> List<Cost> {
   claim is_forward(@links, prices, before, result)
 
-  prove in_trial(before.map(in_every_trial), 0) == before
   @forward(before.map(in_every_trial), for_every_trial(prices)).map(costs => costs[0])
 }
 
@@ -187,13 +186,6 @@ fn joined(so_far: [Trials], to_go: [Cost]) -> Trials {
   }
 
   var least = in_every_trial(impossible)
-  for node, costs in so_far {
-    invariant every trial in 0..trial_count {
-      is_joined(least[trial], in_trial(so_far, trial), to_go, node)
-    }
-
-    least = cheaper(least, costs, in_every_trial(to_go[node]))
-  }
-
+  for node, costs in so_far { least = cheaper(least, costs, in_every_trial(to_go[node])) }
   least
 }

@@ -92,7 +92,6 @@ pub fn Survey.costs_of_freeing(self, arrival: Day, departure: Day) -> List<Size?
     spec tried = slots.map(prices_of)
     prove is_narrowing(slots, @slots) and are_all_prices_of(tried, slots)
     prove @routes.is_trial(tried, first, changed, room)
-    prove routes.can_finish(@routes.layers, tried, 0, 0, budget) == (costs[room] <= budget)
   }
 
   costs[..room_count].map(cost => if cost < impossible { Size(cost) } else { none })
@@ -153,7 +152,6 @@ pub fn enough_to_loosen(slots: [Slot], loosened: [Slot]) -> List<Size> {
       )
       prove is_narrowing(sorted, wide) and are_all_prices_of(tried, sorted)
       prove graph.is_trial(tried, at, changed, 0)
-      prove routes.can_finish(graph.layers, tried, 0, 0, impossible - 1) == is_enough
     }
 
     if is_enough { found.push(index) }
@@ -203,7 +201,6 @@ fn layer_for(states: [FreeFrom], slot: Slot, next_arrival: Day) -> (Layer, List<
     for room in 0..room_count {
       invariant every link in links { is_link(link, states, nodes.keys(), slot, next_arrival) }
       invariant every done in 0..from { has_links(links, done, states[done], slot, room_count) }
-      invariant has_links(links, from, free_from, slot, room)
 
       if free_from[room] > slot.arrival or slot.costs[room] is none { continue }
       to = nodes.position_or_insert(state_after(free_from, slot, room, next_arrival), ())

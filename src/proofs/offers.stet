@@ -49,20 +49,6 @@ proof fn run_serves(
   )
 }
 
-proof fn later_end_is_no_help(book: Book, asked: Inquiry, today: Day, start: Int, end: Day) {
-  require none_start_before(book, asked, today, start, end), start <= end
-
-  claim none_start_before(book, asked, today, start, end + 1)
-
-  prove every from: Day {
-    if from < start and is_run(book, asked, today, from, end + 1, max_moves) {
-      is_run(book, asked, today, from, end, max_moves)
-    }
-  } by {
-    run_serves(book, asked, today, (from, end + 1), (from, end), max_moves)
-  }
-}
-
 proof fn quiet_end_is_passed(best: Inquiry?, book: Book, asked: Inquiry, today: Day, end: Day) {
   require are_beaten(best, book, asked, today, end), end < asked.visit.departure
   require every stay in book.stays { stay.visit.arrival != end }
@@ -119,14 +105,6 @@ proof fn tried_end_is_passed(
   }
 
   claim are_beaten(best, book, asked, today, end + 1)
-
-  prove every from: Day {
-    every moves in 0..=max_moves {
-      if is_run(book, asked, today, from, end, moves) { from >= start }
-    }
-  } by {
-    run_serves(book, asked, today, (from, end), (from, end), moves)
-  }
 }
 
 // The run begins by `start`, and these are its nights and its fewest moves.
