@@ -1,6 +1,6 @@
 # Guesthouse Room Shuffle
 
-Room lanes for a guesthouse with seven rooms, in a terminal. When no room is free for the whole of a new inquiry, it finds the fewest reassignments that would open one, and shows them for approval.
+Room lanes for a guesthouse with seven rooms, in a terminal. When no room is free for the whole of a new inquiry, it finds the fewest reassignments that would open one, and shows them for approval. If none would, it offers other dates and a waiting list.
 
 ```text
                     Sun Mon Tue Wed Thu Fri Sat Sun Mon Tue Wed Thu Fri Sat Sun
@@ -35,6 +35,8 @@ To see a chain in the sample, press → three times, then `n`. Type a name, Tab 
 | `m` | Move the stay under the cursor to another lane, with a chain if that's taken |
 | `e` | Edit the stay's name, dates or needs, with a chain if it no longer fits |
 | `y`, ↑ ↓, Esc | While a chain is shown: approve it, try another room, or go back |
+| `1` `2` `3`, `w` | When an inquiry is refused: see the chain for the earlier, later or shorter offer, or put the inquiry on the waiting list |
+| `w` | Show the waiting list, and who fits now. There, Enter searches for an entry, and `x` removes it |
 | `p` | Promise the stay its room, or take the promise back |
 | `i`, `o` | Check in the stay under the cursor, or check out whoever is in that room |
 | `x`, `u` | Cancel the stay unless its guest is checked in, or undo the last change |
@@ -55,21 +57,29 @@ The proofs cover calls that return. That nothing panics or hangs is only tested.
 - A check-in is refused just when the guest isn't due yet, has already checked in or out, or somebody else is checked in to the room.
 - Canceling is refused just when the guest is checked in.
 - A checked-in guest's check-out is recorded with its room and day, and no later change loses that, not even canceling the stay. What undo and a restart do to it is only tested.
+- Adding or removing a waiting inquiry changes no stay, and nothing that's done to a stay or a room changes the waiting list. Adding is refused just when the arrival is before today, or the same inquiry is waiting.
 
 **The chain that's offered** (src/planner.stet and src/search.stet). These begin from a request. Making one from the keys and the form is only tested.
 - Guests who have checked in or out, or were promised a room, keep their rooms. So does an overdue guest, unless theirs is the stay that the host is moving or editing.
 - If the request can be met without moving those guests, a chain is found, and the book accepts it. No other way has fewer moves, in a book of up to 100 million stays. Nor does one with as few moves give out fewer late guests' rooms for tonight.
-- No stay is lost, and nobody's dates or needs change, apart from the one stay that the host is editing. The rooms, promises and statuses are as they were.
+- No stay is lost, and nobody's dates or needs change, apart from the one stay that the host is editing. The rooms, promises, statuses and waiting list are as they were.
 - An inquiry is booked for the dates that were asked for, and in its promised room if it has one.
 - Each listed move happens, and nobody else is moved but the guest that the chain is for. Putting that list into words is only tested.
 
+**Offers and the waiting list** (src/offers.stet, src/openings.stet and src/waiting.stet). A chain here is one that the planner would accept, of up to 500 million moves.
+- Offers are worked out just when an inquiry has no chain, and a room that it may have suits it. Each has a chain, keeps the guest's name, needs and promised room, and doesn't begin before today.
+- No nearer arrival within 14 days has a chain than the earlier and the later offer. No run of the nights asked for is longer than the shorter offer, or as long with fewer moves, or with as few and earlier. If an offer says "none", there's none.
+- A promise is named just when taking it back alone would give the dates asked for a chain.
+- An entry is "lapsed" just when its arrival is before today. Otherwise it "fits" just when it has a chain, and its number of moves is the fewest. That holds for the book and the date on the screen, after every change, undo, start and new day.
+- The room and the number of moves on an offer's line, the order of the promises, working offers out again at midnight and putting all this into words are only tested.
+
 **Saving** (src/app.stet, src/main.stet and src/storage.stet). These say what's never saved. That a good change does get saved, and that the offer is the planner's chain, are only tested.
-- Looking for a chain changes neither the book nor any file. Approving saves nothing but the book that was on offer.
+- Looking for a chain changes neither the book nor any file. Approving saves nothing but the book that was on offer, and takes any entry that the search began from off the list in that same save. That it's the entry of the guest who's booked is only tested.
 - Every approval checks again that the chain moves no overdue guest, in case the date has changed. The host can still move one with `m`, or by putting off their arrival.
 - One function saves every change. It takes the change up just when the save succeeds, or the file is read back and has it.
 - The file is checked before every change, and isn't saved over if it's unreadable or something else has changed the book. An edit in the instant between that check and the save can still be lost.
 - A new book is started only if the file is missing, so a damaged one isn't replaced.
-- A stay, or a canceled stay's check-out, is the same after being turned into the file's record and back. Writing and reading the JSON is only tested.
+- A stay, a waiting inquiry or a canceled stay's check-out is the same after being turned into the file's record and back. Writing and reading the JSON is only tested.
 
 **Housekeeping** (src/housekeeping.stet)
 - Every room gets the job that its stays call for on that day, in the order changeover, arrival, departure, stayover, empty. A guest leaves on the day of their recorded check-out, today if they're late, and otherwise on their departure date.
@@ -82,11 +92,13 @@ The proofs cover calls that return. That nothing panics or hangs is only tested.
 
 ## What's only tested
 - Among chains that tie on moves and late guests' rooms, the one that wastes least is offered, and each move comes after the one that it makes way for. Plans are compared with brute force on random books of up to 18 stays and some late guests, with random rooms and every kind of stay and request.
+- Offers are compared with planning every pair of dates, and named promises with taking each one back, on random books. A refusal and the waiting list keep their dates whole, with random names.
 - The reason that's given when there's no chain, on fixed examples.
-- What each key does, and that a chain waits for `y`. After each key of a random run, the whole book is compared with a model, through undo, cancellations, new days and a full disk.
-- After a crash, a power cut or a full disk, the file has all of a chain or none of it. A second copy of the program can't open the same book.
+- What each key does, and that a chain waits for `y`. After each key of a random run, the whole book, with its waiting list, is compared with a model, through undo, cancellations, new days and a full disk.
+- After a crash, a power cut or a full disk, the file has all of a chain or none of it, and an entry's guest is either booked or waiting, even during an undo. A second copy of the program can't open the same book.
 - The housekeeping page's words, including the warning about a guest who hasn't checked out. They're compared with a model on random books.
 - Each guest's cleaning is compared with a diary through random check-outs, cancellations, undo, new days and restarts. A book from before check-outs were recorded still opens.
 - The screen's warning about a guest who hasn't checked out, and where Esc leaves the cursor, on random books. The approval's title keeps its dates, with random names.
 - The forms, the rest of the screen and the page's layout, on fixed examples.
-- test/large.py books a stay among 8,372 others, which include three years of bookings that can all be moved. The search took half a second and 100 MB there.
+- test/large.py books a stay among 8,372 others, which include three years of bookings that can all be moved. The search took half a second and 100 MB there, and a refusal with its offers a little over a second and 200 MB.
+- test/busy_year.py checks that the slowest keys take under a second, on three hard years with 30 waiting. A refused inquiry of 60 nights took up to half a second, and a change a tenth. It needs an optimized build, as from `stet test --thorough --scripts`.

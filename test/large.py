@@ -58,6 +58,17 @@ print(f"{len(others)} stays, {len(moved)} moved")
 listed = subprocess.check_output([PROGRAM, "--housekeeping", "--day", day(1000)], text=True)
 assert "Visser arrives for 3 nights." in listed
 
+# Visser filled the house, so the next guest is refused, waits and is booked on the later offer.
+child, terminal = open_screen()
+press(terminal, f"nBo\t\x15{day(1000)}\t3\r", "Shorter:")
+press(terminal, "w", "list.")
+press(terminal, "w\r2y", "Done:")
+quit_screen(child, terminal)
+
+with open(BOOK) as file:
+    saved = json.load(file)
+assert saved["waiting"] == [] and saved["stays"][-1]["arrival"] == day(1003)
+
 # Room6's guest came yesterday. They leave early, and then their stay is canceled.
 child, terminal = open_screen()
 press(terminal, DOWN * 6 + "oy", "checked out.")
