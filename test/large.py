@@ -62,7 +62,8 @@ assert "Visser arrives for 3 nights." in listed
 child, terminal = open_screen()
 press(terminal, f"nBo\t\x15{day(1000)}\t3\r", "Shorter:")
 press(terminal, "w", "list.")
-press(terminal, "w\r2y", "Done:")
+press(terminal, "w\r2", "for Bo, with")
+press(terminal, "y", "Done:")
 quit_screen(child, terminal)
 
 with open(BOOK) as file:
