@@ -101,4 +101,4 @@ The proofs cover calls that return. That nothing panics or hangs is only tested.
 - The screen's warning about a guest who hasn't checked out, and where Esc leaves the cursor, on random books. The approval's title keeps its dates, with random names.
 - The forms, the rest of the screen and the page's layout, on fixed examples.
 - test/large.py books a stay among 8,372 others, which include three years of bookings that can all be moved. The search took half a second and 100 MB there, and a refusal with its offers a little over a second and 200 MB.
-- test/busy_year.py checks that the slowest keys take under a second, on three hard years with 30 waiting. A refused inquiry of 60 nights took up to half a second, and a change a tenth. It needs an optimized build, as from `stet test --thorough --scripts`.
+- test/busy_year.py checks that the slowest keys take under a second, on three hard years with 30 waiting. A refused inquiry of 60 nights took up to half a second, and a change a tenth. Much longer refusals are slower: 320 nights took about a second. The script needs an optimized build, as from `stet test --thorough --scripts`.
