@@ -171,6 +171,8 @@ fn longest_run(book: Book, open: Openings, asked: Inquiry, today: Day) -> Inquir
     // A run that's better than `best` has to reach `end`, and can't begin before `start`.
     invariant first <= start < end and none_start_before(book, asked, today, start, end)
     invariant are_beaten(best, book, asked, today, end)
+    invariant is_inside(best, book, asked, today)
+    invariant is_scored(best, book, today, start, best_nights, best_moves)
 
     if not ends.has(end) {
       proof quiet_end_is_passed(best, book, asked, today, end)
@@ -192,6 +194,12 @@ fn longest_run(book: Book, open: Openings, asked: Inquiry, today: Day) -> Inquir
     }
 
     spec was = best
+
+    // Saying that `found` has the fewest moves keeps the next proof quick.
+    prove every moves in 0..=max_moves {
+      if found is some(fewest) and is_run(book, asked, today, start, end, moves) { fewest <= moves }
+    }
+
     if found is some(moves) and (end - start > best_nights or moves < best_moves) {
       (best, best_nights, best_moves) = (asked.on_dates(start, end), end - start, moves)
     }
