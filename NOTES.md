@@ -1,7 +1,7 @@
 # Notes
 
 ## Open questions about the spec
-- Should booking an inquiry that's typed with `n` take an identical entry off the waiting list? For now it doesn't, since it may be for a second room. Only booking from the list does.
+- Should `i` offer a chain when another stay holds an early guest's room on one of the extra nights? The ticket doesn't say, and rule 1 forbids checking them in. For now `i` names that stay, moves nobody and points to `e`, which finds any chain that would make room.
 
 ## Rules that must always hold
 1. Two stays never share a room on the same night. One may arrive on the day another leaves.
@@ -18,6 +18,8 @@
 12. Every offer, and every waiting entry that "fits", can be booked as shown. No nearer date, longer run or fitting entry is missed.
 13. A waiting inquiry holds no night, moves nobody and is never booked without my approval.
 14. Booking an entry leaves that guest either booked or still waiting, never both or neither, even after an undo, a failed save or a power cut.
+15. An early check-in changes the arrival and checks the guest in together, or does neither.
+16. An early check-in never changes the guest's departure, needs or promise.
 
 ## Other rules
 - A new book starts with seven made-up rooms, and the host can change each one's name, floor and beds.
@@ -35,13 +37,16 @@
 - `w` saves a refused inquiry as it was asked, unless its arrival is before today or an identical one is waiting. Identical means the same dates, needs and promised room, and the name spelled the same.
 - The waiting list is in the order added. Each entry is judged alone against the current book: "lapsed" if its arrival is before today, and otherwise "fits", with its moves, or "no room". A lapsed entry can only be removed.
 - Approving an entry, on its own dates or an offer's, books it and takes it off the list in one change, and returns to the lanes. Removing one returns to the list.
+- Booking an inquiry that's typed with `n` leaves an identical entry on the waiting list.
 - While any entries fit, the lanes' screen says how many, and names the first.
 - At midnight the waiting list is judged again, and offers on the screen are worked out again. An offer's chain gives way to the new offers if its dates have begun or no longer fit, and an entry's search gives way to the list if the entry has lapsed.
 - With the starting rooms, a year of bookings and 30 waiting, no key takes over a second, even for a refused inquiry of 60 nights.
 - The host can take back a promise, as a step of its own. Until then nothing moves that guest.
 - A guest who was due before today and hasn't checked in is overdue. The search leaves them where they are, since they may be in the room already, but the host can move them with `m`. An edit that has a stay begin before today keeps its room too. If a guest becomes overdue while a chain that moves them is on the screen, `y` searches again and saves nothing.
 - An inquiry may begin before today, with a warning, so that guests who are already here can be entered.
-- A guest can check in from their arrival day on, once the room's last guest has checked out. After that their arrival can't be edited, and after checking out nothing can.
+- A guest can check in from seven days before their arrival on, once the room's last guest has checked out. After that their arrival can't be edited, and after checking out nothing can.
+- Before the arrival day, `i` asks first. `y` makes today the arrival, checks the guest in to their own room and puts the cursor on tonight, as one change. If the date changes, the question goes away and nothing is saved.
+- An early check-in is refused, with no question, if another stay has the room on any of the extra nights, or somebody is still checked in to it. The host is told who.
 - Checking out early frees the remaining nights, but never the first.
 - A guest who is still checked in, and was due out before today, is late. They hold no extra nights. They're named when the cursor is in their lane, when a chain gives out their room, and on today's housekeeping list.
 - A past stay that was never checked in can be checked out, to close it.
