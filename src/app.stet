@@ -1,5 +1,5 @@
 // The state of the interface, and what the host can do to it.
-import ./book { Book }
+import ./book { Book, CheckInRefusal }
 import ./days { Day }
 import ./forms { RoomForm, StayForm }
 import ./housekeeping
@@ -43,8 +43,8 @@ spec fn is_on_offer(mode: Mode, book: Book) -> Bool {
     }
 }
 
-// A step that gives up a stay's nights or a waiting entry, with that one's position.
-pub type Question = cancel(Size) | check_out(Size) | remove_entry(Size)
+// A step that changes a stay's nights or gives up a waiting entry, with that one's position.
+pub type Question = cancel(Size) | check_in_early(Size) | check_out(Size) | remove_entry(Size)
 
 pub data Notice { text: Text, is_problem: Bool = false }
 
@@ -359,19 +359,32 @@ pub fn App.toggle_promise(edit self) {
   @commit(changed, "{stay.visit.guest} {verb} {changed.rooms[stay.room].name}.")
 }
 
-pub fn App.check_in(edit self) {
+// An early check-in is tried on a copy first, so the host isn't asked about one that can't be done.
+pub fn App.start_check_in(edit self) {
   (index, stay) = @target() else return
-  guest = stay.visit.guest
-  var changed = copy @book.value
-  changed.check_in(index, @today) catch refusal {
-    return @complain(match refusal {
-      :not_booked => "{guest} has already checked in."
-      :too_early => "{guest} isn't due until {days.long(stay.visit.arrival)}."
-      :occupied(other) => "{other.visit.title()} has to check out first."
-    })
-  }
+  if stay.visit.arrival <= @today { return @check_in(index) }
+  var trial = copy @book.value
+  trial.check_in(index, @today) catch refusal { return @refuse_check_in(stay, refusal) }
+  @mode = :confirming(:check_in_early(index))
+}
 
-  @commit(changed, "{guest} has checked in.")
+fn App.check_in(edit self, index: Size) {
+  stay = @book.stays[index]
+  var changed = copy @book.value
+  changed.check_in(index, @today) catch refusal { return @refuse_check_in(stay, refusal) }
+  @commit(changed, "{stay.visit.guest} has checked in.")
+}
+
+fn App.refuse_check_in(edit self, stay: Stay, refusal: CheckInRefusal) {
+  guest = stay.visit.guest
+  room = @book.rooms[stay.room].name
+  way_out = "To look for a chain, press e, and change the arrival and the nights."
+  @complain(match refusal {
+    :not_booked => "{guest} has already checked in."
+    :too_early => "{guest} isn't due until {days.long(stay.visit.arrival)}."
+    :held(other) => "{room} is held by {other.visit.title()}. {way_out}"
+    :occupied(other) => "{other.visit.title()} has to check out first."
+  })
 }
 
 // A guest has no bar on the day that they leave, so this goes by the lane. A past stay that was
@@ -401,6 +414,10 @@ pub fn App.confirm(edit self, question: Question) {
     :cancel(index) => {
       changed.cancel(index) catch refusal { return @complain(refusal.explain()) }
       @commit(changed, "{@book.stays[index].visit.title()} is canceled.")
+    }
+    :check_in_early(index) => {
+      @check_in(index)
+      if @mode is :browsing { @go_to(@today) }
     }
     :check_out(index) => {
       changed.check_out(index, @today)

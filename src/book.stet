@@ -290,8 +290,23 @@ pub fn Book.late_guest(self, room: RoomId, today: Day) -> Visit? {
   if visit.departure < today { visit } else { none }
 }
 
-pub type CheckInRefusal = not_booked | too_early | occupied(Stay)
+const max_nights_early = 7
 
+pub type CheckInRefusal = not_booked | too_early | held(Stay) | occupied(Stay)
+
+// Whether `other` has this stay's room on a night from tonight until its guest is due.
+spec fn holds_extra_night(other: Stay, stay: Stay, today: Day) -> Bool {
+  other.room == stay.room
+    and max(today, other.visit.arrival) < min(stay.visit.arrival, other.visit.departure)
+}
+
+pub spec fn with_check_in(stays: [Stay], index: Int, today: Day) -> [Stay] {
+  was = stays.get(index) else return stays
+  visit = if today < was.visit.arrival { Visit { ..was.visit, arrival: today } } else { was.visit }
+  stays.with_item_at(index, Stay { ..was, visit, status: :checked_in })
+}
+
+// For a guest who is early, today becomes the arrival.
 pub fn Book.check_in(edit self, index: Size, today: Day) {
   require index < @stays.size
 
@@ -302,23 +317,28 @@ pub fn Book.check_in(edit self, index: Size, today: Day) {
     }
   }
 
-  // A guest who is due is always let into a room that nobody has, and only their status changes.
+  // A guest who is due within a week is always let into a room that nobody has.
   spec was = old @stays[index]
   claim succeeds
     == (was.status is :booked
-      and was.visit.arrival <= today
+      and was.visit.arrival <= today + 7
+      and not (old @stays).any(other => holds_extra_night(other, was, today))
       and not (old @stays).any(other => other.room == was.room and other.status is :checked_in))
-  claim if succeeds {
-    @stays == (old @stays).with_item_at(index, Stay { ..was, status: :checked_in })
-  }
 
-  claim if fails { @stays == old @stays }
+  // Their status and an early arrival change together or not at all, and nothing else changes.
+  claim @stays == if succeeds { with_check_in(old @stays, index, today) } else { old @stays }
 
   stay = @stays[index]
   if stay.status is not :booked { fail CheckInRefusal.not_booked }
-  if today < stay.visit.arrival { fail CheckInRefusal.too_early }
+  if stay.visit.arrival - today > max_nights_early { fail CheckInRefusal.too_early }
+  visit = Visit { ..stay.visit, arrival: min(stay.visit.arrival, today) }
+  arrived = Stay { ..stay, visit, status: :checked_in }
+  for at, other in @stays {
+    if at != index and other.clashes_with(arrived) { fail CheckInRefusal.held(other) }
+  }
+
   if @occupant(stay.room) is some(other) { fail CheckInRefusal.occupied(@stays[other]) }
-  @stays[index].status = :checked_in
+  @stays[index] = arrived
 }
 
 pub fn Book.check_out(edit self, index: Size, today: Day) {

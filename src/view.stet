@@ -107,7 +107,7 @@ fn browse(edit app: App, columns: Size) {
   if ui.is_pressed(:char('m'), help: "move") { app.start_move() }
   if ui.is_pressed(:char('e'), help: "edit") { app.start_edit() }
   if ui.is_pressed(:char('p'), help: "promise") { app.toggle_promise() }
-  if ui.is_pressed(:char('i'), help: "in") { app.check_in() }
+  if ui.is_pressed(:char('i'), help: "in") { app.start_check_in() }
   if ui.is_pressed(:char('o'), help: "out") { app.start_check_out() }
   if ui.is_pressed(:char('x'), help: "cancel") { app.start_cancel() }
   if ui.is_pressed(:char('u'), help: "undo") { app.undo() }
@@ -166,6 +166,11 @@ fn refusal_keys(edit app: App) {
 fn confirmation(edit app: App, question: Question, columns: Size) {
   wording = match question {
     :cancel(index) => "Cancel {app.book.stays[index].visit.title()}, and remove the stay?"
+    :check_in_early(index) => {
+      visit = app.book.stays[index].visit
+      nights = (visit.arrival - app.today).with_noun("night", "nights")
+      "Check in {visit.title()} today, {nights} early?"
+    }
     :check_out(index) => {
       visit = app.book.stays[index].visit
       freed = visit.departure - visit.departure_if_leaving(app.today)

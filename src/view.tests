@@ -5,8 +5,9 @@ import system { FakeDisk }
 import extra/tui
 import ./book { Book }
 import ./fixtures {
-  amal_and_cy, atlas, book_of, checked_in, checked_out, frail, january, january_inquiry,
-  january_stay, jasmine, march, moves_by_planner, olive, promised, random_book, stay,
+  amal_and_cy, atlas, book_of, cedar, checked_in, checked_out, frail, indigo, january,
+  january_inquiry, january_stay, jasmine, march, moves_by_planner, olive, promised, random_book,
+  saffron, stay,
 }
 import ./planner { Request, Step }
 import ./rooms { RoomId, Rooms, room_count }
@@ -338,8 +339,9 @@ test "on a changeover day, one guest checks out before the next checks in" {
   expect desk.press("o").contains("Check out Novak (26 Feb – 1 Mar)?  ")
   expect desk.press("yi").contains("Dubois has checked in.")
   expect desk.press("i").contains("Dubois has already checked in.")
-  expect desk.press(right.repeat(5) + "i").contains("Silva isn't due until Sat 6 Mar 2027.")
+  expect desk.press(right.repeat(5) + "i").contains("Mint is held by Dubois (1 Mar – 5 Mar).")
   expect desk.press(down + "o").contains("Nobody is checked in to this room.")
+  expect desk.press(right.repeat(3) + "i").contains("Alaoui isn't due until Tue 9 Mar 2027.")
 }
 
 test "leaving early frees the remaining nights, but never the first" {
@@ -378,13 +380,12 @@ test "a late guest's room isn't offered first for tonight, but can be chosen, or
 }
 
 test "a late guest's room is offered if any other would take a move" {
-  others = [jasmine, olive, fixtures.cedar, fixtures.indigo].map(
-    room => checked_in(january_stay("Guest", room, 7, 12))
-  )
+  others =
+    [jasmine, olive, cedar, indigo].map(room => checked_in(january_stay("Guest", room, 7, 12)))
   var desk = january_desk(
     others + [
       checked_in(january_stay("Amal", atlas, 5, 7)),
-      january_stay("Cy", fixtures.saffron, 9, 11, fixtures.solo),
+      january_stay("Cy", saffron, 9, 11, fixtures.solo),
     ]
   )
 
@@ -410,7 +411,7 @@ test "a late guest is named when their room is under the cursor, or given out by
   var book = random_book(edit rng, 24)
   today = march(3 + rng.below(3))
   for index in 0..book.stays.size {
-    if rng.below(2) == 0 {
+    if rng.below(2) == 0 and book.stays[index].visit.arrival <= today {
       book.check_in(index, today) catch _ { continue }
     }
   }
@@ -560,6 +561,133 @@ test "canceling a checked-out stay frees its night, and keeps its cleaning" {
   _ = desk.press(down.repeat(atlas) + "ioy")
   expect desk.task("Atlas", january(8))
     == "Departure {amal_leaves} Bo leaves. Strip the beds and clean."
+}
+
+fn amal() -> Stay { january_stay("Amal", jasmine, 10, 14) }
+fn early_amal() -> Stay { checked_in(january_stay("Amal", jasmine, 8, 14)) }
+
+const about_amal = "Check in Amal (10 Jan – 14 Jan) today, 2 nights early?"
+
+// The keys that put the cursor on a room and a night, when it's 8 January.
+fn cursor_to(room: RoomId, night: Int) -> Text {
+  "t{up.repeat(atlas)}{down.repeat(room)}{right.repeat(night - 8)}"
+}
+
+// Amal is the first stay, and the cursor is on their night of 12 January.
+fn early_desk(others: [Stay] = []) -> Desk {
+  var desk = january_desk([amal()] + others)
+  _ = desk.press(cursor_to(jasmine, 12))
+  desk
+}
+
+test "a guest who is early is checked in from today, once that's confirmed" {
+  var desk = early_desk()
+  expect desk.press("i").contains(about_amal)
+  expect desk.press(each("n", escape)).contains("Jasmine, night of Tue 12 Jan 2027")
+  expect desk.app.book.stays == [amal()] and storage.load(folder) is none
+
+  expect has_all(desk.press("iy"), [
+    "Amal has checked in.",
+    "Jasmine, night of Fri 8 Jan 2027",
+    "Amal (8 Jan – 14 Jan), 6 nights",
+    "  7   8   9  10  11  12  13  14  15 ",
+    "  7   6   6   6   6   6   6   7   7 ",
+  ])
+
+  desk.restart()
+  expect desk.app.book.stays == [early_amal()]
+}
+
+test "housekeeping goes by an early guest's new arrival" {
+  var desk = early_desk()
+  expect desk.press("iyh").contains("Jasmine  Arrival     Amal arrives for 6 nights.")
+  expect desk.task("Jasmine", january(10)).starts_with("Stayover")
+  expect desk.task("Jasmine", january(14)) == "Departure {amal_leaves}"
+}
+
+test "one undo takes back all of an early check-in" {
+  var desk = early_desk()
+  _ = desk.press("iyu")
+  expect storage.load(folder) == book_of([amal()]) and desk.task("Jasmine", january(8)) == "Empty"
+  _ = desk.press("u")
+  expect storage.load(folder) == book_of([early_amal()])
+}
+
+test "an early guest keeps their promise" {
+  var desk = early_desk([promised(january_stay("Bo", saffron, 9, 11))])
+  expect desk.press(cursor_to(saffron, 9) + "i")
+    .contains("Check in Bo (9 Jan – 11 Jan) today, 1 night early?")
+  _ = desk.press("y")
+  expect desk.app.book.stays == [amal(), checked_in(promised(january_stay("Bo", saffron, 8, 11)))]
+}
+
+test "i asks about a guest who is one to seven days early, and about no other" {
+  (cy, di) = (january_stay("Cy", atlas, 15, 17), january_stay("Di", indigo, 16, 18))
+  ed = january_stay("Ed", cedar, 8, 9)
+  var desk = early_desk([cy, di, ed])
+  expect desk.press(cursor_to(atlas, 15) + "i")
+    .contains("Check in Cy (15 Jan – 17 Jan) today, 7 nights early?")
+  expect desk.press("n{cursor_to(indigo, 16)}i").contains("Di isn't due until Sat 16 Jan 2027.")
+  expect desk.press(cursor_to(cedar, 8) + "i").contains("Ed has checked in.")
+  expect desk.app.book.stays == [amal(), cy, di, checked_in(ed)]
+}
+
+test "an overdue guest is checked in at once, and keeps their arrival" {
+  bo = january_stay("Bo", atlas, 6, 11)
+  var desk = january_desk([bo])
+  expect has_all(desk.press(right + "i"), ["Bo has checked in.", "night of Sat 9 Jan 2027"])
+  expect desk.app.book.stays == [checked_in(bo)]
+}
+
+test "an early guest follows one who checked out this morning" {
+  var desk = early_desk([checked_in(january_stay("Fay", jasmine, 5, each(8, 10)))])
+  _ = desk.press("oyiy")
+  expect desk.task("Jasmine", january(8))
+    == "Changeover Fay leaves. Strip the beds and clean. Amal arrives for 6 nights. Make up 1 double."
+}
+
+test "an early check-in takes the room that a waiting entry would have had, until it's undone" {
+  gil = Inquiry { visit: january_stay("Gil", jasmine, 8, 10).visit, promised: jasmine }
+  var desk = Desk(book_of([amal()], [gil]))
+  desk.today = january(8)
+  (reminder, entry) = ("1 waiting inquiry fits: Gil.", "Gil, Fri 8 Jan 2027 – Sun 10 Jan 2027")
+  expect desk.press(cursor_to(jasmine, 12)).contains(reminder)
+  expect not desk.press("iy").contains("waiting inquir")
+  expect desk.press("w").contains("{entry}: no room")
+  expect desk.press("{escape}u").contains(reminder)
+  expect desk.press("w").contains("{entry}: fits, no moves")
+}
+
+test "an early guest isn't given a room that somebody else has, and the host is told who" {
+  (fay, reason) = each(
+    (january_stay("Fay", jasmine, 8, 9), "Jasmine is held by Fay (8 Jan – 9 Jan)."),
+    (january_stay("Fay", jasmine, 9, 10), "Jasmine is held by Fay (9 Jan – 10 Jan)."),
+    (checked_in(january_stay("Fay", jasmine, 5, 9)), "Jasmine is held by Fay (5 Jan – 9 Jan)."),
+    (checked_out(january_stay("Fay", jasmine, 8, 9)), "Jasmine is held by Fay (8 Jan – 9 Jan)."),
+    (checked_in(january_stay("Fay", jasmine, 5, 8)), "Fay (5 Jan – 8 Jan) has to check out first."),
+    (checked_in(january_stay("Fay", jasmine, 5, 7)), "Fay (5 Jan – 7 Jan) has to check out first."),
+  )
+
+  var desk = early_desk([fay])
+  expect desk.press("i").contains(reason) and desk.app.mode is :browsing
+  _ = desk.press("y")
+  expect desk.app.book.stays == [amal(), fay] and storage.load(folder) is none
+}
+
+test "an early guest whose room is held gets a chain from e, as the refusal says" {
+  var desk = early_desk([january_stay("Fay", jasmine, 9, 10)])
+  expect has_all(desk.press("i"), ["press e", "Amal (10 Jan – 14 Jan), 4 nights"])
+  expect desk.press("e\t\x152027-01-08\t\x156\ryi").contains("Amal has checked in.")
+  expect desk.app.book.stays[0].visit == early_amal().visit
+}
+
+test "an early check-in that can't be saved changes nothing, and can be confirmed again" {
+  var desk = early_desk()
+  Fs.free_bytes = 0
+  expect has_all(desk.press("iy"), ["Not saved, so nothing has changed", about_amal])
+  expect desk.app.book.stays == [amal()] and desk.app.night == january(12)
+  Fs.free_bytes = 1 << 20
+  expect desk.press("y").contains("Amal has checked in.") and desk.app.book.stays == [early_amal()]
 }
 
 // Submits an inquiry for a couple who can't manage stairs, on days of January.
@@ -1007,6 +1135,20 @@ fn Contents.check_in(edit self, index: Size, today: Day) {
   if guest.status is :booked and guest.visit.arrival <= today { guest.status = :checked_in }
 }
 
+fn Contents.check_in_early(edit self, index: Size, today: Day) {
+  was = @stays[index]
+  if was.status is not :booked or not (1 <= was.visit.arrival - today <= 7) { return }
+  for other in @stays.filter(candidate => candidate.room == was.room) {
+    if other.status is :checked_in { return }
+    for night in today..was.visit.arrival {
+      if other.visit.arrival <= night < other.visit.departure { return }
+    }
+  }
+
+  @stays[index].visit.arrival = today
+  @stays[index].status = :checked_in
+}
+
 fn Contents.check_out(edit self, index: Size, today: Day) {
   edit guest = @stays[index]
   guest.status = if guest.status is :checked_in { :checked_out(today) } else { :checked_out(none) }
@@ -1060,6 +1202,7 @@ fn expected_after(key: Str, app: App, today: Day, earlier: Contents) -> Contents
     (:browsing, "p", some(index)) if next.stays[index].status is not :checked_out(_) =>
       next.stays[index].is_promised = not next.stays[index].is_promised
     (:browsing, "i", some(index)) => next.check_in(index, today)
+    (:confirming(:check_in_early(_)), "y", some(index)) => next.check_in_early(index, today)
     (:confirming(:check_out(index)), "y", _) if next.stays[index].room == app.room =>
       next.check_out(index, today)
     (:confirming(:cancel(_)), "y", some(index)) if next.stays[index].status is not :checked_in =>
