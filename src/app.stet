@@ -82,6 +82,11 @@ pub fn App.set_today(edit self, today: Day) {
   if today == @today { return }
   @today = today
   @verdicts = waiting.judge(@book, today)
+  if @mode is :confirming(:check_in_early(_)) {
+    @go_back()
+    return @complain("The date has changed, so that check-in wasn't done.")
+  }
+
   :approving(shown, origin) = copy @mode else return
   if origin.entry is some(entry) and @book.waiting[entry].has_lapsed(today) {
     @mode = :waiting_list(entry)

@@ -658,6 +658,23 @@ test "an early check-in takes the room that a waiting entry would have had, unti
   expect desk.press("w").contains("{entry}: fits, no moves")
 }
 
+test "the question about an early guest goes away when the date changes" {
+  var desk = early_desk()
+  expect desk.press("i").contains(about_amal)
+  desk.today += 1
+  key = each("", "y")
+  screen = desk.press(key)
+  expect not screen.contains("early?")
+
+  // A notice lasts only until the next key, even one that arrives with the new day.
+  expect screen.contains("The date has changed") == key.is_empty()
+  expect desk.app.book.stays == [amal()] and storage.load(folder) is none
+
+  expect desk.press("i").contains("Check in Amal (10 Jan – 14 Jan) today, 1 night early?")
+  _ = desk.press("y")
+  expect desk.app.book.stays == [checked_in(january_stay("Amal", jasmine, 9, 14))]
+}
+
 test "an early guest isn't given a room that somebody else has, and the host is told who" {
   (fay, reason) = each(
     (january_stay("Fay", jasmine, 8, 9), "Jasmine is held by Fay (8 Jan – 9 Jan)."),
