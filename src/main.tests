@@ -132,6 +132,33 @@ test "whatever fails, an entry is either booked or still waiting" with scenarios
   })
 }
 
+test "whatever fails, an early guest has a new arrival and is checked in, or neither"
+    with scenarios {
+  scenarios.run(main, autostart: false, () => {
+    process = open("--sample")
+    before = saved_book()
+    process.type_text("{"\x1b[B".repeat(4)}\x1b[Ci")
+    expect shows(process, "Check in Schmidt (2 Mar – 8 Mar) today, 1 night early?")
+
+    simulate(() => {
+      process.type_text("y")
+      _ = shows(process, "Schmidt has checked in.")
+    })
+
+    var after = copy before.stays
+    edit schmidt =
+      after.first_where(stay => stay.visit.guest == "Schmidt") else panic("the sample has them")
+    schmidt.visit.arrival -= 1
+    schmidt.status = :checked_in
+    last_screen = screen(process)
+    if last_screen.contains("Not saved") { expect saved_book() == before }
+
+    power_loss()
+    expect saved_book().stays == after
+      or (saved_book() == before and not last_screen.contains("has checked in."))
+  })
+}
+
 test "of two copies that start together, only one opens the book" with scenarios {
   scenarios.run(main, autostart: false, () => {
     copies = [start_command("", has_terminal: true), start_command("", has_terminal: true)]

@@ -1074,6 +1074,7 @@ const gestures: List<Text> = [
   "my",
   "p",
   "i",
+  "iy",
   "o",
   "oy",
   "x",
@@ -1114,6 +1115,7 @@ const waiting_gestures: List<Text> = [
   "{to_lanes}wxy",
   "{to_lanes}u",
   "{to_lanes}p",
+  "{to_lanes}iy",
   "{to_lanes}xy",
   "{to_lanes}tnBo\t\t6{down.repeat(4)}{right}\r",
   "{to_lanes}t{right}{right}nCy\t\t3{down.repeat(4)}{right}\rwy",
@@ -1323,6 +1325,28 @@ test "the waiting list changes just as the model says, and its verdicts are neve
   compare_run_with_model(seed, waiting_gestures)
 }
 
+test "i asks just when the model would check the guest in early, and y does that" (seed: u64) {
+  set_time_limit(120s)
+  var rng = random.new(seed)
+  var desk = Desk(random_book(edit rng, 16))
+  desk.today = march(rng.below(10) - 4)
+  for index in 0..desk.app.book.stays.size {
+    before = contents_of(desk.app.book)
+    chosen = before.stays[index]
+    if chosen.visit.arrival <= desk.today { continue }
+    desk.app.room = chosen.room
+    desk.app.go_to(chosen.visit.arrival + rng.below(chosen.visit.nights()))
+
+    var wanted = copy before
+    wanted.check_in_early(index, desk.today)
+    expect desk.press("i").contains(" early?") == (wanted != before)
+    expect contents_of(desk.app.book) == before
+    _ = desk.press("y")
+    expect contents_of(desk.app.book) == wanted and under_cursor(desk.app) == index
+    expect (desk.app.night == desk.today) == (wanted != before)
+  }
+}
+
 // What follows keeps its own diary of check-outs, and doesn't look at how the book records them.
 // Each guest's name gives their room, and the day on which it's cleaned.
 type Diary = Map<Text, (RoomId, Day)>
@@ -1372,7 +1396,7 @@ test "whatever the host does, each guest's room is cleaned once, on the day that
     nights = 1 + rng.below(4)
     choices: List<Text> = [
       "i",
-      "i",
+      "iy",
       "oy",
       "oy",
       "u",
