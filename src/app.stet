@@ -79,6 +79,9 @@ pub fn App.set_today(edit self, today: Day) {
   claim @book == old @book
   claim never uses files
 
+  // An early check-in is never confirmed on another day than the one that it was asked about.
+  claim if today != old @today { @mode is not :confirming(:check_in_early(_)) }
+
   if today == @today { return }
   @today = today
   @verdicts = waiting.judge(@book, today)
@@ -366,6 +369,11 @@ pub fn App.toggle_promise(edit self) {
 
 // An early check-in is tried on a copy first, so the host isn't asked about one that can't be done.
 pub fn App.start_check_in(edit self) {
+  // Nobody's dates change without the question.
+  claim before storage.save(_, saved) {
+    every i, was in (old @book).stays { saved.stays.get(i)?.visit == was.visit }
+  }
+
   (index, stay) = @target() else return
   if stay.visit.arrival <= @today { return @check_in(index) }
   var trial = copy @book.value
@@ -374,6 +382,11 @@ pub fn App.start_check_in(edit self) {
 }
 
 fn App.check_in(edit self, index: Size) {
+  // Neither the file nor the screen ever gets a part of a check-in.
+  spec wanted = book.with_check_in((old @book).stays, index, old @today)
+  claim before storage.save(_, saved) { saved.stays == wanted }
+  claim @book.stays == wanted or @book == old @book
+
   stay = @book.stays[index]
   var changed = copy @book.value
   changed.check_in(index, @today) catch refusal { return @refuse_check_in(stay, refusal) }

@@ -328,6 +328,15 @@ pub fn Book.check_in(edit self, index: Size, today: Day) {
   // Their status and an early arrival change together or not at all, and nothing else changes.
   claim @stays == if succeeds { with_check_in(old @stays, index, today) } else { old @stays }
 
+  // Nobody loses a night, gains one that's past, or has their departure, needs or promise changed.
+  claim every i, before in old @stays {
+    now = @stays[i]
+    min(before.visit.arrival, today) <= now.visit.arrival <= before.visit.arrival
+      and now.visit.departure == before.visit.departure
+      and now.visit.needs == before.visit.needs
+      and now.is_promised == before.is_promised
+  }
+
   stay = @stays[index]
   if stay.status is not :booked { fail CheckInRefusal.not_booked }
   if stay.visit.arrival - today > max_nights_early { fail CheckInRefusal.too_early }
