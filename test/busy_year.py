@@ -51,6 +51,8 @@ def slowest_key(book):
     child, terminal = open_screen()
     inquiry = f"nVisser\t\x15{day(FULL_NIGHT - 50)}\t60{DOWN}{LEFT}{DOWN}{RIGHT}\r"
     steps = [
+        (RIGHT + "iy", "checked in."),  # The first room's first guest is due tomorrow.
+        ("u", "redo"),
         (inquiry, "Shorter:"),
         ("w", "list."),
         ("w", "Waiting list"),

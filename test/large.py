@@ -9,7 +9,7 @@ import json
 import os
 import subprocess
 
-from screen import BOOK, DOWN, LEFT, PROGRAM, TODAY, day, open_screen, press, quit_screen
+from screen import BOOK, DOWN, LEFT, PROGRAM, RIGHT, TODAY, day, open_screen, press, quit_screen
 
 
 def make_book():
@@ -75,6 +75,19 @@ child, terminal = open_screen()
 press(terminal, DOWN * 6 + "oy", "checked out.")
 press(terminal, LEFT + "xy", "canceled.")
 quit_screen(child, terminal)
+
+# Room1's guest leaves today, and the next, who is due tomorrow, turns up early.
+child, terminal = open_screen()
+press(terminal, DOWN + "oy", "checked out.")
+quit_screen(child, terminal)
+child, terminal = open_screen()
+press(terminal, DOWN + RIGHT + "iy", "checked in.")
+quit_screen(child, terminal)
+
+with open(BOOK) as file:
+    [early] = [stay for stay in json.load(file)["stays"] if stay["guest"] == "Guest1.1"]
+assert (early["status"], early["departure"]) == ("checked_in", day(7))
+assert day(0) <= early["arrival"] <= datetime.date.today().isoformat()
 
 # Midnight may have passed since the script began.
 lists = [
