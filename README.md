@@ -38,7 +38,7 @@ To see a chain in the sample, press → three times, then `n`. Type a name, Tab 
 | `1` `2` `3`, `w` | When an inquiry is refused: see the chain for the earlier, later or shorter offer, or put the inquiry on the waiting list |
 | `w` | Show the waiting list, and who fits now. There, Enter searches for an entry, and `x` removes it |
 | `p` | Promise the stay its room, or take the promise back |
-| `i`, `o` | Check in the stay under the cursor, or check out whoever is in that room |
+| `i`, `o` | Check in the stay under the cursor, or check out whoever is in that room. For a guest who is up to seven days early, `i` asks, and `y` makes today their arrival |
 | `x`, `u` | Cancel the stay unless its guest is checked in, or undo the last change |
 | `h` | Show the housekeeping list for the cursor's day. There, `p` prints it to a text file in the book's folder |
 | `r` | Change the room's name, floor and beds |
@@ -53,8 +53,9 @@ The proofs cover calls that return. That nothing panics or hangs is only tested.
 - Everyone who hasn't checked out has a room with enough beds, and no more stairs than they can manage.
 - No change moves a guest who is checked in or promised a room. For undo, which puts back the earlier book whole, that's only tested.
 - A chain applies completely or not at all. It's refused only if it would break one of those four rules.
-- A promise changes only that stay's promise, and a check-in only its status. A check-out changes only its status and the nights that it gives up. Canceling removes only that stay, and editing a room changes only that room.
-- A check-in is refused just when the guest isn't due yet, has already checked in or out, or somebody else is checked in to the room.
+- A promise changes only that stay's promise. A check-out changes only its status and the nights that it gives up. Canceling removes only that stay, and editing a room changes only that room.
+- A check-in changes only that stay's status, and makes today the arrival of a guest who is early. It does both or neither, and never changes a departure, needs or a promise.
+- A check-in is refused just when the guest is due more than seven days from today or has already checked in or out, another stay has the room on one of the extra nights, or somebody else is checked in to it.
 - Canceling is refused just when the guest is checked in.
 - A checked-in guest's check-out is recorded with its room and day, and no later change loses that, not even canceling the stay. What undo and a restart do to it is only tested.
 - Adding or removing a waiting inquiry changes no stay, and nothing that's done to a stay or a room changes the waiting list. Adding is refused just when the arrival is before today, or the same inquiry is waiting.
@@ -76,6 +77,7 @@ The proofs cover calls that return. That nothing panics or hangs is only tested.
 **Saving** (src/app.stet, src/main.stet and src/storage.stet). These say what's never saved. That a good change does get saved, and that the offer is the planner's chain, are only tested.
 - Looking for a chain changes neither the book nor any file. Approving saves nothing but the book that was on offer, and takes any entry that the search began from off the list in that same save. That it's the entry of the guest who's booked is only tested.
 - Every approval checks again that the chain moves no overdue guest, in case the date has changed. The host can still move one with `m`, or by putting off their arrival.
+- A check-in is saved whole. `i` by itself saves no change to anyone's dates, and the question about an early guest goes away when the date changes. When it's asked, its words, and that `y` checks in the guest that it names are only tested.
 - One function saves every change. It takes the change up just when the save succeeds, or the file is read back and has it.
 - The file is checked before every change, and isn't saved over if it's unreadable or something else has changed the book. An edit in the instant between that check and the save can still be lost.
 - A new book is started only if the file is missing, so a damaged one isn't replaced.
@@ -95,7 +97,7 @@ The proofs cover calls that return. That nothing panics or hangs is only tested.
 - Offers are compared with planning every pair of dates, and named promises with taking each one back, on random books. A refusal and the waiting list keep their dates whole, with random names.
 - The reason that's given when there's no chain, on fixed examples.
 - What each key does, and that a chain waits for `y`. After each key of a random run, the whole book, with its waiting list, is compared with a model, through undo, cancellations, new days and a full disk.
-- After a crash, a power cut or a full disk, the file has all of a chain or none of it, and an entry's guest is either booked or waiting, even during an undo. A second copy of the program can't open the same book.
+- After a crash, a power cut or a full disk, the file has all of a chain or an early check-in or none of it, and an entry's guest is either booked or waiting, even during an undo. A second copy of the program can't open the same book.
 - The housekeeping page's words, including the warning about a guest who hasn't checked out. They're compared with a model on random books.
 - Each guest's cleaning is compared with a diary through random check-outs, cancellations, undo, new days and restarts. A book from before check-outs were recorded still opens.
 - The screen's warning about a guest who hasn't checked out, and where Esc leaves the cursor, on random books. The approval's title keeps its dates, with random names.
