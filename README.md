@@ -45,7 +45,9 @@ To see a chain in the sample, press → three times, then `n`. Type a name, Tab 
 | `q` | Quit. Every change has been saved already, in book.json |
 
 ## What's proved
-The proofs cover calls that return. That nothing panics or hangs is only tested.
+Three things are only tested, for every rule below: that nothing panics or hangs, that the keys and forms ask for the right thing about the right guest, and that the answer is put into the right words on the screen or the page.
+
+A guest is *overdue* if they were due before today and haven't checked in, and *late* if they're still checked in and were due out before today.
 
 **The book** (src/book.stet). The first three hold for every book, even one that was read from an edited file.
 - Two stays never share a room on the same night.
@@ -57,34 +59,34 @@ The proofs cover calls that return. That nothing panics or hangs is only tested.
 - A check-in changes only that stay's status, and makes today the arrival of a guest who is early. It does both or neither, and never changes a departure, needs or a promise.
 - A check-in is refused just when the guest is due more than seven days from today or has already checked in or out, another stay has the room on one of the extra nights, or somebody else is checked in to it.
 - Canceling is refused just when the guest is checked in.
-- A checked-in guest's check-out is recorded with its room and day, and no later change loses that, not even canceling the stay. What undo and a restart do to it is only tested.
+- A checked-in guest's check-out is recorded with its room and day, and no later change loses that, not even canceling the stay. Part of this is only tested: what undo and a restart do to the record, and that approving a chain keeps it once the stay is canceled.
 - Adding or removing a waiting inquiry changes no stay, and nothing that's done to a stay or a room changes the waiting list. Adding is refused just when the arrival is before today, or the same inquiry is waiting.
 
-**The chain that's offered** (src/planner.stet and src/search.stet). These begin from a request. Making one from the keys and the form is only tested.
+**The chain that's offered** (src/planner.stet and src/search.stet). A request is an inquiry, a move or an edit, with any room that the host has picked for it.
 - Guests who have checked in or out, or were promised a room, keep their rooms. So does an overdue guest, unless theirs is the stay that the host is moving or editing.
 - If the request can be met without moving those guests, a chain is found, and the book accepts it. No other way has fewer moves, in a book of up to 100 million stays. Nor does one with as few moves give out fewer late guests' rooms for tonight.
 - No stay is lost, and nobody's dates or needs change, apart from the one stay that the host is editing. The rooms, promises, statuses and waiting list are as they were.
 - An inquiry is booked for the dates that were asked for, and in its promised room if it has one.
-- Each listed move happens, and nobody else is moved but the guest that the chain is for. Putting that list into words is only tested.
+- Each listed move happens, and nobody else is moved but the guest that the chain is for.
 
-**Offers and the waiting list** (src/offers.stet, src/openings.stet and src/waiting.stet). A chain here is one that the planner would accept, of up to 500 million moves.
-- Offers are worked out just when an inquiry has no chain, and a room that it may have suits it. Each has a chain, keeps the guest's name, needs and promised room, and doesn't begin before today.
-- No nearer arrival within 14 days has a chain than the earlier and the later offer. No run of the nights asked for is longer than the shorter offer, or as long with fewer moves, or with as few and earlier. If an offer says "none", there's none.
+**Offers and the waiting list** (src/offers.stet, src/openings.stet and src/waiting.stet). A chain here moves only guests who may be moved, as above, and has at most 500 million moves.
+- Offers are worked out just when an inquiry has no chain, though it would get a room in an empty house. Each offer has a chain, keeps the guest's name, needs and promised room, and doesn't begin before today.
+- The earlier and the later offer are the nearest arrivals, within 14 days, that have a chain for as many nights. The shorter offer is the longest run of the nights asked for that has a chain. Among runs that tie, the fewest moves win, and then the earliest. If an offer says "none", there's none.
 - A promise is named just when taking it back alone would give the dates asked for a chain.
 - An entry is "lapsed" just when its arrival is before today. Otherwise it "fits" just when it has a chain, and its number of moves is the fewest. That holds for the book and the date on the screen, after every change, undo, start and new day.
-- The room and the number of moves on an offer's line, the order of the promises, working offers out again at midnight and putting all this into words are only tested.
+- The room and the number of moves on an offer's line, the order of the promises and working offers out again at midnight are only tested.
 
-**Saving** (src/app.stet, src/main.stet and src/storage.stet). These say what's never saved. That a good change does get saved, and that the offer is the planner's chain, are only tested.
-- Looking for a chain changes neither the book nor any file. Approving saves nothing but the book that was on offer, and takes any entry that the search began from off the list in that same save. That it's the entry of the guest who's booked is only tested.
+**Saving** (src/app.stet, src/main.stet and src/storage.stet). These say what's never saved. It's only tested that a good change does get saved, that the file gets all of it even if the power fails, and that the chain up for approval is the one that the search found.
+- Looking for a chain changes neither the book nor any file. Approving saves nothing but the chain that was up for approval. If the search began from a waiting entry, the same save takes an entry off the list. That it's the booked guest's entry is only tested.
 - Every approval checks again that the chain moves no overdue guest, in case the date has changed. The host can still move one with `m`, or by putting off their arrival.
-- A check-in is saved whole. `i` by itself saves no change to anyone's dates, and the question about an early guest goes away when the date changes. When it's asked, its words, and that `y` checks in the guest that it names are only tested.
-- One function saves every change. It takes the change up just when the save succeeds, or the file is read back and has it.
-- The file is checked before every change, and isn't saved over if it's unreadable or something else has changed the book. An edit in the instant between that check and the save can still be lost.
+- An early guest's new arrival and their check-in go into the same save. `i` by itself saves no change to anyone's dates, and the question about an early guest goes away when the date changes. When it's asked, and that `y` checks in the guest that it names, are only tested.
+- A change that's being saved takes effect on the screen just when the save succeeds, or the file is read back and has it.
+- The file is checked before every change, and isn't saved over if it's unreadable or something else has changed the book. An edit in the instant between that check and the save can still be lost. Nothing is saved at quitting, so if you move the file away, make a change before you quit (see REVIEWS.md).
 - A new book is started only if the file is missing, so a damaged one isn't replaced.
-- A stay, a waiting inquiry or a canceled stay's check-out is the same after being turned into the file's record and back. Writing and reading the JSON is only tested.
+- A stay, a waiting inquiry or a canceled stay's check-out is the same after being turned into the file's record and back. That the whole book is written and read back is only tested.
 
 **Housekeeping** (src/housekeeping.stet)
-- Every room gets the job that its stays call for on that day, in the order changeover, arrival, departure, stayover, empty. A guest leaves on the day of their recorded check-out, today if they're late, and otherwise on their departure date.
+- Every room gets the job that its stays call for on that day. The rooms are listed by job: changeover, arrival, departure, stayover, empty. A guest leaves on the day of their recorded check-out, today if they're late, and otherwise on their departure date.
 - On the day of a recorded check-out, that room's task says to strip the beds and clean. That each guest has a line of their own, on just one day, is only tested.
 - The beds chosen for an arrival are ones that the room has, and are enough for the party if the room has enough.
 
