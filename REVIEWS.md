@@ -32,3 +32,35 @@ These follow NOTES.md or README.md as they're written, but could hurt.
 - A book that's cut short, replaced, given unknown fields or reached through links, its folder moved while in use, a second copy of the program, and pipes.
 - 20,000 random key sequences on 40 random books, with resizes down to 1 by 1. Nothing panicked, no room was shared, and no checked-in or promised guest moved.
 - Ten more crowded years with 30 waiting, where a refusal of 60 nights took at most 0.8 s, and test/large.py, whose slowest step took 2 s.
+
+## 8 Jan 2027, at 3334637
+This review looked where the one above didn't. I found two small bugs in what the screen says, and none in what's booked or saved. The code hasn't changed, so the two bugs above are still open. Every case below was seen in the built program, on a terminal of 80 by 24, with today as 8 Jan 2027.
+
+### Bugs
+**3. In the panel under the lanes, a long name hides a stay's dates and the warning about a late guest.**
+- Input: "Maria del Carmen Fernandez de la Torre and Jean-Baptiste Moreau" is still checked in to Jasmine for 4–7 Jan. Bo is booked there for 8–10 Jan, and Gil is waiting for 13–14 Jan, and fits. Open the book.
+- Right answer: the panel says that the guest "hasn't checked out of Jasmine", as it does when nobody is waiting, and the "Overdue" line gives their dates and room. NOTES.md has a late guest named in their lane, and a bare name doesn't warn of anything. The name is from the owner's ticket that had the same fault mended in the approval's title.
+- What it did: the warning is only "Maria del Carmen Fernandez de la Torre and Jean-Baptiste Moreau (4 Jan – 7 …". The "Overdue" line ends at "(4…". The stay's bar is off the left edge, so from another lane nothing says which room it's about. `i` on Bo is rightly refused, and then a stray "…" is drawn in the panel's bottom border.
+- It cuts dates even with rows to spare. Book that name for 8–10 Jan in an empty book, and the stay's line ends at "(8 Jan – 10…", with no month and no number of nights.
+
+**4. `i` says that a guest who never came has checked in.**
+- Input: Amal was booked in Jasmine for 4–7 Jan, and never checked in. Close the stay with `o` and `y`, and then press `i` on it.
+- Right answer: a refusal that's true, such as "Amal has checked out.", which is how the panel describes the stay.
+- What it did: "Amal has already checked in."
+
+### For the owner to decide
+None of these breaks a rule in NOTES.md or README.md, but each could hurt.
+- **A chain can make a guest with two bookings in a row change rooms.** Amal is checked in to Jasmine for 6–8 Jan, and has a second booking there for 8–11 Jan. Olive has a checked-in guest. Bo, who can't manage stairs, asks for 8–10 Jan, and the chain moves Amal's second booking to Atlas. The move is listed, but nothing says that Amal is in Jasmine now. Should there be a warning?
+- **A stray `u` can lose a booking unnoticed.** Book Bo for 10–13 Jun, go back to today, and press `u`, which is next to `i`. It says only "Undone. Press u again to redo it.", and Bo's nights are out of sight. Checking Amal in then loses Bo for good. Should undo say what it took back?
+- **For up to a minute after midnight, `y` can do nothing and say nothing.** The screen keeps yesterday's date until a key or its timer. `y` on an early check-in, on an offer that has now begun or on an entry that has now lapsed rightly saves nothing, but "The date has changed" never appears. `n` on the early question opens a new inquiry. A test expects the missing message, so it may be deliberate.
+- **The cursor stays on yesterday when the program is left open overnight.** `h` and `p` then print yesterday's housekeeping list. It has yesterday's date on it, but there's no warning.
+- **A bed that's added during a stay is never made up.** Amal is checked in to Cedar for 7–11 Jan, and `e` adds a single bed. Today's and tomorrow's lists say only "Tidy and change towels." The bed appears on yesterday's.
+- **Rooms with French names can look the same in the lanes.** "Chambre Jasmin" and "Chambre Jaune" are both "Chambre J…". The panel and the housekeeping list have them whole.
+
+### What else I tried
+- 2,400 inquiries typed into 300 random books of my own, half of them with random rooms, and compared with a separate solver. That covered the fewest moves, the ties on late guests and waste, whom each move makes way for (in chains of up to three), each offer's dates, room and moves, and the promises and their order. All agreed, including 521 chains and 1,209 refusals with offers.
+- Names with quotes, backslashes, JSON, escapes, control characters and invalid UTF-8, all of which left a book that reads back. Signed, hexadecimal and overflowing numbers of nights.
+- An older book, a byte-order mark with Windows line ends, a repeated field, the same book twice in one file, missing fields and six rooms.
+- A save and a print that hit a limit on file size, Ctrl-Z and `fg` in a form, a hang-up during an approval, Ctrl-C straight after `y`, a repeated `y`, a paste into the lanes, and function and keypad keys.
+- The options in other orders, and folders such as `.`, `../demo` and `demo/`.
+- Refusals of 3, 10 and 60 nights in six crowded years with 30 waiting, which took at most 0.6 s. Booking and undoing 2,000 times in one sitting left the program under 5 MB.
