@@ -1,7 +1,7 @@
 # Notes
 
 ## Open questions about the spec
-- Should `i` offer a chain when another stay holds an early guest's room on one of the extra nights? The ticket doesn't say, and rule 1 forbids checking them in. For now `i` names that stay, moves nobody and points to `e`, which finds any chain that would make room.
+None.
 
 ## Rules that must always hold
 1. Two stays never share a room on the same night. One may arrive on the day another leaves.
@@ -46,7 +46,7 @@
 - An inquiry may begin before today, with a warning, so that guests who are already here can be entered.
 - A guest can check in from seven days before their arrival on, once the room's last guest has checked out. After that their arrival can't be edited, and after checking out nothing can.
 - Before the arrival day, `i` asks first. `y` makes today the arrival, checks the guest in to their own room and puts the cursor on tonight, as one change. If the date changes, the question goes away and nothing is saved.
-- An early check-in is refused, with no question, if another stay has the room on any of the extra nights, or somebody is still checked in to it. The host is told who.
+- An early check-in is refused, with no question, if another stay has the room on any of the extra nights, or somebody is still checked in to it. The host is told who. If another stay holds the room, `i` moves nobody, and points to `e`, which finds any chain.
 - Checking out early frees the remaining nights, but never the first.
 - A guest who is still checked in, and was due out before today, is late. They hold no extra nights. They're named when the cursor is in their lane, when a chain gives out their room, and on today's housekeeping list.
 - A past stay that was never checked in can be checked out, to close it.
