@@ -2,7 +2,8 @@
 // write.
 import extra/tui
 import server/scenarios {
-  HostProcess, becomes_true, power_loss, read_file, run_command, start_command, write_file,
+  HostProcess, becomes_true, power_loss, read_file, remove_file, run_command, start_command,
+  write_file,
 }
 
 fn screen(process: HostProcess) -> Text {
@@ -156,6 +157,43 @@ test "whatever fails, an early guest has a new arrival and is checked in, or nei
     power_loss()
     expect saved_book().stays == after
       or (saved_book() == before and not last_screen.contains("has checked in."))
+  })
+}
+
+const quit_question = "The book on the screen isn't saved. Quit anyway?"
+
+test "q asks while the file is damaged, and saves the book once that's moved away" with scenarios {
+  scenarios.run(main, autostart: false, () => {
+    process = open("--sample")
+    before = saved_book()
+    whole = read_file("guesthouse/book.json") else panic("there's no book")
+    write_file("guesthouse/book.json", whole.first_bytes(100))
+    process.type_text("p")
+    expect shows(process, "Not saved")
+    process.type_text("q")
+    expect shows(process, quit_question)
+    process.type_text("n")
+    expect shows(process, "new inquiry")
+    expect read_file("guesthouse/book.json") == whole.first_bytes(100)
+
+    remove_file("guesthouse/book.json")
+    process.type_text("q")
+    expect process.wait_for_exit(1s) == 0
+    _ = open("")
+    expect saved_book() == before and before.stays.size == 16
+  })
+}
+
+test "Ctrl-C saves a book whose file is missing, without what's up for approval" with scenarios {
+  scenarios.run(main, autostart: false, () => {
+    process = open("")
+    process.type_text("nAmal\t\t4\rynBo\t\t2\r")
+    expect shows(process, " for Bo, with")
+    remove_file("guesthouse/book.json")
+    process.type_text("\x03")
+    expect process.wait_for_exit(1s) == 130
+    _ = open("")
+    expect saved_book().stays.map(stay => stay.visit.guest) == ["Amal"]
   })
 }
 

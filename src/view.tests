@@ -268,6 +268,30 @@ test "no change touches a replaced or damaged file, and each is saved once that'
   expect desk.app.book != before and storage.load(folder) == desk.app.book.value
 }
 
+const quit_question = "The book on the screen isn't saved. Quit anyway?"
+
+test "q asks if the file has another book, though no save has failed, and y leaves it there" {
+  var desk = january_desk([amal()])
+  storage.save(folder, book_of([]))
+  replacement = io.read("book.json")
+  expect has_all(desk.press("q"), [quit_question, "has changed book.json", "move book.json away"])
+  expect not desk.session.has_quit()
+  _ = desk.press("y")
+  expect desk.session.has_quit() and io.read("book.json") == replacement
+}
+
+test "q asks if a missing file can't be saved, and can be tried again" {
+  var desk = january_desk([amal()])
+  Fs.free_bytes = 0
+  expect has_all(desk.press("q"), [quit_question, "book.json is missing", "press q again"])
+  expect has_all(desk.press(each("n", escape)), ["Amal", "new inquiry"])
+  expect not desk.session.has_quit()
+
+  Fs.free_bytes = 1 << 20
+  _ = desk.press("q")
+  expect desk.session.has_quit() and storage.load(folder) == book_of([amal()])
+}
+
 test "a stay is moved to the lane that the host picks" {
   var desk = Desk(book_of([stay("Amal", jasmine, 1, 4), stay("Bo", olive, 2, 6)]))
   expect desk.press("m").contains("Atlas for Amal instead of Jasmine, with nobody else moved.")
