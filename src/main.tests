@@ -197,6 +197,91 @@ test "Ctrl-C saves a book whose file is missing, without what's up for approval"
   })
 }
 
+type FileState = missing | same | other_book | damaged
+type WayOut = q_and_yes | ctrl_c | closed_terminal | hang_up | terminate | interrupt
+
+// Leaves the screen just as it is, unless the way out is q. Returns the exit code that's due.
+fn leave(process: HostProcess, way: WayOut) -> Int {
+  match way {
+    :q_and_yes => {
+      process.type_text("\x1b\x1b\x1bqy")
+      0
+    }
+    :ctrl_c => {
+      process.type_text("\x03")
+      130
+    }
+    :closed_terminal => {
+      process.close_input()
+      130
+    }
+    :hang_up => {
+      process.signal(:hup)
+      129
+    }
+    :terminate => {
+      process.signal(:term)
+      143
+    }
+    :interrupt => {
+      process.signal(:int)
+      130
+    }
+  }
+}
+
+test "however the program ends, a missing file gets the approved book, and any other is untouched"
+    with scenarios {
+  set_time_limit(120s)
+  scenarios.run(main, autostart: false, () => {
+    process = open("--sample")
+    process.type_text("\x1b[Bp")
+    expect shows(process, "Okafor is promised")
+    approved = read_file("guesthouse/book.json") else panic("there's no book")
+    (keys, unapproved) = each(
+      ("", "new inquiry"),
+      ("r2", "Olive2"),
+      ("x", "Cancel Okafor"),
+      (inquiry_for_jasmine, "2 other stays moved"),
+    )
+
+    process.type_text(keys)
+    expect shows(process, unapproved)
+
+    in_file: Text? = match each(FileState.all) {
+      :missing => none
+      :same => approved + "\n"  // A save would drop the extra line.
+      :other_book => approved.replace("Chen", "Cheng")
+      :damaged => approved.replace("]", "")
+    }
+
+    remove_file("guesthouse/book.json")
+    if in_file is some(text) { write_file("guesthouse/book.json", text) }
+    exit_code = leave(process, each(WayOut.all))
+    expect process.wait_for_exit(1s) == exit_code
+    expect read_file("guesthouse/book.json") == (in_file else approved)
+  })
+}
+
+test "whatever fails, q ends the program only with the book saved" with scenarios {
+  scenarios.run(main, autostart: false, () => {
+    process = open("--sample")
+    before = saved_book()
+    remove_file("guesthouse/book.json")
+    simulate(() => {
+      process.type_text("q")
+      _ = process.wait_for_exit(2s)
+    })
+
+    exit_code = process.exit_code()
+    if exit_code is none { expect shows(process, quit_question) }
+    power_loss()
+    if exit_code == 0 or read_file("guesthouse/book.json") is not none {
+      expect saved_book() == before
+    }
+  })
+}
+
 test "of two copies that start together, only one opens the book" with scenarios {
   scenarios.run(main, autostart: false, () => {
     copies = [start_command("", has_terminal: true), start_command("", has_terminal: true)]
