@@ -20,6 +20,8 @@ None.
 14. Booking an entry leaves that guest either booked or still waiting, never both or neither, even after an undo, a failed save or a power cut.
 15. An early check-in changes the arrival and checks the guest in together, or does neither.
 16. An early check-in never changes the guest's departure, needs or promise.
+17. `q` never ends the program with the screen's book unsaved, unless I've said yes to that.
+18. Quitting never writes over a file, or saves anything that I haven't approved.
 
 ## Other rules
 - A new book starts with seven made-up rooms, and the host can change each one's name, floor and beds.
@@ -60,5 +62,7 @@ None.
 - Undo goes back one change, and is forgotten at quitting. It lasts past midnight, so it can put an overdue guest back in their earlier room. Saving a stay or a room just as it was isn't a change.
 - A change that can't be saved doesn't happen. If the file can't be read back either, the host is told that it may have the change.
 - A file that's damaged or breaks a rule is refused and left as it is.
-- If something else changes or damages the file while the screen is open, nothing is saved over it. The host restarts to open that file, or moves it away to keep the book on the screen.
+- If something else changes or damages the file while the screen is open, nothing is saved over it. The host restarts to open that file, or moves it away to keep the book on the screen, which the next change or quitting then saves.
+- Quitting makes the book's folder again if that's missing too. `y` to "Quit anyway?" saves nothing, even if the file has been moved away since the question.
+- If Ctrl-C or a signal leaves the screen's book unsaved, standard error says why. The exit status is the same either way.
 - Today is the date in the computer's time zone.

@@ -42,7 +42,9 @@ To see a chain in the sample, press → three times, then `n`. Type a name, Tab 
 | `x`, `u` | Cancel the stay unless its guest is checked in, or undo the last change |
 | `h` | Show the housekeeping list for the cursor's day. There, `p` prints it to a text file in the book's folder |
 | `r` | Change the room's name, floor and beds |
-| `q` | Quit. Every change has been saved already, in book.json |
+| `q` | Quit. Each change is saved as it's made, in book.json, and `q` saves the book again if that file is missing. If that fails, or the file is unreadable or has a different book, it says so and asks first |
+
+Ctrl-C, closing the terminal and a signal to stop also save the book if its file is missing. But they never ask, and never write over a file. So if book.json is damaged, has a different book or can't be saved, they lose the book that's on the screen.
 
 ## What's proved
 Three things are only tested, for every rule below: that nothing panics or hangs, that the keys and forms ask for the right thing about the right guest, and that the answer is put into the right words on the screen or the page.
@@ -81,7 +83,9 @@ A guest is *overdue* if they were due before today and haven't checked in, and *
 - Every approval checks again that the chain moves no overdue guest, in case the date has changed. The host can still move one with `m`, or by putting off their arrival.
 - An early guest's new arrival and their check-in go into the same save. `i` by itself saves no change to anyone's dates, and the question about an early guest goes away when the date changes. When it's asked, and that `y` checks in the guest that it names, are only tested.
 - A change that's being saved takes effect on the screen just when the save succeeds, or the file is read back and has it.
-- The file is checked before every change, and isn't saved over if it's unreadable or something else has changed the book. An edit in the instant between that check and the save can still be lost. Nothing is saved at quitting, so if you move the file away, make a change before you quit (see REVIEWS.md).
+- The file is checked before every change, and isn't saved over if it's unreadable or something else has changed the book. An edit in the instant between that check and the save can still be lost.
+- `q` quits only if the file has just been found to have the screen's book, that book has just been saved, or the host has answered yes to the question.
+- Quitting saves only the approved book, only if the file is missing, and by a call that refuses to replace a file. Answering the question touches no file. That Ctrl-C, closing the terminal and signals do save is only tested.
 - A new book is started only if the file is missing, so a damaged one isn't replaced.
 - A stay, a waiting inquiry or a canceled stay's check-out is the same after being turned into the file's record and back. That the whole book is written and read back is only tested.
 

@@ -17,6 +17,7 @@ pub type Mode =
   | typing_room(RoomForm)
   | approving(Proposal, Origin)
   | confirming(Question)
+  | confirming_quit(Unsaved)
   | housekeeping        // for the day that the cursor is on
   | waiting_list(Size)  // with the selected entry's position
 
@@ -45,6 +46,17 @@ spec fn is_on_offer(mode: Mode, book: Book) -> Bool {
 
 // A step that changes a stay's nights or gives up a waiting entry, with that one's position.
 pub type Question = cancel(Size) | check_in_early(Size) | check_out(Size) | remove_entry(Size)
+
+// Why the file doesn't have the book that's on the screen.
+pub type Unsaved = unreadable(Text) | other_book | save_failed(Text)
+
+pub fn Unsaved.explain(self) -> Text {
+  match self {
+    :unreadable(reason) => "book.json can't be read ({reason})."
+    :other_book => "Something else has changed book.json."
+    :save_failed(reason) => "book.json is missing, and saving it failed ({reason})."
+  }
+}
 
 pub data Notice { text: Text, is_problem: Bool = false }
 
@@ -180,6 +192,26 @@ fn App.commit(edit self, take changed: Book, message: Str) {
   }
 
   @mode = :browsing
+}
+
+// Every way of quitting comes through here. It fails unless the file has the screen's book.
+pub fn App.save_if_missing(self) {
+  claim succeeds
+    == (storage.save_new returned _ or (last storage.load returned found and found == @book.value))
+
+  // Only the approved book is saved, and never over a file.
+  claim before storage.save_new(_, saved) {
+    saved == @book.value and last storage.load returned none
+  }
+
+  claim never uses files except [files.read, storage.save_new]
+
+  in_file = storage.load(@folder) catch e { fail Unsaved.unreadable(e.reason) }
+  if in_file is none {
+    storage.save_new(@folder, @book) catch e { fail Unsaved.save_failed("{e}") }
+  } else if in_file != @book.value {
+    fail Unsaved.other_book
+  }
 }
 
 pub fn App.start_inquiry(edit self) { @mode = :typing_stay(StayForm.for_inquiry(@night)) }

@@ -18,9 +18,19 @@ import ./sample
 import ./storage
 import ./view
 
-// The book is saved only when it's started and by `commit`, and nothing else can write over it.
+// The book is saved only when it's started, by `commit`, and at quitting if its file is missing.
 claim never uses storage.save except [App.commit, open_book]
-claim never uses files except [files.read, lock, storage.save, storage.save_housekeeping]
+
+claim never uses files except [
+  files.read,
+  lock,
+  storage.save,
+  App.save_if_missing,
+  storage.save_housekeeping,
+]
+
+// A key quits only once the book is saved, or the host has said yes to losing it.
+claim never uses ui.quit except [view.quit_if_saved, view.quit_confirmation]
 
 // Room lanes for a small guesthouse, which find the moves that make room for a new stay.
 data Options {
@@ -81,6 +91,13 @@ fn print_housekeeping(folder: Path, date: time.Date?, home: Zone) {
   io.write_stdout(page) catch e { fail Failure { message: "can't print the list: {e}" } }
 }
 
+fn save_without_asking(app: App) {
+  as_cleanup(() => app.save_if_missing()) catch unsaved {
+    reason = system.unquoted_line(unsaved.explain())
+    Log.line("shuffle: the book on the screen wasn't saved. {reason}")
+  }
+}
+
 fn run_on_screen(folder: Path, wants_sample: Bool, home: Zone) -> ui.Ending {
   _lock = lock(folder)
   var app = App(folder, open_book(folder, wants_sample, today(home)), today(home))
@@ -88,9 +105,13 @@ fn run_on_screen(folder: Path, wants_sample: Bool, home: Zone) -> ui.Ending {
   // With no Alt keys, a quick Esc and a letter are read as two keys.
   options = ui.Options { uses_mouse: false, uses_alt: false }
   (ending, received) = terminal.full_screen(time_to_stop, screen => with ScreenIo = screen.io() {
-    ui.run(edit app, options, (edit draft, edit provider) => with ui.View = edit provider {
+    ended = ui.run(edit app, options, (edit draft, edit provider) => with ui.View = edit provider {
       view.show(edit draft, today(home))
     })
+
+    // This comes before the terminal is put back, which can fail, and lets a second Ctrl-C kill.
+    if ended is :interrupted { save_without_asking(app) }
+    ended
   }) catch e {
     fail Failure { message: "can't use the terminal: {e}" }
   }

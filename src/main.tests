@@ -273,8 +273,10 @@ test "whatever fails, q ends the program only with the book saved" with scenario
       _ = process.wait_for_exit(2s)
     })
 
+    // The simulation can also make the key panic, which drops it.
     exit_code = process.exit_code()
-    if exit_code is none { expect shows(process, quit_question) }
+    has_panicked = screen(process).contains("A bug stopped the last change.")
+    if exit_code is none and not has_panicked { expect shows(process, quit_question) }
     power_loss()
     if exit_code == 0 or read_file("guesthouse/book.json") is not none {
       expect saved_book() == before

@@ -181,6 +181,16 @@ pub fn load(folder: Path) -> Book? {
 // chain.
 pub fn save(folder: Path, book: Book) { io.save("{folder}/book.json", encode(book)) }
 
+// Fails if there's a file, even one that appears during the call. The file may have gone missing
+// along with its folder.
+pub fn save_new(folder: Path, book: Book) {
+  claim never uses files except [io.make_private_folders, io.save_new]
+  claim if succeeds { io.save_new returned _ }
+
+  io.make_private_folders(folder)
+  io.save_new("{folder}/book.json", encode(book))
+}
+
 // Writes a day's housekeeping list beside the book, and returns where it is.
 pub fn save_housekeeping(folder: Path, day: Day, page: Str) -> Path {
   name: Text = "housekeeping-{days.date(day)}.txt"

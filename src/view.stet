@@ -1,7 +1,7 @@
 // What the screen shows, and what each key does.
 import extra/term_ui as ui
 import extra/tui { Run, Style }
-import ./app { App, Question }
+import ./app { App, Question, Unsaved }
 import ./days { Day }
 import ./forms { RoomForm, StayForm }
 import ./housekeeping
@@ -50,6 +50,7 @@ pub fn show(edit app: App, today: Day) {
       :typing_room(form) => room_form(edit app, form)
       :approving(offer, _) => approval(edit app, offer, columns)
       :confirming(question) => confirmation(edit app, question, columns)
+      :confirming_quit(unsaved) => quit_confirmation(edit app, unsaved)
       :housekeeping => housekeeping_list(edit app)
       :waiting_list(selected) => waiting_list(edit app, selected, columns)
     }
@@ -114,7 +115,7 @@ fn browse(edit app: App, columns: Size) {
   if ui.is_pressed(:char('w'), help: "wait") { app.mode = :waiting_list(0) }
   if ui.is_pressed(:char('h')) { app.mode = :housekeeping }
   if ui.is_pressed(:char('r')) { app.start_room() }
-  if ui.is_pressed(:char('q')) { ui.quit() }
+  if ui.is_pressed(:char('q')) { quit_if_saved(edit app) }
   footer(app, browsing_keys)
 }
 
@@ -189,10 +190,45 @@ fn confirmation(edit app: App, question: Question, columns: Size) {
     }
   }
 
+  if is_confirmed(edit app, wording) { app.confirm(question) }
+}
+
+fn quit_if_saved(edit app: App) {
+  claim before ui.quit { App.save_if_missing returned _ }
+
+  app.save_if_missing() catch unsaved {
+    app.mode = :confirming_quit(unsaved)
+    return
+  }
+
+  ui.quit()
+}
+
+fn quit_confirmation(edit app: App, unsaved: Unsaved) {
+  claim before ui.quit { is_confirmed returned true }
+  claim never uses files
+
+  remedy = match unsaved {
+    :unreadable(_) | :other_book => "move book.json away"
+    :save_failed(_) => "mend what stopped the save"
+  }
+
+  wording = """
+    The book on the screen isn't saved. Quit anyway?
+    {unsaved.explain()}
+    To keep the book, press n, {remedy}, and press q again.
+    """
+
+  if is_confirmed(edit app, wording) { ui.quit() }
+}
+
+// Shows a question, and goes back if the answer is no.
+fn is_confirmed(edit app: App, wording: Str) -> Bool {
   ui.panel("Are you sure?", height: :fill, padding: (1, 0), () => ui.text(wording))
-  if ui.is_pressed(:char('y'), help: "yes") { app.confirm(question) }
+  is_yes = ui.is_pressed(:char('y'), help: "yes")
   if ui.is_pressed(:char('n'), help: "no") or ui.is_pressed(:escape) { app.go_back() }
   footer(app, [])
+  is_yes
 }
 
 fn housekeeping_list(edit app: App) {

@@ -292,6 +292,20 @@ test "q asks if a missing file can't be saved, and can be tried again" {
   expect desk.session.has_quit() and storage.load(folder) == book_of([amal()])
 }
 
+test "q doesn't write over a file that appears just after it has looked" {
+  var desk = january_desk([amal()])
+  io.save("book.json", "restored")
+  Fs.read.answer_next(:failed(:missing))
+  expect desk.press("q").contains(quit_question) and io.read_text("book.json") == "restored"
+}
+
+test "q saves a book whose whole folder is missing" {
+  var desk = Desk()
+  desk.app = App("riad", book_of([amal()]), desk.today)
+  _ = desk.press("q")
+  expect desk.session.has_quit() and storage.load("riad") == book_of([amal()])
+}
+
 test "a stay is moved to the lane that the host picks" {
   var desk = Desk(book_of([stay("Amal", jasmine, 1, 4), stay("Bo", olive, 2, 6)]))
   expect desk.press("m").contains("Atlas for Amal instead of Jasmine, with nobody else moved.")
