@@ -601,6 +601,57 @@ test "canceling a checked-out stay frees its night, and keeps its cleaning" {
     == "Departure {amal_leaves} Bo leaves. Strip the beds and clean."
 }
 
+// It's 8 January, and the cursor is on tonight in Jasmine.
+fn jasmine_desk(take stays: List<Stay>) -> Desk {
+  var desk = january_desk(stays)
+  _ = desk.press(cursor_to(jasmine, 8))
+  desk
+}
+
+test "after midnight, h and p give the new day's list, even before the screen has the new date" {
+  var desk = jasmine_desk([january_stay("Amal", jasmine, 9, 14)])
+  (evening, morning) = each(("", "hp"), ("h", "p"), ("w", "{escape}hp"))
+  _ = desk.press(evening)
+  desk.today += 1
+  if each(true, false) { _ = desk.press("") }
+
+  list: List<Text> = ["Housekeeping for Sat 9 Jan 2027", "Amal arrives for 5 nights."]
+  expect has_all(desk.press(morning), list)
+  expect has_all(io.read_text("housekeeping-2027-01-09.txt"), list)
+  expect desk.press(left).contains("Housekeeping for Fri 8 Jan 2027")
+}
+
+test "the cursor follows today however many days pass, but not from another night" {
+  var desk = jasmine_desk([])
+  (keys, today, night) = each(("", 9, 9), ("", 11, 11), (left, 9, 7), (right.repeat(4), 11, 12))
+  _ = desk.press(keys)
+  desk.today = january(today)
+  expect desk.press("").contains("Jasmine, night of {days.long(january(night))}")
+  expect desk.press(left).contains("Jasmine, night of {days.long(january(night - 1))}")
+}
+
+fn amal_then_bo() -> List<Stay> {
+  [january_stay("Amal", jasmine, 8, 9), january_stay("Bo", jasmine, 9, 11)]
+}
+
+test "just after midnight, i checks in the guest that the screen shows under the cursor" {
+  var desk = jasmine_desk(amal_then_bo()), wanted = amal_then_bo()
+  desk.today += 1
+  is_redrawn = each(false, true)
+  if is_redrawn { _ = desk.press("") }
+  expect desk.press("i").contains("night of Sat 9 Jan 2027")
+  wanted[if is_redrawn { 1 } else { 0 }].status = :checked_in
+  expect desk.app.book.stays == wanted
+}
+
+test "just after midnight, x asks about the guest that was shown, and the cursor then follows" {
+  var desk = jasmine_desk(amal_then_bo())
+  desk.today += 1
+  expect desk.press("x").contains("Cancel Amal (8 Jan – 9 Jan)")
+  expect desk.press("y").contains("night of Sat 9 Jan 2027")
+  expect desk.app.book.stays == amal_then_bo()[1..]
+}
+
 fn amal() -> Stay { january_stay("Amal", jasmine, 10, 14) }
 fn early_amal() -> Stay { checked_in(january_stay("Amal", jasmine, 8, 14)) }
 
