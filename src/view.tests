@@ -652,6 +652,69 @@ test "just after midnight, x asks about the guest that was shown, and the cursor
   expect desk.app.book.stays == amal_then_bo()[1..]
 }
 
+// Three rooms have another guest on each night around 1 March.
+fn one_night_stays() -> Book {
+  book_of(List.filled_by(24, n => stay("G{n}", n % 3, n / 3 - 2, n / 3 - 1)))
+}
+
+test "a new date moves the cursor just when it's on today, with no form, search or question open" {
+  (opening, follows) = each(
+    ("", true),
+    ("h", true),
+    ("w", true),
+    ("n", false),
+    ("e", false),
+    ("r", false),
+    ("m", false),
+    ("nBo\t\t1\r", false),
+    ("x", false),
+    ("q", false),
+  )
+
+  io.save("book.json", "damaged, so that q asks")
+  var desk = Desk(one_night_stays())
+  _ = desk.press(down + each("", left, right) + opening)
+  (room, night) = (desk.app.room, desk.app.night)
+  desk.today += each(1, 3, -1)
+  _ = desk.press("")
+
+  wanted = if follows and night == march(1) { desk.today } else { night }
+  expect desk.press(to_lanes)
+    .contains("{desk.app.book.rooms[room].name}, night of {days.long(wanted)}")
+  expect desk.press("h").contains("Housekeeping for {days.long(wanted)}")
+}
+
+test "keys act on the stays that they were aimed at, whenever the date changes" (seed: u64) {
+  set_time_limit(120s)
+  var rng = random.new(seed), desk = Desk(one_night_stays())
+  var screen = desk.press(""), wanted = copy desk.app.book.stays, room = jasmine
+  for _ in 0..5 {
+    var night = march(-30)
+    while not screen.contains("night of {days.long(night)}") { night += 1 }
+    desk.today += [0, 1, 1, 2][rng.below(4)]
+
+    // The host types all of these before the screen is drawn again.
+    var keys = ""
+    for _ in 0..rng.below(5) {
+      choices: List<Text> = ["p", "p", "p", "hh", "w{escape}", "r{escape}", up, down, left, right]
+      key = choices[rng.below(choices.size)]
+      keys.add(key)
+      if key == up { room = max(room - 1, jasmine) }
+      if key == down { room = min(room + 1, atlas) }
+      if key == left { night -= 1 }
+      if key == right { night += 1 }
+      for edit guest in wanted {
+        if key == "p" and guest.room == room and guest.visit.arrival == night {
+          guest.is_promised = not guest.is_promised
+        }
+      }
+    }
+
+    screen = desk.press(keys)
+    expect desk.app.book.stays == wanted
+  }
+}
+
 fn amal() -> Stay { january_stay("Amal", jasmine, 10, 14) }
 fn early_amal() -> Stay { checked_in(january_stay("Amal", jasmine, 8, 14)) }
 
