@@ -22,6 +22,7 @@ None.
 16. An early check-in never changes the guest's departure, needs or promise.
 17. `q` never ends the program with the screen's book unsaved, unless I've said yes to that.
 18. Quitting never writes over a file, or saves anything that I haven't approved.
+19. A new day never makes a key act on a stay that I didn't pick.
 
 ## Other rules
 - A new book starts with seven made-up rooms, and the host can change each one's name, floor and beds.
@@ -58,6 +59,8 @@ None.
 - The housekeeping list is shown on the screen, written to a text file or sent to standard output. The program doesn't talk to a printer.
 - Canceling a stay removes it from the book and frees its nights. Its cleaning remains listed only if the day of its check-out was recorded.
 - A room can't be changed in a way that wouldn't suit a guest who has it and hasn't checked out.
+- When the date changes, a cursor on the old today moves to the new today, in its lane, and an open housekeeping list turns with it. If it's on any other night, or a form, a search's result or a question is open at that moment, it stays put, even once that's closed.
+- A key in the lanes that's typed before they show that move goes by where the cursor was, though `h` gives the new day's list. The cursor moves afterward, once any question or form that the key opened is closed, unless the host has put it on a night or backed out of a move or an edit.
 - Backing out of a move or an edit puts the cursor back on that stay.
 - Undo goes back one change, and is forgotten at quitting. It lasts past midnight, so it can put an overdue guest back in their earlier room. Saving a stay or a room just as it was isn't a change.
 - A change that can't be saved doesn't happen. If the file can't be read back either, the host is told that it may have the change.

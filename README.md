@@ -89,6 +89,10 @@ A guest is *overdue* if they were due before today and haven't checked in, and *
 - A new book is started only if the file is missing, so a damaged one isn't replaced.
 - A stay, a waiting inquiry or a canceled stay's check-out is the same after being turned into the file's record and back. That the whole book is written and read back is only tested.
 
+**A new day** (src/app.stet)
+- In the lanes and the lists, a cursor that's shown on today follows the date, and one on any other night stays there. That it stays put under a form, a search's result or a question is only tested.
+- The change of date itself never changes which stay a key in the lanes acts on. It's only tested that keys go by the moved cursor once the screen has shown it, and no sooner.
+
 **Housekeeping** (src/housekeeping.stet)
 - Every room gets the job that its stays call for on that day. The rooms are listed by job: changeover, arrival, departure, stayover, empty. A guest leaves on the day of their recorded check-out, today if they're late, and otherwise on their departure date.
 - On the day of a recorded check-out, that room's task says to strip the beds and clean. That each guest has a line of their own, on just one day, is only tested.

@@ -21,6 +21,13 @@ pub type Mode =
   | housekeeping        // for the day that the cursor is on
   | waiting_list(Size)  // with the selected entry's position
 
+// A new day doesn't move the cursor from under a form, a search's result or a question.
+fn Mode.holds_cursor(self) -> Bool { self is not :browsing | :housekeeping | :waiting_list(_) }
+
+// A new day's move of the cursor is drawn at once. But a key that was typed before that drawing was
+// aimed at the old night, so the move only counts for keys when none of those can be left.
+pub type CursorMove = settled | undrawn | drawn
+
 // What led to a proposal, so that the host can go back to it.
 pub data Origin {
   form: StayForm? = none,
@@ -67,9 +74,10 @@ pub type App {
   pub readonly today: Day,
   // One for each waiting entry. They take too long to work out for every key.
   pub readonly verdicts: List<Verdict>,
-  // The cursor is on one night of one room.
+  // The cursor is on one night of one room. Keys go by these, and drawing by `shown_night`.
   pub night: Day,
   pub room: RoomId = 0,
+  pub readonly move_to_today: CursorMove = :settled,
   // The night at the left edge of the lanes.
   pub first_night: Int,
   // The book before the last change.
@@ -94,7 +102,17 @@ pub fn App.set_today(edit self, today: Day) {
   // An early check-in is never confirmed on another day than the one that it was asked about.
   claim if today != old @today { @mode is not :confirming(:check_in_early(_)) }
 
+  // A cursor that's shown on today follows it, and one on any other night stays there.
+  spec was_shown = (old self).shown_night()
+  claim if old @mode is :browsing | :housekeeping | :waiting_list(_) {
+    @shown_night() == if was_shown == old @today { today } else { was_shown }
+  }
+
+  // A key that arrives with the new day acts on the stay that it was aimed at.
+  claim if old @mode is not :approving(_, _) { @night == old @night and @room == old @room }
+
   if today == @today { return }
+  if @shown_night() == @today and not @mode.holds_cursor() { @move_to_today = :undrawn }
   @today = today
   @verdicts = waiting.judge(@book, today)
   if @mode is :confirming(:check_in_early(_)) {
@@ -119,14 +137,46 @@ pub fn App.set_today(edit self, today: Day) {
   @mode = :approving(offer, origin)
 }
 
+// The night on which the cursor is drawn, and the day of the housekeeping list.
+pub fn App.shown_night(self) -> Day {
+  if @move_to_today is :settled or @mode.holds_cursor() { @night } else { @today }
+}
+
+pub fn App.before_key(edit self) {
+  // A notice lasts until the next key.
+  @notice = none
+
+  // More keys may have been typed behind this one.
+  if @move_to_today is :drawn { @move_to_today = :undrawn }
+}
+
+// A timer calls this after the lanes are drawn. Timers go before any keys that are waiting, so it
+// takes two calls with no key between them to know that there were none.
+pub fn App.after_drawing(edit self) {
+  match @move_to_today {
+    :undrawn => @move_to_today = :drawn
+    :drawn => @set_night(@today)
+    :settled => {}
+  }
+}
+
+fn App.set_night(edit self, night: Day) {
+  @night = night
+  @move_to_today = :settled
+}
+
 // The cursor stops at the edges of the house and of the calendar.
 pub fn App.move_cursor(edit self, lanes: Int, nights: Int) {
   @room = (@room + lanes).clamp(0, room_count - 1)
-  @night = Day.of(@night + nights) else @night
+  if nights != 0 and Day.of(@night + nights) is some(night) { @set_night(night) }
+}
+
+pub fn App.turn_housekeeping(edit self, by: Int) {
+  if Day.of(@shown_night() + by) is some(day) { @set_night(day) }
 }
 
 pub fn App.go_to(edit self, night: Day) {
-  @night = night
+  @set_night(night)
   @first_night = night - 1
 }
 
@@ -134,13 +184,15 @@ pub fn App.go_to(edit self, night: Day) {
 pub fn App.scroll_to_cursor(edit self, nights: Int) {
   require nights >= 1
 
-  @first_night = @first_night.clamp(@night - nights + 1, @night)
+  @first_night = @first_night.clamp(@shown_night() - nights + 1, @shown_night())
 }
 
-// The position of the stay under the cursor.
-pub fn App.selected(self) -> Size? {
-  @book.stays.find_where(stay => stay.room == @room and stay.visit.covers(@night))
+// The position of the stay that has the cursor's lane on that night.
+pub fn App.stay_on(self, night: Day) -> Size? {
+  @book.stays.find_where(stay => stay.room == @room and stay.visit.covers(night))
 }
+
+fn App.selected(self) -> Size? { @stay_on(@night) }
 
 fn App.complain(edit self, text: Str) { @notice = Notice { text, is_problem: true } }
 
@@ -365,10 +417,11 @@ pub fn App.approve(edit self) {
 
 pub fn App.go_back(edit self) {
   // The cursor has followed the offer, and may be where the book has somebody else.
-  if @mode is :approving(Proposal { request: :move(index) | :amend(index, _), .. }, _) {
+  if @mode is :approving(Proposal { request: :move(index) | :amend(index, _), .. }, _)
+      | :typing_stay(StayForm { amends: some(index), .. }) {
     stay = @book.stays[index]
     @room = stay.room
-    @night = @night.clamp(stay.visit.arrival, stay.visit.departure - 1)
+    @set_night(@night.clamp(stay.visit.arrival, stay.visit.departure - 1))
   }
 
   match copy @mode {
@@ -482,8 +535,9 @@ pub fn App.confirm(edit self, question: Question) {
 }
 
 pub fn App.print_housekeeping(edit self) {
-  page = housekeeping.page(@book, @night, @today)
-  file = storage.save_housekeeping(@folder, @night, page) catch e {
+  day = @shown_night()
+  page = housekeeping.page(@book, day, @today)
+  file = storage.save_housekeeping(@folder, day, page) catch e {
     return @complain("Not printed: {e}")
   }
 

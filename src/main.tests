@@ -2,8 +2,8 @@
 // write.
 import extra/tui
 import server/scenarios {
-  HostProcess, becomes_true, power_loss, read_file, remove_file, run_command, start_command,
-  write_file,
+  HostProcess, becomes_true, move_clock, power_loss, read_file, remove_file, run_command,
+  start_command, write_file,
 }
 
 fn screen(process: HostProcess) -> Text {
@@ -83,6 +83,25 @@ const inquiry_for_jasmine = "nVisser\t\x152027-03-04\t6\r\x1b[A\x1b[A"
 fn saved_book() -> Book {
   contents = read_file("guesthouse/book.json") else panic("there's no book")
   storage.decode(contents) catch e { panic("{e.reason}") }
+}
+
+test "the cursor follows the date, and keys go by it once it has been drawn" with scenarios {
+  scenarios.run(main, autostart: false, () => {
+    process = open("--sample")
+    process.type_text("\x1b[B")
+    expect shows(process, "Olive, night of Mon 1 Mar 2027")
+    move_clock(24h * 7)
+    is_drawn = each(false, true)
+    if is_drawn {
+      scenarios.wait(61s)
+      expect screen(process).contains("Olive, night of Mon 8 Mar 2027")
+    }
+
+    process.type_text("piq")
+    expect process.wait_for_exit(1s) == 0
+    changed = saved_book().stays.filter(stay => stay.is_promised and stay.status is :checked_in)
+    expect changed.map(stay => stay.visit.guest) == [if is_drawn { "Lindqvist" } else { "Okafor" }]
+  })
 }
 
 // The rooms that the file gives the three guests of that chain.

@@ -31,9 +31,8 @@ pub fn show(edit app: App, today: Day) {
   _ = ui.every("today", 1m)
   app.set_today(today)
 
-  // A notice lasts until the next key.
   ui.intercept_keys(_ => {
-    app.notice = none
+    app.before_key()
     false
   })
 
@@ -78,7 +77,7 @@ fn room_lanes(app: App, lane_rows: Size) {
     today: app.today,
     first_night: app.first_night,
     lane_rows,
-    night: app.night,
+    night: app.shown_night(),
     room: app.room,
     marked,
   }
@@ -87,10 +86,12 @@ fn room_lanes(app: App, lane_rows: Size) {
 }
 
 fn browse(edit app: App, columns: Size) {
+  if app.move_to_today is not :settled and ui.every("drawn", 1ms) { app.after_drawing() }
   waiting.show_reminder(app.book, app.verdicts, columns)
   room = app.book.rooms[app.room]
-  ui.panel("{room.name}, night of {days.long(app.night)}", height: :fill, padding: (1, 0), () => {
-    if app.selected() is some(index) {
+  title = "{room.name}, night of {days.long(app.shown_night())}"
+  ui.panel(title, height: :fill, padding: (1, 0), () => {
+    if app.stay_on(app.shown_night()) is some(index) {
       stay_details(app.book.stays[index], app.today)
     } else {
       ui.label("Free")
@@ -234,11 +235,11 @@ fn is_confirmed(edit app: App, wording: Str) -> Bool {
 fn housekeeping_list(edit app: App) {
   if ui.is_pressed(:char('p'), help: "print") { app.print_housekeeping() }
   if ui.is_pressed(:escape, help: "back") or ui.is_pressed(:char('h')) { app.go_back() }
-  if ui.is_pressed(:left) { app.move_cursor(0, -1) }
-  if ui.is_pressed(:right) { app.move_cursor(0, 1) }
+  if ui.is_pressed(:left) { app.turn_housekeeping(-1) }
+  if ui.is_pressed(:right) { app.turn_housekeeping(1) }
 
-  lines = housekeeping.lines(app.book, app.night, app.today)
-  ui.panel(housekeeping.title(app.night), height: :fill, padding: (1, 0), () => {
+  lines = housekeeping.lines(app.book, app.shown_night(), app.today)
+  ui.panel(housekeeping.title(app.shown_night()), height: :fill, padding: (1, 0), () => {
     ui.scroll_list("tasks", lines.size, at => ui.text(lines[at]))
   })
 

@@ -36,6 +36,18 @@ fn Desk.new(take book: Book = sample.book(march(1)), size: (Int, Int) = (80, 24)
 // Types the keys, and returns the text on the screen.
 fn Desk.press(edit self, keys: Str) -> Text {
   @session.send_keys(keys, uses_alt: false)
+  screen = @draw()
+
+  // It takes the host a moment to see the screen, which mustn't change meanwhile.
+  while @session.next_timeout() is some(wait) and wait < 10ms {
+    @session.advance(wait)
+    expect @draw() == screen
+  }
+
+  screen
+}
+
+fn Desk.draw(edit self) -> Text {
   @session
     .render((edit provider) => with ui.View = edit provider { show(edit @app, @today) })
     .text()
@@ -652,6 +664,14 @@ test "just after midnight, x asks about the guest that was shown, and the cursor
   expect desk.app.book.stays == amal_then_bo()[1..]
 }
 
+test "backing out of a move or an edit that began just after midnight returns to its stay" {
+  var desk = jasmine_desk(amal_then_bo())
+  desk.today += 1
+  _ = desk.press(each("m", "e", "e\r"))
+  _ = desk.press(to_lanes)
+  expect desk.press("i").contains("Amal has checked in.")
+}
+
 // Three rooms have another guest on each night around 1 March.
 fn one_night_stays() -> Book {
   book_of(List.filled_by(24, n => stay("G{n}", n % 3, n / 3 - 2, n / 3 - 1)))
@@ -677,10 +697,10 @@ test "a new date moves the cursor just when it's on today, with no form, search 
   (room, night) = (desk.app.room, desk.app.night)
   desk.today += each(1, 3, -1)
   _ = desk.press("")
+  expect desk.app.room == room
 
   wanted = if follows and night == march(1) { desk.today } else { night }
-  expect desk.press(to_lanes)
-    .contains("{desk.app.book.rooms[room].name}, night of {days.long(wanted)}")
+  expect desk.press(to_lanes).contains(", night of {days.long(wanted)}")
   expect desk.press("h").contains("Housekeeping for {days.long(wanted)}")
 }
 
