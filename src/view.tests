@@ -1171,6 +1171,34 @@ test "a long name and a full panel leave the reminder and every date on the scre
   ])
 }
 
+const maria = "Maria del Carmen Fernandez de la Torre and Jean-Baptiste Moreau"
+
+// What's in the panel under the lanes, whose bottom border has to be unbroken.
+fn panel_rows(screen: Str) -> List<Text> {
+  lines = screen.lines()
+  expect lines.any(line => line.replace("─", "") == "╰╯")
+  lines.filter_map(line => "{(try line.strip_prefix("│")).trim_suffix("│").trim()}")
+}
+
+test "a long name hides neither the warning about a late guest nor where they are" {
+  stays: List<Stay> = [
+    checked_in(january_stay(maria, jasmine, 4, 7)),
+    january_stay("Bo", jasmine, 8, 10),
+  ]
+  var desk = Desk(book_of(stays, [january_inquiry("Gil", 13, 14)]))
+  desk.today = january(8)
+  expect desk.press("").contains("1 waiting inquiry fits: Gil.")
+  rows = panel_rows(desk.press(each("", "i")))
+  expect rows.has("Maria del Carmen Fernandez d… (4 Jan – 7 Jan) hasn't checked out of Jasmine.")
+  expect rows.has("Overdue: Maria del Carmen Fernandez de la Torre … (4 Jan – 7 Jan) in Jasmine")
+  expect desk.app.book.stays == stays
+}
+
+test "a long name doesn't hide a stay's dates and nights" {
+  var desk = jasmine_desk([january_stay(maria, jasmine, 8, 10)])
+  expect panel_rows(desk.press(""))[0].ends_with("… (8 Jan – 10 Jan), 2 nights")
+}
+
 // Every room changes hands on 1 March, which makes a list that's longer than the screen.
 fn changeovers() -> List<Stay> {
   List.filled_by(room_count, room => stay("Out{room}", room, 0, 1, fixtures.solo))
