@@ -1199,6 +1199,34 @@ test "a long name doesn't hide a stay's dates and nights" {
   expect panel_rows(desk.press(""))[0].ends_with("… (8 Jan – 10 Jan), 2 nights")
 }
 
+test "whatever the names, size and notice, the panel keeps its warning, dates and border" (
+  seed: u64,
+) {
+  set_time_limit(120s)
+  var rng = random.new(seed), house = rooms.starting_rooms()
+  if rng.below(2) == 0 { house[jasmine].name = random_name(edit rng) }
+  late = checked_in(stay(random_name(edit rng).repeat(1 + rng.below(2) * 9), jasmine, -3, -1))
+  next = stay(random_name(edit rng), jasmine, 1, 3 + rng.below(400))
+  entries = List.filled(rng.below(2), Inquiry { visit: fixtures.visit("Gil", 5, 6) })
+  (columns, rows) = (80 + rng.below(2) * rng.below(200), 24 + rng.below(10))
+  var desk = Desk(Book(house, [late, next], waiting: entries), (columns, rows))
+
+  room = if house[jasmine].name == "Jasmine" { "Jasmine" } else { "A" }
+  warning = " (25 Feb – 27 Feb) hasn't checked out of {room}"
+  shown = panel_rows(desk.press(""))
+  expect shown[0].ends_with(" ({next.visit.dates()}), {next.visit.nights()} nights")
+  expect shown.any(row => has_all(row, ["Overdue: A", " (25 Feb – 27 Feb) in {room}"]))
+
+  whole = "{late.visit.title()} hasn't checked out of {house[jasmine].name}.".replace("\t", " ")
+  if tui.display_width("│ {whole} │") <= columns { expect shown.has(whole.replace("\x07", "?")) }
+
+  // Each of these keys leaves a notice, which takes rows from the panel.
+  for key in ["", "i", "p", "m"] {
+    expect panel_rows(desk.press(key))
+      .any(row => row.starts_with("A") and row.contains(warning) and row.ends_with("."))
+  }
+}
+
 // Every room changes hands on 1 March, which makes a list that's longer than the screen.
 fn changeovers() -> List<Stay> {
   List.filled_by(room_count, room => stay("Out{room}", room, 0, 1, fixtures.solo))
