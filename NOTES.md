@@ -33,6 +33,8 @@ None.
 - Among chains of the same length, the one that gives out the fewest late guests' rooms for tonight is offered, though the host can still choose such a room. A room is given out for tonight to a stay that didn't have it for tonight before, even by an edit of that stay's dates.
 - Among chains that still tie, the one that wastes the fewest beds and low floors is offered. Each unused place to sleep counts one, as does each further flight that the party could have climbed, in the rooms that the chain gives out.
 - The approval's title, the offers and the waiting list shorten a name that doesn't fit, and never the dates.
+- So do a stay's line, the warning about a late guest and the "Overdue" line in the panel under the lanes. There a room's name is shortened only once the guest's is down to ten columns.
+- When that panel is short of rows, it drops the legend, the room, the needs, the status, the "Overdue" line and the stay's line, in that order. The warning stays, even if a very long notice has to be cut for it.
 - An inquiry is refused when no chain opens any room that it may have. It then gets three offers: as many nights from the nearest earlier arrival that has a chain, the same from the nearest later one, each at most 14 days away, and the longest unbroken run of its nights that has a chain. Among runs that tie, the fewest moves win, and then the earliest.
 - Offers keep the guest's needs and any promised room, and never begin before today. An offer's chain is the one that typing its dates would give.
 - A refusal names each guest whose promise, taken back alone, would let the dates asked for fit, in order of arrival and then lane.

@@ -111,6 +111,7 @@ A guest is *overdue* if they were due before today and haven't checked in, and *
 - The housekeeping page's words, including the warning about a guest who hasn't checked out. They're compared with a model on random books.
 - Each guest's cleaning is compared with a diary through random check-outs, cancellations, undo, new days and restarts. A book from before check-outs were recorded still opens.
 - The screen's warning about a guest who hasn't checked out, and where Esc leaves the cursor, on random books. The approval's title keeps its dates, with random names.
+- The panel under the lanes keeps its warning, dates and border, with random names, sizes and notices.
 - The forms, the rest of the screen and the page's layout, on fixed examples.
 - test/large.py books a stay among 8,372 others, which include three years of bookings that can all be moved. The search took half a second and 100 MB there, and a refusal with its offers a little over a second and 200 MB.
 - test/busy_year.py checks that the slowest keys take under a second, on three hard years with 30 waiting. A refused inquiry of 60 nights took up to half a second, and a change a tenth. Much longer refusals are slower: 320 nights took about a second. The script needs an optimized build, as from `stet test --thorough --scripts`.

@@ -15,6 +15,9 @@ import ./waiting
 // A screen of this many rows has space for lanes of two rows each.
 const tall_screen_rows = 30
 
+// However long a notice is, it leaves two rows for the keys, and three for a panel with a warning.
+const rows_kept_from_notice = 5
+
 const browsing_keys: List<(Text, Text)> = [
   ("↑↓←→", "cursor"),
   ("[]", "week"),
@@ -87,23 +90,6 @@ fn room_lanes(app: App, lane_rows: Size) {
 
 fn browse(edit app: App, columns: Size) {
   if app.move_to_today is not :settled and ui.every("drawn", 1ms) { app.after_drawing() }
-  waiting.show_reminder(app.book, app.verdicts, columns)
-  room = app.book.rooms[app.room]
-  title = "{room.name}, night of {days.long(app.shown_night())}"
-  ui.panel(title, height: :fill, padding: (1, 0), () => {
-    if app.stay_on(app.shown_night()) is some(index) {
-      stay_details(app.book.stays[index], app.today)
-    } else {
-      ui.label("Free")
-    }
-
-    proposal.warn_of_late_guest(app.book, app.room, app.today)
-    ui.label("Room: {room.floor.label}, {room.beds.describe()}", style: ui.theme().muted)
-    overdue_reminder(app)
-    ui.spacer()
-    legend()
-  })
-
   cursor_keys(edit app)
   if ui.is_pressed(:char('n'), help: "new inquiry") { app.start_inquiry() }
   if ui.is_pressed(:char('m'), help: "move") { app.start_move() }
@@ -117,7 +103,12 @@ fn browse(edit app: App, columns: Size) {
   if ui.is_pressed(:char('h')) { app.mode = :housekeeping }
   if ui.is_pressed(:char('r')) { app.start_room() }
   if ui.is_pressed(:char('q')) { quit_if_saved(edit app) }
-  footer(app, browsing_keys)
+
+  waiting.show_reminder(app.book, app.verdicts, columns)
+  ui.with_size((_, rows) => {
+    night_panel(app)
+    footer(app, browsing_keys, :at_most(max(rows - rows_kept_from_notice, 1)))
+  })
 }
 
 fn stay_form(edit app: App, take form: StayForm) {
@@ -272,12 +263,10 @@ fn waiting_list(edit app: App, was_selected: Size, columns: Size) {
 }
 
 // `more_keys` go on a second line, and include the groups that `key_help` has no short way to list.
-fn footer(app: App, more_keys: [(Text, Text)]) {
+fn footer(app: App, more_keys: [(Text, Text)], notice_height: ui.Length = :auto) {
   if app.notice is some(notice) {
-    ui.text(notice.text, style: Style {
-      color: if notice.is_problem { :red } else { :green },
-      bold: true,
-    })
+    style = Style { color: if notice.is_problem { :red } else { :green }, bold: true }
+    ui.column(height: notice_height, () => ui.text(notice.text, style: style))
   }
 
   ui.key_help()
@@ -290,14 +279,54 @@ fn footer(app: App, more_keys: [(Text, Text)]) {
   ui.styled_text(runs)
 }
 
-fn stay_details(stay: Stay, today: Day) {
-  visit = stay.visit
-  ui.label("{visit.title()}, {visit.nights().with_noun("night", "nights")}", style: Style {
-    bold: true,
-  })
+// What a line of the panel is about. When rows are short, the later topics are left out first.
+type Topic = late_guest | stay | overdue | status | needs | room
 
-  ui.label("Needs: {visit.needs.describe()}")
-  ui.label(match lanes.look_of(stay, today) {
+data Detail { topic: Topic, text: Text, style: Style = Style {} }
+
+fn night_panel(app: App) {
+  title = "{app.book.rooms[app.room].name}, night of {days.long(app.shown_night())}"
+  ui.panel(title, height: :fill, padding: (1, 0), () => ui.with_size((columns, rows) => {
+    details = night_details(app, columns)
+    for detail in details {
+      rank = details.count(other => Int(other.topic) < Int(detail.topic))
+      if rank < rows { ui.label(detail.text, style: detail.style) }
+    }
+
+    if details.size < rows {
+      ui.spacer()
+      legend()
+    }
+  }))
+}
+
+fn night_details(app: App, columns: Size) -> List<Detail> {
+  var details: List<Detail> = if app.stay_on(app.shown_night()) is some(index) {
+    stay_details(app.book.stays[index], app.today, columns)
+  } else {
+    [Detail { topic: :stay, text: "Free" }]
+  }
+
+  room = app.book.rooms[app.room]
+  if app.book.late_guest(app.room, app.today) is some(late) {
+    between = " ({late.dates()}) hasn't checked out of "
+    text = names.fit_both("", late.guest, between, room.name, ".", columns)
+    details.push(Detail { topic: :late_guest, text, style: ui.theme().error })
+  }
+
+  about_room = "Room: {room.floor.label}, {room.beds.describe()}"
+  details.push(Detail { topic: :room, text: about_room, style: ui.theme().muted })
+  if overdue_reminder(app, columns) is some(text) {
+    details.push(Detail { topic: :overdue, text, style: Style { color: :red } })
+  }
+
+  details
+}
+
+fn stay_details(stay: Stay, today: Day, columns: Size) -> List<Detail> {
+  visit = stay.visit
+  dates = " ({visit.dates()}), {visit.nights().with_noun("night", "nights")}"
+  status = match lanes.look_of(stay, today) {
     :movable => "Booked, and can be moved to another room."
     :promised => "Promised this room, so never moved."
     :checked_in => "Checked in, so never moved."
@@ -305,16 +334,23 @@ fn stay_details(stay: Stay, today: Day) {
     :overdue if stay.status is :booked => "Not checked in yet. No chain will move them."
     :overdue => "Not checked out yet."
     :subject | :moved => panic("only a chain gives a stay these looks")
-  })
+  }
+
+  heading = names.fit("", visit.guest, dates, columns)
+  [
+    Detail { topic: :stay, text: heading, style: Style { bold: true } },
+    Detail { topic: :needs, text: "Needs: {visit.needs.describe()}" },
+    Detail { topic: :status, text: status },
+  ]
 }
 
 // An overdue stay soon scrolls out of sight, though its guest may still be in the room.
-fn overdue_reminder(app: App) {
+fn overdue_reminder(app: App, columns: Size) -> Text? {
   overdue = app.book.stays.filter(stay => lanes.look_of(stay, app.today) is :overdue)
-  latest = overdue.max_by(stay => stay.visit.departure) else return
+  latest = try overdue.max_by(stay => stay.visit.departure)
   more = if overdue.size > 1 { ", and {overdue.size - 1} more" } else { "" }
-  room = app.book.rooms[latest.room].name
-  ui.label("Overdue: {latest.visit.title()} in {room}{more}", style: Style { color: :red })
+  (visit, room) = (latest.visit, app.book.rooms[latest.room].name)
+  names.fit_both("Overdue: ", visit.guest, " ({visit.dates()}) in ", room, more, columns)
 }
 
 fn legend() {
