@@ -326,3 +326,14 @@ test "the housekeeping list is printed while the screen is open" with scenarios 
     expect run_command("--day 2027-03-02").exit_code == 2
   })
 }
+
+test "a saved name's tab prints as a space, and its direction mark not at all" with scenarios {
+  scenarios.run(main, autostart: false, () => {
+    _ = open("--sample")
+    plain = run_command("--housekeeping").stdout
+    saved = read_file("guesthouse/book.json") else panic("there's no book")
+    edited = saved.replace("Benali", `Amal\tBenali`).replace("Atlas", "Atlas\u{200f}")
+    write_file("guesthouse/book.json", edited)
+    expect run_command("--housekeeping").stdout == plain.replace("Benali", "Amal Benali")
+  })
+}

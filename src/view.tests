@@ -206,6 +206,13 @@ test "a tab that's pasted into a name is saved and printed as a space" {
   expect io.read_text("book.json").contains(`"Amal Idrissi"`)
 }
 
+test "a name that's pasted with direction marks is listed and printed without them" {
+  var desk = january_desk([])
+  screen = desk.press("n\x1b[200~\u{202a}Amal Benali\u{202c}\x1b[201~\t\t2\ryhp")
+  line = "[ ] Atlas    Arrival     Amal Benali arrives for 2 nights."
+  expect screen.contains(line) and io.read_text("housekeeping-2027-01-08.txt").lines().has(line)
+}
+
 test "a mistake keeps the form open" {
   var desk = Desk()
   expect desk.press(inquiry("March 4", 2) + "\r").contains("Write the arrival as a date")
