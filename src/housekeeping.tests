@@ -46,6 +46,63 @@ test "a name can't send commands to a terminal or a printer" {
   expect not printed.contains("\x1b") and printed.lines().size == 10
 }
 
+// A name as it's saved, and as it should be printed.
+fn random_name(edit rng: random.Rng) -> (Text, Text) {
+  marks = [0x61c, 0x200e, 0x200f, 0x202a + rng.below(5), 0x2066 + rng.below(4)]
+  mark = Char.of(u32(marks[rng.below(marks.size)])) else panic("it's a character")
+  kept: List<Text> = ["a", " b", "e\u{301}", "李", "أمل", "ه\u{200c}ا", "👩\u{200d}👧"]
+  replaced: List<Text> = ["\x07", "\x1b", "\n", "\r", "\u{85}", "\u{2028}"]
+  var saved = "A", printed = "A"
+  for _ in 0..rng.below(12) {
+    letter = kept[rng.below(kept.size)]
+    (from, to): (Text, Text) = match rng.below(4) {
+      0 => ("{mark}", "")
+      1 => ("\t", " ")
+      2 => (replaced[rng.below(replaced.size)], "\u{fffd}")
+      else => (letter, letter)
+    }
+
+    saved.add(from)
+    printed.add(to)
+  }
+
+  (saved, printed)
+}
+
+test "whatever a name was saved with, it prints as it reads, and the columns line up" (seed: u64) {
+  var rng = random.new(seed)
+  book = random_book(edit rng, 16)
+  var saved_rooms = copy book.rooms, printed_rooms = copy book.rooms
+  for id in 0..room_count {
+    (saved_rooms[id].name, printed_rooms[id].name) = random_name(edit rng)
+  }
+
+  var saved = copy book.stays, printed = copy book.stays
+  for at in 0..saved.size {
+    (saved[at].visit.guest, printed[at].visit.guest) = random_name(edit rng)
+  }
+
+  day = march(rng.below(10))
+  list = page(Book(saved_rooms, saved), day, day)
+  expect list == page(Book(printed_rooms, printed), day, day)
+  for room in printed_rooms { expect list.contains(room.name) }
+  for guest in printed {
+    if guest.visit.covers(day) { expect list.contains(guest.visit.guest) }
+  }
+
+  var job_columns = Set<Int>(), instruction_columns = Set<Int>()
+  for line in list.lines()[2..] {
+    if Job.all.first_where(job => line.contains(job.label)) is some(job) {
+      job_columns.add(tui.display_width(line.cut_text(job.label).0))
+    } else {
+      instruction_columns.add(line.size - line.trim_start().size)
+    }
+  }
+
+  expect job_columns.size == 1
+  expect instruction_columns.all(column => job_columns.has(column - "Changeover  ".size))
+}
+
 // What follows is a model, which goes by who leaves a room that day and who sleeps there that
 // night.
 
