@@ -59,6 +59,7 @@ None.
 - With that line, an Empty room becomes a Departure and an Arrival a Changeover, and another guest's Stayover remains one. Each guest who leaves a room that day gets a line.
 - A guest who checks out on their arrival day isn't listed as arriving.
 - The housekeeping list is shown on the screen, written to a text file or sent to standard output. The program doesn't talk to a printer.
+- In guests' and rooms' names, that list leaves out direction marks (U+061C, U+200E, U+200F, U+202A to U+202E and U+2066 to U+2069), and gives each tab as one space and any other control character as "�". The book keeps the names as they were saved.
 - Canceling a stay removes it from the book and frees its nights. Its cleaning remains listed only if the day of its check-out was recorded.
 - A room can't be changed in a way that wouldn't suit a guest who has it and hasn't checked out.
 - When the date changes, a cursor on the old today moves to the new today, in its lane, and an open housekeeping list turns with it. If it's on any other night, or a form, a search's result or a question is open at that moment, it stays put, even once that's closed.

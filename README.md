@@ -108,7 +108,7 @@ A guest is *overdue* if they were due before today and haven't checked in, and *
 - The reason that's given when there's no chain, on fixed examples.
 - What each key does, and that a chain waits for `y`. After each key of a random run, the whole book, with its waiting list, is compared with a model, through undo, cancellations, new days and a full disk.
 - After a crash, a power cut or a full disk, the file has all of a chain or an early check-in or none of it, and an entry's guest is either booked or waiting, even during an undo. A second copy of the program can't open the same book.
-- The housekeeping page's words, including the warning about a guest who hasn't checked out. They're compared with a model on random books.
+- The housekeeping page's words, including the warning about a guest who hasn't checked out. They're compared with a model on random books. Random names print without their direction marks and tabs, in columns that line up.
 - Each guest's cleaning is compared with a diary through random check-outs, cancellations, undo, new days and restarts. A book from before check-outs were recorded still opens.
 - The screen's warning about a guest who hasn't checked out, and where Esc leaves the cursor, on random books. The approval's title keeps its dates, with random names.
 - The panel under the lanes keeps its warning, dates and border, with random names, sizes and notices.

@@ -1,8 +1,8 @@
 // What has to be done in each room on one day.
-import printf
 import extra/tui
 import ./book { Book }
 import ./days { Day }
+import ./names
 import ./rooms { Beds, Room, RoomId, room_count }
 import ./stays { Stay, Visit }
 
@@ -144,24 +144,25 @@ fn beds_to_make(room: Room, wanted: Beds) -> Beds {
   Beds { doubles: min(wanted.count() - singles, room.beds.doubles), singles }
 }
 
+fn printed_width(text: Str) -> Size { tui.display_width(names.printable(text)) }
+
 // The list as lines of plain text, with a box to tick for each room that needs work.
 pub fn lines(book: Book, day: Day, today: Day) -> List<Text> {
-  name_width =
-    book.rooms.map(room => tui.display_width(room.name)).max() else panic("there are rooms")
+  name_width = book.rooms.map(room => printed_width(room.name)).max() else panic("there are rooms")
   var out = List<Text>()
   for task in tasks(book, day, today) {
     box = if task.job is :empty { "   " } else { "[ ]" }
-    padding = " ".repeat(name_width - tui.display_width(task.room))
+    padding = " ".repeat(name_width - printed_width(task.room))
     heading = "{box} {task.room}{padding}  {task.job.label.pad_end(10)}  "
     out.push("{heading}{task.instructions.first() else ""}".trim_end())
     for at, instruction in task.instructions {
       if at > 0 {
-        out.push("{" ".repeat(tui.display_width(heading))}{instruction}")
+        out.push("{" ".repeat(printed_width(heading))}{instruction}")
       }
     }
   }
 
-  out.map(line => printf.replace_control_chars(line))
+  out.map(line => names.printable(line))
 }
 
 pub fn page(book: Book, day: Day, today: Day) -> Text {

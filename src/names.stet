@@ -1,4 +1,5 @@
-// Fits a name into a line, so that whatever else the line says stays whole.
+// Makes a name ready to print, or fits it into a line whose other words have to stay whole.
+import printf
 import extra/tui
 
 // Joins the three parts. The name has only the columns that the others leave.
@@ -23,4 +24,18 @@ pub fn fit_both(
 ) -> Text {
   least = tui.display_width(before + fit("", guest, "", min_guest_columns))
   fit(before, guest, fit(between, room, after, columns - least), columns)
+}
+
+fn is_direction_mark(char: Char) -> Bool {
+  char is '\u{61c}' | '\u{200e}' | '\u{200f}' | '\u{202a}'..='\u{202e}' | '\u{2066}'..='\u{2069}'
+}
+
+// Pasted text can have direction marks, which the host can't see to remove.
+pub fn printable(text: Str) -> Text {
+  var visible = ""
+  for char in text.chars {
+    if not is_direction_mark(char) { visible.push_char(char) }
+  }
+
+  printf.replace_control_chars(visible.replace("\t", " "))
 }
