@@ -600,6 +600,19 @@ test "a past stay that's closed without a check-in is cleaned on its departure d
   expect desk.task("Atlas", january(8)) == "Empty"
 }
 
+test "i says that a guest has checked out, whether or not they ever checked in" {
+  var desk = jasmine_desk([january_stay("Amal", jasmine, 4, 7), january_stay("Bo", jasmine, 8, 10)])
+  (keys, answer) = each(
+    ("{left}{left}oy", "Amal has checked out."),
+    ("ioy", "Bo has checked out."),
+    ("i", "Bo has already checked in."),
+  )
+
+  _ = desk.press(keys)
+  before = desk.app.book
+  expect desk.press("i").contains(answer) and desk.app.book == before
+}
+
 test "a checked-in guest can't be canceled" {
   guest = checked_in(january_stay("Amal", atlas, 6, 11))
   var desk = january_desk([guest])
