@@ -613,6 +613,23 @@ test "i says that a guest has checked out, whether or not they ever checked in" 
   expect desk.press("i").contains(answer) and desk.app.book == before
 }
 
+test "whatever a stay's status and dates, no key says wrongly that its guest is in or out" {
+  arrival = each(-5, 0, 1, 3, 20)
+  var guest = stay("Amal", jasmine, arrival, arrival + 3)
+  guest.status = each(:booked, :checked_in, :checked_out(none), :checked_out(march(1)))
+  var desk = Desk(book_of([guest]))
+  desk.app.go_to(guest.visit.arrival)
+  key = each("i", "o", "m", "e", "p", "x")
+  screen = desk.press(key)
+
+  now = desk.app.book.stays[0]
+  says_in = screen.contains("Amal has checked in") or screen.contains("Amal has already checked in")
+  says_out = screen.contains("Amal has checked out")
+  if says_in or key == "i" { expect says_in == (now.status is :checked_in) }
+  if says_out or key == "i" { expect says_out == (now.status is :checked_out(_)) }
+  if guest.status is :checked_out(_) { expect now == guest and storage.load(folder) is none }
+}
+
 test "a checked-in guest can't be canceled" {
   guest = checked_in(january_stay("Amal", atlas, 6, 11))
   var desk = january_desk([guest])
