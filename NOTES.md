@@ -54,7 +54,7 @@ None.
 - An early check-in is refused, with no question, if another stay has the room on any of the extra nights, or somebody is still checked in to it. The host is told who. If another stay holds the room, `i` moves nobody, and points to `e`, which finds any chain.
 - Checking out early frees the remaining nights, but never the first.
 - A guest who is still checked in, and was due out before today, is late. They hold no extra nights. They're named when the cursor is in their lane, when a chain gives out their room, and on today's housekeeping list.
-- A past stay that was never checked in can be checked out, to close it.
+- A past stay that was never checked in can be checked out, to close it. `i` on a closed or checked-out stay says that the guest has checked out.
 - Each stay's "leaves. Strip the beds and clean." line is on one day's list. For a guest who checked in and then out, it's the day of the check-out. For a late guest it's today, after "Knock first". Otherwise it's the departure date, as it is for a stay that was closed without a check-in, or a check-out whose day an older book didn't record.
 - With that line, an Empty room becomes a Departure and an Arrival a Changeover, and another guest's Stayover remains one. Each guest who leaves a room that day gets a line.
 - A guest who checks out on their arrival day isn't listed as arriving.
