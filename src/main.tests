@@ -1,5 +1,6 @@
 // These tests run the real main on a simulated machine, which can crash, lose power or fail to
 // write.
+import sim
 import extra/tui
 import server/scenarios {
   HostProcess, becomes_true, move_clock, power_loss, read_file, remove_file, run_command,
@@ -288,6 +289,7 @@ test "whatever fails, q ends the program only with the book saved" with scenario
     before = saved_book()
     remove_file("guesthouse/book.json")
     simulate(() => {
+      sim.set_max_delay(10ms)
       process.type_text("q")
       _ = process.wait_for_exit(2s)
     })

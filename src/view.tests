@@ -1595,6 +1595,7 @@ test "i asks just when the model would check the guest in early, and y does that
   var rng = random.new(seed)
   var desk = Desk(random_book(edit rng, 16))
   desk.today = march(rng.below(10) - 4)
+  _ = desk.press("")
   for index in 0..desk.app.book.stays.size {
     before = contents_of(desk.app.book)
     chosen = before.stays[index]
