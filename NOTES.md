@@ -1,7 +1,7 @@
 # Notes
 
 ## Open questions about the spec
-None.
+- Should the cursor wait a moment before it follows a new day? The screen notices midnight at the next key, or within a minute. That key acts on the stay that was shown, and the cursor then moves at once, so a second key that's pressed without looking acts on the stay that's now shown.
 
 ## Rules that must always hold
 1. Two stays never share a room on the same night. One may arrive on the day another leaves.

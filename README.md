@@ -91,7 +91,7 @@ A guest is *overdue* if they were due before today and haven't checked in, and *
 
 **A new day** (src/app.stet)
 - In the lanes and the lists, a cursor that's shown on today follows the date, and one on any other night stays there. That it stays put under a form, a search's result or a question is only tested.
-- The change of date itself never changes which stay a key in the lanes acts on. It's only tested that keys go by the moved cursor once the screen has shown it, and no sooner.
+- The change of date itself never changes the room and night that a key in the lanes goes by. It's only tested that keys go by the moved cursor once the screen has shown it, and no sooner.
 
 **Housekeeping** (src/housekeeping.stet)
 - Every room gets the job that its stays call for on that day. The rooms are listed by job: changeover, arrival, departure, stayover, empty. A guest leaves on the day of their recorded check-out, today if they're late, and otherwise on their departure date.
