@@ -217,6 +217,24 @@ test "Ctrl-C saves a book whose file is missing, without what's up for approval"
   })
 }
 
+test "y saves nothing even once the file is gone, and Ctrl-C says if it can't save" with scenarios {
+  scenarios.run(main, autostart: false, () => {
+    process = open("--sample")
+    write_file("guesthouse/book.json", "shopping list")
+    process.type_text("q")
+    expect shows(process, quit_question)
+    if each(true, false) {
+      remove_file("guesthouse/book.json")
+      process.type_text("y")
+      expect process.wait_for_exit(1s) == 0 and read_file("guesthouse/book.json") is none
+    } else {
+      process.type_text("\x03")
+      expect process.wait_for_exit(1s) == 130
+      expect process.terminal_output().contains("wasn't saved. book.json can't be read")
+    }
+  })
+}
+
 type FileState = missing | same | other_book | damaged
 type WayOut = q_and_yes | ctrl_c | closed_terminal | hang_up | terminate | interrupt
 
