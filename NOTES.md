@@ -1,7 +1,7 @@
 # Notes
 
 ## Open questions about the spec
-- Should the cursor wait a moment before it follows a new day? The screen notices midnight at the next key, or within a minute. That key acts on the stay that was shown, and the cursor then moves at once, so a second key that's pressed without looking acts on the stay that's now shown.
+None.
 
 ## Rules that must always hold
 1. Two stays never share a room on the same night. One may arrive on the day another leaves.
@@ -62,7 +62,7 @@
 - In guests' and rooms' names, that list leaves out direction marks (U+061C, U+200E, U+200F, U+202A to U+202E and U+2066 to U+2069), and gives each tab as one space and any other control character as "�". The book keeps the names as they were saved.
 - Canceling a stay removes it from the book and frees its nights. Its cleaning remains listed only if the day of its check-out was recorded.
 - A room can't be changed in a way that wouldn't suit a guest who has it and hasn't checked out.
-- When the date changes, a cursor on the old today moves to the new today, in its lane, and an open housekeeping list turns with it. If it's on any other night, or a form, a search's result or a question is open at that moment, it stays put, even once that's closed.
+- When the date changes, a cursor on the old today moves at once to the new today, in its lane, and an open housekeeping list turns with it. If it's on any other night, or a form, a search's result or a question is open at that moment, it stays put, even once that's closed.
 - A key in the lanes that's typed before they show that move goes by where the cursor was, though `h` gives the new day's list. The cursor moves afterward, once any question or form that the key opened is closed, unless the host has put it on a night or backed out of a move or an edit.
 - Backing out of a move or an edit puts the cursor back on that stay.
 - Undo goes back one change, and is forgotten at quitting. It lasts past midnight, so it can put an overdue guest back in their earlier room. Saving a stay or a room just as it was isn't a change.
