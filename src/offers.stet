@@ -166,13 +166,19 @@ fn longest_run(book: Book, open: Openings, asked: Inquiry, today: Day) -> Inquir
   starts = Set.of(book.stays.map(stay => stay.visit.departure) + [first])
   ends = Set.of(book.stays.map(stay => stay.visit.arrival) + [last])
 
-  var best: Inquiry? = none, best_nights = 0, best_moves = 0, start = first
+  var best: Inquiry? = none, best_nights = 0, best_moves = 0, start = first, reach = first
   for end in first + 1..last + 1 {
     // A run that's better than `best` has to reach `end`, and can't begin before `start`.
     invariant first <= start < end and none_start_before(book, asked, today, start, end)
     invariant are_beaten(best, book, asked, today, end)
     invariant is_inside(best, book, asked, today)
     invariant is_scored(best, book, today, start, best_nights, best_moves)
+    invariant end >= reach or is_run(book, asked, today, start, reach, max_moves)
+
+    if end < reach {
+      proof reached_end_is_passed(best, book, asked, today, start, end, reach)
+      continue
+    }
 
     if not ends.has(end) {
       proof quiet_end_is_passed(best, book, asked, today, end)
@@ -201,6 +207,7 @@ fn longest_run(book: Book, open: Openings, asked: Inquiry, today: Day) -> Inquir
     }
 
     if found is some(moves) and (end - start > best_nights or moves < best_moves) {
+      if best?.visit.arrival != start { reach = furthest_end(open, asked, start, end) }
       (best, best_nights, best_moves) = (asked.on_dates(start, end), end - start, moves)
     }
 
@@ -208,4 +215,22 @@ fn longest_run(book: Book, open: Openings, asked: Inquiry, today: Day) -> Inquir
   }
 
   best
+}
+
+// How far a run that has a chain can grow. The steps double, so that a long run takes few tries.
+fn furthest_end(open: Openings, asked: Inquiry, start: Day, end: Day) -> Day {
+  proved require is_run(open.book, asked, open.today, start, end, max_moves)
+
+  claim is_run(open.book, asked, open.today, start, result, max_moves)
+
+  var reach = end, step = 1
+  while step > 0 {
+    invariant is_run(open.book, asked, open.today, start, reach, max_moves)
+
+    fits = step <= asked.visit.departure - reach
+      and open.moves_for(asked.on_dates(start, reach + step)) is not none
+    if fits { (reach, step) = (reach + step, step * 2) } else { step /= 2 }
+  }
+
+  reach
 }

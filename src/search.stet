@@ -15,8 +15,11 @@ pub data Slot { arrival: Day, departure: Day, costs: [Size?; room_count] } where
 // The slots that arrive on or before this day can't all have a room.
 pub data Stuck { day: Day }
 
-// The day from which each room is free.
-pub type FreeFrom = [Int; room_count]
+// The day from which each room is free. Most of a search goes into looking these up, which is
+// quickest if they fill a vector register, so there's an eighth day that no room uses.
+pub type FreeFrom = [i32; room_count + 1]
+
+pub const all_free: FreeFrom = [i32.min_value(); room_count + 1]
 
 // One slot's room, and which of the previous slot's choices it follows.
 type Choice { room: RoomId, follows: Size }
@@ -94,7 +97,7 @@ fn cheapest_in_order(slots: [Slot]) -> List<RoomId> {
     if is_placement(slots, rival) { succeeds and cost_of(slots, result) <= cost_of(slots, rival) }
   }
 
-  var ways: List<(FreeFrom, Size)> = [([Int.min_value(); room_count], 0)]
+  var ways: List<(FreeFrom, Size)> = [(all_free, 0)]
   var choices = List<List<Choice>>()
   for done, slot in slots {
     // Every way that's kept can really be followed, and no placement does better than all of them.
@@ -147,17 +150,20 @@ fn after_taking(free_from: FreeFrom, slot: Slot, room: RoomId) -> FreeFrom {
 
   // It no longer matters how long a free room has been free, and forgetting that merges ways.
   var next = free_from
-  for edit day in next { day = max(day, slot.arrival) }
-  next[room] = slot.departure
+  for id, day in free_from {
+    next[id] = if i32(id) == i32(room) { i32(slot.departure) } else { max(day, i32(slot.arrival)) }
+  }
+
   next
 }
 
 // Returns the cheapest way to reach each state of the rooms by adding this slot.
-fn extend(ways: [(FreeFrom, Size)], slot: Slot) -> Map<FreeFrom, Way> {
+simd fn extend(ways: [(FreeFrom, Size)], slot: Slot) -> Map<FreeFrom, Way> {
   claim every next, way in result { is_extension(next, way.cost, way.choice, ways, slot) }
   claim every way in ways { has_tried(result, way, slot, room_count) }
 
   var extended = Map<FreeFrom, Way>()
+  extended.reserve(ways.size)
   for follows, (free_from, cost_so_far) in ways {
     for room in 0..room_count {
       invariant every next, way in extended { is_extension(next, way.cost, way.choice, ways, slot) }

@@ -8,9 +8,7 @@ part proofs/survey
 import ./days { Day }
 import ./rooms { RoomId, room_count }
 import ./routes { Layer, Link, Prices, Routes, TrialPrices, Trials, impossible }
-import ./search { FreeFrom, Slot }
-
-const all_free: FreeFrom = [Int.min_value(); room_count]
+import ./search { FreeFrom, Slot, all_free }
 
 // The slots are in order of arrival.
 pub type Survey { pub readonly slots: List<Slot>, routes: Routes }
@@ -193,10 +191,12 @@ fn layers_for(slots: [Slot]) -> List<Layer> {
 }
 
 // Returns the slot's layer, and the states that it leads to.
-fn layer_for(states: [FreeFrom], slot: Slot, next_arrival: Day) -> (Layer, List<FreeFrom>) {
+simd fn layer_for(states: [FreeFrom], slot: Slot, next_arrival: Day) -> (Layer, List<FreeFrom>) {
   claim is_layer(result.0, states, result.1, slot, next_arrival)
 
   var links = List<Link>(), nodes = Map<FreeFrom, ()>()
+  links.reserve(states.size)
+  nodes.reserve(states.size)
   for from, free_from in states {
     for room in 0..room_count {
       invariant every link in links { is_link(link, states, nodes.keys(), slot, next_arrival) }
@@ -220,7 +220,9 @@ fn state_after(free_from: FreeFrom, slot: Slot, room: RoomId, next_arrival: Day)
   }
 
   var next = free_from
-  next[room] = slot.departure
-  for edit day in next { day = max(day, next_arrival) }
+  for id, day in free_from {
+    next[id] = max(if i32(id) == i32(room) { i32(slot.departure) } else { day }, i32(next_arrival))
+  }
+
   next
 }

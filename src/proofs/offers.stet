@@ -66,6 +66,34 @@ proof fn quiet_end_is_passed(best: Inquiry?, book: Book, asked: Inquiry, today: 
   }
 }
 
+// A run that ends before `reach` can go on, since the one from `start` does.
+proof fn reached_end_is_passed(
+  best: Inquiry?,
+  book: Book,
+  asked: Inquiry,
+  today: Day,
+  start: Day,
+  end: Day,
+  reach: Day,
+) {
+  require are_beaten(best, book, asked, today, end),
+    none_start_before(book, asked, today, start, end)
+  require end < reach, is_run(book, asked, today, start, reach, max_moves)
+
+  claim are_beaten(best, book, asked, today, end + 1)
+
+  prove every from: Day {
+    every moves in 0..=max_moves {
+      if is_run(book, asked, today, from, end, moves) {
+        is_run(book, asked, today, from, end + 1, max_moves)
+      }
+    }
+  } by {
+    run_serves(book, asked, today, (from, end), (from, end), moves)
+    run_serves(book, asked, today, (start, reach), (from, end + 1), max_moves)
+  }
+}
+
 proof fn quiet_start_is_passed(book: Book, asked: Inquiry, today: Day, start: Day, end: Day) {
   require none_start_before(book, asked, today, start, end)
 
