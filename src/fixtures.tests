@@ -18,30 +18,39 @@ pub const solo = Needs { beds: Beds { doubles: 0, singles: 1 }, stairs: :no_trou
 pub const couple = Needs { beds: Beds { doubles: 1, singles: 0 }, stairs: :no_trouble }
 pub const frail = Needs { ..couple, stairs: :no_stairs }
 
-// A day in March 2027, which is when a test's clock starts.
-pub fn march(day: Int) -> Day { 20_877 + day }
+// Tests give their dates as days of a month, which may run past either of its ends.
+pub data Month { first_day: Day }
 
-pub fn visit(guest: Str, arrival: Int, departure: Int, needs: Needs = couple) -> Visit {
-  Visit { guest, arrival: march(arrival), departure: march(departure), needs }
+// Both are in 2027. A test's clock starts on 1 March.
+pub const january = Month { first_day: 20_819 }
+pub const march = Month { first_day: 20_878 }
+
+pub fn Month.day(self, number: Int) -> Day { @first_day + number - 1 }
+
+pub fn Month.visit(self, guest: Str, arrival: Int, departure: Int, needs: Needs = couple) -> Visit {
+  Visit { guest, arrival: @day(arrival), departure: @day(departure), needs }
 }
 
-pub fn stay(guest: Str, room: RoomId, arrival: Int, departure: Int, needs: Needs = couple) -> Stay {
-  Stay { visit: visit(guest, arrival, departure, needs), room }
-}
-
-pub fn january(day: Int) -> Day { 20_818 + day }
-
-pub fn january_stay(
+pub fn Month.stay(
+  self,
   guest: Str,
   room: RoomId,
   arrival: Int,
   departure: Int,
   needs: Needs = couple,
 ) -> Stay {
-  Stay {
-    visit: Visit { guest, arrival: january(arrival), departure: january(departure), needs },
-    room,
-  }
+  Stay { visit: @visit(guest, arrival, departure, needs), room }
+}
+
+pub fn Month.inquiry(
+  self,
+  guest: Str,
+  arrival: Int,
+  departure: Int,
+  needs: Needs = couple,
+  promised: RoomId? = none,
+) -> Inquiry {
+  Inquiry { visit: @visit(guest, arrival, departure, needs), promised }
 }
 
 pub fn promised(take stay: Stay) -> Stay { Stay { ..stay, is_promised: true } }
@@ -50,15 +59,7 @@ pub fn checked_out(take stay: Stay) -> Stay { Stay { ..stay, status: :checked_ou
 
 // From 12 to 14 January, these two hold both courtyard rooms.
 pub fn amal_and_cy() -> List<Stay> {
-  [promised(january_stay("Amal", jasmine, 10, 14)), january_stay("Cy", olive, 12, 15, frail)]
-}
-
-// It's for a couple who need a courtyard room.
-pub fn january_inquiry(guest: Str, arrival: Int, departure: Int, room: RoomId? = none) -> Inquiry {
-  Inquiry {
-    visit: Visit { guest, arrival: january(arrival), departure: january(departure), needs: frail },
-    promised: room,
-  }
+  [promised(january.stay("Amal", jasmine, 10, 14)), january.stay("Cy", olive, 12, 15, frail)]
 }
 
 pub fn book_of(take stays: List<Stay>, take waiting: List<Inquiry> = []) -> Book {
@@ -80,7 +81,7 @@ fn random_rooms(edit rng: random.Rng) -> Rooms {
   house
 }
 
-// It begins between `march(0)` and `march(7)`, and lasts up to four nights.
+// It begins between `march.day(0)` and `march.day(7)`, and lasts up to four nights.
 pub fn random_visit(edit rng: random.Rng, guest: Str) -> Visit {
   arrival = rng.below(8)
   beds = [
@@ -93,7 +94,7 @@ pub fn random_visit(edit rng: random.Rng, guest: Str) -> Visit {
     Beds { doubles: 1 + rng.below(2), singles: rng.below(3) },
   ][rng.below(7)]
   stairs = [Stairs.no_stairs, :one_flight, :one_flight, :no_trouble][rng.below(4)]
-  visit(guest, arrival, arrival + 1 + rng.below(4), Needs { beds, stairs })
+  march.visit(guest, arrival, arrival + 1 + rng.below(4), Needs { beds, stairs })
 }
 
 // It lasts up to ten nights, and is sometimes promised a room.

@@ -1,23 +1,23 @@
 import random
 import ./fixtures {
   atlas, book_of, checked_in, couple, indigo, jasmine, march, mint, olive, random_book, saffron,
-  solo, stay,
+  solo,
 }
 import ./rooms { Needs }
 import ./stays { Stay }
 
 test "every room is listed, the most urgent first" {
   book = book_of([
-    stay("Amal", jasmine, 1, 9),
-    stay("Bo", olive, 4, 6, Needs { ..couple, stairs: :no_stairs }),
-    stay("Cy", saffron, 2, 4),
-    stay("Di", mint, 5, 6, solo),
-    stay("Ed", indigo, 1, 3),
-    stay("Flo", atlas, 4, 5, solo),
-    stay("Gus", atlas, 1, 4),
+    march.stay("Amal", jasmine, 1, 9),
+    march.stay("Bo", olive, 4, 6, Needs { ..couple, stairs: :no_stairs }),
+    march.stay("Cy", saffron, 2, 4),
+    march.stay("Di", mint, 5, 6, solo),
+    march.stay("Ed", indigo, 1, 3),
+    march.stay("Flo", atlas, 4, 5, solo),
+    march.stay("Gus", atlas, 1, 4),
   ])
 
-  expect page(book, march(4), march(1)) == """
+  expect page(book, march.day(4), march.day(1)) == """
     Housekeeping for Thu 4 Mar 2027
 
     [ ] Atlas    Changeover  Gus leaves. Strip the beds and clean.
@@ -36,13 +36,13 @@ test "every room is listed, the most urgent first" {
 }
 
 test "a room whose guest hasn't checked out isn't taken for empty" {
-  book = book_of([checked_in(stay("Amal", jasmine, 1, 3))])
-  expect page(book, march(4), march(4)).contains("Knock first: Amal hasn't checked out.")
-  expect not page(book, march(4), march(2)).contains("Amal")
+  book = book_of([checked_in(march.stay("Amal", jasmine, 1, 3))])
+  expect page(book, march.day(4), march.day(4)).contains("Knock first: Amal hasn't checked out.")
+  expect not page(book, march.day(4), march.day(2)).contains("Amal")
 }
 
 test "a name can't send commands to a terminal or a printer" {
-  printed = page(book_of([stay("A\x1b[2J\nmal", jasmine, 1, 3)]), march(1), march(1))
+  printed = page(book_of([march.stay("A\x1b[2J\nmal", jasmine, 1, 3)]), march.day(1), march.day(1))
   expect not printed.contains("\x1b") and printed.lines().size == 10
 }
 
@@ -82,7 +82,7 @@ test "whatever a name was saved with, it prints as it reads, and the columns lin
     (saved[at].visit.guest, printed[at].visit.guest) = random_name(edit rng)
   }
 
-  day = march(rng.below(10))
+  day = march.day(rng.below(10))
   list = page(Book(saved_rooms, saved), day, day)
   expect list == page(Book(printed_rooms, printed), day, day)
   for room in printed_rooms { expect list.contains(room.name) }
@@ -215,8 +215,8 @@ test "every day's page says what the model does" (seed: u64) {
     if rng.below(3) == 0 { book.cancel(index) }
   }
 
-  for day in march(-1)..=march(13) {
-    for today in [day, march(rng.below(14))] {
+  for day in march.day(-1)..=march.day(13) {
+    for today in [day, march.day(rng.below(14))] {
       expect page(book, day, today).words().list().join(" ") == model_page(book, day, today)
     }
   }

@@ -1,7 +1,7 @@
 import random
 import ./fixtures {
   atlas, book_of, cedar, checked_in, checked_out, couple, frail, indigo, jasmine, march, mint,
-  olive, promised, random_book, random_visit, saffron, solo, stay, visit,
+  olive, promised, random_book, random_visit, saffron, solo,
 }
 import ./rooms { Beds, Floor, Rooms }
 
@@ -10,90 +10,92 @@ const family = Needs { beds: Beds { doubles: 1, singles: 2 }, stairs: :no_troubl
 
 // The subject's room, and then each move.
 fn outline(book: Book, request: Request, choice: RoomId? = none) -> Text {
-  found = plan(book, request, choice, march(1))
+  found = plan(book, request, choice, march.day(1))
   moves = found.steps.map(step => ", {step.stay.visit.guest} to {book.rooms[step.to].name}")
   "{book.rooms[found.after.stays[found.subject].room].name}{moves.join("")}"
 }
 
 test "an empty house gives the room that wastes least" {
-  expect outline(book_of([]), :inquiry(visit("New", 2, 5), none)) == "Atlas"
-  expect outline(book_of([]), :inquiry(visit("New", 2, 5, frail), none)) == "Jasmine"
+  expect outline(book_of([]), :inquiry(march.visit("New", 2, 5), none)) == "Atlas"
+  expect outline(book_of([]), :inquiry(march.visit("New", 2, 5, frail), none)) == "Jasmine"
 }
 
 test "scattered free nights are gathered into one room" {
-  book = book_of([stay("Amal", jasmine, 1, 4, frail), stay("Bo", olive, 4, 8, frail_trio)])
-  expect outline(book, :inquiry(visit("New", 2, 6, frail), none)) == "Jasmine, Amal to Olive"
+  book =
+    book_of([march.stay("Amal", jasmine, 1, 4, frail), march.stay("Bo", olive, 4, 8, frail_trio)])
+  expect outline(book, :inquiry(march.visit("New", 2, 6, frail), none)) == "Jasmine, Amal to Olive"
 }
 
 test "a chain is listed in the order that guests are displaced" {
   book = book_of([
-    stay("Cy", saffron, 3, 9),
-    stay("Bo", olive, 2, 6, Needs { ..couple, stairs: :one_flight }),
-    stay("Amal", jasmine, 1, 4, frail),
+    march.stay("Cy", saffron, 3, 9),
+    march.stay("Bo", olive, 2, 6, Needs { ..couple, stairs: :one_flight }),
+    march.stay("Amal", jasmine, 1, 4, frail),
   ])
 
-  expect outline(book, :inquiry(visit("New", 2, 6), jasmine))
+  expect outline(book, :inquiry(march.visit("New", 2, 6), jasmine))
     == "Jasmine, Amal to Olive, Bo to Cedar"
 }
 
 test "any amount of waste is better than one more move" {
-  var book = book_of([stay("Amal", jasmine, 1, 4)])
+  var book = book_of([march.stay("Amal", jasmine, 1, 4)])
   book.set_room(olive, Room {
     name: "Hall",
     floor: :courtyard,
     beds: Beds { doubles: 9, singles: 9 },
   })
 
-  expect outline(book, :inquiry(visit("New", 2, 5, frail), none)) == "Hall"
+  expect outline(book, :inquiry(march.visit("New", 2, 5, frail), none)) == "Hall"
 }
 
 test "a guest who makes way tonight isn't sent to a late guest's room while another is free" {
-  book = book_of([checked_in(stay("Amal", atlas, -2, 0)), stay("Bo", saffron, 1, 3)])
-  expect outline(book, :inquiry(visit("New", 2, 4), saffron)) == "Saffron, Bo to Indigo"
+  book = book_of([checked_in(march.stay("Amal", atlas, -2, 0)), march.stay("Bo", saffron, 1, 3)])
+  expect outline(book, :inquiry(march.visit("New", 2, 4), saffron)) == "Saffron, Bo to Indigo"
 }
 
 test "an edit gives out a late guest's room for tonight only if the stay didn't have that night" {
   (arrival, expected) = each((2, "Indigo"), (1, "Atlas, Cy to Saffron"))
   book = book_of([
-    checked_in(stay("Amal", atlas, -2, 0)),
-    stay("Bo", atlas, arrival, 3, solo),
-    stay("Cy", atlas, 3, 5),
-    promised(stay("Di", saffron, 1, 2)),
-    promised(stay("Ed", mint, 1, 2, solo)),
-    promised(stay("Flo", indigo, 4, 5)),
+    checked_in(march.stay("Amal", atlas, -2, 0)),
+    march.stay("Bo", atlas, arrival, 3, solo),
+    march.stay("Cy", atlas, 3, 5),
+    promised(march.stay("Di", saffron, 1, 2)),
+    promised(march.stay("Ed", mint, 1, 2, solo)),
+    promised(march.stay("Flo", indigo, 4, 5)),
   ])
 
-  expect outline(book, :amend(1, visit("Bo", 1, 4, solo))) == expected
+  expect outline(book, :amend(1, march.visit("Bo", 1, 4, solo))) == expected
 }
 
 test "a move into a taken room can be a swap" {
-  book = book_of([stay("Amal", jasmine, 1, 4, frail), stay("Bo", olive, 2, 6, frail)])
+  book = book_of([march.stay("Amal", jasmine, 1, 4, frail), march.stay("Bo", olive, 2, 6, frail)])
   expect outline(book, :move(0)) == "Olive, Bo to Jasmine"
 }
 
 test "a guest who has checked in stays longer in the same room" {
-  book = book_of([checked_in(stay("Amal", jasmine, 1, 4)), stay("Bo", jasmine, 4, 6)])
-  expect outline(book, :amend(0, visit("Amal", 1, 5))) == "Jasmine, Bo to Atlas"
+  book = book_of([checked_in(march.stay("Amal", jasmine, 1, 4)), march.stay("Bo", jasmine, 4, 6)])
+  expect outline(book, :amend(0, march.visit("Amal", 1, 5))) == "Jasmine, Bo to Atlas"
 }
 
 test "guests who are checked in or out, promised or overdue hold their room" {
   holder = each(
-    checked_in(stay("Amal", cedar, 1, 4)),
-    checked_out(stay("Amal", cedar, 1, 4)),
-    promised(stay("Amal", cedar, 1, 4)),
-    stay("Amal", cedar, 0, 4),
+    checked_in(march.stay("Amal", cedar, 1, 4)),
+    checked_out(march.stay("Amal", cedar, 1, 4)),
+    promised(march.stay("Amal", cedar, 1, 4)),
+    march.stay("Amal", cedar, 0, 4),
   )
 
-  expect outline(book_of([holder]), :inquiry(visit("New", 3, 6, family), none)) fails :held(_)
+  expect outline(book_of([holder]), :inquiry(march.visit("New", 3, 6, family), none)) fails :held(_)
 }
 
 test "it says why there's no chain" {
-  full = book_of(List.filled_by(room_count, room => stay("Guest", room, room, 9, solo)))
-  expect outline(full, :inquiry(visit("New", 2, 12), none)) fails :full(20_883)
-  expect outline(book_of([]), :inquiry(visit("New", 2, 3), none), mint) fails :unsuitable
+  full = book_of(List.filled_by(room_count, room => march.stay("Guest", room, room, 9, solo)))
+  expect outline(full, :inquiry(march.visit("New", 2, 12), none)) fails :full(20_883)
+  expect outline(book_of([]), :inquiry(march.visit("New", 2, 3), none), mint) fails :unsuitable
 
-  courtyard = book_of([stay("Amal", jasmine, 1, 4, frail), stay("Bo", olive, 3, 6, frail)])
-  expect outline(courtyard, :inquiry(visit("New", 2, 5, frail), none)) fails :stuck(20_880)
+  courtyard =
+    book_of([march.stay("Amal", jasmine, 1, 4, frail), march.stay("Bo", olive, 3, 6, frail)])
+  expect outline(courtyard, :inquiry(march.visit("New", 2, 5, frail), none)) fails :stuck(20_880)
 }
 
 // What follows is a slow model, written from the spec, which tries every room for every stay.
@@ -266,7 +268,7 @@ fn compare_random_requests(edit rng: random.Rng, book: Book) {
     ][rng.below(4)]
 
     choice: RoomId? = if rng.below(2) == 0 { rng.below(room_count) } else { none }
-    compare_with_model(book, request, choice, march(rng.below(3)))
+    compare_with_model(book, request, choice, march.day(rng.below(3)))
   }
 }
 
@@ -284,7 +286,7 @@ test "with many late guests, a plan avoids their rooms just as far as the model 
   var rng = random.new(seed)
   var book = random_book(edit rng, 18)
   for _ in 0..=rng.below(8) {
-    late = checked_in(stay("Late", rng.below(room_count), -2, rng.below(3) - 1, solo))
+    late = checked_in(march.stay("Late", rng.below(room_count), -2, rng.below(3) - 1, solo))
     book.apply(Chain { goal: :add(late), moves: [] }) catch _ { continue }
   }
 

@@ -1,12 +1,12 @@
 import system { FakeDisk }
 import ./book { Chain }
-import ./fixtures { book_of, checked_in, checked_out, jasmine, march, olive, promised, stay, visit }
+import ./fixtures { book_of, checked_in, checked_out, jasmine, march, olive, promised }
 import ./rooms { Beds }
 
 with Fs, Disk, FileInfo, FileControl = FakeDisk.new()
 
 fn two_stays() -> Book {
-  book_of([checked_in(stay("Amal", jasmine, 1, 4)), promised(stay("Bo", olive, 3, 6))])
+  book_of([checked_in(march.stay("Amal", jasmine, 1, 4)), promised(march.stay("Bo", olive, 3, 6))])
 }
 
 test "a book is saved and loaded" {
@@ -47,7 +47,7 @@ test "a file that was edited to break a rule is refused" {
 }
 
 test "a file with two guests checked in to one room is refused" {
-  book = book_of([checked_in(stay("A", jasmine, 5, 7)), stay("B", jasmine, 7, 11)])
+  book = book_of([checked_in(march.stay("A", jasmine, 5, 7)), march.stay("B", jasmine, 7, 11)])
   expect reason_after_edit(`"booked"`, `"checked_in"`, book)
     == "A (5 Mar – 7 Mar) and B (7 Mar – 11 Mar) can't both be checked in to one room."
 }
@@ -55,13 +55,13 @@ test "a file with two guests checked in to one room is refused" {
 test "a file is held to the forms' rules on names and beds" {
   expect reason_after_edit(`"Atlas"`, `"OLIVE"`) == "Two rooms are called OLIVE."
   expect reason_after_edit(`"singles": 2`, `"singles": 0`) == "Mint needs at least one bed."
-  book = book_of([stay("Amal", jasmine, 1, 4, fixtures.solo)])
+  book = book_of([march.stay("Amal", jasmine, 1, 4, fixtures.solo)])
   expect reason_after_edit(`"singles": 1`, `"singles": 0`, book) == "Amal needs at least one bed."
 }
 
 test "a check-out's day is saved as a date, which no other status can have" {
   var book = two_stays()
-  book.check_out(0, march(5))
+  book.check_out(0, march.day(5))
   expect encode(book).contains(`"checked_out_on": "2027-03-05"`)
   expect reason_after_edit(`"checked_out"`, `"checked_in"`, book)
     .contains("checked_out_on needs the status checked_out")
@@ -73,19 +73,19 @@ test "an older book opens, with no day for its check-outs" {
     + `"room": 0, "is_promised": false, "status": "checked_out"}`
   (up_to_stays, _) = encode(book_of([])).cut_text(`"stays"`)
   expect decode(up_to_stays + `"stays": [` + older_stay + "]}")
-    == book_of([checked_out(stay("Amal", jasmine, 1, 4))])
+    == book_of([checked_out(march.stay("Amal", jasmine, 1, 4))])
 }
 
 fn two_waiting() -> Book {
   book_of([], ["Ed", "Bo"].map(guest => Inquiry {
-    visit: visit(guest, 2, 5, fixtures.solo),
+    visit: march.visit(guest, 2, 5, fixtures.solo),
     promised: olive,
   }))
 }
 
 test "the waiting list reads back in its order" {
   var book = two_waiting()
-  book.add_waiting(Inquiry { visit: visit("Di", 1, 3) }, march(1))
+  book.add_waiting(march.inquiry("Di", 1, 3), march.day(1))
   expect decode(encode(book)) == book
 }
 

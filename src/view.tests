@@ -5,9 +5,8 @@ import system { FakeDisk }
 import extra/tui
 import ./book { Book }
 import ./fixtures {
-  amal_and_cy, atlas, book_of, cedar, checked_in, checked_out, frail, indigo, january,
-  january_inquiry, january_stay, jasmine, march, moves_by_planner, olive, promised, random_book,
-  saffron, stay,
+  amal_and_cy, atlas, book_of, cedar, checked_in, checked_out, frail, indigo, january, jasmine,
+  march, moves_by_planner, olive, promised, random_book, saffron,
 }
 import ./planner { Request, Step }
 import ./rooms { RoomId, Rooms, room_count }
@@ -29,8 +28,8 @@ const left = "\x1b[D"
 // The program as the host sees it.
 type Desk { app: App, session: ui.Session, today: Day }
 
-fn Desk.new(take book: Book = sample.book(march(1)), size: (Int, Int) = (80, 24)) -> Desk {
-  Desk { app: App(folder, book, march(1)), session: ui.Session.new(size), today: march(1) }
+fn Desk.new(take book: Book = sample.book(march.day(1)), size: (Int, Int) = (80, 24)) -> Desk {
+  Desk { app: App(folder, book, march.day(1)), session: ui.Session.new(size), today: march.day(1) }
 }
 
 // Types the keys, and returns the text on the screen.
@@ -86,7 +85,7 @@ test "the lanes scroll with the cursor, and t comes back" {
 }
 
 test "a guest who hasn't checked in is overdue the next day" {
-  var desk = Desk(book_of([stay("Amal", jasmine, 1, 4)]))
+  var desk = Desk(book_of([march.stay("Amal", jasmine, 1, 4)]))
   expect not desk.press("").contains("!Amal")
   desk.today += 1
   expect desk.press("").contains("!Amal")
@@ -129,7 +128,7 @@ test "the host can try another room, or back out" {
 }
 
 test "no offer moves a guest who has become overdue since the program started" {
-  book = book_of([stay("Amal", jasmine, 1, 6), stay("Bo", olive, 3, 6, frail)])
+  book = book_of([march.stay("Amal", jasmine, 1, 6), march.stay("Bo", olive, 3, 6, frail)])
   keys = each(
     "{down}{right}{right}m",
     "{down}{right}{right}e\r{up}",
@@ -137,13 +136,13 @@ test "no offer moves a guest who has become overdue since the program started" {
   )
 
   var desk = Desk(book)
-  desk.today = each(march(1), march(2))
-  expected = if desk.today == march(1) { "1. Amal" } else { "Jasmine is held by Amal" }
+  desk.today = each(march.day(1), march.day(2))
+  expected = if desk.today == march.day(1) { "1. Amal" } else { "Jasmine is held by Amal" }
   expect desk.press(keys).contains(expected)
 }
 
 test "a chain that's left on the screen overnight doesn't move a guest who is overdue by then" {
-  var desk = Desk(book_of([stay("Amal", jasmine, 1, 6)]))
+  var desk = Desk(book_of([march.stay("Amal", jasmine, 1, 6)]))
   expect desk.press(inquiry("2027-03-02", 1) + "{down.repeat(4)}{right}\r").contains("1. Amal")
   desk.today += 1
   screen = desk.press("y")
@@ -152,7 +151,7 @@ test "a chain that's left on the screen overnight doesn't move a guest who is ov
 }
 
 test "overnight, the host's own move of a guest still stands, but an edit keeps their room" {
-  var desk = Desk(book_of([stay("Amal", jasmine, 1, 6)]))
+  var desk = Desk(book_of([march.stay("Amal", jasmine, 1, 6)]))
   (keys, room) = each(("m", "Atlas"), ("e\r{down}", "Jasmine"))
   expect desk.press(keys).contains("instead of Jasmine")
   desk.today += 1
@@ -179,7 +178,7 @@ test "a long name doesn't hide the dates in the approval's title" {
 
 test "a tab in an older book's name doesn't push the dates out of the approval's title" {
   var desk = january_desk([
-    january_stay("Mohamed\tben Abdallah ben Youssef el Idrissi el Alaoui", atlas, 8, 10),
+    january.stay("Mohamed\tben Abdallah ben Youssef el Idrissi el Alaoui", atlas, 8, 10),
   ])
   expect desk.press("m").contains("…, Fri 8 Jan 2027 – Sun 10 Jan 2027 ")
 }
@@ -187,7 +186,7 @@ test "a tab in an older book's name doesn't push the dates out of the approval's
 test "the approval's title has both dates whole, and the whole name if that fits" (seed: u64) {
   var rng = random.new(seed)
   name = random_name(edit rng)
-  guest = stay(name, jasmine, 1, 2 + rng.below(400))
+  guest = march.stay(name, jasmine, 1, 2 + rng.below(400))
   columns = 80 + rng.below(2) * rng.below(60)
   var desk = Desk(book_of([guest]), (columns, 24))
   title = desk.press(["m", "m{up}{up}{up}", "e\r"][rng.below(3)]).lines()[12]
@@ -220,7 +219,7 @@ test "a mistake keeps the form open" {
 }
 
 test "a long chain scrolls" {
-  var desk = Desk(book_of(List.filled_by(20, n => stay("G{n}", n % 2, 3 + n, 5 + n, frail))))
+  var desk = Desk(book_of(List.filled_by(20, n => march.stay("G{n}", n % 2, 3 + n, 5 + n, frail))))
   screen = desk.press(inquiry("2027-03-02", 2) + "{down.repeat(4)}{right}\r")
   expect screen.contains("with 20 other stays moved") and not screen.contains("20. G19")
   expect desk.press("\x1b[6~".repeat(3)).contains("20. G19")
@@ -260,8 +259,8 @@ test "a save that fails with the new file in place isn't said to have changed no
 }
 
 test "a booking that reaches the file while the book is open isn't saved over" {
-  var desk = Desk(book_of([stay("Amal", jasmine, 1, 4)]))
-  replaced = book_of([stay("Amal", jasmine, 1, 4), stay("Bo", olive, 2, 6)])
+  var desk = Desk(book_of([march.stay("Amal", jasmine, 1, 4)]))
+  replaced = book_of([march.stay("Amal", jasmine, 1, 4), march.stay("Bo", olive, 2, 6)])
   storage.save(folder, replaced)
   screen = desk.press("p")
   expect storage.load(folder) == replaced
@@ -326,15 +325,15 @@ test "q saves a book whose whole folder is missing" {
 }
 
 test "a stay is moved to the lane that the host picks" {
-  var desk = Desk(book_of([stay("Amal", jasmine, 1, 4), stay("Bo", olive, 2, 6)]))
+  var desk = Desk(book_of([march.stay("Amal", jasmine, 1, 4), march.stay("Bo", olive, 2, 6)]))
   expect desk.press("m").contains("Atlas for Amal instead of Jasmine, with nobody else moved.")
   expect desk.press(up.repeat(5)).contains("1. Bo (2 Mar – 6 Mar): Olive → Atlas")
   _ = desk.press("y")
-  expect desk.app.book.stays == [stay("Amal", olive, 1, 4), stay("Bo", atlas, 2, 6)]
+  expect desk.app.book.stays == [march.stay("Amal", olive, 1, 4), march.stay("Bo", atlas, 2, 6)]
 }
 
 test "after backing out of a move, the next key is about the same guest" {
-  var desk = Desk(book_of([stay("Amal", jasmine, 1, 4), stay("Bo", olive, 1, 4)]))
+  var desk = Desk(book_of([march.stay("Amal", jasmine, 1, 4), march.stay("Bo", olive, 1, 4)]))
   expect desk.press("m" + up.repeat(5)).contains("Olive for Amal")
   expect desk.press(escape + "i").contains("Amal has checked in.")
 }
@@ -348,7 +347,7 @@ test "however a move or an edit is explored, backing out returns to its stay" (s
   desk.app.room = chosen.room
   desk.app.go_to(chosen.visit.arrival + rng.below(chosen.visit.nights()))
 
-  new_arrival = days.date(march(rng.below(40)))
+  new_arrival = days.date(march.day(rng.below(40)))
   _ = desk.press(if rng.below(2) == 0 { "m" } else { "e\t\x15{new_arrival}\r" })
   for _ in 0..rng.below(8) {
     if desk.app.mode is :approving(_, _) { _ = desk.press([up, down, left, right][rng.below(4)]) }
@@ -377,7 +376,7 @@ test "a guest who has checked in extends their stay, and the next guest makes wa
 }
 
 test "a promise holds a stay in its room until it's taken back" {
-  var desk = Desk(book_of([stay("Amal", jasmine, 1, 4)]))
+  var desk = Desk(book_of([march.stay("Amal", jasmine, 1, 4)]))
   expect desk.press("p").contains("Amal is promised Jasmine.")
   expect desk.press("m").contains("can't be moved")
   expect desk.press("p").contains("Amal is no longer promised Jasmine.")
@@ -385,7 +384,7 @@ test "a promise holds a stay in its room until it's taken back" {
 }
 
 test "a guest who has checked out can't be promised a room" {
-  var desk = Desk(book_of([checked_out(stay("Amal", jasmine, 1, 2))]))
+  var desk = Desk(book_of([checked_out(march.stay("Amal", jasmine, 1, 2))]))
   expect desk.press("p").contains("Amal has checked out.")
   expect not desk.app.book.stays[0].is_promised
 }
@@ -410,14 +409,15 @@ test "leaving early frees the remaining nights, but never the first" {
 }
 
 test "a past stay that was never checked in is pointed out until it's closed" {
-  var desk = Desk(book_of([stay("Amal", jasmine, -3, 0)]))
+  var desk = Desk(book_of([march.stay("Amal", jasmine, -3, 0)]))
   expect desk.press("").contains("Overdue: Amal (25 Feb – 28 Feb) in Jasmine")
   screen = desk.press(left + left + "oy")
   expect screen.contains("│ Checked out.") and not screen.contains("Overdue")
 }
 
 test "a room whose guest hasn't checked out isn't offered without a warning" {
-  var desk = Desk(book_of([checked_in(stay("Amal", atlas, -3, -1)), stay("Bo", olive, 0, 4)]))
+  var desk =
+    Desk(book_of([checked_in(march.stay("Amal", atlas, -3, -1)), march.stay("Bo", olive, 0, 4)]))
   warning = "Amal (25 Feb – 27 Feb) hasn't checked out of Atlas."
   expect desk.press(each("", inquiry("2027-03-01", 1) + "\r") + down.repeat(6)).contains(warning)
 }
@@ -425,7 +425,7 @@ test "a room whose guest hasn't checked out isn't offered without a warning" {
 const amal_is_late = "Amal (5 Jan – 7 Jan) hasn't checked out of Atlas."
 
 test "a late guest's room isn't offered first for tonight, but can be chosen, or had for tomorrow" {
-  var desk = january_desk([checked_in(january_stay("Amal", atlas, 5, 7))])
+  var desk = january_desk([checked_in(january.stay("Amal", atlas, 5, 7))])
   screen = desk.press("nBo\t\t2\r")
   expect ["Saffron", "Indigo"].any(
     room => screen.contains("{room} for Bo, with nobody else moved.")
@@ -438,11 +438,11 @@ test "a late guest's room isn't offered first for tonight, but can be chosen, or
 
 test "a late guest's room is offered if any other would take a move" {
   others =
-    [jasmine, olive, cedar, indigo].map(room => checked_in(january_stay("Guest", room, 7, 12)))
+    [jasmine, olive, cedar, indigo].map(room => checked_in(january.stay("Guest", room, 7, 12)))
   var desk = january_desk(
     others + [
-      checked_in(january_stay("Amal", atlas, 5, 7)),
-      january_stay("Cy", saffron, 9, 11, fixtures.solo),
+      checked_in(january.stay("Amal", atlas, 5, 7)),
+      january.stay("Cy", saffron, 9, 11, fixtures.solo),
     ]
   )
 
@@ -466,7 +466,7 @@ test "a late guest is named when their room is under the cursor, or given out by
   set_time_limit(120s)
   var rng = random.new(seed)
   var book = random_book(edit rng, 24)
-  today = march(3 + rng.below(3))
+  today = march.day(3 + rng.below(3))
   for index in 0..book.stays.size {
     if rng.below(2) == 0 and book.stays[index].visit.arrival <= today {
       book.check_in(index, today) catch _ { continue }
@@ -492,18 +492,18 @@ test "a late guest is named when their room is under the cursor, or given out by
 }
 
 test "a cancellation is confirmed first, and removes only that stay" {
-  var desk = Desk(book_of([stay("Amal", jasmine, 1, 4), stay("Bo", olive, 2, 6)]))
+  var desk = Desk(book_of([march.stay("Amal", jasmine, 1, 4), march.stay("Bo", olive, 2, 6)]))
   _ = desk.press("xn")
   expect desk.app.book.stays.size == 2
   _ = desk.press("xy")
-  expect desk.app.book.stays == [stay("Bo", olive, 2, 6)]
+  expect desk.app.book.stays == [march.stay("Bo", olive, 2, 6)]
 }
 
 test "undo takes back a whole chain" {
   var desk = Desk()
   expect desk.press("u").contains("There's nothing to undo.")
   _ = desk.press(inquiry("2027-03-04", 6) + "\ryu")
-  expect storage.load(folder) == sample.book(march(1))
+  expect storage.load(folder) == sample.book(march.day(1))
   _ = desk.press("u")
   expect desk.room_of("Visser") == "Saffron" and desk.room_of("Rossi") == "Atlas"
 }
@@ -513,7 +513,7 @@ test "saving a stay or a room as it was doesn't use up the undo" {
   _ = desk.press(right.repeat(5) + "xyt" + down)
   expect desk.room_of("Moreau") == "none"
   expect desk.press(each("e\ry", "r\r") + "u").contains("Undone")
-  expect storage.load(folder) == sample.book(march(1))
+  expect storage.load(folder) == sample.book(march.day(1))
 }
 
 test "the housekeeping list follows an approved chain, and is printed to a file" {
@@ -531,7 +531,7 @@ test "the housekeeping list follows an approved chain, and is printed to a file"
 // It's Friday 8 January 2027, and the cursor is on tonight in Atlas.
 fn january_desk(take stays: List<Stay>) -> Desk {
   var desk = Desk(book_of(stays))
-  desk.today = january(8)
+  desk.today = january.day(8)
   _ = desk.press("t" + down.repeat(atlas))
   desk
 }
@@ -552,17 +552,17 @@ const amal_leaves = "Amal leaves. Strip the beds and clean."
 const bo_arrives = "Bo arrives for 2 nights. Make up 1 double."
 
 test "a late guest's room is cleaned today, both before and after they check out" {
-  var desk = january_desk([checked_in(january_stay("Amal", atlas, 5, 7))])
+  var desk = january_desk([checked_in(january.stay("Amal", atlas, 5, 7))])
   expect desk.press("h").contains("[ ] Atlas    Departure   Knock first")
-  expect desk.task("Atlas", january(8))
+  expect desk.task("Atlas", january.day(8))
     == "Departure Knock first: Amal hasn't checked out. {amal_leaves}"
-  for day in [7, 9] { expect desk.task("Atlas", january(day)) == "Empty" }
+  for day in [7, 9] { expect desk.task("Atlas", january.day(day)) == "Empty" }
 
   _ = desk.press("hoy")
   desk.restart()
-  desk.today = january(each(8, 9))
-  expect desk.task("Atlas", january(8)) == "Departure {amal_leaves}"
-  for day in [7, 9] { expect desk.task("Atlas", january(day)) == "Empty" }
+  desk.today = january.day(each(8, 9))
+  expect desk.task("Atlas", january.day(8)) == "Departure {amal_leaves}"
+  for day in [7, 9] { expect desk.task("Atlas", january.day(day)) == "Empty" }
   expect desk.app.book.stays[0].visit.dates() == "5 Jan – 7 Jan"
 }
 
@@ -573,35 +573,36 @@ test "a late check-out makes an arrival a changeover, and adds its line to a sta
   )
 
   var desk = january_desk([
-    checked_in(january_stay("Amal", atlas, 5, 7)),
-    january_stay("Bo", atlas, arrival, 10),
+    checked_in(january.stay("Amal", atlas, 5, 7)),
+    january.stay("Bo", atlas, arrival, 10),
   ])
   _ = desk.press("oy")
-  expect desk.task("Atlas", january(8)) == expected
+  expect desk.task("Atlas", january.day(8)) == expected
 }
 
 test "a guest who checks in and out on one day leaves and doesn't arrive, until that's undone" {
-  booking = january_stay("Amal", atlas, 8, 11)
+  booking = january.stay("Amal", atlas, 8, 11)
   var desk = january_desk([booking])
   expect desk.press("ioy").contains("Amal (8 Jan – 9 Jan)")
-  expect desk.task("Atlas", january(8)) == "Departure {amal_leaves}"
-  expect desk.task("Atlas", january(9)) == "Empty"
+  expect desk.task("Atlas", january.day(8)) == "Departure {amal_leaves}"
+  expect desk.task("Atlas", january.day(9)) == "Empty"
 
   _ = desk.press("u")
   expect desk.app.book.stays == [checked_in(booking)]
-  expect desk.task("Atlas", january(8)) == "Arrival Amal arrives for 3 nights. Make up 1 double."
-  expect desk.task("Atlas", january(11)) == "Departure {amal_leaves}"
+  expect desk.task("Atlas", january.day(8))
+    == "Arrival Amal arrives for 3 nights. Make up 1 double."
+  expect desk.task("Atlas", january.day(11)) == "Departure {amal_leaves}"
 }
 
 test "a past stay that's closed without a check-in is cleaned on its departure date" {
-  var desk = january_desk([january_stay("Amal", atlas, 5, 7)])
+  var desk = january_desk([january.stay("Amal", atlas, 5, 7)])
   expect desk.press("{left}{left}oy").contains("Amal has checked out.")
-  expect desk.task("Atlas", january(7)) == "Departure {amal_leaves}"
-  expect desk.task("Atlas", january(8)) == "Empty"
+  expect desk.task("Atlas", january.day(7)) == "Departure {amal_leaves}"
+  expect desk.task("Atlas", january.day(8)) == "Empty"
 }
 
 test "i says that a guest has checked out, whether or not they ever checked in" {
-  var desk = jasmine_desk([january_stay("Amal", jasmine, 4, 7), january_stay("Bo", jasmine, 8, 10)])
+  var desk = jasmine_desk([january.stay("Amal", jasmine, 4, 7), january.stay("Bo", jasmine, 8, 10)])
   (keys, answer) = each(
     ("{left}{left}oy", "Amal has checked out."),
     ("ioy", "Bo has checked out."),
@@ -615,8 +616,8 @@ test "i says that a guest has checked out, whether or not they ever checked in" 
 
 test "whatever a stay's status and dates, no key says wrongly that its guest is in or out" {
   arrival = each(-5, 0, 1, 3, 20)
-  var guest = stay("Amal", jasmine, arrival, arrival + 3)
-  guest.status = each(:booked, :checked_in, :checked_out(none), :checked_out(march(1)))
+  var guest = march.stay("Amal", jasmine, arrival, arrival + 3)
+  guest.status = each(:booked, :checked_in, :checked_out(none), :checked_out(march.day(1)))
   var desk = Desk(book_of([guest]))
   desk.app.go_to(guest.visit.arrival)
   key = each("i", "o", "m", "e", "p", "x")
@@ -631,7 +632,7 @@ test "whatever a stay's status and dates, no key says wrongly that its guest is 
 }
 
 test "a checked-in guest can't be canceled" {
-  guest = checked_in(january_stay("Amal", atlas, 6, 11))
+  guest = checked_in(january.stay("Amal", atlas, 6, 11))
   var desk = january_desk([guest])
   expect desk.press("x").contains("Amal has to check out first.") and desk.app.mode is :browsing
   _ = desk.press("y")
@@ -639,14 +640,14 @@ test "a checked-in guest can't be canceled" {
 }
 
 test "canceling a checked-out stay frees its night, and keeps its cleaning" {
-  var desk = january_desk([january_stay("Amal", atlas, 8, 11)])
+  var desk = january_desk([january.stay("Amal", atlas, 8, 11)])
   expect desk.press("ioyxy").contains("│ Free")
   expect desk.press("nBo\t\t2\ry").contains("Done: Atlas for Bo")
   desk.restart()
-  expect desk.task("Atlas", january(8)) == "Changeover {amal_leaves} {bo_arrives}"
+  expect desk.task("Atlas", january.day(8)) == "Changeover {amal_leaves} {bo_arrives}"
 
   _ = desk.press(down.repeat(atlas) + "ioy")
-  expect desk.task("Atlas", january(8))
+  expect desk.task("Atlas", january.day(8))
     == "Departure {amal_leaves} Bo leaves. Strip the beds and clean."
 }
 
@@ -658,7 +659,7 @@ fn jasmine_desk(take stays: List<Stay>) -> Desk {
 }
 
 test "after midnight, h and p give the new day's list, even before the screen has the new date" {
-  var desk = jasmine_desk([january_stay("Amal", jasmine, 9, 14)])
+  var desk = jasmine_desk([january.stay("Amal", jasmine, 9, 14)])
   (evening, morning) = each(("", "hp"), ("h", "p"), ("w", "{escape}hp"))
   _ = desk.press(evening)
   desk.today += 1
@@ -674,13 +675,13 @@ test "the cursor follows today however many days pass, but not from another nigh
   var desk = jasmine_desk([])
   (keys, today, night) = each(("", 9, 9), ("", 11, 11), (left, 9, 7), (right.repeat(4), 11, 12))
   _ = desk.press(keys)
-  desk.today = january(today)
-  expect desk.press("").contains("Jasmine, night of {days.long(january(night))}")
-  expect desk.press(left).contains("Jasmine, night of {days.long(january(night - 1))}")
+  desk.today = january.day(today)
+  expect desk.press("").contains("Jasmine, night of {days.long(january.day(night))}")
+  expect desk.press(left).contains("Jasmine, night of {days.long(january.day(night - 1))}")
 }
 
 fn amal_then_bo() -> List<Stay> {
-  [january_stay("Amal", jasmine, 8, 9), january_stay("Bo", jasmine, 9, 11)]
+  [january.stay("Amal", jasmine, 8, 9), january.stay("Bo", jasmine, 9, 11)]
 }
 
 test "just after midnight, i checks in the guest that the screen shows under the cursor" {
@@ -711,7 +712,7 @@ test "backing out of a move or an edit that began just after midnight returns to
 
 // Three rooms have another guest on each night around 1 March.
 fn one_night_stays() -> Book {
-  book_of(List.filled_by(24, n => stay("G{n}", n % 3, n / 3 - 2, n / 3 - 1)))
+  book_of(List.filled_by(24, n => march.stay("G{n}", n % 3, n / 3 - 2, n / 3 - 1)))
 }
 
 test "a new date moves the cursor just when it's on today, with no form, search or question open" {
@@ -736,7 +737,7 @@ test "a new date moves the cursor just when it's on today, with no form, search 
   _ = desk.press("")
   expect desk.app.room == room
 
-  wanted = if follows and night == march(1) { desk.today } else { night }
+  wanted = if follows and night == march.day(1) { desk.today } else { night }
   expect desk.press(to_lanes).contains(", night of {days.long(wanted)}")
   expect desk.press("h").contains("Housekeeping for {days.long(wanted)}")
 }
@@ -746,7 +747,7 @@ test "keys act on the stays that they were aimed at, whenever the date changes" 
   var rng = random.new(seed), desk = Desk(one_night_stays())
   var screen = desk.press(""), wanted = copy desk.app.book.stays, room = jasmine
   for _ in 0..5 {
-    var night = march(-30)
+    var night = march.day(-30)
     while not screen.contains("night of {days.long(night)}") { night += 1 }
     desk.today += [0, 1, 1, 2][rng.below(4)]
 
@@ -772,8 +773,8 @@ test "keys act on the stays that they were aimed at, whenever the date changes" 
   }
 }
 
-fn amal() -> Stay { january_stay("Amal", jasmine, 10, 14) }
-fn early_amal() -> Stay { checked_in(january_stay("Amal", jasmine, 8, 14)) }
+fn amal() -> Stay { january.stay("Amal", jasmine, 10, 14) }
+fn early_amal() -> Stay { checked_in(january.stay("Amal", jasmine, 8, 14)) }
 
 const about_amal = "Check in Amal (10 Jan – 14 Jan) today, 2 nights early?"
 
@@ -810,29 +811,30 @@ test "a guest who is early is checked in from today, once that's confirmed" {
 test "housekeeping goes by an early guest's new arrival" {
   var desk = early_desk()
   expect desk.press("iyh").contains("Jasmine  Arrival     Amal arrives for 6 nights.")
-  expect desk.task("Jasmine", january(10)).starts_with("Stayover")
-  expect desk.task("Jasmine", january(14)) == "Departure {amal_leaves}"
+  expect desk.task("Jasmine", january.day(10)).starts_with("Stayover")
+  expect desk.task("Jasmine", january.day(14)) == "Departure {amal_leaves}"
 }
 
 test "one undo takes back all of an early check-in" {
   var desk = early_desk()
   _ = desk.press("iyu")
-  expect storage.load(folder) == book_of([amal()]) and desk.task("Jasmine", january(8)) == "Empty"
+  expect storage.load(folder) == book_of([amal()])
+    and desk.task("Jasmine", january.day(8)) == "Empty"
   _ = desk.press("u")
   expect storage.load(folder) == book_of([early_amal()])
 }
 
 test "an early guest keeps their promise" {
-  var desk = early_desk([promised(january_stay("Bo", saffron, 9, 11))])
+  var desk = early_desk([promised(january.stay("Bo", saffron, 9, 11))])
   expect desk.press(cursor_to(saffron, 9) + "i")
     .contains("Check in Bo (9 Jan – 11 Jan) today, 1 night early?")
   _ = desk.press("y")
-  expect desk.app.book.stays == [amal(), checked_in(promised(january_stay("Bo", saffron, 8, 11)))]
+  expect desk.app.book.stays == [amal(), checked_in(promised(january.stay("Bo", saffron, 8, 11)))]
 }
 
 test "i asks about a guest who is one to seven days early, and about no other" {
-  (cy, di) = (january_stay("Cy", atlas, 15, 17), january_stay("Di", indigo, 16, 18))
-  ed = january_stay("Ed", cedar, 8, 9)
+  (cy, di) = (january.stay("Cy", atlas, 15, 17), january.stay("Di", indigo, 16, 18))
+  ed = january.stay("Ed", cedar, 8, 9)
   var desk = early_desk([cy, di, ed])
   expect desk.press(cursor_to(atlas, 15) + "i")
     .contains("Check in Cy (15 Jan – 17 Jan) today, 7 nights early?")
@@ -842,23 +844,23 @@ test "i asks about a guest who is one to seven days early, and about no other" {
 }
 
 test "an overdue guest is checked in at once, and keeps their arrival" {
-  bo = january_stay("Bo", atlas, 6, 11)
+  bo = january.stay("Bo", atlas, 6, 11)
   var desk = january_desk([bo])
   expect has_all(desk.press(right + "i"), ["Bo has checked in.", "night of Sat 9 Jan 2027"])
   expect desk.app.book.stays == [checked_in(bo)]
 }
 
 test "an early guest follows one who checked out this morning" {
-  var desk = early_desk([checked_in(january_stay("Fay", jasmine, 5, each(8, 10)))])
+  var desk = early_desk([checked_in(january.stay("Fay", jasmine, 5, each(8, 10)))])
   _ = desk.press("oyiy")
-  expect desk.task("Jasmine", january(8))
+  expect desk.task("Jasmine", january.day(8))
     == "Changeover Fay leaves. Strip the beds and clean. Amal arrives for 6 nights. Make up 1 double."
 }
 
 test "an early check-in takes the room that a waiting entry would have had, until it's undone" {
-  gil = Inquiry { visit: january_stay("Gil", jasmine, 8, 10).visit, promised: jasmine }
+  gil = january.inquiry("Gil", 8, 10, promised: jasmine)
   var desk = Desk(book_of([amal()], [gil]))
-  desk.today = january(8)
+  desk.today = january.day(8)
   (reminder, entry) = ("1 waiting inquiry fits: Gil.", "Gil, Fri 8 Jan 2027 – Sun 10 Jan 2027")
   expect desk.press(cursor_to(jasmine, 12)).contains(reminder)
   expect not desk.press("iy").contains("waiting inquir")
@@ -881,17 +883,17 @@ test "the question about an early guest goes away when the date changes" {
 
   expect desk.press("i").contains("Check in Amal (10 Jan – 14 Jan) today, 1 night early?")
   _ = desk.press("y")
-  expect desk.app.book.stays == [checked_in(january_stay("Amal", jasmine, 9, 14))]
+  expect desk.app.book.stays == [checked_in(january.stay("Amal", jasmine, 9, 14))]
 }
 
 test "an early guest isn't given a room that somebody else has, and the host is told who" {
   (fay, reason) = each(
-    (january_stay("Fay", jasmine, 8, 9), "Jasmine is held by Fay (8 Jan – 9 Jan)."),
-    (january_stay("Fay", jasmine, 9, 10), "Jasmine is held by Fay (9 Jan – 10 Jan)."),
-    (checked_in(january_stay("Fay", jasmine, 5, 9)), "Jasmine is held by Fay (5 Jan – 9 Jan)."),
-    (checked_out(january_stay("Fay", jasmine, 8, 9)), "Jasmine is held by Fay (8 Jan – 9 Jan)."),
-    (checked_in(january_stay("Fay", jasmine, 5, 8)), "Fay (5 Jan – 8 Jan) has to check out first."),
-    (checked_in(january_stay("Fay", jasmine, 5, 7)), "Fay (5 Jan – 7 Jan) has to check out first."),
+    (january.stay("Fay", jasmine, 8, 9), "Jasmine is held by Fay (8 Jan – 9 Jan)."),
+    (january.stay("Fay", jasmine, 9, 10), "Jasmine is held by Fay (9 Jan – 10 Jan)."),
+    (checked_in(january.stay("Fay", jasmine, 5, 9)), "Jasmine is held by Fay (5 Jan – 9 Jan)."),
+    (checked_out(january.stay("Fay", jasmine, 8, 9)), "Jasmine is held by Fay (8 Jan – 9 Jan)."),
+    (checked_in(january.stay("Fay", jasmine, 5, 8)), "Fay (5 Jan – 8 Jan) has to check out first."),
+    (checked_in(january.stay("Fay", jasmine, 5, 7)), "Fay (5 Jan – 7 Jan) has to check out first."),
   )
 
   var desk = early_desk([fay])
@@ -901,7 +903,7 @@ test "an early guest isn't given a room that somebody else has, and the host is 
 }
 
 test "an early guest whose room is held gets a chain from e, as the refusal says" {
-  var desk = early_desk([january_stay("Fay", jasmine, 9, 10)])
+  var desk = early_desk([january.stay("Fay", jasmine, 9, 10)])
   expect has_all(desk.press("i"), ["press e", "Amal (10 Jan – 14 Jan), 4 nights"])
   expect desk.press("e\t\x152027-01-08\t\x156\ryi").contains("Amal has checked in.")
   expect desk.app.book.stays[0].visit == early_amal().visit
@@ -911,14 +913,14 @@ test "an early check-in that can't be saved changes nothing, and can be confirme
   var desk = early_desk()
   Fs.free_bytes = 0
   expect has_all(desk.press("iy"), ["Not saved, so nothing has changed", about_amal])
-  expect desk.app.book.stays == [amal()] and desk.app.night == january(12)
+  expect desk.app.book.stays == [amal()] and desk.app.night == january.day(12)
   Fs.free_bytes = 1 << 20
   expect desk.press("y").contains("Amal has checked in.") and desk.app.book.stays == [early_amal()]
 }
 
 // Submits an inquiry for a couple who can't manage stairs, on days of January.
 fn ask(guest: Str, arrival: Int, departure: Int, room: RoomId? = none) -> Text {
-  dates = "\x15{days.date(january(arrival))}\t{departure - arrival}"
+  dates = "\x15{days.date(january.day(arrival))}\t{departure - arrival}"
   promise = if room is some(id) { down + right.repeat(id + 1) } else { "" }
   "n{guest}\t{dates}{down.repeat(3)}{right}{right}{promise}\r"
 }
@@ -942,11 +944,11 @@ test "a refusal keeps its reason and has offers, and one is booked only when it'
   expect below_lanes(desk.press(escape)) == below_lanes(refusal) and storage.load(folder) is none
 
   _ = desk.press("2y")
-  expect desk.app.book.stays == amal_and_cy() + [january_stay("Bo", jasmine, 14, 18, frail)]
+  expect desk.app.book.stays == amal_and_cy() + [january.stay("Bo", jasmine, 14, 18, frail)]
 }
 
 test "an offer's chain is the one that typing its dates gives, and Esc retraces the way to it" {
-  var desk = january_desk(amal_and_cy() + [january_stay("Di", olive, 10, 12)])
+  var desk = january_desk(amal_and_cy() + [january.stay("Di", olive, 10, 12)])
   expect desk.press(ask("Bo", 11, 15)).contains("Tue 12 Jan 2027 in Olive, 1 move ")
   chain = desk.press("1")
   expect chain.contains("1. Di (10 Jan – 12 Jan): Olive → Atlas")
@@ -956,7 +958,7 @@ test "an offer's chain is the one that typing its dates gives, and Esc retraces 
 }
 
 test "the number of an offer that there isn't does nothing" {
-  var desk = january_desk(amal_and_cy() + [january_stay("Di", jasmine, 15, 17)])
+  var desk = january_desk(amal_and_cy() + [january.stay("Di", jasmine, 15, 17)])
   refusal = desk.press(ask("Bo", 9, 14))
   expect refusal.contains("1. Earlier: none") and desk.press("1") == refusal
 }
@@ -964,7 +966,7 @@ test "the number of an offer that there isn't does nothing" {
 test "an offer is booked with the promise that was asked for" {
   var desk = january_desk(amal_and_cy())
   _ = desk.press(ask("Bo", 11, 15, olive) + "2y")
-  expect desk.app.book.stays == amal_and_cy() + [promised(january_stay("Bo", olive, 15, 19, frail))]
+  expect desk.app.book.stays == amal_and_cy() + [promised(january.stay("Bo", olive, 15, 19, frail))]
 }
 
 test "trying another room keeps a refusal's offers" {
@@ -1003,9 +1005,9 @@ test "an offer that's left on the screen overnight doesn't begin before today" {
 
 test "overnight, an offer's chain stands unless its dates no longer fit" {
   var desk = january_desk([
-    promised(january_stay("Amal", jasmine, 10, 14)),
-    january_stay("Di", olive, 8, 12),
-    january_stay("Cy", olive, 12, 15, frail),
+    promised(january.stay("Amal", jasmine, 10, 14)),
+    january.stay("Di", olive, 8, 12),
+    january.stay("Cy", olive, 12, 15, frail),
   ])
   (key, expected) = each(("2", "Done: Jasmine for Bo"), ("1", "1. Earlier: none"))
   expect desk.press(ask("Bo", 12, 14) + key).contains(" for Bo, with ")
@@ -1014,7 +1016,7 @@ test "overnight, an offer's chain stands unless its dates no longer fit" {
 }
 
 test "a chain that's lost overnight gives way to offers" {
-  var desk = january_desk([january_stay("Di", olive, 8, 12)])
+  var desk = january_desk([january.stay("Di", olive, 8, 12)])
   expect desk.press(ask("Bo", 10, 12, olive)).contains("1. Di")
   desk.today += 1
   expect desk.press("y").contains("2. Later: Tue 12 Jan 2027 – Thu 14 Jan 2027 in Olive")
@@ -1037,10 +1039,10 @@ test "whatever the names, a refusal scrolls to every offer and promise, with its
 
   guests = List.filled_by(
     room_count,
-    room => promised(january_stay(random_name(edit rng), room, 20 + room, 21 + room)),
+    room => promised(january.stay(random_name(edit rng), room, 20 + room, 21 + room)),
   )
   var desk = Desk(Book(house, guests))
-  desk.today = january(8)
+  desk.today = january.day(8)
   screens = desk.press(ask("Bo", 20, 27)) + desk.press("\x1b[6~")
   expect has_all(screens, guests.map(guest => " ({guest.visit.dates()}) in A"))
   for dates in [
@@ -1053,7 +1055,7 @@ test "whatever the names, a refusal scrolls to every offer and promise, with its
 }
 
 fn bo_and_ed() -> List<Inquiry> {
-  [january_inquiry("Bo", 11, 15), january_inquiry("Ed", 12, 14)]
+  [january.inquiry("Bo", 11, 15, frail), january.inquiry("Ed", 12, 14, frail)]
 }
 
 const bo_entry = "Bo, Mon 11 Jan 2027 – Fri 15 Jan 2027"
@@ -1084,7 +1086,7 @@ test "an inquiry waits with its needs and its promise, whichever room was tried,
   expect screen.contains(
     if room is none { "1 double, no stairs  " } else { "1 double, no stairs, promised Olive" }
   )
-  expect desk.app.book.waiting == [january_inquiry("Bo", 11, 15, room)]
+  expect desk.app.book.waiting == [january.inquiry("Bo", 11, 15, frail, room)]
   expect desk.press("{escape}uwx\r").contains("Nobody is waiting.")
   expect storage.load(folder) == book_of(amal_and_cy())
 }
@@ -1098,9 +1100,9 @@ test "w is refused for an inquiry that's already waiting, or that begins before 
 
 test "an entry lapses, and is removed once that's confirmed, until it's undone" {
   var desk = waiting_desk()
-  desk.today = january(12)
+  desk.today = january.day(12)
   expect desk.press("t{up.repeat(5)}xy").contains("Cy (12 Jan – 15 Jan) is canceled.")
-  expect desk.task("Olive", january(12)) == "Empty"
+  expect desk.task("Olive", january.day(12)) == "Empty"
   list = desk.press("w")
   expect has_all(list, ["{bo_entry}: lapsed", "{ed_entry}: fits, no moves"])
   expect desk.press("\r123y").contains("{bo_entry}: lapsed")
@@ -1116,7 +1118,7 @@ test "whatever the names, the list scrolls to every entry, with its dates and ve
 ) {
   set_time_limit(120s)
   var rng = random.new(seed)
-  entries = List.filled_by(30, n => january_inquiry(random_name(edit rng), 70 + n, 400))
+  entries = List.filled_by(30, n => january.inquiry(random_name(edit rng), 70 + n, 400, frail))
   var desk = Desk(book_of([], entries))
   for at, entry in entries {
     screen = desk.press(if at == 0 { "w" } else { down })
@@ -1149,9 +1151,9 @@ test "an entry can be booked on an offer's dates, and undo has it wait for its o
   expect desk.press("w").contains("Bo is already waiting.")
   _ = desk.press("2{down}{up}y")
   expect storage.load(folder)
-    == book_of(amal_and_cy() + [january_stay("Bo", jasmine, 14, 18, frail)])
+    == book_of(amal_and_cy() + [january.stay("Bo", jasmine, 14, 18, frail)])
   _ = desk.press("u")
-  expect storage.load(folder) == book_of(amal_and_cy(), [january_inquiry("Bo", 11, 15)])
+  expect storage.load(folder) == book_of(amal_and_cy(), [january.inquiry("Bo", 11, 15, frail)])
 }
 
 test "Esc goes from an offer to the entry's offers, and then to that entry in the list" {
@@ -1174,7 +1176,7 @@ test "an entry whose booking can't be saved is still waiting, and can be approve
 test "an entry that lapses while it's on the screen isn't booked" {
   var desk = waiting_desk()
   _ = desk.press(each("w\r", "w\r2", release_amal() + "w\r"))
-  desk.today = january(12)
+  desk.today = january.day(12)
   expect desk.press(each("y", "2y")).contains("{bo_entry}: lapsed") and desk.room_of("Bo") == "none"
 }
 
@@ -1189,14 +1191,17 @@ test "the lanes say who fits, through changes, undo, a restart and midnight" {
   expect desk.press("").contains(two_fit)
 
   // Bo has lapsed, and Amal is overdue, so no chain moves them.
-  desk.today = january(12)
+  desk.today = january.day(12)
   expect not desk.press("").contains("waiting inquir")
   expect desk.press("t{down}xy").contains(ed_fits)
 }
 
 test "a long name and a full panel leave the reminder and every date on the screen" {
-  stays: List<Stay> = [checked_in(stay("Amal", jasmine, -3, -1)), stay("Cy", jasmine, 1, 3)]
-  var desk = Desk(book_of(stays, [Inquiry { visit: fixtures.visit("Bo".repeat(50), 5, 6) }]))
+  stays: List<Stay> = [
+    checked_in(march.stay("Amal", jasmine, -3, -1)),
+    march.stay("Cy", jasmine, 1, 3),
+  ]
+  var desk = Desk(book_of(stays, [march.inquiry("Bo".repeat(50), 5, 6)]))
   expect has_all(desk.press("p"), [
     "1 waiting inquiry fits: BoBo",
     "…. Press w.",
@@ -1219,11 +1224,11 @@ fn panel_rows(screen: Str) -> List<Text> {
 
 test "a long name hides neither the warning about a late guest nor where they are" {
   stays: List<Stay> = [
-    checked_in(january_stay(maria, jasmine, 4, 7)),
-    january_stay("Bo", jasmine, 8, 10),
+    checked_in(january.stay(maria, jasmine, 4, 7)),
+    january.stay("Bo", jasmine, 8, 10),
   ]
-  var desk = Desk(book_of(stays, [january_inquiry("Gil", 13, 14)]))
-  desk.today = january(8)
+  var desk = Desk(book_of(stays, [january.inquiry("Gil", 13, 14, frail)]))
+  desk.today = january.day(8)
   expect desk.press("").contains("1 waiting inquiry fits: Gil.")
   rows = panel_rows(desk.press(each("", "i")))
   expect rows.has("Maria del Carmen Fernandez d… (4 Jan – 7 Jan) hasn't checked out of Jasmine.")
@@ -1232,7 +1237,7 @@ test "a long name hides neither the warning about a late guest nor where they ar
 }
 
 test "a long name doesn't hide a stay's dates and nights" {
-  var desk = jasmine_desk([january_stay(maria, jasmine, 8, 10)])
+  var desk = jasmine_desk([january.stay(maria, jasmine, 8, 10)])
   expect panel_rows(desk.press(""))[0].ends_with("… (8 Jan – 10 Jan), 2 nights")
 }
 
@@ -1242,9 +1247,9 @@ test "whatever the names, size and notice, the panel keeps its warning, dates an
   set_time_limit(120s)
   var rng = random.new(seed), house = rooms.starting_rooms()
   if rng.below(2) == 0 { house[jasmine].name = random_name(edit rng) }
-  late = checked_in(stay(random_name(edit rng).repeat(1 + rng.below(2) * 9), jasmine, -3, -1))
-  next = stay(random_name(edit rng), jasmine, 1, 3 + rng.below(400))
-  entries = List.filled(rng.below(2), Inquiry { visit: fixtures.visit("Gil", 5, 6) })
+  late = checked_in(march.stay(random_name(edit rng).repeat(1 + rng.below(2) * 9), jasmine, -3, -1))
+  next = march.stay(random_name(edit rng), jasmine, 1, 3 + rng.below(400))
+  entries = List.filled(rng.below(2), march.inquiry("Gil", 5, 6))
   (columns, rows) = (80 + rng.below(2) * rng.below(200), 24 + rng.below(10))
   var desk = Desk(Book(house, [late, next], waiting: entries), (columns, rows))
 
@@ -1266,8 +1271,8 @@ test "whatever the names, size and notice, the panel keeps its warning, dates an
 
 // Every room changes hands on 1 March, which makes a list that's longer than the screen.
 fn changeovers() -> List<Stay> {
-  List.filled_by(room_count, room => stay("Out{room}", room, 0, 1, fixtures.solo))
-    + List.filled_by(room_count, room => stay("In{room}", room, 1, 2, fixtures.solo))
+  List.filled_by(room_count, room => march.stay("Out{room}", room, 0, 1, fixtures.solo))
+    + List.filled_by(room_count, room => march.stay("In{room}", room, 1, 2, fixtures.solo))
 }
 
 test "the arrows scroll a long housekeeping list" {
@@ -1293,7 +1298,7 @@ fn keys_named(word: Str) -> List<Text> {
 
 // A screen that the keys have opened, on a book with a long housekeeping list and a long chain.
 fn busy_desk(opening: Str) -> Desk {
-  links = List.filled_by(20, n => stay("G{n}", n % 2, 3 + n, 5 + n, frail))
+  links = List.filled_by(20, n => march.stay("G{n}", n % 2, 3 + n, 5 + n, frail))
   var desk = Desk(book_of(changeovers() + links))
   storage.save(folder, desk.app.book)
   _ = desk.press(opening)
@@ -1594,7 +1599,7 @@ test "i asks just when the model would check the guest in early, and y does that
   set_time_limit(120s)
   var rng = random.new(seed)
   var desk = Desk(random_book(edit rng, 16))
-  desk.today = march(rng.below(10) - 4)
+  desk.today = march.day(rng.below(10) - 4)
   _ = desk.press("")
   for index in 0..desk.app.book.stays.size {
     before = contents_of(desk.app.book)
@@ -1627,7 +1632,7 @@ fn Desk.expect_cleanings(self, take due: Diary) {
   }
 
   var listed = List<Text>()
-  for day in march(-1)..=max(@today, march(7)) + 5 {
+  for day in march.day(-1)..=max(@today, march.day(7)) + 5 {
     for task in housekeeping.tasks(@app.book, day, @today) {
       for line in task.instructions {
         if line.contains("Strip") { listed.push("{days.short(day)}, {task.room}: {line}") }
