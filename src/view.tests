@@ -91,9 +91,6 @@ test "a guest who hasn't checked in is overdue the next day" {
   expect desk.press("").contains("!Amal")
 }
 
-// Opens the form and fills in a couple's inquiry, without submitting it.
-fn inquiry(arrival: Str, nights: Int) -> Text { "nVisser\t\x15{arrival}\t{nights}" }
-
 fn Desk.room_of(self, guest: Str) -> Text {
   found =
     @app.book.stays.first_where(each_stay => each_stay.visit.guest == guest) else return "none"
@@ -103,7 +100,7 @@ fn Desk.room_of(self, guest: Str) -> Text {
 test "a chain is shown, and is applied and saved only when it's approved" {
   var desk = Desk()
   before = desk.app.book
-  screen = desk.press(inquiry("2027-03-04", 6) + "\r\r\r")
+  screen = desk.press(ask(visser_inquiry) + "\r\r")
   expect screen.contains("Saffron for Visser, with 1 other stay moved.")
   expect screen.contains("1. Rossi (7 Mar – 11 Mar): Saffron → Atlas, to make way for Visser")
   expect screen.contains("+Visser") and screen.contains("→Rossi")
@@ -117,8 +114,7 @@ test "a chain is shown, and is applied and saved only when it's approved" {
 test "the host can try another room, or back out" {
   var desk = Desk()
   before = desk.app.book
-  expect desk.press(inquiry("2027-03-04", 6) + "\r" + down)
-    .contains("Mint doesn't suit these needs: 1 double.")
+  expect desk.press(ask(visser_inquiry) + down).contains("Mint doesn't suit these needs: 1 double.")
   expect desk.press("y" + down + down + down).contains("Atlas is held by Kowalski (2 Mar – 6 Mar)")
   screen = desk.press(up.repeat(6))
   expect screen.contains("1. Moreau (6 Mar – 10 Mar): Jasmine → Saffron, to make way for Visser")
@@ -132,7 +128,7 @@ test "no offer moves a guest who has become overdue since the program started" {
   keys = each(
     "{down}{right}{right}m",
     "{down}{right}{right}e\r{up}",
-    inquiry("2027-03-02", 1) + "{down.repeat(4)}{right}\r",
+    ask(march.inquiry("Visser", 2, 3, promised: jasmine)),
   )
 
   var desk = Desk(book)
@@ -143,7 +139,7 @@ test "no offer moves a guest who has become overdue since the program started" {
 
 test "a chain that's left on the screen overnight doesn't move a guest who is overdue by then" {
   var desk = Desk(book_of([march.stay("Amal", jasmine, 1, 6)]))
-  expect desk.press(inquiry("2027-03-02", 1) + "{down.repeat(4)}{right}\r").contains("1. Amal")
+  expect desk.press(ask(march.inquiry("Visser", 2, 3, promised: jasmine))).contains("1. Amal")
   desk.today += 1
   screen = desk.press("y")
   expect desk.room_of("Amal") == "Jasmine" and desk.room_of("Visser") == "none"
@@ -161,7 +157,7 @@ test "overnight, the host's own move of a guest still stands, but an edit keeps 
 
 test "an inquiry's beds, stairs and promised room are booked" {
   var desk = Desk(book_of([]))
-  _ = desk.press(inquiry("2027-03-04", 2) + "{down}{left}{down}{right}{right}{down}{right}{right}")
+  _ = desk.press("nVisser\t\x152027-03-04\t2{down}{left}{down}{right}{right}{down}{right}{right}")
   expect not desk.press("{down}{right}{right}\r{down}").contains("another room")
   _ = desk.press("y")
   [booked] = desk.app.book.stays else panic("one stay was booked")
@@ -170,16 +166,17 @@ test "an inquiry's beds, stairs and promised room are booked" {
 }
 
 test "a long name doesn't hide the dates in the approval's title" {
-  var desk = january_desk([])
+  var desk = january_desk([], atlas)
   screen = desk.press("nMaria del Carmen Fernandez de la Torre and Jean-Baptiste Moreau\t\t2\r")
   expect screen.contains("╭ Maria del Carmen")
     and screen.contains("…, Fri 8 Jan 2027 – Sun 10 Jan 2027 ")
 }
 
 test "a tab in an older book's name doesn't push the dates out of the approval's title" {
-  var desk = january_desk([
-    january.stay("Mohamed\tben Abdallah ben Youssef el Idrissi el Alaoui", atlas, 8, 10),
-  ])
+  var desk = january_desk(
+    [january.stay("Mohamed\tben Abdallah ben Youssef el Idrissi el Alaoui", atlas, 8, 10)],
+    atlas,
+  )
   expect desk.press("m").contains("…, Fri 8 Jan 2027 – Sun 10 Jan 2027 ")
 }
 
@@ -199,14 +196,14 @@ test "the approval's title has both dates whole, and the whole name if that fits
 }
 
 test "a tab that's pasted into a name is saved and printed as a space" {
-  var desk = january_desk([])
+  var desk = january_desk([], atlas)
   _ = desk.press("n\x1b[200~Amal\tIdrissi\x1b[201~\t\t2\ryhp")
   expect io.read_text("housekeeping-2027-01-08.txt").contains("Amal Idrissi arrives")
   expect io.read_text("book.json").contains(`"Amal Idrissi"`)
 }
 
 test "a name that's pasted with direction marks is listed and printed without them" {
-  var desk = january_desk([])
+  var desk = january_desk([], atlas)
   screen = desk.press("n\x1b[200~\u{202a}Amal Benali\u{202c}\x1b[201~\t\t2\ryhp")
   line = "[ ] Atlas    Arrival     Amal Benali arrives for 2 nights."
   expect screen.contains(line) and io.read_text("housekeeping-2027-01-08.txt").lines().has(line)
@@ -214,13 +211,13 @@ test "a name that's pasted with direction marks is listed and printed without th
 
 test "a mistake keeps the form open" {
   var desk = Desk()
-  expect desk.press(inquiry("March 4", 2) + "\r").contains("Write the arrival as a date")
+  expect desk.press("nVisser\t\x15March 4\t2\r").contains("Write the arrival as a date")
   expect desk.app.mode is :typing_stay(_)
 }
 
 test "a long chain scrolls" {
   var desk = Desk(book_of(List.filled_by(20, n => march.stay("G{n}", n % 2, 3 + n, 5 + n, frail))))
-  screen = desk.press(inquiry("2027-03-02", 2) + "{down.repeat(4)}{right}\r")
+  screen = desk.press(ask(march.inquiry("Visser", 2, 4, promised: jasmine)))
   expect screen.contains("with 20 other stays moved") and not screen.contains("20. G19")
   expect desk.press("\x1b[6~".repeat(3)).contains("20. G19")
 }
@@ -228,7 +225,7 @@ test "a long chain scrolls" {
 test "a chain that can't be saved isn't applied, and can be approved again" {
   var desk = Desk()
   Fs.free_bytes = 0
-  expect desk.press(inquiry("2027-03-04", 6) + "\ry").contains("Not saved, so nothing has changed")
+  expect desk.press(ask(visser_inquiry) + "y").contains("Not saved, so nothing has changed")
   expect desk.room_of("Visser") == "none" and desk.room_of("Rossi") == "Saffron"
   Fs.free_bytes = 1 << 20
   expect desk.press("y").contains("Done") and desk.room_of("Rossi") == "Atlas"
@@ -237,7 +234,7 @@ test "a chain that can't be saved isn't applied, and can be approved again" {
 test "a save that fails with the new file in place isn't said to have changed nothing" {
   var desk = Desk()
   storage.save(folder, desk.app.book)
-  _ = desk.press(inquiry("2027-03-04", 6) + "\r")
+  _ = desk.press(ask(visser_inquiry))
 
   // The new file is synced, but not its name.
   Fs.syncs_before_failure = 1
@@ -277,7 +274,7 @@ test "no change touches a replaced or damaged file, and each is saved once that'
   io.save("book.json", foreign)
 
   // The last key of each is the one that saves.
-  keys = each("p", "i", "u", "xy", "{up}oy", "r2\r", "e2\ry", inquiry("2027-03-04", 6) + "\ry")
+  keys = each("p", "i", "u", "xy", "{up}oy", "r2\r", "e2\ry", ask(visser_inquiry) + "y")
   expect desk.press(keys).contains("Not saved")
   expect io.read_text("book.json") == foreign and desk.app.book == before
 
@@ -289,7 +286,7 @@ test "no change touches a replaced or damaged file, and each is saved once that'
 const quit_question = "The book on the screen isn't saved. Quit anyway?"
 
 test "q asks if the file has another book, though no save has failed, and y leaves it there" {
-  var desk = january_desk([amal()])
+  var desk = january_desk([amal()], atlas)
   storage.save(folder, book_of([]))
   replacement = io.read("book.json")
   expect has_all(desk.press("q"), [quit_question, "has changed book.json", "move book.json away"])
@@ -299,7 +296,7 @@ test "q asks if the file has another book, though no save has failed, and y leav
 }
 
 test "q asks if a missing file can't be saved, and can be tried again" {
-  var desk = january_desk([amal()])
+  var desk = january_desk([amal()], atlas)
   Fs.free_bytes = 0
   expect has_all(desk.press("q"), [quit_question, "book.json is missing", "press q again"])
   expect has_all(desk.press(each("n", escape)), ["Amal", "new inquiry"])
@@ -311,7 +308,7 @@ test "q asks if a missing file can't be saved, and can be tried again" {
 }
 
 test "q doesn't write over a file that appears just after it has looked" {
-  var desk = january_desk([amal()])
+  var desk = january_desk([amal()], atlas)
   io.save("book.json", "restored")
   Fs.read.answer_next(:failed(:missing))
   expect desk.press("q").contains(quit_question) and io.read_text("book.json") == "restored"
@@ -419,13 +416,13 @@ test "a room whose guest hasn't checked out isn't offered without a warning" {
   var desk =
     Desk(book_of([checked_in(march.stay("Amal", atlas, -3, -1)), march.stay("Bo", olive, 0, 4)]))
   warning = "Amal (25 Feb – 27 Feb) hasn't checked out of Atlas."
-  expect desk.press(each("", inquiry("2027-03-01", 1) + "\r") + down.repeat(6)).contains(warning)
+  expect desk.press(each("", ask(march.inquiry("Visser", 1, 2))) + down.repeat(6)).contains(warning)
 }
 
 const amal_is_late = "Amal (5 Jan – 7 Jan) hasn't checked out of Atlas."
 
 test "a late guest's room isn't offered first for tonight, but can be chosen, or had for tomorrow" {
-  var desk = january_desk([checked_in(january.stay("Amal", atlas, 5, 7))])
+  var desk = january_desk([checked_in(january.stay("Amal", atlas, 5, 7))], atlas)
   screen = desk.press("nBo\t\t2\r")
   expect ["Saffron", "Indigo"].any(
     room => screen.contains("{room} for Bo, with nobody else moved.")
@@ -443,7 +440,8 @@ test "a late guest's room is offered if any other would take a move" {
     others + [
       checked_in(january.stay("Amal", atlas, 5, 7)),
       january.stay("Cy", saffron, 9, 11, fixtures.solo),
-    ]
+    ],
+    atlas,
   )
 
   screen = desk.press("nBo\t\t2\r")
@@ -480,7 +478,8 @@ test "a late guest is named when their room is under the cursor, or given out by
     _ = desk.press(down)
   }
 
-  _ = desk.press(inquiry("{days.date(today + rng.below(3))}", 1 + rng.below(4)) + "\r")
+  arrival = today + rng.below(3)
+  _ = desk.press(ask(visser_inquiry.on_dates(arrival, arrival + 1 + rng.below(4))))
   _ = desk.press(up.repeat(room_count))
   for lane in 0..room_count {
     if desk.app.mode is :approving(Proposal { outcome: :found(plan), .. }, _) {
@@ -502,7 +501,7 @@ test "a cancellation is confirmed first, and removes only that stay" {
 test "undo takes back a whole chain" {
   var desk = Desk()
   expect desk.press("u").contains("There's nothing to undo.")
-  _ = desk.press(inquiry("2027-03-04", 6) + "\ryu")
+  _ = desk.press(ask(visser_inquiry) + "yu")
   expect storage.load(folder) == sample.book(march.day(1))
   _ = desk.press("u")
   expect desk.room_of("Visser") == "Saffron" and desk.room_of("Rossi") == "Atlas"
@@ -518,7 +517,7 @@ test "saving a stay or a room as it was doesn't use up the undo" {
 
 test "the housekeeping list follows an approved chain, and is printed to a file" {
   var desk = Desk()
-  screen = desk.press(inquiry("2027-03-04", 6) + "\ryh")
+  screen = desk.press(ask(visser_inquiry) + "yh")
   expect screen.contains("Housekeeping for Thu 4 Mar 2027")
   expect screen.contains("Saffron  Changeover  Tanaka leaves.")
   expect desk.press(right.repeat(3) + "p").contains("housekeeping-2027-03-07.txt")
@@ -528,11 +527,11 @@ test "the housekeeping list follows an approved chain, and is printed to a file"
   expect desk.press(left + "p").contains("Not printed")
 }
 
-// It's Friday 8 January 2027, and the cursor is on tonight in Atlas.
-fn january_desk(take stays: List<Stay>) -> Desk {
+// It's Friday 8 January 2027, and the cursor is on this room and this night of January.
+fn january_desk(take stays: List<Stay>, room: RoomId = jasmine, night: Int = 8) -> Desk {
   var desk = Desk(book_of(stays))
   desk.today = january.day(8)
-  _ = desk.press("t" + down.repeat(atlas))
+  _ = desk.press(cursor_to(room, night))
   desk
 }
 
@@ -552,7 +551,7 @@ const amal_leaves = "Amal leaves. Strip the beds and clean."
 const bo_arrives = "Bo arrives for 2 nights. Make up 1 double."
 
 test "a late guest's room is cleaned today, both before and after they check out" {
-  var desk = january_desk([checked_in(january.stay("Amal", atlas, 5, 7))])
+  var desk = january_desk([checked_in(january.stay("Amal", atlas, 5, 7))], atlas)
   expect desk.press("h").contains("[ ] Atlas    Departure   Knock first")
   expect desk.task("Atlas", january.day(8))
     == "Departure Knock first: Amal hasn't checked out. {amal_leaves}"
@@ -572,17 +571,17 @@ test "a late check-out makes an arrival a changeover, and adds its line to a sta
     (7, "Stayover {amal_leaves} Bo until 10 Jan. Tidy and change towels."),
   )
 
-  var desk = january_desk([
-    checked_in(january.stay("Amal", atlas, 5, 7)),
-    january.stay("Bo", atlas, arrival, 10),
-  ])
+  var desk = january_desk(
+    [checked_in(january.stay("Amal", atlas, 5, 7)), january.stay("Bo", atlas, arrival, 10)],
+    atlas,
+  )
   _ = desk.press("oy")
   expect desk.task("Atlas", january.day(8)) == expected
 }
 
 test "a guest who checks in and out on one day leaves and doesn't arrive, until that's undone" {
   booking = january.stay("Amal", atlas, 8, 11)
-  var desk = january_desk([booking])
+  var desk = january_desk([booking], atlas)
   expect desk.press("ioy").contains("Amal (8 Jan – 9 Jan)")
   expect desk.task("Atlas", january.day(8)) == "Departure {amal_leaves}"
   expect desk.task("Atlas", january.day(9)) == "Empty"
@@ -595,14 +594,14 @@ test "a guest who checks in and out on one day leaves and doesn't arrive, until 
 }
 
 test "a past stay that's closed without a check-in is cleaned on its departure date" {
-  var desk = january_desk([january.stay("Amal", atlas, 5, 7)])
+  var desk = january_desk([january.stay("Amal", atlas, 5, 7)], atlas)
   expect desk.press("{left}{left}oy").contains("Amal has checked out.")
   expect desk.task("Atlas", january.day(7)) == "Departure {amal_leaves}"
   expect desk.task("Atlas", january.day(8)) == "Empty"
 }
 
 test "i says that a guest has checked out, whether or not they ever checked in" {
-  var desk = jasmine_desk([january.stay("Amal", jasmine, 4, 7), january.stay("Bo", jasmine, 8, 10)])
+  var desk = january_desk([january.stay("Amal", jasmine, 4, 7), january.stay("Bo", jasmine, 8, 10)])
   (keys, answer) = each(
     ("{left}{left}oy", "Amal has checked out."),
     ("ioy", "Bo has checked out."),
@@ -633,14 +632,14 @@ test "whatever a stay's status and dates, no key says wrongly that its guest is 
 
 test "a checked-in guest can't be canceled" {
   guest = checked_in(january.stay("Amal", atlas, 6, 11))
-  var desk = january_desk([guest])
+  var desk = january_desk([guest], atlas)
   expect desk.press("x").contains("Amal has to check out first.") and desk.app.mode is :browsing
   _ = desk.press("y")
   expect desk.app.book.stays == [guest] and storage.load(folder) is none
 }
 
 test "canceling a checked-out stay frees its night, and keeps its cleaning" {
-  var desk = january_desk([january.stay("Amal", atlas, 8, 11)])
+  var desk = january_desk([january.stay("Amal", atlas, 8, 11)], atlas)
   expect desk.press("ioyxy").contains("│ Free")
   expect desk.press("nBo\t\t2\ry").contains("Done: Atlas for Bo")
   desk.restart()
@@ -651,15 +650,8 @@ test "canceling a checked-out stay frees its night, and keeps its cleaning" {
     == "Departure {amal_leaves} Bo leaves. Strip the beds and clean."
 }
 
-// It's 8 January, and the cursor is on tonight in Jasmine.
-fn jasmine_desk(take stays: List<Stay>) -> Desk {
-  var desk = january_desk(stays)
-  _ = desk.press(cursor_to(jasmine, 8))
-  desk
-}
-
 test "after midnight, h and p give the new day's list, even before the screen has the new date" {
-  var desk = jasmine_desk([january.stay("Amal", jasmine, 9, 14)])
+  var desk = january_desk([january.stay("Amal", jasmine, 9, 14)])
   (evening, morning) = each(("", "hp"), ("h", "p"), ("w", "{escape}hp"))
   _ = desk.press(evening)
   desk.today += 1
@@ -672,7 +664,7 @@ test "after midnight, h and p give the new day's list, even before the screen ha
 }
 
 test "the cursor follows today however many days pass, but not from another night" {
-  var desk = jasmine_desk([])
+  var desk = january_desk([])
   (keys, today, night) = each(("", 9, 9), ("", 11, 11), (left, 9, 7), (right.repeat(4), 11, 12))
   _ = desk.press(keys)
   desk.today = january.day(today)
@@ -685,7 +677,7 @@ fn amal_then_bo() -> List<Stay> {
 }
 
 test "just after midnight, i checks in the guest that the screen shows under the cursor" {
-  var desk = jasmine_desk(amal_then_bo()), wanted = amal_then_bo()
+  var desk = january_desk(amal_then_bo()), wanted = amal_then_bo()
   desk.today += 1
   is_redrawn = each(false, true)
   if is_redrawn { _ = desk.press("") }
@@ -695,7 +687,7 @@ test "just after midnight, i checks in the guest that the screen shows under the
 }
 
 test "just after midnight, x asks about the guest that was shown, and the cursor then follows" {
-  var desk = jasmine_desk(amal_then_bo())
+  var desk = january_desk(amal_then_bo())
   desk.today += 1
   expect desk.press("x").contains("Cancel Amal (8 Jan – 9 Jan)")
   expect desk.press("y").contains("night of Sat 9 Jan 2027")
@@ -703,7 +695,7 @@ test "just after midnight, x asks about the guest that was shown, and the cursor
 }
 
 test "backing out of a move or an edit that began just after midnight returns to its stay" {
-  var desk = jasmine_desk(amal_then_bo())
+  var desk = january_desk(amal_then_bo())
   desk.today += 1
   _ = desk.press(each("m", "e", "e\r"))
   _ = desk.press(to_lanes)
@@ -783,15 +775,8 @@ fn cursor_to(room: RoomId, night: Int) -> Text {
   "t{up.repeat(atlas)}{down.repeat(room)}{right.repeat(night - 8)}"
 }
 
-// Amal is the first stay, and the cursor is on their night of 12 January.
-fn early_desk(others: [Stay] = []) -> Desk {
-  var desk = january_desk([amal()] + others)
-  _ = desk.press(cursor_to(jasmine, 12))
-  desk
-}
-
 test "a guest who is early is checked in from today, once that's confirmed" {
-  var desk = early_desk()
+  var desk = january_desk([amal()], jasmine, 12)
   expect desk.press("i").contains(about_amal)
   expect desk.press(each("n", escape)).contains("Jasmine, night of Tue 12 Jan 2027")
   expect desk.app.book.stays == [amal()] and storage.load(folder) is none
@@ -809,14 +794,14 @@ test "a guest who is early is checked in from today, once that's confirmed" {
 }
 
 test "housekeeping goes by an early guest's new arrival" {
-  var desk = early_desk()
+  var desk = january_desk([amal()], jasmine, 12)
   expect desk.press("iyh").contains("Jasmine  Arrival     Amal arrives for 6 nights.")
   expect desk.task("Jasmine", january.day(10)).starts_with("Stayover")
   expect desk.task("Jasmine", january.day(14)) == "Departure {amal_leaves}"
 }
 
 test "one undo takes back all of an early check-in" {
-  var desk = early_desk()
+  var desk = january_desk([amal()], jasmine, 12)
   _ = desk.press("iyu")
   expect storage.load(folder) == book_of([amal()])
     and desk.task("Jasmine", january.day(8)) == "Empty"
@@ -825,7 +810,7 @@ test "one undo takes back all of an early check-in" {
 }
 
 test "an early guest keeps their promise" {
-  var desk = early_desk([promised(january.stay("Bo", saffron, 9, 11))])
+  var desk = january_desk([amal(), promised(january.stay("Bo", saffron, 9, 11))], jasmine, 12)
   expect desk.press(cursor_to(saffron, 9) + "i")
     .contains("Check in Bo (9 Jan – 11 Jan) today, 1 night early?")
   _ = desk.press("y")
@@ -835,7 +820,7 @@ test "an early guest keeps their promise" {
 test "i asks about a guest who is one to seven days early, and about no other" {
   (cy, di) = (january.stay("Cy", atlas, 15, 17), january.stay("Di", indigo, 16, 18))
   ed = january.stay("Ed", cedar, 8, 9)
-  var desk = early_desk([cy, di, ed])
+  var desk = january_desk([amal(), cy, di, ed], jasmine, 12)
   expect desk.press(cursor_to(atlas, 15) + "i")
     .contains("Check in Cy (15 Jan – 17 Jan) today, 7 nights early?")
   expect desk.press("n{cursor_to(indigo, 16)}i").contains("Di isn't due until Sat 16 Jan 2027.")
@@ -845,13 +830,14 @@ test "i asks about a guest who is one to seven days early, and about no other" {
 
 test "an overdue guest is checked in at once, and keeps their arrival" {
   bo = january.stay("Bo", atlas, 6, 11)
-  var desk = january_desk([bo])
+  var desk = january_desk([bo], atlas)
   expect has_all(desk.press(right + "i"), ["Bo has checked in.", "night of Sat 9 Jan 2027"])
   expect desk.app.book.stays == [checked_in(bo)]
 }
 
 test "an early guest follows one who checked out this morning" {
-  var desk = early_desk([checked_in(january.stay("Fay", jasmine, 5, each(8, 10)))])
+  var desk =
+    january_desk([amal(), checked_in(january.stay("Fay", jasmine, 5, each(8, 10)))], jasmine, 12)
   _ = desk.press("oyiy")
   expect desk.task("Jasmine", january.day(8))
     == "Changeover Fay leaves. Strip the beds and clean. Amal arrives for 6 nights. Make up 1 double."
@@ -870,7 +856,7 @@ test "an early check-in takes the room that a waiting entry would have had, unti
 }
 
 test "the question about an early guest goes away when the date changes" {
-  var desk = early_desk()
+  var desk = january_desk([amal()], jasmine, 12)
   expect desk.press("i").contains(about_amal)
   desk.today += 1
   key = each("", "y")
@@ -896,21 +882,21 @@ test "an early guest isn't given a room that somebody else has, and the host is 
     (checked_in(january.stay("Fay", jasmine, 5, 7)), "Fay (5 Jan – 7 Jan) has to check out first."),
   )
 
-  var desk = early_desk([fay])
+  var desk = january_desk([amal(), fay], jasmine, 12)
   expect desk.press("i").contains(reason) and desk.app.mode is :browsing
   _ = desk.press("y")
   expect desk.app.book.stays == [amal(), fay] and storage.load(folder) is none
 }
 
 test "an early guest whose room is held gets a chain from e, as the refusal says" {
-  var desk = early_desk([january.stay("Fay", jasmine, 9, 10)])
+  var desk = january_desk([amal(), january.stay("Fay", jasmine, 9, 10)], jasmine, 12)
   expect has_all(desk.press("i"), ["press e", "Amal (10 Jan – 14 Jan), 4 nights"])
   expect desk.press("e\t\x152027-01-08\t\x156\ryi").contains("Amal has checked in.")
   expect desk.app.book.stays[0].visit == early_amal().visit
 }
 
 test "an early check-in that can't be saved changes nothing, and can be confirmed again" {
-  var desk = early_desk()
+  var desk = january_desk([amal()], jasmine, 12)
   Fs.free_bytes = 0
   expect has_all(desk.press("iy"), ["Not saved, so nothing has changed", about_amal])
   expect desk.app.book.stays == [amal()] and desk.app.night == january.day(12)
@@ -918,12 +904,23 @@ test "an early check-in that can't be saved changes nothing, and can be confirme
   expect desk.press("y").contains("Amal has checked in.") and desk.app.book.stays == [early_amal()]
 }
 
-// Submits an inquiry for a couple who can't manage stairs, on days of January.
-fn ask(guest: Str, arrival: Int, departure: Int, room: RoomId? = none) -> Text {
-  dates = "\x15{days.date(january.day(arrival))}\t{departure - arrival}"
-  promise = if room is some(id) { down + right.repeat(id + 1) } else { "" }
-  "n{guest}\t{dates}{down.repeat(3)}{right}{right}{promise}\r"
+// The keys that open the form, fill in an inquiry for one double bed and submit it.
+fn ask(asked: Inquiry) -> Text {
+  require asked.visit.needs.beds == fixtures.couple.beds
+
+  visit = asked.visit
+  dates = "\x15{days.date(visit.arrival)}\t{visit.nights()}"
+  stairs = down.repeat(3) + right.repeat(Int(visit.needs.stairs))
+  promise = if asked.promised is some(id) { down + right.repeat(id + 1) } else { "" }
+  "n{visit.guest}\t{dates}{stairs}{promise}\r"
 }
+
+// In the sample, it gets Saffron once Rossi has moved to Atlas.
+const visser_inquiry = march.inquiry("Visser", 4, 10)
+
+// Amal and Cy keep out both of these.
+const bo_inquiry = january.inquiry("Bo", 11, 15, frail)
+const ed_inquiry = january.inquiry("Ed", 12, 14, frail)
 
 const offers_for_bo: List<Text> = [
   "1. Earlier: Fri 8 Jan 2027 – Tue 12 Jan 2027 in Olive, no moves",
@@ -936,8 +933,8 @@ fn below_lanes(screen: Str) -> Text { screen.lines()[12..].join("\n") }
 fn has_all(screen: Str, lines: [Text]) -> Bool { lines.all(line => screen.contains(line)) }
 
 test "a refusal keeps its reason and has offers, and one is booked only when it's approved" {
-  var desk = january_desk(amal_and_cy())
-  refusal = desk.press(ask("Bo", 11, 15))
+  var desk = january_desk(amal_and_cy(), atlas)
+  refusal = desk.press(ask(bo_inquiry))
   expect refusal.contains("No chain opens any room.") and has_all(refusal, offers_for_bo)
   expect desk.press("y") == refusal
   expect desk.press("2").contains("Jasmine for Bo, with nobody else moved.")
@@ -948,30 +945,30 @@ test "a refusal keeps its reason and has offers, and one is booked only when it'
 }
 
 test "an offer's chain is the one that typing its dates gives, and Esc retraces the way to it" {
-  var desk = january_desk(amal_and_cy() + [january.stay("Di", olive, 10, 12)])
-  expect desk.press(ask("Bo", 11, 15)).contains("Tue 12 Jan 2027 in Olive, 1 move ")
+  var desk = january_desk(amal_and_cy() + [january.stay("Di", olive, 10, 12)], atlas)
+  expect desk.press(ask(bo_inquiry)).contains("Tue 12 Jan 2027 in Olive, 1 move ")
   chain = desk.press("1")
   expect chain.contains("1. Di (10 Jan – 12 Jan): Olive → Atlas")
   expect not desk.press(up).contains("Earlier") and desk.press(escape).contains("Earlier")
   expect has_all(desk.press(escape), ["New inquiry", "Mon 11 Jan 2027 – Fri 15 Jan 2027"])
-  expect desk.press(escape + ask("Bo", 8, 12)) == chain
+  expect desk.press(escape + ask(january.inquiry("Bo", 8, 12, frail))) == chain
 }
 
 test "the number of an offer that there isn't does nothing" {
-  var desk = january_desk(amal_and_cy() + [january.stay("Di", jasmine, 15, 17)])
-  refusal = desk.press(ask("Bo", 9, 14))
+  var desk = january_desk(amal_and_cy() + [january.stay("Di", jasmine, 15, 17)], atlas)
+  refusal = desk.press(ask(january.inquiry("Bo", 9, 14, frail)))
   expect refusal.contains("1. Earlier: none") and desk.press("1") == refusal
 }
 
 test "an offer is booked with the promise that was asked for" {
-  var desk = january_desk(amal_and_cy())
-  _ = desk.press(ask("Bo", 11, 15, olive) + "2y")
+  var desk = january_desk(amal_and_cy(), atlas)
+  _ = desk.press(ask(january.inquiry("Bo", 11, 15, frail, olive)) + "2y")
   expect desk.app.book.stays == amal_and_cy() + [promised(january.stay("Bo", olive, 15, 19, frail))]
 }
 
 test "trying another room keeps a refusal's offers" {
-  var desk = january_desk(amal_and_cy())
-  screen = desk.press(ask("Bo", 11, 15) + up.repeat(atlas))
+  var desk = january_desk(amal_and_cy(), atlas)
+  screen = desk.press(ask(bo_inquiry) + up.repeat(atlas))
   expect screen.contains("Jasmine is held by Amal") and has_all(screen, offers_for_bo)
 }
 
@@ -981,14 +978,14 @@ fn dead_ends() -> List<(Text, Text)> {
   [
     ("{to_cy}m", "Jasmine is held by Amal"),
     ("{to_cy}e\r{up}", "Jasmine is held by Amal"),
-    (ask("Bo", 10, 12) + up, "Jasmine is held by Amal"),
-    (ask("Bo", 11, 15, atlas), "Atlas doesn't suit these needs"),
+    (ask(january.inquiry("Bo", 10, 12, frail)) + up, "Jasmine is held by Amal"),
+    (ask(january.inquiry("Bo", 11, 15, frail, atlas)), "Atlas doesn't suit these needs"),
     ("nBo\t\t4{down}{right}\r", "No room suits these needs: 2 doubles."),
   ]
 }
 
 test "a move, an edit, one blocked room and needs that can't be suited get no offers and no w" {
-  var desk = january_desk(amal_and_cy())
+  var desk = january_desk(amal_and_cy(), atlas)
   (keys, reason) = each(dead_ends())
   screen = desk.press(keys)
   expect screen.contains(reason) and not screen.contains("Earlier")
@@ -996,28 +993,31 @@ test "a move, an edit, one blocked room and needs that can't be suited get no of
 }
 
 test "an offer that's left on the screen overnight doesn't begin before today" {
-  var desk = january_desk(amal_and_cy())
-  _ = desk.press(ask("Bo", 11, 15) + each("", "1"))
+  var desk = january_desk(amal_and_cy(), atlas)
+  _ = desk.press(ask(bo_inquiry) + each("", "1"))
   desk.today += 1
   expect desk.press(each("", "y", "1y")).contains("1. Earlier: none")
     and storage.load(folder) is none
 }
 
 test "overnight, an offer's chain stands unless its dates no longer fit" {
-  var desk = january_desk([
-    promised(january.stay("Amal", jasmine, 10, 14)),
-    january.stay("Di", olive, 8, 12),
-    january.stay("Cy", olive, 12, 15, frail),
-  ])
+  var desk = january_desk(
+    [
+      promised(january.stay("Amal", jasmine, 10, 14)),
+      january.stay("Di", olive, 8, 12),
+      january.stay("Cy", olive, 12, 15, frail),
+    ],
+    atlas,
+  )
   (key, expected) = each(("2", "Done: Jasmine for Bo"), ("1", "1. Earlier: none"))
-  expect desk.press(ask("Bo", 12, 14) + key).contains(" for Bo, with ")
+  expect desk.press(ask(january.inquiry("Bo", 12, 14, frail)) + key).contains(" for Bo, with ")
   desk.today += 1
   expect desk.press("y").contains(expected)
 }
 
 test "a chain that's lost overnight gives way to offers" {
-  var desk = january_desk([january.stay("Di", olive, 8, 12)])
-  expect desk.press(ask("Bo", 10, 12, olive)).contains("1. Di")
+  var desk = january_desk([january.stay("Di", olive, 8, 12)], atlas)
+  expect desk.press(ask(january.inquiry("Bo", 10, 12, frail, olive))).contains("1. Di")
   desk.today += 1
   expect desk.press("y").contains("2. Later: Tue 12 Jan 2027 – Thu 14 Jan 2027 in Olive")
 }
@@ -1043,7 +1043,7 @@ test "whatever the names, a refusal scrolls to every offer and promise, with its
   )
   var desk = Desk(Book(house, guests))
   desk.today = january.day(8)
-  screens = desk.press(ask("Bo", 20, 27)) + desk.press("\x1b[6~")
+  screens = desk.press(ask(january.inquiry("Bo", 20, 27, frail))) + desk.press("\x1b[6~")
   expect has_all(screens, guests.map(guest => " ({guest.visit.dates()}) in A"))
   for dates in [
     "Tue 19 Jan 2027 – Tue 26",
@@ -1054,18 +1054,16 @@ test "whatever the names, a refusal scrolls to every offer and promise, with its
   }
 }
 
-fn bo_and_ed() -> List<Inquiry> {
-  [january.inquiry("Bo", 11, 15, frail), january.inquiry("Ed", 12, 14, frail)]
-}
+fn bo_and_ed() -> List<Inquiry> { [bo_inquiry, ed_inquiry] }
 
 const bo_entry = "Bo, Mon 11 Jan 2027 – Fri 15 Jan 2027"
 const ed_entry = "Ed, Tue 12 Jan 2027 – Thu 14 Jan 2027"
 
 // Bo and then Ed have been refused, and are waiting.
 fn waiting_desk() -> Desk {
-  var desk = january_desk(amal_and_cy())
-  expect desk.press(ask("Bo", 11, 15) + "w").contains("Bo is on the waiting list.")
-  expect desk.press(ask("Ed", 12, 14)).contains("3. Shorter: none")
+  var desk = january_desk(amal_and_cy(), atlas)
+  expect desk.press(ask(bo_inquiry) + "w").contains("Bo is on the waiting list.")
+  expect desk.press(ask(ed_inquiry)).contains("3. Shorter: none")
   expect desk.press("w").contains("new inquiry")
   desk
 }
@@ -1080,9 +1078,9 @@ test "refused inquiries wait in the order added, through a restart, and hold no 
 }
 
 test "an inquiry waits with its needs and its promise, whichever room was tried, until that's undone" {
-  var desk = january_desk(amal_and_cy())
+  var desk = january_desk(amal_and_cy(), atlas)
   room: RoomId? = each(none, olive)
-  screen = desk.press(ask("Bo", 11, 15, room) + "{up}2{escape}ww")
+  screen = desk.press(ask(january.inquiry("Bo", 11, 15, frail, room)) + "{up}2{escape}ww")
   expect screen.contains(
     if room is none { "1 double, no stairs  " } else { "1 double, no stairs, promised Olive" }
   )
@@ -1094,7 +1092,8 @@ test "an inquiry waits with its needs and its promise, whichever room was tried,
 test "w is refused for an inquiry that's already waiting, or that begins before today" {
   var desk = waiting_desk()
   (arrival, complaint) = each((11, "Bo is already waiting."), (7, "before today can't go on"))
-  expect has_all(desk.press(ask("Bo", arrival, 15) + "w"), [complaint, "3. Shorter"])
+  asked = january.inquiry("Bo", arrival, 15, frail)
+  expect has_all(desk.press(ask(asked) + "w"), [complaint, "3. Shorter"])
   expect storage.load(folder) == book_of(amal_and_cy(), bo_and_ed())
 }
 
@@ -1146,14 +1145,14 @@ test "booking an entry takes it off the list, and one undo takes back both" {
 }
 
 test "an entry can be booked on an offer's dates, and undo has it wait for its own again" {
-  var desk = january_desk(amal_and_cy())
-  expect has_all(desk.press(ask("Bo", 11, 15) + "ww\r"), offers_for_bo)
+  var desk = january_desk(amal_and_cy(), atlas)
+  expect has_all(desk.press(ask(bo_inquiry) + "ww\r"), offers_for_bo)
   expect desk.press("w").contains("Bo is already waiting.")
   _ = desk.press("2{down}{up}y")
   expect storage.load(folder)
     == book_of(amal_and_cy() + [january.stay("Bo", jasmine, 14, 18, frail)])
   _ = desk.press("u")
-  expect storage.load(folder) == book_of(amal_and_cy(), [january.inquiry("Bo", 11, 15, frail)])
+  expect storage.load(folder) == book_of(amal_and_cy(), [bo_inquiry])
 }
 
 test "Esc goes from an offer to the entry's offers, and then to that entry in the list" {
@@ -1237,7 +1236,7 @@ test "a long name hides neither the warning about a late guest nor where they ar
 }
 
 test "a long name doesn't hide a stay's dates and nights" {
-  var desk = jasmine_desk([january.stay(maria, jasmine, 8, 10)])
+  var desk = january_desk([january.stay(maria, jasmine, 8, 10)])
   expect panel_rows(desk.press(""))[0].ends_with("… (8 Jan – 10 Jan), 2 nights")
 }
 
