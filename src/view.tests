@@ -1,4 +1,3 @@
-// A Session runs the view with no terminal.
 import io
 import random
 import system { FakeDisk }
@@ -14,43 +13,16 @@ import ./sample
 import ./stays { Inquiry }
 import ./storage
 import ./waiting { Verdict }
+import ./screen_tests/desks {
+  Desk, ask, below_lanes, cursor_to, down, escape, folder, has_all, january_desk, left, panel_rows,
+  right, to_lanes, under_cursor, up,
+}
+import ./screen_tests/scenes {
+  about_amal, amal, bo_and_ed, bo_entry, bo_inquiry, changeovers, early_amal, ed_entry,
+  release_amal, visser_inquiry, waiting_desk,
+}
 
 with Fs, Disk, FileInfo, FileControl = FakeDisk.new()
-
-const folder: Path = "."
-const escape = "\x1b"
-
-const up = "\x1b[A"
-const down = "\x1b[B"
-const right = "\x1b[C"
-const left = "\x1b[D"
-
-// The program as the host sees it.
-type Desk { app: App, session: ui.Session, today: Day }
-
-fn Desk.new(take book: Book = sample.book(march.day(1)), size: (Int, Int) = (80, 24)) -> Desk {
-  Desk { app: App(folder, book, march.day(1)), session: ui.Session.new(size), today: march.day(1) }
-}
-
-// Types the keys, and returns the text on the screen.
-fn Desk.press(edit self, keys: Str) -> Text {
-  @session.send_keys(keys, uses_alt: false)
-  screen = @draw()
-
-  // It takes the host a moment to see the screen, which mustn't change meanwhile.
-  while @session.next_timeout() is some(wait) and wait < 10ms {
-    @session.advance(wait)
-    expect @draw() == screen
-  }
-
-  screen
-}
-
-fn Desk.draw(edit self) -> Text {
-  @session
-    .render((edit provider) => with ui.View = edit provider { show(edit @app, @today) })
-    .text()
-}
 
 test "the lanes show each stay on its nights" {
   var desk = Desk()
@@ -89,12 +61,6 @@ test "a guest who hasn't checked in is overdue the next day" {
   expect not desk.press("").contains("!Amal")
   desk.today += 1
   expect desk.press("").contains("!Amal")
-}
-
-fn Desk.room_of(self, guest: Str) -> Text {
-  found =
-    @app.book.stays.first_where(each_stay => each_stay.visit.guest == guest) else return "none"
-  @app.book.rooms[found.room].name
 }
 
 test "a chain is shown, and is applied and saved only when it's approved" {
@@ -527,26 +493,6 @@ test "the housekeeping list follows an approved chain, and is printed to a file"
   expect desk.press(left + "p").contains("Not printed")
 }
 
-// It's Friday 8 January 2027, and the cursor is on this room and this night of January.
-fn january_desk(take stays: List<Stay>, room: RoomId = jasmine, night: Int = 8) -> Desk {
-  var desk = Desk(book_of(stays))
-  desk.today = january.day(8)
-  _ = desk.press(cursor_to(room, night))
-  desk
-}
-
-// Forgets all but what's in the file.
-fn Desk.restart(edit self) {
-  @app = App(folder, storage.load(folder) else panic("the book was saved"), @today)
-}
-
-// A room's job and instructions on that day's list, as one line.
-fn Desk.task(self, room: Str, day: Day) -> Text {
-  tasks = housekeeping.tasks(@app.book, day, @today)
-  task = tasks.first_where(listed => listed.room == room) else panic("every room is listed")
-  "{task.job.label} {task.instructions.join(" ")}".trim_end()
-}
-
 const amal_leaves = "Amal leaves. Strip the beds and clean."
 const bo_arrives = "Bo arrives for 2 nights. Make up 1 double."
 
@@ -765,16 +711,6 @@ test "keys act on the stays that they were aimed at, whenever the date changes" 
   }
 }
 
-fn amal() -> Stay { january.stay("Amal", jasmine, 10, 14) }
-fn early_amal() -> Stay { checked_in(january.stay("Amal", jasmine, 8, 14)) }
-
-const about_amal = "Check in Amal (10 Jan – 14 Jan) today, 2 nights early?"
-
-// The keys that put the cursor on a room and a night, when it's 8 January.
-fn cursor_to(room: RoomId, night: Int) -> Text {
-  "t{up.repeat(atlas)}{down.repeat(room)}{right.repeat(night - 8)}"
-}
-
 test "a guest who is early is checked in from today, once that's confirmed" {
   var desk = january_desk([amal()], jasmine, 12)
   expect desk.press("i").contains(about_amal)
@@ -904,33 +840,12 @@ test "an early check-in that can't be saved changes nothing, and can be confirme
   expect desk.press("y").contains("Amal has checked in.") and desk.app.book.stays == [early_amal()]
 }
 
-// The keys that open the form, fill in an inquiry for one double bed and submit it.
-fn ask(asked: Inquiry) -> Text {
-  require asked.visit.needs.beds == fixtures.couple.beds
-
-  visit = asked.visit
-  dates = "\x15{days.date(visit.arrival)}\t{visit.nights()}"
-  stairs = down.repeat(3) + right.repeat(Int(visit.needs.stairs))
-  promise = if asked.promised is some(id) { down + right.repeat(id + 1) } else { "" }
-  "n{visit.guest}\t{dates}{stairs}{promise}\r"
-}
-
-// In the sample, it gets Saffron once Rossi has moved to Atlas.
-const visser_inquiry = march.inquiry("Visser", 4, 10)
-
-// Amal and Cy keep out both of these.
-const bo_inquiry = january.inquiry("Bo", 11, 15, frail)
-const ed_inquiry = january.inquiry("Ed", 12, 14, frail)
-
 const offers_for_bo: List<Text> = [
   "1. Earlier: Fri 8 Jan 2027 – Tue 12 Jan 2027 in Olive, no moves",
   "2. Later: Thu 14 Jan 2027 – Mon 18 Jan 2027 in Jasmine, no moves",
   "3. Shorter: Mon 11 Jan 2027 – Tue 12 Jan 2027 in Olive, no moves",
   "Amal (10 Jan – 14 Jan) in Jasmine",
 ]
-
-fn below_lanes(screen: Str) -> Text { screen.lines()[12..].join("\n") }
-fn has_all(screen: Str, lines: [Text]) -> Bool { lines.all(line => screen.contains(line)) }
 
 test "a refusal keeps its reason and has offers, and one is booked only when it's approved" {
   var desk = january_desk(amal_and_cy(), atlas)
@@ -1054,20 +969,6 @@ test "whatever the names, a refusal scrolls to every offer and promise, with its
   }
 }
 
-fn bo_and_ed() -> List<Inquiry> { [bo_inquiry, ed_inquiry] }
-
-const bo_entry = "Bo, Mon 11 Jan 2027 – Fri 15 Jan 2027"
-const ed_entry = "Ed, Tue 12 Jan 2027 – Thu 14 Jan 2027"
-
-// Bo and then Ed have been refused, and are waiting.
-fn waiting_desk() -> Desk {
-  var desk = january_desk(amal_and_cy(), atlas)
-  expect desk.press(ask(bo_inquiry) + "w").contains("Bo is on the waiting list.")
-  expect desk.press(ask(ed_inquiry)).contains("3. Shorter: none")
-  expect desk.press("w").contains("new inquiry")
-  desk
-}
-
 test "refused inquiries wait in the order added, through a restart, and hold no night" {
   var desk = waiting_desk()
   desk.restart()
@@ -1128,8 +1029,6 @@ test "whatever the names, the list scrolls to every entry, with its dates and ve
   _ = desk.press("yxy")
   expect desk.app.book.waiting == entries[..28]
 }
-
-fn release_amal() -> Text { "t{up.repeat(atlas)}{right}{right}p" }
 
 test "booking an entry takes it off the list, and one undo takes back both" {
   var desk = waiting_desk()
@@ -1214,13 +1113,6 @@ test "a long name and a full panel leave the reminder and every date on the scre
 
 const maria = "Maria del Carmen Fernandez de la Torre and Jean-Baptiste Moreau"
 
-// What's in the panel under the lanes, whose bottom border has to be unbroken.
-fn panel_rows(screen: Str) -> List<Text> {
-  lines = screen.lines()
-  expect lines.any(line => line.replace("─", "") == "╰╯")
-  lines.filter_map(line => "{(try line.strip_prefix("│")).trim_suffix("│").trim()}")
-}
-
 test "a long name hides neither the warning about a late guest nor where they are" {
   stays: List<Stay> = [
     checked_in(january.stay(maria, jasmine, 4, 7)),
@@ -1266,12 +1158,6 @@ test "whatever the names, size and notice, the panel keeps its warning, dates an
     expect panel_rows(desk.press(key))
       .any(row => row.starts_with("A") and row.contains(warning) and row.ends_with("."))
   }
-}
-
-// Every room changes hands on 1 March, which makes a list that's longer than the screen.
-fn changeovers() -> List<Stay> {
-  List.filled_by(room_count, room => march.stay("Out{room}", room, 0, 1, fixtures.solo))
-    + List.filled_by(room_count, room => march.stay("In{room}", room, 1, 2, fixtures.solo))
 }
 
 test "the arrows scroll a long housekeeping list" {
@@ -1366,8 +1252,6 @@ const gestures: List<Text> = [
   "nAmal\t\t3{down.repeat(4)}{right}\r",
 ]
 
-const to_lanes: Text = escape.repeat(3)
-
 // These make refusals, and then work on the offers and the waiting list.
 const waiting_gestures: List<Text> = [
   up,
@@ -1408,12 +1292,6 @@ data Contents { rooms: Rooms, stays: List<Stay>, waiting: List<Inquiry> }
 
 fn contents_of(book: Book) -> Contents {
   Contents { rooms: book.rooms, stays: book.stays, waiting: book.waiting }
-}
-
-fn under_cursor(app: App) -> Size? {
-  app.book.stays.find_where(candidate => {
-    candidate.room == app.room and candidate.visit.arrival <= app.night < candidate.visit.departure
-  })
 }
 
 fn Contents.check_in(edit self, index: Size, today: Day) {
