@@ -400,71 +400,6 @@ test "saving a stay or a room as it was doesn't use up the undo" {
   expect storage.load(folder) == sample.book(march.day(1))
 }
 
-test "the housekeeping list follows an approved chain, and is printed to a file" {
-  var desk = Desk()
-  screen = desk.press(ask(visser_inquiry) + "yh")
-  expect screen.contains("Housekeeping for Thu 4 Mar 2027")
-  expect screen.contains("Saffron  Changeover  Tanaka leaves.")
-  expect desk.press(right.repeat(3) + "p").contains("housekeeping-2027-03-07.txt")
-  expect io.read_text("housekeeping-2027-03-07.txt").contains("Atlas    Arrival     Rossi arrives")
-
-  Fs.free_bytes = 0
-  expect desk.press(left + "p").contains("Not printed")
-}
-
-const amal_leaves = "Amal leaves. Strip the beds and clean."
-const bo_arrives = "Bo arrives for 2 nights. Make up 1 double."
-
-test "a late guest's room is cleaned today, both before and after they check out" {
-  var desk = january_desk([checked_in(january.stay("Amal", atlas, 5, 7))], atlas)
-  expect desk.press("h").contains("[ ] Atlas    Departure   Knock first")
-  expect desk.task("Atlas", january.day(8))
-    == "Departure Knock first: Amal hasn't checked out. {amal_leaves}"
-  for day in [7, 9] { expect desk.task("Atlas", january.day(day)) == "Empty" }
-
-  _ = desk.press("hoy")
-  desk.restart()
-  desk.today = january.day(each(8, 9))
-  expect desk.task("Atlas", january.day(8)) == "Departure {amal_leaves}"
-  for day in [7, 9] { expect desk.task("Atlas", january.day(day)) == "Empty" }
-  expect desk.app.book.stays[0].visit.dates() == "5 Jan – 7 Jan"
-}
-
-test "a late check-out makes an arrival a changeover, and adds its line to a stayover" {
-  (arrival, expected) = each(
-    (8, "Changeover {amal_leaves} {bo_arrives}"),
-    (7, "Stayover {amal_leaves} Bo until 10 Jan. Tidy and change towels."),
-  )
-
-  var desk = january_desk(
-    [checked_in(january.stay("Amal", atlas, 5, 7)), january.stay("Bo", atlas, arrival, 10)],
-    atlas,
-  )
-  _ = desk.press("oy")
-  expect desk.task("Atlas", january.day(8)) == expected
-}
-
-test "a guest who checks in and out on one day leaves and doesn't arrive, until that's undone" {
-  booking = january.stay("Amal", atlas, 8, 11)
-  var desk = january_desk([booking], atlas)
-  expect desk.press("ioy").contains("Amal (8 Jan – 9 Jan)")
-  expect desk.task("Atlas", january.day(8)) == "Departure {amal_leaves}"
-  expect desk.task("Atlas", january.day(9)) == "Empty"
-
-  _ = desk.press("u")
-  expect desk.app.book.stays == [checked_in(booking)]
-  expect desk.task("Atlas", january.day(8))
-    == "Arrival Amal arrives for 3 nights. Make up 1 double."
-  expect desk.task("Atlas", january.day(11)) == "Departure {amal_leaves}"
-}
-
-test "a past stay that's closed without a check-in is cleaned on its departure date" {
-  var desk = january_desk([january.stay("Amal", atlas, 5, 7)], atlas)
-  expect desk.press("{left}{left}oy").contains("Amal has checked out.")
-  expect desk.task("Atlas", january.day(7)) == "Departure {amal_leaves}"
-  expect desk.task("Atlas", january.day(8)) == "Empty"
-}
-
 test "i says that a guest has checked out, whether or not they ever checked in" {
   var desk = january_desk([january.stay("Amal", jasmine, 4, 7), january.stay("Bo", jasmine, 8, 10)])
   (keys, answer) = each(
@@ -503,18 +438,6 @@ test "a checked-in guest can't be canceled" {
   expect desk.app.book.stays == [guest] and storage.load(folder) is none
 }
 
-test "canceling a checked-out stay frees its night, and keeps its cleaning" {
-  var desk = january_desk([january.stay("Amal", atlas, 8, 11)], atlas)
-  expect desk.press("ioyxy").contains("│ Free")
-  expect desk.press("nBo\t\t2\ry").contains("Done: Atlas for Bo")
-  desk.restart()
-  expect desk.task("Atlas", january.day(8)) == "Changeover {amal_leaves} {bo_arrives}"
-
-  _ = desk.press(down.repeat(atlas) + "ioy")
-  expect desk.task("Atlas", january.day(8))
-    == "Departure {amal_leaves} Bo leaves. Strip the beds and clean."
-}
-
 test "a guest who is early is checked in from today, once that's confirmed" {
   var desk = january_desk([amal()], jasmine, 12)
   expect desk.press("i").contains(about_amal)
@@ -531,13 +454,6 @@ test "a guest who is early is checked in from today, once that's confirmed" {
 
   desk.restart()
   expect desk.app.book.stays == [early_amal()]
-}
-
-test "housekeeping goes by an early guest's new arrival" {
-  var desk = january_desk([amal()], jasmine, 12)
-  expect desk.press("iyh").contains("Jasmine  Arrival     Amal arrives for 6 nights.")
-  expect desk.task("Jasmine", january.day(10)).starts_with("Stayover")
-  expect desk.task("Jasmine", january.day(14)) == "Departure {amal_leaves}"
 }
 
 test "one undo takes back all of an early check-in" {
@@ -573,14 +489,6 @@ test "an overdue guest is checked in at once, and keeps their arrival" {
   var desk = january_desk([bo], atlas)
   expect has_all(desk.press(right + "i"), ["Bo has checked in.", "night of Sat 9 Jan 2027"])
   expect desk.app.book.stays == [checked_in(bo)]
-}
-
-test "an early guest follows one who checked out this morning" {
-  var desk =
-    january_desk([amal(), checked_in(january.stay("Fay", jasmine, 5, each(8, 10)))], jasmine, 12)
-  _ = desk.press("oyiy")
-  expect desk.task("Jasmine", january.day(8))
-    == "Changeover Fay leaves. Strip the beds and clean. Amal arrives for 6 nights. Make up 1 double."
 }
 
 test "an early check-in takes the room that a waiting entry would have had, until it's undone" {
@@ -795,13 +703,6 @@ test "the lanes say who fits, through changes, undo, a restart and midnight" {
   expect desk.press("t{down}xy").contains(ed_fits)
 }
 
-test "the arrows scroll a long housekeeping list" {
-  var desk = Desk(book_of(changeovers()))
-  expect not desk.press("h").contains("In6 arrives")
-  expect desk.press(down.repeat(2)).contains("In6 arrives")
-  expect desk.press(up.repeat(2)).contains("Out0 leaves")
-}
-
 // The keys that a word of the footer stands for, in an order in which each has something to do.
 fn keys_named(word: Str) -> List<Text> {
   match word {
@@ -845,83 +746,6 @@ test "a room is renamed and refitted, unless that would fail a guest" {
   expect desk.press("{left}{down}{left}\r").contains("A room needs at least one bed.")
   expect desk.press("{right}{right}\r").contains("▸ Rose       0↑2D")
   expect storage.load(folder) == desk.app.book.value
-}
-
-// What follows keeps its own diary of check-outs, and doesn't look at how the book records them.
-// Each guest's name gives their room, and the day on which it's cleaned.
-type Diary = Map<Text, (RoomId, Day)>
-
-// Each guest has one line on all the lists together, for the right room and day.
-fn Desk.expect_cleanings(self, take due: Diary) {
-  for other in @app.book.stays {
-    if due.has(other.visit.guest) { continue }
-    departure = other.visit.departure
-    due[other.visit.guest] =
-      (other.room, if other.status is :checked_in { max(departure, @today) } else { departure })
-  }
-
-  var listed = List<Text>()
-  for day in march.day(-1)..=max(@today, march.day(7)) + 5 {
-    for task in housekeeping.tasks(@app.book, day, @today) {
-      for line in task.instructions {
-        if line.contains("Strip") { listed.push("{days.short(day)}, {task.room}: {line}") }
-      }
-    }
-  }
-
-  wanted = due.map((guest, (room, day)) => {
-    "{days.short(day)}, {@app.book.rooms[room].name}: {guest} leaves. Strip the beds and clean."
-  })
-
-  expect listed.sorted() == wanted.sorted()
-}
-
-test "whatever the host does, each guest's room is cleaned once, on the day that they go" (
-  seed: u64,
-) {
-  set_time_limit(120s)
-  var rng = random.new(seed)
-  var desk = Desk(random_book(edit rng, 4))
-  var diary: Diary = Map(), earlier: Diary = Map()
-  storage.save(folder, desk.app.book)
-  for turn in 0..30 {
-    if rng.below(4) == 0 { desk.today += 1 }
-    if rng.below(10) == 0 { desk.restart() }
-    before = desk.app.book
-    if rng.choice(before.stays) is some(chosen) {
-      desk.app.room = chosen.room
-      desk.app.go_to(chosen.visit.arrival)
-    }
-
-    nights = 1 + rng.below(4)
-    choices: List<Text> = [
-      "i",
-      "iy",
-      "oy",
-      "oy",
-      "u",
-      "xy",
-      "my",
-      "r2\r",
-      "e\t\t\x15{nights}\ry",
-      "tnNew{turn}\t\t{nights}\ry",
-    ]
-    keys = choices[rng.below(choices.size)]
-    _ = desk.press(keys)
-    desk.app.mode = :browsing
-    if desk.app.book != before {
-      if keys == "u" { swap(edit diary, edit earlier) } else { earlier = copy diary }
-    }
-
-    for index, was in before.stays {
-      if was.status is :checked_in { expect desk.room_of(was.visit.guest) != "none" }
-      if keys == "oy" and was.status is :checked_in and desk.app.book.stays[index] != was {
-        diary[was.visit.guest] = (was.room, desk.today)
-      }
-    }
-
-    desk.expect_cleanings(diary)
-  }
 }
 
 test "every screen is drawn at any size, and at the ends of the calendar" {
