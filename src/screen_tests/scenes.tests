@@ -17,6 +17,13 @@ pub const about_amal = "Check in Amal (10 Jan – 14 Jan) today, 2 nights early?
 pub const bo_inquiry = january.inquiry("Bo", 11, 15, frail)
 pub const ed_inquiry = january.inquiry("Ed", 12, 14, frail)
 
+pub const offers_for_bo: List<Text> = [
+  "1. Earlier: Fri 8 Jan 2027 – Tue 12 Jan 2027 in Olive, no moves",
+  "2. Later: Thu 14 Jan 2027 – Mon 18 Jan 2027 in Jasmine, no moves",
+  "3. Shorter: Mon 11 Jan 2027 – Tue 12 Jan 2027 in Olive, no moves",
+  "Amal (10 Jan – 14 Jan) in Jasmine",
+]
+
 pub fn bo_and_ed() -> List<Inquiry> { [bo_inquiry, ed_inquiry] }
 
 pub const bo_entry = "Bo, Mon 11 Jan 2027 – Fri 15 Jan 2027"
