@@ -347,6 +347,15 @@ test "the housekeeping list is printed while the screen is open" with scenarios 
   })
 }
 
+test "the sample can't be asked for with the housekeeping list" with scenarios {
+  scenarios.run(main, autostart: false, () => {
+    ended = run_command("demo --sample --housekeeping")
+    expect ended.exit_code == 2 and ended.stdout == ""
+    expect ended.stderr.contains("--sample can't be used with --housekeeping")
+    scenarios.main_host().edit_disk(disk => { expect not disk.folders.has("demo") })
+  })
+}
+
 test "a saved name's tab prints as a space, and its direction mark not at all" with scenarios {
   scenarios.run(main, autostart: false, () => {
     _ = open("--sample")

@@ -1,9 +1,11 @@
 // The lanes, the panel under them and the footer.
 import system { FakeDisk }
+import extra/tui
 import ../days
-import ../fixtures { book_of, frail, march }
+import ../fixtures { book_of, checked_in, checked_out, frail, january, jasmine, march, promised }
+import ../stays { Stay }
 import ../storage
-import ./desks { Desk, down, escape, folder, left, right, up }
+import ./desks { Desk, down, escape, folder, january_desk, left, panel_rows, right, up }
 import ./scenes { changeovers }
 
 with Fs, Disk, FileInfo, FileControl = FakeDisk.new()
@@ -107,4 +109,33 @@ test "every screen is drawn at any size, and at the ends of the calendar" {
   }
 
   expect desk.app.book.stays.size >= 16
+}
+
+test "a lane has two rows once the screen has 30" {
+  stays: List<Stay> = [january.stay("Amal", jasmine, 10, 30)]
+  (rows, below) = each((29, "  Olive "), (30, "  courtyard 1D"))
+  var desk = Desk(book_of(stays), (80, rows))
+  desk.today = january.day(8)
+  lines = desk.press("t").lines()
+  expect lines[4].starts_with("▸ Jasmine") and lines[4].contains("0↑1D") == (rows == 29)
+  expect lines[4].ends_with("›") and tui.display_width(lines[4]) == 80
+  expect lines[5].starts_with(below)
+}
+
+test "a guest's bar and the panel both say how they stand" {
+  (tonight, past) = (january.stay("Amal", jasmine, 8, 10), january.stay("Amal", jasmine, 4, 7))
+  (guest, bar, words) = each(
+    (tonight, " Amal", "Booked, and can be moved to another room."),
+    (promised(tonight), "◆Amal", "Promised this room, so never moved."),
+    (past, "!Amal", "Not checked in yet. No chain will move them."),
+    (promised(past), "!Amal", "Not checked in yet. No chain will move them."),
+    (checked_in(january.stay("Amal", jasmine, 4, 8)), "●Amal", "Checked in, so never moved."),
+    (checked_in(past), "!Amal", "Not checked out yet."),
+    (checked_out(past), "✓Amal", "Checked out."),
+  )
+
+  var desk = january_desk([guest])
+  screen = desk.press(left.repeat(desk.today - guest.visit.arrival))
+  expect screen.lines()[4].contains(bar) and panel_rows(screen).has(words)
+  expect screen.contains("Overdue: Amal") == (bar == "!Amal")
 }

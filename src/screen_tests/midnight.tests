@@ -214,3 +214,12 @@ test "an entry that lapses while it's on the screen isn't booked" {
   desk.today = january.day(12)
   expect desk.press(each("y", "2y")).contains("{bo_entry}: lapsed") and desk.room_of("Bo") == "none"
 }
+
+test "undo lasts past midnight, and can put an overdue guest back" {
+  guest = january.stay("Amal", jasmine, 8, 11)
+  var desk = january_desk([guest])
+  expect desk.press("my").contains("Done: Atlas for Amal")
+  desk.today += 1
+  expect desk.press("u").contains("Overdue: Amal (8 Jan – 11 Jan) in Jasmine")
+  expect desk.room_of("Amal") == "Jasmine" and storage.load(folder) == book_of([guest])
+}

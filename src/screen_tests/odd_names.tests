@@ -170,3 +170,12 @@ test "a name that's pasted with direction marks is listed and printed without th
   line = "[ ] Atlas    Arrival     Amal Benali arrives for 2 nights."
   expect screen.contains(line) and io.read_text("housekeeping-2027-01-08.txt").lines().has(line)
 }
+
+test "an approval's warning about a late guest has the whole name, and wraps" {
+  var desk = january_desk([checked_in(january.stay(maria, jasmine, 4, 7))])
+  expect panel_rows(desk.press(ask(january.inquiry("Bo", 8, 10, promised: jasmine))))[..3] == [
+    "Jasmine for Bo, with nobody else moved.",
+    "{maria} (4 Jan – 7",
+    "Jan) hasn't checked out of Jasmine.",
+  ]
+}

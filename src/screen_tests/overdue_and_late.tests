@@ -7,7 +7,8 @@ import ../fixtures {
 }
 import ../proposal { Proposal }
 import ../rooms { RoomId, room_count }
-import ./desks { Desk, ask, down, escape, january_desk, left, up }
+import ../stays { Stay }
+import ./desks { Desk, ask, down, escape, has_all, january_desk, left, panel_rows, up }
 import ./scenes { visser_inquiry }
 
 with Fs, Disk, FileInfo, FileControl = FakeDisk.new()
@@ -100,4 +101,27 @@ test "a late guest is named when their room is under the cursor, or given out by
 
     _ = desk.press(down)
   }
+}
+
+test "the Overdue line counts both overdue and late guests, and names the last to leave" {
+  stays: List<Stay> = [
+    checked_in(january.stay("Amal", jasmine, 4, 7)),
+    january.stay("Bo", olive, 6, 10),
+  ]
+  var desk = january_desk(stays, olive)
+  expect desk.press("").contains("Overdue: Bo (6 Jan – 10 Jan) in Olive, and 1 more")
+  expect has_all(desk.press("i"), [
+    "Checked in, so never moved.",
+    "Overdue: Amal (4 Jan – 7 Jan) in Jasmine",
+  ])
+}
+
+test "an inquiry that begins before today gets a warning, and its guest is then overdue" {
+  var desk = january_desk([])
+  rows = panel_rows(desk.press(ask(january.inquiry("Amal", 6, 10))))
+  expect rows[..2] == ["This stay begins before today.", "Atlas for Amal, with nobody else moved."]
+  expect has_all(desk.press("y"), [
+    "Not checked in yet. No chain will move them.",
+    "Overdue: Amal (6 Jan – 10 Jan) in Atlas",
+  ])
 }

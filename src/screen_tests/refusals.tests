@@ -1,8 +1,11 @@
 // An inquiry that has no chain, and the offers that it gets.
 import system { FakeDisk }
-import ../fixtures { amal_and_cy, atlas, frail, january, jasmine, olive, promised }
+import ../fixtures { amal_and_cy, atlas, frail, january, jasmine, olive, promised, solo }
+import ../rooms { room_count }
 import ../storage
-import ./desks { ask, below_lanes, down, escape, folder, has_all, january_desk, right, up }
+import ./desks {
+  ask, below_lanes, down, escape, folder, has_all, january_desk, panel_rows, right, up,
+}
 import ./scenes { bo_inquiry, offers_for_bo }
 
 with Fs, Disk, FileInfo, FileControl = FakeDisk.new()
@@ -65,4 +68,15 @@ test "a move, an edit, one blocked room and needs that can't be suited get no of
   screen = desk.press(keys)
   expect screen.contains(reason) and not screen.contains("Earlier")
   expect desk.press("123wy") == screen and storage.load(folder) is none
+}
+
+test "a full house is given as the reason, above the offers" {
+  var desk =
+    january_desk(List.filled_by(room_count, room => january.stay("Guest", room, 10, 11, solo)))
+  expect panel_rows(desk.press(ask(january.inquiry("Bo", 9, 12))))[..4] == [
+    "Every room is taken on the night of Sun 10 Jan 2027.",
+    "1. Earlier: none",
+    "2. Later: Mon 11 Jan 2027 – Thu 14 Jan 2027 in Atlas, no moves",
+    "3. Shorter: Sat 9 Jan 2027 – Sun 10 Jan 2027 in Atlas, no moves",
+  ]
 }

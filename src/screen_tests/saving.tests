@@ -4,7 +4,7 @@ import system { FakeDisk }
 import ../app { App }
 import ../fixtures { amal_and_cy, atlas, book_of, january, jasmine, march, olive }
 import ../storage
-import ./desks { Desk, ask, down, escape, folder, has_all, january_desk, up }
+import ./desks { Desk, ask, down, escape, folder, has_all, january_desk, panel_rows, up }
 import ./scenes { about_amal, amal, bo_and_ed, early_amal, visser_inquiry, waiting_desk }
 
 with Fs, Disk, FileInfo, FileControl = FakeDisk.new()
@@ -125,4 +125,28 @@ test "q saves a book whose whole folder is missing" {
   desk.app = App("riad", book_of([amal()]), desk.today)
   _ = desk.press("q")
   expect desk.session.has_quit() and storage.load("riad") == book_of([amal()])
+}
+
+test "a change and q both say what's wrong with the file, and what to do" {
+  var desk = Desk(size: (200, 24))
+  storage.save(folder, book_of([]))
+  unreadable = "book.json can't be read (must be JSON, but ends too soon)."
+  (contents, for_change, for_quit): (Text, Text, Text) = each(
+    ("\{", "{unreadable} Mend it", unreadable),
+    (
+      io.read_text("book.json"),
+      "something else has changed book.json. Restart to open it",
+      "Something else has changed book.json.",
+    ),
+  )
+
+  io.save("book.json", contents)
+  expect desk.press("{down}p")
+    .lines()
+    .has("Not saved: {for_change}, or move it away to save the book that's on the screen.")
+  expect panel_rows(desk.press("q"))[..3] == [
+    quit_question,
+    for_quit,
+    "To keep the book, press n, move book.json away, and press q again.",
+  ]
 }

@@ -3,7 +3,7 @@ import system { FakeDisk }
 import ../fixtures { amal_and_cy, atlas, book_of, frail, january, jasmine, olive, promised }
 import ../rooms { RoomId }
 import ../storage
-import ./desks { ask, down, escape, folder, has_all, january_desk, up }
+import ./desks { Desk, ask, down, escape, folder, has_all, january_desk, up }
 import ./scenes {
   bo_and_ed, bo_entry, bo_inquiry, ed_entry, offers_for_bo, release_amal, waiting_desk,
 }
@@ -99,4 +99,15 @@ test "the lanes say who fits, through changes, undo, a restart and midnight" {
   desk.today = january.day(12)
   expect not desk.press("").contains("waiting inquir")
   expect desk.press("t{down}xy").contains(ed_fits)
+}
+
+test "booking an inquiry that's typed anew leaves the same entry waiting" {
+  gil = january.inquiry("Gil", 13, 14)
+  var desk = Desk(book_of([], [gil]))
+  desk.today = january.day(8)
+  expect has_all(desk.press(ask(gil) + "y"), [
+    "Done: Atlas for Gil, with nobody else moved.",
+    "1 waiting inquiry fits: Gil. Press w.",
+  ])
+  expect desk.press("w").contains("Gil, Wed 13 Jan 2027 – Thu 14 Jan 2027: fits, no moves")
 }
