@@ -353,6 +353,9 @@ test "the sample can't be asked for with the housekeeping list" with scenarios {
     expect ended.exit_code == 2 and ended.stdout == ""
     expect ended.stderr.contains("--sample can't be used with --housekeeping")
     scenarios.main_host().edit_disk(disk => { expect not disk.folders.has("demo") })
+
+    _ = open("demo --sample")
+    scenarios.main_host().edit_disk(disk => { expect disk.folders.has("demo") })
   })
 }
 
