@@ -1,12 +1,13 @@
 // The state of the interface, and what the host can do to it.
 import ./book { Book, CheckInRefusal }
+import ./cursor { Cursor }
 import ./days { Day }
 import ./forms { RoomForm, StayForm }
 import ./housekeeping
 import ./offers { Kind }
 import ./planner { Request }
 import ./proposal { Proposal }
-import ./rooms { RoomId, room_count }
+import ./rooms { RoomId }
 import ./stays { Inquiry, Stay }
 import ./storage
 import ./waiting { Verdict }
@@ -23,10 +24,6 @@ pub type Mode =
 
 // A new day doesn't move the cursor from under a form, a search's result or a question.
 fn Mode.holds_cursor(self) -> Bool { self is not :browsing | :housekeeping | :waiting_list(_) }
-
-// A new day's move of the cursor is drawn at once. But a key that was typed before that drawing was
-// aimed at the old night, so the move only counts for keys when none of those can be left.
-pub type CursorMove = settled | undrawn | drawn
 
 // What led to a proposal, so that the host can go back to it.
 pub data Origin {
@@ -74,12 +71,7 @@ pub type App {
   pub readonly today: Day,
   // One for each waiting entry. They take too long to work out for every key.
   pub readonly verdicts: List<Verdict>,
-  // The cursor is on one night of one room. Keys go by these, and drawing by `shown_night`.
-  pub night: Day,
-  pub room: RoomId = 0,
-  pub readonly move_to_today: CursorMove = :settled,
-  // The night at the left edge of the lanes.
-  pub first_night: Int,
+  pub cursor: Cursor,
   // The book before the last change.
   pub previous: Frozen<Book>? = none,
   pub mode: Mode = :browsing,
@@ -91,7 +83,7 @@ pub type App {
 
 pub fn App.new(folder: Path, take book: Book, today: Day) -> App {
   verdicts = waiting.judge(book, today)
-  App { folder, book: Frozen.of(book), today, verdicts, night: today, first_night: today - 1 }
+  App { folder, book: Frozen.of(book), today, verdicts, cursor: Cursor(today) }
 }
 
 // The program may be left open past midnight.
@@ -109,10 +101,12 @@ pub fn App.set_today(edit self, today: Day) {
   }
 
   // A key that arrives with the new day acts on the stay that it was aimed at.
-  claim if old @mode is not :approving(_, _) { @night == old @night and @room == old @room }
+  claim if old @mode is not :approving(_, _) {
+    @cursor.night == old @cursor.night and @cursor.room == old @cursor.room
+  }
 
   if today == @today { return }
-  if @shown_night() == @today and not @mode.holds_cursor() { @move_to_today = :undrawn }
+  @cursor.follow_date(@today, today, @mode.holds_cursor())
   @today = today
   @verdicts = waiting.judge(@book, today)
   if @mode is :confirming(:check_in_early(_)) {
@@ -139,60 +133,19 @@ pub fn App.set_today(edit self, today: Day) {
 
 // The night on which the cursor is drawn, and the day of the housekeeping list.
 pub fn App.shown_night(self) -> Day {
-  if @move_to_today is :settled or @mode.holds_cursor() { @night } else { @today }
-}
-
-pub fn App.before_key(edit self) {
-  // A notice lasts until the next key.
-  @notice = none
-
-  // More keys may have been typed behind this one.
-  if @move_to_today is :drawn { @move_to_today = :undrawn }
-}
-
-// A timer calls this after the lanes are drawn. Timers go before any keys that are waiting, so it
-// takes two calls with no key between them to know that there were none.
-pub fn App.after_drawing(edit self) {
-  match @move_to_today {
-    :undrawn => @move_to_today = :drawn
-    :drawn => @set_night(@today)
-    :settled => {}
-  }
-}
-
-fn App.set_night(edit self, night: Day) {
-  @night = night
-  @move_to_today = :settled
-}
-
-// The cursor stops at the edges of the house and of the calendar.
-pub fn App.move_cursor(edit self, lanes: Int, nights: Int) {
-  @room = (@room + lanes).clamp(0, room_count - 1)
-  if nights != 0 and Day.of(@night + nights) is some(night) { @set_night(night) }
+  if @mode.holds_cursor() { @cursor.night } else { @cursor.destination() }
 }
 
 pub fn App.turn_housekeeping(edit self, by: Int) {
-  if Day.of(@shown_night() + by) is some(day) { @set_night(day) }
-}
-
-pub fn App.go_to(edit self, night: Day) {
-  @set_night(night)
-  @first_night = night - 1
-}
-
-// Scrolls no further than it takes to bring the cursor into lanes that are this many nights wide.
-pub fn App.scroll_to_cursor(edit self, nights: Int) {
-  require nights >= 1
-
-  @first_night = @first_night.clamp(@shown_night() - nights + 1, @shown_night())
+  if Day.of(@shown_night() + by) is some(day) { @cursor.set_night(day) }
 }
 
 // The position of the stay that has the cursor's lane on that night.
 pub fn App.stay_on(self, night: Day) -> Size? {
-  @book.stays.find_where(stay => stay.room == @room and stay.visit.covers(night))
+  @book.stays.find_where(stay => stay.room == @cursor.room and stay.visit.covers(night))
 }
 
-fn App.selected(self) -> Size? { @stay_on(@night) }
+fn App.selected(self) -> Size? { @stay_on(@cursor.night) }
 
 fn App.complain(edit self, text: Str) { @notice = Notice { text, is_problem: true } }
 
@@ -266,7 +219,7 @@ pub fn App.save_if_missing(self) {
   }
 }
 
-pub fn App.start_inquiry(edit self) { @mode = :typing_stay(StayForm.for_inquiry(@night)) }
+pub fn App.start_inquiry(edit self) { @mode = :typing_stay(StayForm.for_inquiry(@cursor.night)) }
 
 // The stay under the cursor and its position. If there's none, it tells the host.
 fn App.target(edit self) -> (Size, Stay)? {
@@ -311,7 +264,7 @@ pub fn App.submit_stay(edit self, form: StayForm) {
     return @complain("{stay.visit.guest} has checked in, so the arrival can't change.")
   }
 
-  @go_to(visit.arrival)
+  @cursor.go_to(visit.arrival)
   @propose(Proposal(@book, :amend(index, visit), none, @today), origin)
 }
 
@@ -319,7 +272,7 @@ pub fn App.submit_stay(edit self, form: StayForm) {
 fn App.inquire(edit self, asked: Inquiry, take origin: Origin) {
   var offer = Proposal(@book, :inquiry(asked.visit, asked.promised), none, @today)
   if offer.outcome is :blocked(_) { offer.find_offers(@book, @today) }
-  @go_to(asked.visit.arrival)
+  @cursor.go_to(asked.visit.arrival)
   @propose(offer, origin)
 }
 
@@ -359,10 +312,10 @@ pub fn App.add_waiting(edit self) {
 
 // Puts the cursor in the lane that the proposal is about.
 fn App.propose(edit self, take offer: Proposal, take origin: Origin) {
-  @room = if offer.outcome is :found(plan) {
+  @cursor.room = if offer.outcome is :found(plan) {
     plan.after.stays[plan.subject].room
   } else {
-    offer.room else @room
+    offer.room else @cursor.room
   }
 
   @mode = :approving(offer, origin)
@@ -381,8 +334,8 @@ pub fn App.try_lane(edit self, lanes: Int) {
   claim never uses files
 
   :approving(offer, origin) = copy @mode else return
-  @move_cursor(lanes, 0)
-  @search_again(offer, @room, origin)
+  @cursor.move_by(lanes, 0)
+  @search_again(offer, @cursor.room, origin)
 }
 
 pub fn App.approve(edit self) {
@@ -420,8 +373,8 @@ pub fn App.go_back(edit self) {
   if @mode is :approving(Proposal { request: :move(index) | :amend(index, _), .. }, _)
       | :typing_stay(StayForm { amends: some(index), .. }) {
     stay = @book.stays[index]
-    @room = stay.room
-    @set_night(@night.clamp(stay.visit.arrival, stay.visit.departure - 1))
+    @cursor.room = stay.room
+    @cursor.set_night(@cursor.night.clamp(stay.visit.arrival, stay.visit.departure - 1))
   }
 
   match copy @mode {
@@ -502,7 +455,7 @@ pub fn App.start_check_out(edit self) {
     }
   }
 
-  index = @book.occupant(@room) else return @complain("Nobody is checked in to this room.")
+  index = @book.occupant(@cursor.room) else return @complain("Nobody is checked in to this room.")
   @mode = :confirming(:check_out(index))
 }
 
@@ -521,7 +474,7 @@ pub fn App.confirm(edit self, question: Question) {
     }
     :check_in_early(index) => {
       @check_in(index)
-      if @mode is :browsing { @go_to(@today) }
+      if @mode is :browsing { @cursor.go_to(@today) }
     }
     :check_out(index) => {
       changed.check_out(index, @today)
@@ -545,7 +498,9 @@ pub fn App.print_housekeeping(edit self) {
   @notice = Notice { text: "Printed to {file.display()}" }
 }
 
-pub fn App.start_room(edit self) { @mode = :typing_room(RoomForm(@room, @book.rooms[@room])) }
+pub fn App.start_room(edit self) {
+  @mode = :typing_room(RoomForm(@cursor.room, @book.rooms[@cursor.room]))
+}
 
 pub fn App.submit_room(edit self, form: RoomForm) {
   room = form.room(@book.rooms) catch mistake { return @complain(mistake.message) }

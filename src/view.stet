@@ -34,13 +34,14 @@ pub fn show(edit app: App, today: Day) {
   _ = ui.every("today", 1m)
   app.set_today(today)
 
+  // A notice lasts until the next key.
   ui.intercept_keys(_ => {
-    app.before_key()
+    app.notice = none
     false
   })
 
   ui.with_size((columns, rows) => {
-    app.scroll_to_cursor(lanes.nights_in(columns))
+    app.cursor.scroll_to(app.shown_night(), lanes.nights_in(columns))
     title_line(today)
     if app.mode is not :housekeeping | :waiting_list(_) {
       room_lanes(app, if rows >= tall_screen_rows { 2 } else { 1 })
@@ -78,10 +79,10 @@ fn room_lanes(app: App, lane_rows: Size) {
 
   chart = Chart {
     today: app.today,
-    first_night: app.first_night,
+    first_night: app.cursor.first_night,
     lane_rows,
     night: app.shown_night(),
-    room: app.room,
+    room: app.cursor.room,
     marked,
   }
 
@@ -89,7 +90,7 @@ fn room_lanes(app: App, lane_rows: Size) {
 }
 
 fn browse(edit app: App, columns: Size) {
-  if app.move_to_today is not :settled and ui.every("drawn", 1ms) { app.after_drawing() }
+  app.cursor.catch_up()
   cursor_keys(edit app)
   if ui.is_pressed(:char('n'), help: "new inquiry") { app.start_inquiry() }
   if ui.is_pressed(:char('m'), help: "move") { app.start_move() }
@@ -137,8 +138,8 @@ fn approval(edit app: App, offer: Proposal, columns: Size) {
   if ui.is_pressed(:escape, help: "back") { app.go_back() }
   if not offer.is_room_fixed and ui.is_pressed(:up) { app.try_lane(-1) }
   if not offer.is_room_fixed and ui.is_pressed(:down) { app.try_lane(1) }
-  if ui.is_pressed(:left) { app.move_cursor(0, -1) }
-  if ui.is_pressed(:right) { app.move_cursor(0, 1) }
+  if ui.is_pressed(:left) { app.cursor.move_by(0, -1) }
+  if ui.is_pressed(:right) { app.cursor.move_by(0, 1) }
   if offer.is_refusal() { refusal_keys(edit app) }
 
   offer.show(app.book, app.today, columns)
@@ -285,7 +286,7 @@ type Topic = late_guest | stay | overdue | status | needs | room
 data Detail { topic: Topic, text: Text, style: Style = Style {} }
 
 fn night_panel(app: App) {
-  title = "{app.book.rooms[app.room].name}, night of {days.long(app.shown_night())}"
+  title = "{app.book.rooms[app.cursor.room].name}, night of {days.long(app.shown_night())}"
   ui.panel(title, height: :fill, padding: (1, 0), () => ui.with_size((columns, rows) => {
     details = night_details(app, columns)
     for detail in details {
@@ -307,8 +308,8 @@ fn night_details(app: App, columns: Size) -> List<Detail> {
     [Detail { topic: :stay, text: "Free" }]
   }
 
-  room = app.book.rooms[app.room]
-  if app.book.late_guest(app.room, app.today) is some(late) {
+  room = app.book.rooms[app.cursor.room]
+  if app.book.late_guest(app.cursor.room, app.today) is some(late) {
     between = " ({late.dates()}) hasn't checked out of "
     text = names.fit_both("", late.guest, between, room.name, ".", columns)
     details.push(Detail { topic: :late_guest, text, style: ui.theme().error })
@@ -365,13 +366,13 @@ fn legend() {
 }
 
 fn cursor_keys(edit app: App) {
-  if ui.is_pressed(:up) { app.move_cursor(-1, 0) }
-  if ui.is_pressed(:down) { app.move_cursor(1, 0) }
-  if ui.is_pressed(:left) { app.move_cursor(0, -1) }
-  if ui.is_pressed(:right) { app.move_cursor(0, 1) }
-  if ui.is_pressed(:char('[')) { app.move_cursor(0, -7) }
-  if ui.is_pressed(:char(']')) { app.move_cursor(0, 7) }
-  if ui.is_pressed(:page_up) { app.move_cursor(0, -28) }
-  if ui.is_pressed(:page_down) { app.move_cursor(0, 28) }
-  if ui.is_pressed(:char('t')) { app.go_to(app.today) }
+  if ui.is_pressed(:up) { app.cursor.move_by(-1, 0) }
+  if ui.is_pressed(:down) { app.cursor.move_by(1, 0) }
+  if ui.is_pressed(:left) { app.cursor.move_by(0, -1) }
+  if ui.is_pressed(:right) { app.cursor.move_by(0, 1) }
+  if ui.is_pressed(:char('[')) { app.cursor.move_by(0, -7) }
+  if ui.is_pressed(:char(']')) { app.cursor.move_by(0, 7) }
+  if ui.is_pressed(:page_up) { app.cursor.move_by(0, -28) }
+  if ui.is_pressed(:page_down) { app.cursor.move_by(0, 28) }
+  if ui.is_pressed(:char('t')) { app.cursor.go_to(app.today) }
 }

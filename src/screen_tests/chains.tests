@@ -78,8 +78,8 @@ test "however a move or an edit is explored, backing out returns to its stay" (s
   var desk = Desk(random_book(edit rng, 16))
   index = rng.below(desk.app.book.stays.size)
   chosen = desk.app.book.stays[index]
-  desk.app.room = chosen.room
-  desk.app.go_to(chosen.visit.arrival + rng.below(chosen.visit.nights()))
+  desk.app.cursor.room = chosen.room
+  desk.app.cursor.go_to(chosen.visit.arrival + rng.below(chosen.visit.nights()))
 
   new_arrival = days.date(march.day(rng.below(40)))
   _ = desk.press(if rng.below(2) == 0 { "m" } else { "e\t\x15{new_arrival}\r" })

@@ -47,7 +47,7 @@ test "whatever a stay's status and dates, no key says wrongly that its guest is 
   var guest = march.stay("Amal", jasmine, arrival, arrival + 3)
   guest.status = each(:booked, :checked_in, :checked_out(none), :checked_out(march.day(1)))
   var desk = Desk(book_of([guest]))
-  desk.app.go_to(guest.visit.arrival)
+  desk.app.cursor.go_to(guest.visit.arrival)
   key = each("i", "o", "m", "e", "p", "x")
   screen = desk.press(key)
 

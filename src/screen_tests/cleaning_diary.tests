@@ -51,8 +51,8 @@ test "whatever the host does, each guest's room is cleaned once, on the day that
     if rng.below(10) == 0 { desk.restart() }
     before = desk.app.book
     if rng.choice(before.stays) is some(chosen) {
-      desk.app.room = chosen.room
-      desk.app.go_to(chosen.visit.arrival)
+      desk.app.cursor.room = chosen.room
+      desk.app.cursor.go_to(chosen.visit.arrival)
     }
 
     nights = 1 + rng.below(4)

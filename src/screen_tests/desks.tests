@@ -93,7 +93,8 @@ pub fn january_desk(take stays: List<Stay>, room: RoomId = jasmine, night: Int =
 
 pub fn under_cursor(app: App) -> Size? {
   app.book.stays.find_where(candidate => {
-    candidate.room == app.room and candidate.visit.arrival <= app.night < candidate.visit.departure
+    candidate.room == app.cursor.room
+      and candidate.visit.arrival <= app.cursor.night < candidate.visit.departure
   })
 }
 

@@ -98,12 +98,12 @@ fn expected_after(key: Str, app: App, today: Day, earlier: Contents) -> Contents
       next.stays[index].is_promised = not next.stays[index].is_promised
     (:browsing, "i", some(index)) => next.check_in(index, today)
     (:confirming(:check_in_early(_)), "y", some(index)) => next.check_in_early(index, today)
-    (:confirming(:check_out(index)), "y", _) if next.stays[index].room == app.room =>
+    (:confirming(:check_out(index)), "y", _) if next.stays[index].room == app.cursor.room =>
       next.check_out(index, today)
     (:confirming(:cancel(_)), "y", some(index)) if next.stays[index].status is not :checked_in =>
       next.stays.remove(index)
     (:approving(Proposal { request, outcome: :found(plan), .. }, origin), "y", _) => {
-      next.approve(request, plan.steps, app.room, today)
+      next.approve(request, plan.steps, app.cursor.room, today)
       if origin.entry is some(entry) and next.stays.get(app.book.stays.size) is some(booked) {
         next.take_off_list(entry, booked, today)
       }
@@ -290,8 +290,8 @@ test "i asks just when the model would check the guest in early, and y does that
     before = contents_of(desk.app.book)
     chosen = before.stays[index]
     if chosen.visit.arrival <= desk.today { continue }
-    desk.app.room = chosen.room
-    desk.app.go_to(chosen.visit.arrival + rng.below(chosen.visit.nights()))
+    desk.app.cursor.room = chosen.room
+    desk.app.cursor.go_to(chosen.visit.arrival + rng.below(chosen.visit.nights()))
 
     var wanted = copy before
     wanted.check_in_early(index, desk.today)
@@ -299,6 +299,6 @@ test "i asks just when the model would check the guest in early, and y does that
     expect contents_of(desk.app.book) == before
     _ = desk.press("y")
     expect contents_of(desk.app.book) == wanted and under_cursor(desk.app) == index
-    expect (desk.app.night == desk.today) == (wanted != before)
+    expect (desk.app.cursor.night == desk.today) == (wanted != before)
   }
 }

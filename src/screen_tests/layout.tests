@@ -71,15 +71,15 @@ test "every key that a screen's footer names does something there" {
   for help in first.press("").lines()[22..].join("  ").split_text("  ") {
     var desk = busy_desk(opening)
     for key in keys_named(help.words().first() else continue) {
-      (screen, night) = (desk.press(""), desk.app.night)
-      expect desk.press(key) != screen or desk.app.night != night
+      (screen, night) = (desk.press(""), desk.app.cursor.night)
+      expect desk.press(key) != screen or desk.app.cursor.night != night
     }
   }
 }
 
 test "every screen is drawn at any size, and at the ends of the calendar" {
   var desk = Desk(size: each((1, 1), (21, 5), (40, 16), (200, 60)))
-  desk.app.go_to(
+  desk.app.cursor.go_to(
     days.parse(each("0000-01-01", "2027-03-01", "9999-12-31")) else panic("it's a date")
   )
   for keys in [

@@ -49,10 +49,10 @@ test "a new date moves the cursor just when it's on today, with no form, search 
   io.save("book.json", "damaged, so that q asks")
   var desk = Desk(one_night_stays())
   _ = desk.press(down + each("", left, right) + opening)
-  (room, night) = (desk.app.room, desk.app.night)
+  (room, night) = (desk.app.cursor.room, desk.app.cursor.night)
   desk.today += each(1, 3, -1)
   _ = desk.press("")
-  expect desk.app.room == room
+  expect desk.app.cursor.room == room
 
   wanted = if follows and night == march.day(1) { desk.today } else { night }
   expect desk.press(to_lanes).contains(", night of {days.long(wanted)}")

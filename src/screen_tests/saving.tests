@@ -24,7 +24,7 @@ test "an early check-in that can't be saved changes nothing, and can be confirme
   var desk = january_desk([amal()], jasmine, 12)
   Fs.free_bytes = 0
   expect has_all(desk.press("iy"), ["Not saved, so nothing has changed", about_amal])
-  expect desk.app.book.stays == [amal()] and desk.app.night == january.day(12)
+  expect desk.app.book.stays == [amal()] and desk.app.cursor.night == january.day(12)
   Fs.free_bytes = 1 << 20
   expect desk.press("y").contains("Amal has checked in.") and desk.app.book.stays == [early_amal()]
 }
