@@ -23,24 +23,31 @@ pub fn App.set_today(edit self, today: Day) {
   @cursor.follow_date(@today, today, @mode.holds_cursor())
   @today = today
   @verdicts = waiting.judge(@book, today)
-  if @mode is :confirming(:check_in_early(_)) {
-    @go_back()
-    return @complain("The date has changed, so that check-in wasn't done.")
+  match copy @mode {
+    :confirming(:check_in_early(_)) => @drop_early_check_in()
+    :approving(shown, origin) => @review_proposal(shown, origin)
+    else => {}
   }
+}
 
-  :approving(shown, origin) = copy @mode else return
-  if origin.entry is some(entry) and @book.waiting[entry].has_lapsed(today) {
+fn App.drop_early_check_in(edit self) {
+  @mode = :browsing
+  @complain("The date has changed, so that check-in wasn't done.")
+}
+
+// Works the offers out again, and leaves a search whose entry or offer no longer stands.
+fn App.review_proposal(edit self, take shown: Proposal, take origin: Origin) {
+  if origin.entry is some(entry) and @book.waiting[entry].has_lapsed(@today) {
     @mode = :waiting_list(entry)
     return @complain("The date has changed, and that entry has lapsed.")
   }
 
-  var offer = shown
-  offer.find_offers(@book, today)
-  has_begun = offer.request.visit(@book).arrival < today
-  if origin.refused is not none and (has_begun or offer.offers is not none) {
+  shown.find_offers(@book, @today)
+  has_begun = shown.request.visit(@book).arrival < @today
+  if origin.refused is not none and (has_begun or shown.offers is not none) {
     @go_back()
     return @complain("The date has changed, and that offer no longer stands.")
   }
 
-  @mode = :approving(offer, origin)
+  @mode = :approving(shown, origin)
 }
