@@ -202,7 +202,7 @@ fn quit_confirmation(edit app: App, unsaved: Unsaved) {
   claim never uses files
 
   remedy = match unsaved {
-    :unreadable(_) | :other_book => "move book.json away"
+    :conflict(_) => "move book.json away"
     :save_failed(_) => "mend what stopped the save"
   }
 

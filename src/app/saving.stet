@@ -1,15 +1,48 @@
 // Keeps the book on the screen and the one in the file the same.
 part of app
 
-// Why the file doesn't have the book that's on the screen.
-pub type Unsaved = unreadable(Text) | other_book | save_failed(Text)
+// Why the file mustn't be saved over.
+pub type Conflict = unreadable(Text) | other_book
 
-pub fn Unsaved.explain(self) -> Text {
+// Why the file doesn't have the book that's on the screen.
+pub type Unsaved = conflict(Conflict) | save_failed(Text)
+
+fn Conflict.explain(self) -> Text {
   match self {
     :unreadable(reason) => "book.json can't be read ({reason})."
     :other_book => "Something else has changed book.json."
+  }
+}
+
+// What the host is told when this stops a change.
+fn Conflict.notice(self) -> Text {
+  reason = @explain()
+  remedy = match self {
+    :unreadable(_) => "Mend it"
+    :other_book => "Restart to open it"
+  }
+
+  way_out = "{remedy}, or move it away to save the book that's on the screen."
+  "Not saved: {reason[..1].lower_ascii()}{reason[1..]} {way_out}"
+}
+
+pub fn Unsaved.explain(self) -> Text {
+  match self {
+    :conflict(conflict) => conflict.explain()
     :save_failed(reason) => "book.json is missing, and saving it failed ({reason})."
   }
+}
+
+type Presence = missing | present
+
+// The lock keeps out other copies of this program, but not an editor, a sync or a restore. So this
+// fails unless the file is missing, or has the screen's book, or has the one that's to be saved, as
+// it may from a save that couldn't be read back.
+fn App.check_file(self, to_save: Book) -> Presence {
+  in_file = storage.load(@folder) catch e { fail Conflict.unreadable(e.reason) }
+  found = in_file else return :missing
+  if found != @book.value and found != to_save { fail Conflict.other_book }
+  :present
 }
 
 // Every change comes through here. The screen shows a change only once the file has it.
@@ -29,19 +62,7 @@ fn App.commit(edit self, take changed: Book, message: Str) {
     @book == old @book and @previous == old @previous
   }
 
-  // The lock keeps out other copies of this program, but not an editor, a sync or a restore.
-  way_out = "or move it away to save the book that's on the screen."
-  current = storage.load(@folder) catch e {
-    return @complain("Not saved: book.json can't be read ({e.reason}). Mend it, {way_out}")
-  }
-
-  // The file may have this very change already, from a save that couldn't be read back.
-  if current is some(other) and other != @book.value and other != changed {
-    return @complain(
-      "Not saved: something else has changed book.json. Restart to open it, {way_out}"
-    )
-  }
-
+  _ = @check_file(changed) catch conflict { return @complain(conflict.notice()) }
   @notice = Notice { text: message }
   storage.save(@folder, changed) catch e {
     // A save can fail after the new file is in place.
@@ -83,10 +104,8 @@ pub fn App.save_if_missing(self) {
 
   claim never uses files except [files.read, storage.save_new]
 
-  in_file = storage.load(@folder) catch e { fail Unsaved.unreadable(e.reason) }
-  if in_file is none {
+  file = @check_file(@book) catch conflict { fail Unsaved.conflict(conflict) }
+  if file is :missing {
     storage.save_new(@folder, @book) catch e { fail Unsaved.save_failed("{e}") }
-  } else if in_file != @book.value {
-    fail Unsaved.other_book
   }
 }
