@@ -90,9 +90,8 @@ pub fn RoomForm.room(self, rooms: Rooms) -> Room {
   name = parse_name(@name) else fail Mistake { message: "Write the room's name." }
   if @beds.count() == 0 { fail Mistake { message: "A room needs at least one bed." } }
 
-  // Rooms are promised by name.
   for id, other in rooms {
-    if id != @id and unicode.name_key(other.name) == unicode.name_key(name) {
+    if id != @id and other.is_called(name) {
       fail Mistake { message: "Another room is called {other.name}." }
     }
   }

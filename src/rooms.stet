@@ -1,4 +1,5 @@
 // The seven rooms, and whether a room suits what a party needs.
+import unicode
 
 pub const room_count = 7
 
@@ -41,6 +42,9 @@ pub fn starting_rooms() -> Rooms {
     Room { name: "Atlas", floor: :roof, beds: Beds { doubles: 1, singles: 0 } },
   ]
 }
+
+// Rooms are promised by name, so no two may have the same one, even in different capitals.
+pub fn Room.is_called(self, name: Str) -> Bool { unicode.name_key(@name) == unicode.name_key(name) }
 
 pub fn Beds.count(self) -> Int { @doubles + @singles }
 pub fn Beds.sleepers(self) -> Int { 2 * @doubles + @singles }

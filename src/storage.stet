@@ -2,7 +2,6 @@
 import io
 import json { Json }
 import time
-import unicode
 import ./book { Book }
 import ./days { Day }
 import ./rooms { Name, Needs, RoomId, Rooms }
@@ -45,18 +44,29 @@ SavedBook is Json { is_saved = true }
 
 pub data Unreadable { reason: Text }
 
-fn to_saved(stay: Stay) -> SavedStay {
+// A stay and an inquiry begin with the same four fields. These aren't a flattened record, since
+// that would change which mistake in a damaged file is reported first.
+fn visit_to_saved(visit: Visit) -> (Name, time.Date, time.Date, Needs) {
+  (visit.guest, days.date(visit.arrival), days.date(visit.departure), visit.needs)
+}
+
+fn visit_from_saved(guest: Name, arrival: time.Date, departure: time.Date, needs: Needs) -> Visit {
+  Visit { guest, arrival: arrival.day_number(), departure: departure.day_number(), needs }
+}
+
+fn stay_to_saved(stay: Stay) -> SavedStay {
   status: SavedStatus = match stay.status {
     :booked => :booked
     :checked_in => :checked_in
     :checked_out(_) => :checked_out
   }
 
+  (guest, arrival, departure, needs) = visit_to_saved(stay.visit)
   SavedStay {
-    guest: stay.visit.guest,
-    arrival: days.date(stay.visit.arrival),
-    departure: days.date(stay.visit.departure),
-    needs: stay.visit.needs,
+    guest,
+    arrival,
+    departure,
+    needs,
     room: stay.room,
     is_promised: stay.is_promised,
     status,
@@ -64,14 +74,8 @@ fn to_saved(stay: Stay) -> SavedStay {
   }
 }
 
-fn from_saved(saved: SavedStay) -> Stay {
-  visit = Visit {
-    guest: saved.guest,
-    arrival: saved.arrival.day_number(),
-    departure: saved.departure.day_number(),
-    needs: saved.needs,
-  }
-
+fn stay_from_saved(saved: SavedStay) -> Stay {
+  visit = visit_from_saved(saved.guest, saved.arrival, saved.departure, saved.needs)
   status: Status = match saved.status {
     :booked => :booked
     :checked_in => :checked_in
@@ -90,28 +94,17 @@ fn check_out_from_saved(saved: SavedCheckOut) -> CheckOut {
 }
 
 fn inquiry_to_saved(inquiry: Inquiry) -> SavedInquiry {
-  SavedInquiry {
-    guest: inquiry.visit.guest,
-    arrival: days.date(inquiry.visit.arrival),
-    departure: days.date(inquiry.visit.departure),
-    needs: inquiry.visit.needs,
-    promised_room: inquiry.promised,
-  }
+  (guest, arrival, departure, needs) = visit_to_saved(inquiry.visit)
+  SavedInquiry { guest, arrival, departure, needs, promised_room: inquiry.promised }
 }
 
 fn inquiry_from_saved(saved: SavedInquiry) -> Inquiry {
-  visit = Visit {
-    guest: saved.guest,
-    arrival: saved.arrival.day_number(),
-    departure: saved.departure.day_number(),
-    needs: saved.needs,
-  }
-
+  visit = visit_from_saved(saved.guest, saved.arrival, saved.departure, saved.needs)
   Inquiry { visit, promised: saved.promised_room }
 }
 
 // Nothing about a stay, a check-out or an inquiry is lost or altered in the form that the file has.
-pub proof fn stay_reads_back(stay: Stay) { claim from_saved(to_saved(stay)) == stay }
+pub proof fn stay_reads_back(stay: Stay) { claim stay_from_saved(stay_to_saved(stay)) == stay }
 
 pub proof fn check_out_reads_back(left: CheckOut) {
   claim check_out_from_saved(check_out_to_saved(left)) == left
@@ -124,7 +117,7 @@ pub proof fn inquiry_reads_back(inquiry: Inquiry) {
 fn encode(book: Book) -> Text {
   saved = SavedBook {
     rooms: book.rooms,
-    stays: book.stays.map(to_saved),
+    stays: book.stays.map(stay_to_saved),
     canceled_check_outs: book.canceled_check_outs.map(check_out_to_saved),
     waiting: book.waiting.map(inquiry_to_saved),
   }
@@ -139,7 +132,7 @@ fn check_names_and_beds(saved: SavedBook) {
       fail Unreadable { reason: "{room.name} needs at least one bed." }
     }
 
-    if saved.rooms[..id].any(other => unicode.name_key(other.name) == unicode.name_key(room.name)) {
+    if saved.rooms[..id].any(other => other.is_called(room.name)) {
       fail Unreadable { reason: "Two rooms are called {room.name}." }
     }
   }
@@ -159,17 +152,19 @@ pub fn decode(contents: [u8]) -> Book {
   check_names_and_beds(saved)
   canceled_check_outs = saved.canceled_check_outs.map(check_out_from_saved)
   waiting = saved.waiting.map(inquiry_from_saved)
-  Book(saved.rooms, saved.stays.map(from_saved), canceled_check_outs, waiting) catch refusal {
+  Book(saved.rooms, saved.stays.map(stay_from_saved), canceled_check_outs, waiting) catch refusal {
     fail Unreadable { reason: refusal.explain() }
   }
 }
+
+fn book_file(folder: Path) -> Path { "{folder}/book.json" }
 
 // Returns none if the folder has no book yet.
 pub fn load(folder: Path) -> Book? {
   // Callers save where there's no book, so a file that's damaged or locked mustn't pass for none.
   claim if succeeds and result is none { io.read failed io.Error { reason: :missing, .. } }
 
-  contents = io.read("{folder}/book.json") catch e {
+  contents = io.read(book_file(folder)) catch e {
     if e.reason is :missing { return none }
     fail Unreadable { reason: "{e}" }
   }
@@ -179,7 +174,7 @@ pub fn load(folder: Path) -> Book? {
 
 // After a crash or a power cut, the file has the old book or the new one, and never part of a
 // chain.
-pub fn save(folder: Path, book: Book) { io.save("{folder}/book.json", encode(book)) }
+pub fn save(folder: Path, book: Book) { io.save(book_file(folder), encode(book)) }
 
 // Fails if there's a file, even one that appears during the call. The file may have gone missing
 // along with its folder.
@@ -188,7 +183,7 @@ pub fn save_new(folder: Path, book: Book) {
   claim if succeeds { io.save_new returned _ }
 
   io.make_private_folders(folder)
-  io.save_new("{folder}/book.json", encode(book))
+  io.save_new(book_file(folder), encode(book))
 }
 
 // Writes a day's housekeeping list beside the book, and returns where it is.
