@@ -131,9 +131,7 @@ pub fn random_book(edit rng: random.Rng, max_stays: Int) -> Book {
 }
 
 pub fn moves_by_planner(book: Book, inquiry: Inquiry, today: Day) -> Int? {
-  plan = planner.plan(book, :inquiry(inquiry.visit, inquiry.promised), none, today) catch _ {
-    return none
-  }
+  plan = planner.plan(book, :inquiry(inquiry), none, today) catch _ { return none }
 
   plan.steps.size
 }

@@ -131,7 +131,7 @@ pub fn find(book: Book, asked: Inquiry, today: Day) -> Offers? {
 
 // Only the planner knows how ties between rooms are broken.
 fn offer_of(book: Book, inquiry: Inquiry, today: Day) -> Offer {
-  plan = planner.plan(book, :inquiry(inquiry.visit, inquiry.promised), none, today) catch _ {
+  plan = planner.plan(book, :inquiry(inquiry), none, today) catch _ {
     panic("the planner finds a chain whenever there is one")
   }
 

@@ -15,7 +15,7 @@ pub const max_moves = impossible - 1
 
 // `chosen` has a room for each stay and then for the inquiry, as the planner would accept.
 spec fn is_chain(book: Book, inquiry: Inquiry, today: Day, chosen: [RoomId], moves: Int) -> Bool {
-  planner.is_solution(book, :inquiry(inquiry.visit, inquiry.promised), none, today, chosen)
+  planner.is_solution(book, :inquiry(inquiry), none, today, chosen)
     and planner.placed_anew(book, chosen) <= moves + 1
 }
 

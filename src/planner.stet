@@ -6,13 +6,10 @@ import ./book { Book, Chain, Goal, Move }
 import ./days { Day }
 import ./rooms { Needs, Room, RoomId, room_count }
 import ./search { Slot }
-import ./stays { Stay, Visit }
+import ./stays { Inquiry, Stay, Visit }
 
 // The stay that a request is about is its subject.
-pub type Request =
-  | inquiry(Visit, RoomId?)  // a new stay, with the room that it's promised, if any
-  | amend(Size, Visit)
-  | move(Size)
+pub type Request = inquiry(Inquiry) | amend(Size, Visit) | move(Size)
 
 // One link of a chain. `stay` is as it was before.
 pub data Step { index: Size, stay: Stay, to: RoomId, makes_way_for: Size }
@@ -118,14 +115,15 @@ fn bystander_slot(book: Book, stay: Stay, today: Day) -> Slot {
 
 fn Request.subject(self, book: Book) -> Size {
   match self {
-    :inquiry(_, _) => book.stays.size
+    :inquiry(_) => book.stays.size
     :amend(index, _) | :move(index) => index
   }
 }
 
 pub fn Request.visit(self, book: Book) -> Visit {
   match self {
-    :inquiry(visit, _) | :amend(_, visit) => visit
+    :inquiry(asked) => asked.visit
+    :amend(_, visit) => visit
     :move(index) => book.stays[index].visit
   }
 }
@@ -133,7 +131,7 @@ pub fn Request.visit(self, book: Book) -> Visit {
 // The room that the subject has to have, if the host has none to choose.
 pub fn Request.fixed_room(self, book: Book, today: Day) -> RoomId? {
   match self {
-    :inquiry(_, promised) => promised
+    :inquiry(asked) => asked.promised
     :amend(index, visit) => {
       stay = Stay { ..book.stays[index], visit }
       if may_be_shuffled(stay, today) { none } else { stay.room }
@@ -144,7 +142,8 @@ pub fn Request.fixed_room(self, book: Book, today: Day) -> RoomId? {
 
 fn Request.goal(self, room: RoomId) -> Goal {
   match self {
-    :inquiry(visit, promised) => :add(Stay { visit, room, is_promised: promised is not none })
+    :inquiry(asked) =>
+      :add(Stay { visit: asked.visit, room, is_promised: asked.promised is not none })
     :amend(index, visit) => :amend(index, visit)
     :move(_) => :rearrange
   }
@@ -164,7 +163,11 @@ spec fn may_have(
   is_chosen = choice is none or choice == room
   stay = book.stays.get(index) else {
     return suits
-      and if request is :inquiry(_, some(promised)) { room == promised } else { is_chosen }
+      and if request is :inquiry(Inquiry { promised: some(promised), .. }) {
+        room == promised
+      } else {
+        is_chosen
+      }
   }
 
   is_pinned = stay.is_promised or stay.status is not :booked
@@ -180,7 +183,7 @@ spec fn may_have(
 
 spec fn visit_after(book: Book, request: Request, index: Int) -> Visit? {
   match request {
-    :inquiry(visit, _) if index == book.stays.size => visit
+    :inquiry(asked) if index == book.stays.size => asked.visit
     :amend(amended, visit) if index == amended => visit
     else => book.stays.get(index)?.visit
   }
@@ -194,7 +197,7 @@ pub spec fn is_solution(
   today: Day,
   chosen: [RoomId],
 ) -> Bool {
-  chosen.size == book.stays.size + (if request is :inquiry(_, _) { 1 } else { 0 })
+  chosen.size == book.stays.size + (if request is :inquiry(_) { 1 } else { 0 })
     and every i, room in chosen {
       may_have(book, request, choice, today, i, room) and every j, other in chosen {
         if i != j
@@ -264,7 +267,7 @@ spec fn is_as_good(
 pub fn plan(book: Book, request: Request, choice: RoomId?, today: Day) -> Plan {
   // Nobody is lost, and nobody's dates change but those that the host has asked to amend.
   claim if succeeds {
-    result.after.stays.size == book.stays.size + if request is :inquiry(_, _) { 1 } else { 0 }
+    result.after.stays.size == book.stays.size + if request is :inquiry(_) { 1 } else { 0 }
   }
 
   claim if succeeds {
@@ -298,22 +301,22 @@ pub fn plan(book: Book, request: Request, choice: RoomId?, today: Day) -> Plan {
   }
 
   // A promised room is the one that's booked, and the promise is recorded.
-  claim if succeeds and request is :inquiry(_, some(room)) {
+  claim if succeeds and request is :inquiry(Inquiry { promised: some(room), .. }) {
     result.after.stays[book.stays.size].room == room
       and result.after.stays[book.stays.size].is_promised
   }
 
   // An inquiry is booked for just the visit that was asked for, with no promise that wasn't made.
-  claim if succeeds and request is :inquiry(asked, promised) {
-    result.after.stays[book.stays.size].visit == asked
+  claim if succeeds and request is :inquiry(asked) {
+    result.after.stays[book.stays.size].visit == asked.visit
       and result.after.stays[book.stays.size].status is :booked
-      and result.after.stays[book.stays.size].is_promised == (promised is not none)
+      and result.after.stays[book.stays.size].is_promised == (asked.promised is not none)
   }
 
   // The steps that the host is shown all happen, and nobody else but the subject is moved.
   claim if succeeds {
     result.subject == match request {
-      :inquiry(_, _) => book.stays.size
+      :inquiry(_) => book.stays.size
       :amend(index, _) | :move(index) => index
     }
   }

@@ -16,14 +16,14 @@ fn outline(book: Book, request: Request, choice: RoomId? = none) -> Text {
 }
 
 test "an empty house gives the room that wastes least" {
-  expect outline(book_of([]), :inquiry(march.visit("New", 2, 5), none)) == "Atlas"
-  expect outline(book_of([]), :inquiry(march.visit("New", 2, 5, frail), none)) == "Jasmine"
+  expect outline(book_of([]), :inquiry(march.inquiry("New", 2, 5))) == "Atlas"
+  expect outline(book_of([]), :inquiry(march.inquiry("New", 2, 5, frail))) == "Jasmine"
 }
 
 test "scattered free nights are gathered into one room" {
   book =
     book_of([march.stay("Amal", jasmine, 1, 4, frail), march.stay("Bo", olive, 4, 8, frail_trio)])
-  expect outline(book, :inquiry(march.visit("New", 2, 6, frail), none)) == "Jasmine, Amal to Olive"
+  expect outline(book, :inquiry(march.inquiry("New", 2, 6, frail))) == "Jasmine, Amal to Olive"
 }
 
 test "a chain is listed in the order that guests are displaced" {
@@ -33,7 +33,7 @@ test "a chain is listed in the order that guests are displaced" {
     march.stay("Amal", jasmine, 1, 4, frail),
   ])
 
-  expect outline(book, :inquiry(march.visit("New", 2, 6), jasmine))
+  expect outline(book, :inquiry(march.inquiry("New", 2, 6, promised: jasmine)))
     == "Jasmine, Amal to Olive, Bo to Cedar"
 }
 
@@ -45,12 +45,13 @@ test "any amount of waste is better than one more move" {
     beds: Beds { doubles: 9, singles: 9 },
   })
 
-  expect outline(book, :inquiry(march.visit("New", 2, 5, frail), none)) == "Hall"
+  expect outline(book, :inquiry(march.inquiry("New", 2, 5, frail))) == "Hall"
 }
 
 test "a guest who makes way tonight isn't sent to a late guest's room while another is free" {
   book = book_of([checked_in(march.stay("Amal", atlas, -2, 0)), march.stay("Bo", saffron, 1, 3)])
-  expect outline(book, :inquiry(march.visit("New", 2, 4), saffron)) == "Saffron, Bo to Indigo"
+  expect outline(book, :inquiry(march.inquiry("New", 2, 4, promised: saffron)))
+    == "Saffron, Bo to Indigo"
 }
 
 test "an edit gives out a late guest's room for tonight only if the stay didn't have that night" {
@@ -85,17 +86,17 @@ test "guests who are checked in or out, promised or overdue hold their room" {
     march.stay("Amal", cedar, 0, 4),
   )
 
-  expect outline(book_of([holder]), :inquiry(march.visit("New", 3, 6, family), none)) fails :held(_)
+  expect outline(book_of([holder]), :inquiry(march.inquiry("New", 3, 6, family))) fails :held(_)
 }
 
 test "it says why there's no chain" {
   full = book_of(List.filled_by(room_count, room => march.stay("Guest", room, room, 9, solo)))
-  expect outline(full, :inquiry(march.visit("New", 2, 12), none)) fails :full(20_883)
-  expect outline(book_of([]), :inquiry(march.visit("New", 2, 3), none), mint) fails :unsuitable
+  expect outline(full, :inquiry(march.inquiry("New", 2, 12))) fails :full(20_883)
+  expect outline(book_of([]), :inquiry(march.inquiry("New", 2, 3)), mint) fails :unsuitable
 
   courtyard =
     book_of([march.stay("Amal", jasmine, 1, 4, frail), march.stay("Bo", olive, 3, 6, frail)])
-  expect outline(courtyard, :inquiry(march.visit("New", 2, 5, frail), none)) fails :stuck(20_880)
+  expect outline(courtyard, :inquiry(march.inquiry("New", 2, 5, frail))) fails :stuck(20_880)
 }
 
 // What follows is a slow model, written from the spec, which tries every room for every stay.
@@ -193,8 +194,10 @@ fn wishes_for(book: Book, request: Request, choice: RoomId?, today: Day) -> List
   })
 
   match request {
-    :inquiry(asked, none) => wishes.push(Wish { visit: asked, allowed: chosen_rooms, home: none })
-    :inquiry(asked, some(room)) => wishes.push(Wish { visit: asked, allowed: [room], home: none })
+    :inquiry(asked) => {
+      allowed: List<RoomId> = if asked.promised is some(room) { [room] } else { chosen_rooms }
+      wishes.push(Wish { visit: asked.visit, allowed, home: none })
+    }
     :amend(index, asked) => {
       subject = book.stays[index]
       is_free = not subject.is_promised and subject.status is :booked and asked.arrival >= today
@@ -261,8 +264,8 @@ fn compare_random_requests(edit rng: random.Rng, book: Book) {
   for _ in 0..20 {
     (asked, index) = (random_visit(edit rng, "New"), rng.below(book.stays.size))
     request = [
-      Request.inquiry(asked, none),
-      :inquiry(asked, rng.below(room_count)),
+      Request.inquiry(Inquiry { visit: asked }),
+      :inquiry(Inquiry { visit: asked, promised: rng.below(room_count) }),
       :amend(index, asked),
       :move(index),
     ][rng.below(4)]

@@ -7,7 +7,7 @@ import ./names
 import ./offers { Kind, Offer, Offers }
 import ./planner { Obstacle, Plan, Request, Step }
 import ./rooms { RoomId }
-import ./stays { Inquiry, Stay }
+import ./stays { Stay }
 
 // A panel's title has a corner and a space on each side.
 const title_margins = 4
@@ -36,23 +36,18 @@ pub fn Proposal.new(book: Book, take request: Request, choice: RoomId?, today: D
   Proposal { request, room: fixed_room else choice, is_room_fixed: fixed_room is not none, outcome }
 }
 
-pub fn Proposal.inquiry(self) -> Inquiry? {
-  :inquiry(visit, promised) = @request else return none
-  Inquiry { visit, promised }
-}
-
 // Whether the host is shown offers.
 pub fn Proposal.is_refusal(self) -> Bool { @outcome is :blocked(_) and @offers is not none }
 
 pub fn Proposal.find_offers(edit self, book: Book, today: Day) {
-  if @inquiry() is some(asked) { @offers = offers.find(book, asked, today) }
+  if @request is :inquiry(asked) { @offers = offers.find(book, asked, today) }
 }
 
 pub fn Proposal.show(self, book: Book, today: Day, columns: Size) {
   visit = @request.visit(book)
   title = names.fit("", visit.guest, ", {visit.long_dates()}", columns - title_margins)
   ui.panel(title, height: :fill, padding: (1, 0), () => {
-    if @request is :inquiry(_, _) and visit.arrival < today {
+    if @request is :inquiry(_) and visit.arrival < today {
       ui.label("This stay begins before today.", style: ui.theme().error)
     }
 

@@ -45,7 +45,7 @@ pub fn App.submit_stay(edit self, form: StayForm) {
 
 // Shows the inquiry's chain, or else its offers.
 fn App.inquire(edit self, asked: Inquiry, take origin: Origin) {
-  var offer = Proposal(@book, :inquiry(asked.visit, asked.promised), none, @today)
+  var offer = Proposal(@book, :inquiry(asked), none, @today)
   if offer.outcome is :blocked(_) { offer.find_offers(@book, @today) }
   @cursor.go_to(asked.visit.arrival)
   @propose(offer, origin)
@@ -57,9 +57,10 @@ pub fn App.take_offer(edit self, kind: Kind) {
   claim never uses files
 
   :approving(refusal, origin) = copy @mode else return
+  :inquiry(refused) = refusal.request else return
   by_kind = refusal.offers?.by_kind else return
   chosen = by_kind[Int(kind)] else return
-  @inquire(chosen.inquiry, Origin { ..origin, refused: refusal.inquiry() })
+  @inquire(chosen.inquiry, Origin { ..origin, refused })
 }
 
 pub fn App.search_for_entry(edit self, entry: Size) {
@@ -79,7 +80,7 @@ pub fn App.add_waiting(edit self) {
   claim @book.stays == (old @book).stays
 
   :approving(refusal, _) = copy @mode else return
-  asked = refusal.inquiry() else return
+  :inquiry(asked) = refusal.request else return
   var changed = copy @book.value
   changed.add_waiting(asked, @today) catch reason { return @complain(reason.explain()) }
   @commit(changed, "{asked.visit.guest} is on the waiting list.")

@@ -45,7 +45,7 @@ proof fn chain_is_placement(
   claim is_chain(book, inquiry, today, chosen, moves)
     == (search.is_placement(all, chosen) and search.cost_of(all, chosen) <= moves)
 
-  prove planner.is_solution(book, :inquiry(inquiry.visit, inquiry.promised), none, today, chosen)
+  prove planner.is_solution(book, :inquiry(inquiry), none, today, chosen)
     == search.is_placement(all, chosen)
   prove if search.is_placement(all, chosen) {
     search.cost_of(all, chosen) + 1 == planner.placed_anew(book, chosen)
@@ -69,8 +69,7 @@ proof fn chain_frees_its_room(
   claim is_chain(book, inquiry, today, chosen, moves)
     == (is_free and search.cost_of(rest, others) <= moves)
 
-  prove planner.is_solution(book, :inquiry(inquiry.visit, inquiry.promised), none, today, chosen)
-    == is_free
+  prove planner.is_solution(book, :inquiry(inquiry), none, today, chosen) == is_free
   prove if is_free {
     search.cost_of(rest, others) + 1 == planner.placed_anew(book, chosen)
   }
@@ -178,7 +177,7 @@ pub proof fn chain_serves(book: Book, inquiry: Inquiry, other: Inquiry, today: D
 
 // Whatever the planner books is a chain. That it finds the shortest is its own claim.
 pub proof fn plan_is_chain(book: Book, inquiry: Inquiry, today: Day) {
-  spec request = planner.Request.inquiry(inquiry.visit, inquiry.promised)
+  spec request = planner.Request.inquiry(inquiry)
   claim if planner.plan(book, request, none, today) returns plan {
     planner.is_solution(book, request, none, today, plan.after.stays.map(stay => stay.room))
   }

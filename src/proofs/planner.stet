@@ -33,7 +33,7 @@ spec fn are_slots_for(
   choice: RoomId?,
   today: Day,
 ) -> Bool {
-  slots.size == book.stays.size + (if request is :inquiry(_, _) { 1 } else { 0 })
+  slots.size == book.stays.size + (if request is :inquiry(_) { 1 } else { 0 })
     and are_priced(slots, book, request, today)
     and every i, slot in slots {
       every room in 0..room_count {
@@ -227,12 +227,13 @@ spec fn is_outcome(
   chosen: [RoomId],
   steps: [Step],
 ) -> Bool {
-  after.size == book.stays.size + (if request is :inquiry(_, _) { 1 } else { 0 })
+  after.size == book.stays.size + (if request is :inquiry(_) { 1 } else { 0 })
     and every i, stay in after {
       visit_after(book, request, i) == stay.visit
         and stay.status == (book.stays.get(i)?.status else :booked)
         and stay.is_promised
-          == (book.stays.get(i)?.is_promised else (request is :inquiry(_, some(_))))
+          == (book.stays.get(i)?.is_promised
+            else (request is :inquiry(Inquiry { promised: some(_), .. })))
         and if i == request.subject(book) or any step in steps { step.index == i } {
           chosen.get(i) == stay.room
         } else {

@@ -60,7 +60,7 @@ fn Contents.approve(edit self, request: Request, steps: [Step], lane: RoomId, to
 
   for step in steps { @stays[step.index].room = step.to }
   match request {
-    :inquiry(visit, promised) =>
+    :inquiry(Inquiry { visit, promised }) =>
       @stays.push(Stay { visit, room: lane, is_promised: promised is not none })
     :amend(index, visit) => @stays[index] = Stay { ..@stays[index], visit, room: lane }
     :move(index) => @stays[index].room = lane
@@ -108,11 +108,8 @@ fn expected_after(key: Str, app: App, today: Day, earlier: Contents) -> Contents
         next.take_off_list(entry, booked, today)
       }
     }
-    (
-      :approving(Proposal { request: :inquiry(visit, room), outcome: :blocked(_), .. }, _),
-      "w",
-      _,
-    ) => next.add_to_list(Inquiry { visit, promised: room }, app.book, today)
+    (:approving(Proposal { request: :inquiry(asked), outcome: :blocked(_), .. }, _), "w", _) =>
+      next.add_to_list(asked, app.book, today)
     (:confirming(:remove_entry(entry)), "y", _) => next.waiting.remove(entry)
     (:typing_room(form), "\r", _) => next.describe_room(form)
     else => {}
