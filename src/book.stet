@@ -286,13 +286,13 @@ pub fn Book.occupant(self, room: RoomId) -> Size? {
 
 // The guest who should have left this room before today, and hasn't checked out.
 pub fn Book.late_guest(self, room: RoomId, today: Day) -> Visit? {
-  visit = @stays[try @occupant(room)].visit
-  if visit.departure < today { visit } else { none }
+  stay = @stays[try @occupant(room)]
+  if stay.standing(today) is :late { stay.visit } else { none }
 }
 
 const max_nights_early = 7
 
-pub type CheckInRefusal = not_booked | too_early | held(Stay) | occupied(Stay)
+pub type CheckInRefusal = already_in | already_out | too_early | held(Stay) | occupied(Stay)
 
 // Whether `other` has this stay's room on a night from tonight until its guest is due.
 spec fn holds_extra_night(other: Stay, stay: Stay, today: Day) -> Bool {
@@ -338,7 +338,8 @@ pub fn Book.check_in(edit self, index: Size, today: Day) {
   }
 
   stay = @stays[index]
-  if stay.status is not :booked { fail CheckInRefusal.not_booked }
+  if stay.status is :checked_in { fail CheckInRefusal.already_in }
+  if stay.status is :checked_out(_) { fail CheckInRefusal.already_out }
   if stay.visit.arrival - today > max_nights_early { fail CheckInRefusal.too_early }
   visit = Visit { ..stay.visit, arrival: min(stay.visit.arrival, today) }
   arrived = Stay { ..stay, visit, status: :checked_in }

@@ -3,7 +3,7 @@ import extra/tui { Color, Frame, Style }
 import ./book { Book }
 import ./days { Day }
 import ./rooms { Room, RoomId, room_count }
-import ./stays { Stay }
+import ./stays { Standing, Stay }
 
 const name_width = 10
 const label_width = 20
@@ -12,14 +12,14 @@ const header_rows = 3
 const dim = Style { dim: true }
 
 // Each kind of bar has a mark as well as a color, for terminals that have no colors.
-pub table Look | mark: Str | color: Color | label: Str {
-  movable      | ""        | :cyan        | "can move"
-  promised     | "◆"       | :magenta     | "promised"
-  checked_in   | "●"       | :green       | "in"
-  checked_out  | "✓"       | :blue        | "out"
-  overdue      | "!"       | :red         | "overdue"
-  subject      | "+"       | :yellow      | "this stay"
-  moved        | "→"       | :yellow      | "moved"
+pub table Look    | mark: Str | color: Color | label: Str {
+  movable         | ""        | :cyan        | "can move"
+  promised        | "◆"       | :magenta     | "promised"
+  checked_in      | "●"       | :green       | "in"
+  checked_out     | "✓"       | :blue        | "out"
+  overdue_or_late | "!"       | :red         | "overdue"
+  subject         | "+"       | :yellow      | "this stay"
+  moved           | "→"       | :yellow      | "moved"
 }
 
 pub data Chart {
@@ -36,14 +36,13 @@ pub data Chart {
 pub fn nights_in(columns: Size) -> Int { max((columns - label_width) / night_width, 1) }
 pub fn height(lane_rows: Size) -> Size { header_rows + room_count * lane_rows + 1 }
 
-// How a stay looks in itself, with no chain on offer.
-pub fn look_of(stay: Stay, today: Day) -> Look {
-  match stay.status {
-    :checked_out(_) => :checked_out
-    :checked_in => if stay.visit.departure < today { :overdue } else { :checked_in }
-    :booked if stay.visit.arrival < today => :overdue
-    :booked => if stay.is_promised { :promised } else { :movable }
-  }
+// How a stay looks with no chain on offer.
+table look_of(standing: Standing) -> Look {
+  :movable          => :movable
+  :promised         => :promised
+  :checked_in       => :checked_in
+  :checked_out      => :checked_out
+  :overdue or :late => :overdue_or_late
 }
 
 pub fn Look.style(self) -> Style { Style { color: @color, reverse: true } }
@@ -59,7 +58,7 @@ pub fn Chart.draw(self, edit frame: Frame, book: Book) {
   var shown = List<(Stay, Look)>()
   for index, stay in book.stays {
     if @first_night < stay.visit.departure and stay.visit.arrival < end {
-      shown.push((stay, @marked.get(index) else look_of(stay, @today)))
+      shown.push((stay, @marked.get(index) else look_of(stay.standing(@today))))
     }
   }
 

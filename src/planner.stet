@@ -35,11 +35,9 @@ pub type Obstacle =
   | full(Day)   // every room is taken on this night
   | stuck(Day)  // however they're moved, the guests who are here on this night don't fit
 
-// A guest who was due before today may be in the room already, with the check-in forgotten, so the
-// search leaves them alone too.
-pub fn may_be_shuffled(stay: Stay, today: Day) -> Bool {
-  not stay.is_pinned() and stay.visit.arrival >= today
-}
+// An overdue guest may be in the room already, with the check-in forgotten, so the search leaves
+// them alone too.
+pub fn may_be_shuffled(stay: Stay, today: Day) -> Bool { stay.standing(today) is :movable }
 
 // This is false on the day that the plan is made, but it may wait for approval past midnight.
 pub fn Plan.moves_overdue_guest(self, before: Book, request: Request, today: Day) -> Bool {

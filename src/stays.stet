@@ -14,6 +14,15 @@ pub type Status = booked | checked_in | checked_out(Day?)
 
 pub data Stay { visit: Visit, room: RoomId, is_promised: Bool = false, status: Status = :booked }
 
+// How a stay stands on a given day.
+pub type Standing =
+  | movable     // due today or later, and promised no room
+  | promised    // due today or later, and promised this room
+  | overdue     // due before today, and not checked in
+  | checked_in  // and due out today or later
+  | late        // due out before today, and still checked in
+  | checked_out
+
 // What housekeeping still needs to know about a guest who checked out, once their stay is canceled.
 pub data CheckOut { guest: Name, room: RoomId, day: Day }
 
@@ -39,6 +48,15 @@ pub fn Visit.overlaps(self, other: Visit) -> Bool {
 
 pub fn Stay.clashes_with(self, other: Stay) -> Bool {
   @room == other.room and @visit.overlaps(other.visit)
+}
+
+pub fn Stay.standing(self, today: Day) -> Standing {
+  match @status {
+    :booked if @visit.arrival < today => :overdue
+    :booked => if @is_promised { :promised } else { :movable }
+    :checked_in => if @visit.departure < today { :late } else { :checked_in }
+    :checked_out(_) => :checked_out
+  }
 }
 
 // Whether the stay has to keep its room.

@@ -327,14 +327,13 @@ fn night_details(app: App, columns: Size) -> List<Detail> {
 fn stay_details(stay: Stay, today: Day, columns: Size) -> List<Detail> {
   visit = stay.visit
   dates = " ({visit.dates()}), {visit.nights().with_noun("night", "nights")}"
-  status = match lanes.look_of(stay, today) {
+  status = match stay.standing(today) {
     :movable => "Booked, and can be moved to another room."
     :promised => "Promised this room, so never moved."
     :checked_in => "Checked in, so never moved."
     :checked_out => "Checked out."
-    :overdue if stay.status is :booked => "Not checked in yet. No chain will move them."
-    :overdue => "Not checked out yet."
-    :subject | :moved => panic("only a chain gives a stay these looks")
+    :overdue => "Not checked in yet. No chain will move them."
+    :late => "Not checked out yet."
   }
 
   heading = names.fit("", visit.guest, dates, columns)
@@ -345,18 +344,19 @@ fn stay_details(stay: Stay, today: Day, columns: Size) -> List<Detail> {
   ]
 }
 
-// An overdue stay soon scrolls out of sight, though its guest may still be in the room.
+// An overdue or a late guest's stay soon scrolls out of sight, though they may be in the room. The
+// screen has the one word for both.
 fn overdue_reminder(app: App, columns: Size) -> Text? {
-  overdue = app.book.stays.filter(stay => lanes.look_of(stay, app.today) is :overdue)
-  latest = try overdue.max_by(stay => stay.visit.departure)
-  more = if overdue.size > 1 { ", and {overdue.size - 1} more" } else { "" }
+  behind = app.book.stays.filter(stay => stay.standing(app.today) is :overdue | :late)
+  latest = try behind.max_by(stay => stay.visit.departure)
+  more = if behind.size > 1 { ", and {behind.size - 1} more" } else { "" }
   (visit, room) = (latest.visit, app.book.rooms[latest.room].name)
   names.fit_both("Overdue: ", visit.guest, " ({visit.dates()}) in ", room, more, columns)
 }
 
 fn legend() {
   var runs = List<Run>()
-  for look in [Look.movable, :promised, :checked_in, :checked_out, :overdue] {
+  for look in [Look.movable, :promised, :checked_in, :checked_out, :overdue_or_late] {
     runs.push(Run { text: "{look.mark}{look.label}", style: look.style() })
     runs.push(Run { text: " " })
   }

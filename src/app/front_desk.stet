@@ -42,8 +42,8 @@ fn App.refuse_check_in(edit self, stay: Stay, refusal: CheckInRefusal) {
   room = @book.rooms[stay.room].name
   way_out = "To look for a chain, press e, and change the arrival and the nights."
   @complain(match refusal {
-    :not_booked if stay.status is :checked_out(_) => "{guest} has checked out."
-    :not_booked => "{guest} has already checked in."
+    :already_in => "{guest} has already checked in."
+    :already_out => "{guest} has checked out."
     :too_early => "{guest} isn't due until {days.long(stay.visit.arrival)}."
     :held(other) => "{room} is held by {other.visit.title()}. {way_out}"
     :occupied(other) => "{other.visit.title()} has to check out first."
