@@ -5,15 +5,12 @@ import ./app { App, Question, Unsaved }
 import ./days { Day }
 import ./forms { RoomForm, StayForm }
 import ./housekeeping
-import ./lanes { Chart, Look }
+import ./draw/lanes
+import ./draw/night_panel
 import ./names
 import ./offers { Kind }
 import ./proposal { Proposal }
-import ./stays { Stay }
 import ./waiting
-
-// A screen of this many rows has space for lanes of two rows each.
-const tall_screen_rows = 30
 
 // However long a notice is, it leaves two rows for the keys, and three for a panel with a warning.
 const rows_kept_from_notice = 5
@@ -43,9 +40,7 @@ pub fn show(edit app: App, today: Day) {
   ui.with_size((columns, rows) => {
     app.cursor.scroll_to(app.shown_night(), lanes.nights_in(columns))
     title_line(today)
-    if app.mode is not :housekeeping | :waiting_list(_) {
-      room_lanes(app, if rows >= tall_screen_rows { 2 } else { 1 })
-    }
+    if app.mode is not :housekeeping | :waiting_list(_) { lanes.show(app, rows) }
 
     match app.mode {
       :browsing => browse(edit app, columns)
@@ -68,27 +63,6 @@ fn title_line(today: Day) {
   })
 }
 
-// While a chain is on offer, the lanes show the house as it would be.
-fn room_lanes(app: App, lane_rows: Size) {
-  var book = app.book, marked = Map<Size, Look>()
-  if app.mode is :approving(Proposal { outcome: :found(plan), .. }, _) {
-    book = plan.after
-    marked[plan.subject] = :subject
-    for step in plan.steps { marked[step.index] = :moved }
-  }
-
-  chart = Chart {
-    today: app.today,
-    first_night: app.cursor.first_night,
-    lane_rows,
-    night: app.shown_night(),
-    room: app.cursor.room,
-    marked,
-  }
-
-  ui.canvas(height: :fixed(lanes.height(lane_rows)), (edit frame) => chart.draw(edit frame, book))
-}
-
 fn browse(edit app: App, columns: Size) {
   app.cursor.catch_up()
   cursor_keys(edit app)
@@ -107,9 +81,21 @@ fn browse(edit app: App, columns: Size) {
 
   waiting.show_reminder(app.book, app.verdicts, columns)
   ui.with_size((_, rows) => {
-    night_panel(app)
+    night_panel.show(app)
     footer(app, browsing_keys, :at_most(max(rows - rows_kept_from_notice, 1)))
   })
+}
+
+fn cursor_keys(edit app: App) {
+  if ui.is_pressed(:up) { app.cursor.move_by(-1, 0) }
+  if ui.is_pressed(:down) { app.cursor.move_by(1, 0) }
+  if ui.is_pressed(:left) { app.cursor.move_by(0, -1) }
+  if ui.is_pressed(:right) { app.cursor.move_by(0, 1) }
+  if ui.is_pressed(:char('[')) { app.cursor.move_by(0, -7) }
+  if ui.is_pressed(:char(']')) { app.cursor.move_by(0, 7) }
+  if ui.is_pressed(:page_up) { app.cursor.move_by(0, -28) }
+  if ui.is_pressed(:page_down) { app.cursor.move_by(0, 28) }
+  if ui.is_pressed(:char('t')) { app.cursor.go_to(app.today) }
 }
 
 fn stay_form(edit app: App, take form: StayForm) {
@@ -278,101 +264,4 @@ fn footer(app: App, more_keys: [(Text, Text)], notice_height: ui.Length = :auto)
   }
 
   ui.styled_text(runs)
-}
-
-// What a line of the panel is about. When rows are short, the later topics are left out first.
-type Topic = late_guest | stay | overdue | status | needs | room
-
-data Detail { topic: Topic, text: Text, style: Style = Style {} }
-
-fn night_panel(app: App) {
-  title = "{app.book.rooms[app.cursor.room].name}, night of {days.long(app.shown_night())}"
-  ui.panel(title, height: :fill, padding: (1, 0), () => ui.with_size((columns, rows) => {
-    details = night_details(app, columns)
-    for detail in details {
-      rank = details.count(other => Int(other.topic) < Int(detail.topic))
-      if rank < rows { ui.label(detail.text, style: detail.style) }
-    }
-
-    if details.size < rows {
-      ui.spacer()
-      legend()
-    }
-  }))
-}
-
-fn night_details(app: App, columns: Size) -> List<Detail> {
-  var details: List<Detail> = if app.stay_on(app.shown_night()) is some(index) {
-    stay_details(app.book.stays[index], app.today, columns)
-  } else {
-    [Detail { topic: :stay, text: "Free" }]
-  }
-
-  room = app.book.rooms[app.cursor.room]
-  if app.book.late_guest(app.cursor.room, app.today) is some(late) {
-    between = " ({late.dates()}) hasn't checked out of "
-    text = names.fit_both("", late.guest, between, room.name, ".", columns)
-    details.push(Detail { topic: :late_guest, text, style: ui.theme().error })
-  }
-
-  about_room = "Room: {room.floor.label}, {room.beds.describe()}"
-  details.push(Detail { topic: :room, text: about_room, style: ui.theme().muted })
-  if overdue_reminder(app, columns) is some(text) {
-    details.push(Detail { topic: :overdue, text, style: Style { color: :red } })
-  }
-
-  details
-}
-
-fn stay_details(stay: Stay, today: Day, columns: Size) -> List<Detail> {
-  visit = stay.visit
-  dates = " ({visit.dates()}), {visit.nights().with_noun("night", "nights")}"
-  status = match stay.standing(today) {
-    :movable => "Booked, and can be moved to another room."
-    :promised => "Promised this room, so never moved."
-    :checked_in => "Checked in, so never moved."
-    :checked_out => "Checked out."
-    :overdue => "Not checked in yet. No chain will move them."
-    :late => "Not checked out yet."
-  }
-
-  heading = names.fit("", visit.guest, dates, columns)
-  [
-    Detail { topic: :stay, text: heading, style: Style { bold: true } },
-    Detail { topic: :needs, text: "Needs: {visit.needs.describe()}" },
-    Detail { topic: :status, text: status },
-  ]
-}
-
-// An overdue or a late guest's stay soon scrolls out of sight, though they may be in the room. The
-// screen has the one word for both.
-fn overdue_reminder(app: App, columns: Size) -> Text? {
-  behind = app.book.stays.filter(stay => stay.standing(app.today) is :overdue | :late)
-  latest = try behind.max_by(stay => stay.visit.departure)
-  more = if behind.size > 1 { ", and {behind.size - 1} more" } else { "" }
-  (visit, room) = (latest.visit, app.book.rooms[latest.room].name)
-  names.fit_both("Overdue: ", visit.guest, " ({visit.dates()}) in ", room, more, columns)
-}
-
-fn legend() {
-  var runs = List<Run>()
-  for look in [Look.movable, :promised, :checked_in, :checked_out, :overdue_or_late] {
-    runs.push(Run { text: "{look.mark}{look.label}", style: look.style() })
-    runs.push(Run { text: " " })
-  }
-
-  runs.push(Run { text: " ↑ flights D double S single", style: ui.theme().muted })
-  ui.styled_text(runs, wraps: false)
-}
-
-fn cursor_keys(edit app: App) {
-  if ui.is_pressed(:up) { app.cursor.move_by(-1, 0) }
-  if ui.is_pressed(:down) { app.cursor.move_by(1, 0) }
-  if ui.is_pressed(:left) { app.cursor.move_by(0, -1) }
-  if ui.is_pressed(:right) { app.cursor.move_by(0, 1) }
-  if ui.is_pressed(:char('[')) { app.cursor.move_by(0, -7) }
-  if ui.is_pressed(:char(']')) { app.cursor.move_by(0, 7) }
-  if ui.is_pressed(:page_up) { app.cursor.move_by(0, -28) }
-  if ui.is_pressed(:page_down) { app.cursor.move_by(0, 28) }
-  if ui.is_pressed(:char('t')) { app.cursor.go_to(app.today) }
 }

@@ -1,15 +1,21 @@
 // Draws the room lanes: a row for each room, a column for each night, and a bar for each stay.
+import extra/term_ui as ui
 import extra/tui { Color, Frame, Style }
-import ./book { Book }
-import ./days { Day }
-import ./rooms { Room, RoomId, room_count }
-import ./stays { Standing, Stay }
+import ../app { App }
+import ../book { Book }
+import ../days { Day }
+import ../proposal { Proposal }
+import ../rooms { Room, RoomId, room_count }
+import ../stays { Standing, Stay }
 
 const name_width = 10
 const label_width = 20
 const night_width = 4
 const header_rows = 3
 const dim = Style { dim: true }
+
+// A screen of this many rows has space for lanes of two rows each.
+const tall_screen_rows = 30
 
 // Each kind of bar has a mark as well as a color, for terminals that have no colors.
 pub table Look    | mark: Str | color: Color | label: Str {
@@ -22,7 +28,7 @@ pub table Look    | mark: Str | color: Color | label: Str {
   moved           | "→"       | :yellow      | "moved"
 }
 
-pub data Chart {
+data Chart {
   today: Day,
   first_night: Int,
   // A lane of two rows also describes its room in words.
@@ -34,7 +40,7 @@ pub data Chart {
 }
 
 pub fn nights_in(columns: Size) -> Int { max((columns - label_width) / night_width, 1) }
-pub fn height(lane_rows: Size) -> Size { header_rows + room_count * lane_rows + 1 }
+fn height(lane_rows: Size) -> Size { header_rows + room_count * lane_rows + 1 }
 
 // How a stay looks with no chain on offer.
 table look_of(standing: Standing) -> Look {
@@ -47,10 +53,32 @@ table look_of(standing: Standing) -> Look {
 
 pub fn Look.style(self) -> Style { Style { color: @color, reverse: true } }
 
+// While a chain is on offer, the lanes show the house as it would be.
+pub fn show(app: App, screen_rows: Size) {
+  var book = app.book, marked = Map<Size, Look>()
+  if app.mode is :approving(Proposal { outcome: :found(plan), .. }, _) {
+    book = plan.after
+    marked[plan.subject] = :subject
+    for step in plan.steps { marked[step.index] = :moved }
+  }
+
+  lane_rows = if screen_rows >= tall_screen_rows { 2 } else { 1 }
+  chart = Chart {
+    today: app.today,
+    first_night: app.cursor.first_night,
+    lane_rows,
+    night: app.shown_night(),
+    room: app.cursor.room,
+    marked,
+  }
+
+  ui.canvas(height: :fixed(height(lane_rows)), (edit frame) => chart.draw(edit frame, book))
+}
+
 fn Chart.column_of(self, night: Int) -> Int { label_width + (night - @first_night) * night_width }
 fn Chart.row_of(self, room: Int) -> Int { header_rows + room * @lane_rows }
 
-pub fn Chart.draw(self, edit frame: Frame, book: Book) {
+fn Chart.draw(self, edit frame: Frame, book: Book) {
   end = @first_night + nights_in(frame.columns)
   for id, room in book.rooms { @draw_label(edit frame, id, room) }
   frame.put(2, @row_of(room_count), "Free rooms", dim)
