@@ -1,16 +1,17 @@
-// What the screen shows, and what each key does.
+// Which parts each screen has, and what each key does there. src/draw/ draws the parts.
 import extra/term_ui as ui
-import extra/tui { Run, Style }
 import ./app { App, Question, Unsaved }
 import ./days { Day }
-import ./forms { RoomForm, StayForm }
-import ./housekeeping
 import ./draw/lanes
 import ./draw/night_panel
-import ./names
+import ./draw/panels
+import ./draw/proposal_panel
+import ./draw/questions
+import ./draw/waiting_lines
+import ./forms { RoomForm, StayForm }
+import ./housekeeping
 import ./offers { Kind }
 import ./proposal { Proposal }
-import ./waiting
 
 // However long a notice is, it leaves two rows for the keys, and three for a panel with a warning.
 const rows_kept_from_notice = 5
@@ -39,7 +40,7 @@ pub fn show(edit app: App, today: Day) {
 
   ui.with_size((columns, rows) => {
     app.cursor.scroll_to(app.shown_night(), lanes.nights_in(columns))
-    title_line(today)
+    panels.title_line(today)
     if app.mode is not :housekeeping | :waiting_list(_) { lanes.show(app, rows) }
 
     match app.mode {
@@ -52,14 +53,6 @@ pub fn show(edit app: App, today: Day) {
       :housekeeping => housekeeping_list(edit app)
       :waiting_list(selected) => waiting_list(edit app, selected, columns)
     }
-  })
-}
-
-fn title_line(today: Day) {
-  ui.row(() => {
-    ui.label("Guesthouse Room Shuffle", style: Style { bold: true })
-    ui.spacer()
-    ui.label("Today is {days.long(today)}", style: Style { color: :yellow })
   })
 }
 
@@ -79,10 +72,10 @@ fn browse(edit app: App, columns: Size) {
   if ui.is_pressed(:char('r')) { app.start_room() }
   if ui.is_pressed(:char('q')) { quit_if_saved(edit app) }
 
-  waiting.show_reminder(app.book, app.verdicts, columns)
+  waiting_lines.show_reminder(app.book, app.verdicts, columns)
   ui.with_size((_, rows) => {
     night_panel.show(app)
-    footer(app, browsing_keys, :at_most(max(rows - rows_kept_from_notice, 1)))
+    panels.footer(app, browsing_keys, :at_most(max(rows - rows_kept_from_notice, 1)))
   })
 }
 
@@ -128,12 +121,12 @@ fn approval(edit app: App, offer: Proposal, columns: Size) {
   if ui.is_pressed(:right) { app.cursor.move_by(0, 1) }
   if offer.is_refusal() { refusal_keys(edit app) }
 
-  offer.show(app.book, app.today, columns)
+  proposal_panel.show(offer, app.book, app.today, columns)
   scroll = if offer.is_refusal() { "scroll" } else { "scroll the chain" }
   var keys: List<(Text, Text)> = [("←→", "night"), ("pgup/dn", scroll)]
   if not offer.is_room_fixed { keys.insert(0, ("↑↓", "try another room")) }
   if offer.is_refusal() { keys.insert(0, ("1-3", "see an offer")) }
-  footer(app, keys)
+  panels.footer(app, keys)
 }
 
 fn refusal_keys(edit app: App) {
@@ -144,31 +137,7 @@ fn refusal_keys(edit app: App) {
 }
 
 fn confirmation(edit app: App, question: Question, columns: Size) {
-  wording = match question {
-    :cancel(index) => "Cancel {app.book.stays[index].visit.title()}, and remove the stay?"
-    :check_in_early(index) => {
-      visit = app.book.stays[index].visit
-      nights = (visit.arrival - app.today).with_noun("night", "nights")
-      "Check in {visit.title()} today, {nights} early?"
-    }
-    :check_out(index) => {
-      visit = app.book.stays[index].visit
-      freed = visit.departure - visit.departure_if_leaving(app.today)
-      early = if freed > 0 {
-        " That's early, and frees {freed.with_noun("night", "nights")}."
-      } else {
-        ""
-      }
-
-      "Check out {visit.title()}?{early}"
-    }
-    :remove_entry(entry) => {
-      visit = app.book.waiting[entry].visit
-      rest = " ({visit.dates()}) off the waiting list?"
-      names.fit("Take ", visit.guest, rest, columns - proposal.list_margins)
-    }
-  }
-
+  wording = questions.about_change(app, question, columns)
   if is_confirmed(edit app, wording) { app.confirm(question) }
 }
 
@@ -187,18 +156,7 @@ fn quit_confirmation(edit app: App, unsaved: Unsaved) {
   claim before ui.quit { is_confirmed returned true }
   claim never uses files
 
-  remedy = match unsaved {
-    :conflict(_) => "move book.json away"
-    :save_failed(_) => "mend what stopped the save"
-  }
-
-  wording = """
-    The book on the screen isn't saved. Quit anyway?
-    {unsaved.explain()}
-    To keep the book, press n, {remedy}, and press q again.
-    """
-
-  if is_confirmed(edit app, wording) { ui.quit() }
+  if is_confirmed(edit app, questions.about_quitting(unsaved)) { ui.quit() }
 }
 
 // Shows a question, and goes back if the answer is no.
@@ -206,7 +164,7 @@ fn is_confirmed(edit app: App, wording: Str) -> Bool {
   ui.panel("Are you sure?", height: :fill, padding: (1, 0), () => ui.text(wording))
   is_yes = ui.is_pressed(:char('y'), help: "yes")
   if ui.is_pressed(:char('n'), help: "no") or ui.is_pressed(:escape) { app.go_back() }
-  footer(app, [])
+  panels.footer(app, [])
   is_yes
 }
 
@@ -221,7 +179,7 @@ fn housekeeping_list(edit app: App) {
     ui.scroll_list("tasks", lines.size, at => ui.text(lines[at]))
   })
 
-  footer(app, [("←→", "day"), ("↑↓", "scroll")])
+  panels.footer(app, [("←→", "day"), ("↑↓", "scroll")])
 }
 
 fn waiting_list(edit app: App, was_selected: Size, columns: Size) {
@@ -230,11 +188,11 @@ fn waiting_list(edit app: App, was_selected: Size, columns: Size) {
   ui.panel("Waiting list", height: :fill, padding: (1, 0), () => {
     if count == 0 { return ui.label("Nobody is waiting.") }
     selected = ui.list("entries", count, was_selected, at => {
-      waiting.show_entry(
+      waiting_lines.show_entry(
         app.book.waiting[at],
         app.verdicts[at],
         app.book.rooms,
-        columns - proposal.list_margins,
+        columns - panels.list_margins,
       )
     })
   })
@@ -246,22 +204,5 @@ fn waiting_list(edit app: App, was_selected: Size, columns: Size) {
   }
 
   if ui.is_pressed(:escape, help: "back") { app.go_back() }
-  footer(app, if count > 1 { [("↑↓", "select")] } else { [] })
-}
-
-// `more_keys` go on a second line, and include the groups that `key_help` has no short way to list.
-fn footer(app: App, more_keys: [(Text, Text)], notice_height: ui.Length = :auto) {
-  if app.notice is some(notice) {
-    style = Style { color: if notice.is_problem { :red } else { :green }, bold: true }
-    ui.column(height: notice_height, () => ui.text(notice.text, style: style))
-  }
-
-  ui.key_help()
-  var runs = List<Run>()
-  for (keys, help) in more_keys {
-    runs.push(Run { text: keys, style: Style { bold: true } })
-    runs.push(Run { text: " {help}  ", style: ui.theme().muted })
-  }
-
-  ui.styled_text(runs)
+  panels.footer(app, if count > 1 { [("↑↓", "select")] } else { [] })
 }

@@ -1,15 +1,8 @@
-// How each inquiry on the waiting list stands, and how that's put to the host.
-import extra/term_ui as ui
-import extra/tui { Style }
+// Works out whether each inquiry on the waiting list has lapsed, fits or has no room.
 import ./book { Book }
 import ./days { Day }
-import ./names
 import ./openings { Openings, has_chain, max_moves }
-import ./proposal
-import ./rooms { Rooms }
 import ./stays { Inquiry }
-
-const fits_style = Style { color: :green, bold: true }
 
 pub type Verdict = lapsed | fits(moves: Int) | no_room
 
@@ -44,33 +37,4 @@ pub fn judge(book: Book, today: Day) -> List<Verdict> {
 fn verdict_on(entry: Inquiry, open: Openings, today: Day) -> Verdict {
   if entry.has_lapsed(today) { return :lapsed }
   if open.moves_for(entry) is some(moves) { :fits(moves) } else { :no_room }
-}
-
-pub fn show_entry(entry: Inquiry, verdict: Verdict, rooms: Rooms, columns: Int) {
-  (status, style): (Text, Style) = match verdict {
-    :lapsed => ("lapsed", ui.theme().muted)
-    :fits(moves) => ("fits, {proposal.describe_moves(moves)}", fits_style)
-    :no_room => ("no room", Style {})
-  }
-
-  details = ", {entry.visit.long_dates()}: {status}"
-  ui.label(names.fit("", entry.visit.guest, details, columns), style: style)
-  promise = if entry.promised is some(room) { ", promised {rooms[room].name}" } else { "" }
-  ui.label("  {entry.visit.needs.describe()}{promise}")
-}
-
-// Says how many entries fit, and names the first. It takes no row if none does.
-pub fn show_reminder(book: Book, verdicts: [Verdict], columns: Int) {
-  first = verdicts.find_where(verdict => verdict is :fits(_)) else return
-  count = verdicts.count(verdict => verdict is :fits(_))
-  before = if count == 1 {
-    "1 waiting inquiry fits: "
-  } else {
-    "{count} waiting inquiries fit. The first is "
-  }
-
-  ui.label(
-    names.fit(before, book.waiting[first].visit.guest, ". Press w.", columns),
-    style: fits_style,
-  )
 }
