@@ -77,7 +77,8 @@ test "an inquiry can run to the end of the calendar" {
     == [none, none, asked.on_dates(far.visit.departure, end)]
 }
 
-// A slow model, written from the ticket, which asks the planner about every pair of dates.
+// A slow model, written from the rules in NOTES.md, which asks the planner about every pair of
+// dates.
 fn model_offer(kind: Kind, book: Book, asked: Inquiry, today: Day) -> Inquiry? {
   (from, to) = (asked.visit.arrival, asked.visit.departure)
   var ranked = List<((Int, Int, Int), Inquiry)>()

@@ -48,7 +48,7 @@ pub spec fn Openings.has_chain(self, inquiry: Inquiry, moves: Int) -> Bool {
 pub fn Openings.new(book: Book, today: Day) -> Openings {
   claim result.book == book and result.today == today
 
-  slots = book.stays.map(stay => slot_of(book.rooms, stay, today))
+  slots = book.stays.map(stay => stay_slot(book.rooms, stay, today))
   surveyed = Survey(slots)
   prove every inquiry: Inquiry {
     every moves in 0..impossible {
@@ -112,10 +112,11 @@ pub spec fn are_in_the_way(named: [Size], book: Book, inquiry: Inquiry, today: D
 pub fn promises_in_the_way(book: Book, inquiry: Inquiry, today: Day) -> List<Size> {
   claim are_in_the_way(result, book, inquiry, today)
 
-  wanted = slot_for(book.rooms, inquiry)
-  slots = book.stays.map(stay => slot_of(book.rooms, stay, today)) + [wanted]
-  loosened = book.stays.map(stay => slot_of(book.rooms, Stay { ..stay, is_promised: false }, today))
-    + [wanted]
+  wanted = inquiry_slot(book.rooms, inquiry)
+  slots = book.stays.map(stay => stay_slot(book.rooms, stay, today)) + [wanted]
+  loosened = book.stays.map(
+    stay => stay_slot(book.rooms, Stay { ..stay, is_promised: false }, today)
+  ) + [wanted]
   found = survey.enough_to_loosen(slots, loosened)
   prove every index in 0..book.stays.size {
     every released: Book {
@@ -133,8 +134,8 @@ pub fn promises_in_the_way(book: Book, inquiry: Inquiry, today: Day) -> List<Siz
     .sorted_by(index => (book.stays[index].visit.arrival, book.stays[index].room))
 }
 
-fn slot_for(rooms: Rooms, inquiry: Inquiry) -> Slot {
-  claim is_slot_for(result, rooms, inquiry)
+fn inquiry_slot(rooms: Rooms, inquiry: Inquiry) -> Slot {
+  claim is_inquiry_slot(result, rooms, inquiry)
 
   var costs: [Size?; room_count] = [none; room_count]
   for room in 0..room_count {
@@ -145,8 +146,8 @@ fn slot_for(rooms: Rooms, inquiry: Inquiry) -> Slot {
 }
 
 // Each move costs one.
-fn slot_of(rooms: Rooms, stay: Stay, today: Day) -> Slot {
-  claim is_slot_of(result, rooms, stay, today)
+fn stay_slot(rooms: Rooms, stay: Stay, today: Day) -> Slot {
+  claim is_stay_slot(result, rooms, stay, today)
 
   var costs: [Size?; room_count] = [none; room_count]
   for id, room in rooms {

@@ -72,7 +72,7 @@ const late_room_cost = 1 << 32
 const move_cost = (room_count + 1) * late_room_cost
 
 // A slot that may have any of the allowed rooms that suit it.
-fn slot_for(
+fn priced_slot(
   book: Book,
   was: Stay?,
   visit: Visit,
@@ -105,7 +105,7 @@ fn bystander_slot(book: Book, stay: Stay, today: Day) -> Slot {
       == if may_be_shuffled(stay, today) { room.suits(stay.visit.needs) } else { id == stay.room }
   }
 
-  if may_be_shuffled(stay, today) { return slot_for(book, stay, stay.visit, today, _ => true) }
+  if may_be_shuffled(stay, today) { return priced_slot(book, stay, stay.visit, today, _ => true) }
   var costs: [Size?; room_count] = [none; room_count]
   costs[stay.room] = 0
   Slot { arrival: stay.visit.arrival, departure: stay.visit.departure, costs }
@@ -387,13 +387,13 @@ fn carried_out(
 }
 
 // A slot for each stay that the book would have.
-fn slots_for(book: Book, request: Request, choice: RoomId?, today: Day) -> List<Slot> {
-  claim are_slots_for(result, book, request, choice, today)
+fn request_slots(book: Book, request: Request, choice: RoomId?, today: Day) -> List<Slot> {
+  claim are_request_slots(result, book, request, choice, today)
 
   subject = request.subject(book)
   was = book.stays.get(subject)
   only_room = request.fixed_room(book, today) else choice
-  wanted = slot_for(book, was, request.visit(book), today, room => {
+  wanted = priced_slot(book, was, request.visit(book), today, room => {
     if only_room is some(only) {
       room == only
     } else {
@@ -414,7 +414,7 @@ fn choose_rooms(book: Book, request: Request, choice: RoomId?, today: Day) -> Li
     }
   }
 
-  (slots, subject) = (slots_for(book, request, choice, today), request.subject(book))
+  (slots, subject) = (request_slots(book, request, choice, today), request.subject(book))
   if slots[subject].costs.all(cost => cost is none) { fail Obstacle.unsuitable }
   if plain_obstacle(book, slots, subject, today) is some(obstacle) { fail obstacle }
   chosen = search.cheapest_rooms(slots) catch stuck { fail Obstacle.stuck(stuck.day) }

@@ -1,7 +1,7 @@
 // Why a placement that leaves a room free for an inquiry is a chain, and costs what that moves.
 part of openings
 
-spec fn is_slot_of(slot: Slot, rooms: Rooms, stay: Stay, today: Day) -> Bool {
+spec fn is_stay_slot(slot: Slot, rooms: Rooms, stay: Stay, today: Day) -> Bool {
   slot.arrival == stay.visit.arrival
     and slot.departure == stay.visit.departure
     and every id, room in rooms {
@@ -15,12 +15,12 @@ spec fn is_slot_of(slot: Slot, rooms: Rooms, stay: Stay, today: Day) -> Bool {
     }
 }
 
-spec fn are_slots_of(slots: [Slot], book: Book, today: Day) -> Bool {
+spec fn are_stay_slots(slots: [Slot], book: Book, today: Day) -> Bool {
   slots.size == book.stays.size
-    and every i, slot in slots { is_slot_of(slot, book.rooms, book.stays[i], today) }
+    and every i, slot in slots { is_stay_slot(slot, book.rooms, book.stays[i], today) }
 }
 
-spec fn is_slot_for(slot: Slot, rooms: Rooms, inquiry: Inquiry) -> Bool {
+spec fn is_inquiry_slot(slot: Slot, rooms: Rooms, inquiry: Inquiry) -> Bool {
   slot.arrival == inquiry.visit.arrival
     and slot.departure == inquiry.visit.departure
     and every room in 0..room_count {
@@ -38,7 +38,7 @@ proof fn chain_is_placement(
   room: RoomId,
   moves: Int,
 ) {
-  require are_slots_of(slots, book, today), is_slot_for(wanted, book.rooms, inquiry)
+  require are_stay_slots(slots, book, today), is_inquiry_slot(wanted, book.rooms, inquiry)
 
   spec all = slots + [wanted]
   spec chosen = others + [room]
@@ -61,7 +61,7 @@ proof fn chain_frees_its_room(
   room: RoomId,
   moves: Int,
 ) {
-  require are_slots_of(slots, book, today)
+  require are_stay_slots(slots, book, today)
 
   spec rest = survey.barred(slots, room, inquiry.visit.arrival, inquiry.visit.departure)
   spec is_free = inquiry.may_have(book.rooms, room) and search.is_placement(rest, others)
@@ -83,8 +83,8 @@ proof fn chains_are_placements(
   today: Day,
   moves: Int,
 ) {
-  require are_slots_of(slots, book, today),
-    is_slot_for(wanted, book.rooms, inquiry),
+  require are_stay_slots(slots, book, today),
+    is_inquiry_slot(wanted, book.rooms, inquiry),
     slots.size < 1 << 48
 
   spec all = slots + [wanted]
@@ -128,7 +128,7 @@ spec fn can_free(slots: [Slot], rooms: Rooms, inquiry: Inquiry, moves: Int) -> B
 }
 
 proof fn chains_free_rooms(slots: [Slot], book: Book, inquiry: Inquiry, today: Day, moves: Int) {
-  require are_slots_of(slots, book, today)
+  require are_stay_slots(slots, book, today)
 
   claim has_chain(book, inquiry, today, moves) == can_free(slots, book.rooms, inquiry, moves)
 
@@ -175,7 +175,9 @@ pub proof fn chain_serves(book: Book, inquiry: Inquiry, other: Inquiry, today: D
   }
 }
 
-// Whatever the planner books is a chain. That it finds the shortest is its own claim.
+// Nothing calls this, since it's a claim of its own. "No room" and "none" are proved to mean that
+// nothing meets `is_solution`, and so would be empty words if that asked too much. This shows that
+// whatever the planner books does meet it.
 pub proof fn plan_is_chain(book: Book, inquiry: Inquiry, today: Day) {
   spec request = planner.Request.inquiry(inquiry)
   claim if planner.plan(book, request, none, today) returns plan {

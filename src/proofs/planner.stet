@@ -26,7 +26,7 @@ spec fn are_priced(slots: [Slot], book: Book, request: Request, today: Day) -> B
   }
 }
 
-spec fn are_slots_for(
+spec fn are_request_slots(
   slots: [Slot],
   book: Book,
   request: Request,
