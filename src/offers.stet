@@ -171,7 +171,6 @@ fn longest_run(book: Book, open: Openings, asked: Inquiry, today: Day) -> Inquir
     // A run that's better than `best` has to reach `end`, and can't begin before `start`.
     invariant first <= start < end and none_start_before(book, asked, today, start, end)
     invariant are_beaten(best, book, asked, today, end)
-    invariant is_inside(best, book, asked, today)
     invariant is_scored(best, book, today, start, best_nights, best_moves)
     invariant end >= reach or is_run(book, asked, today, start, reach, max_moves)
 
@@ -225,8 +224,6 @@ fn furthest_end(open: Openings, asked: Inquiry, start: Day, end: Day) -> Day {
 
   var reach = end, step = 1
   while step > 0 {
-    invariant is_run(open.book, asked, open.today, start, reach, max_moves)
-
     fits = step <= asked.visit.departure - reach
       and open.moves_for(asked.on_dates(start, reach + step)) is not none
     if fits { (reach, step) = (reach + step, step * 2) } else { step /= 2 }

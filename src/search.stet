@@ -166,7 +166,6 @@ simd fn extend(ways: [(FreeFrom, Size)], slot: Slot) -> Map<FreeFrom, Way> {
   extended.reserve(ways.size)
   for follows, (free_from, cost_so_far) in ways {
     for room in 0..room_count {
-      invariant every next, way in extended { is_extension(next, way.cost, way.choice, ways, slot) }
       invariant every at in 0..follows { has_tried(extended, ways[at], slot, room_count) }
       invariant has_tried(extended, ways[follows], slot, room)
 

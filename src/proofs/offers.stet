@@ -90,6 +90,8 @@ proof fn reached_end_is_passed(
     }
   } by {
     run_serves(book, asked, today, (from, end), (from, end), moves)
+
+    // So it begins no sooner than `start`, and one more night is still inside the long run.
     run_serves(book, asked, today, (start, reach), (from, end + 1), max_moves)
   }
 }
