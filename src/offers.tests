@@ -77,7 +77,7 @@ test "an inquiry can run to the end of the calendar" {
     == [none, none, asked.on_dates(far.visit.departure, end)]
 }
 
-// A slow model, written from the rules in NOTES.md, which asks the planner about every pair of
+// A slow model, written from README.md and NOTES.md, which asks the planner about every pair of
 // dates.
 fn model_offer(kind: Kind, book: Book, asked: Inquiry, today: Day) -> Inquiry? {
   (from, to) = (asked.visit.arrival, asked.visit.departure)
