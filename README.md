@@ -67,7 +67,7 @@ A guest is *overdue* if they were due before today and haven't checked in. They'
 
 **The book keeps the house's rules,** even if it was read from an edited file. Two stays never share a room on the same night, and two guests are never checked in to one room. Everyone who hasn't checked out has enough beds, and no more stairs than they can manage.
 
-**A change does only what it's for.** A chain or a check-in happens completely or not at all, and is refused only if it would break a rule. No change moves a guest who is checked in or promised a room, or cancels one who is checked in. The waiting list holds no nights and moves nobody.
+**A change does only what it's for.** A chain or a check-in happens completely or not at all, and is refused only if it would break a rule. Nothing that you do to a stay or a room moves a guest who is checked in or promised a room, or cancels one who is checked in. Undo is only tested. The waiting list holds no nights and moves nobody.
 
 **The search finds the shortest chain whenever there is one.** It moves no overdue guest unless you ask it to, loses no stay and changes no dates but those that you're editing. The moves that it lists are just the ones that it makes. Among the shortest chains, it gives out the fewest late guests' rooms for tonight. "Shortest" and "fewest" hold for up to 100 million stays.
 
